@@ -1,0 +1,70 @@
+fn problem_in(list: [u8]) -> Text {
+  _ = parse(list) catch e { return "{e.line_number}: {e.problem.message()}" }
+  "none"
+}
+
+test "a list with comments, blank lines and an input that's listed after its output" {
+  list = "# name size alignment first last\r\n\nout\t8 4 1 2 overwrites in in # why\nin 0 3 0 1"
+  expect parse(list).buffers == [
+    Buffer { name: "out", size: 8, alignment: 4, first: 1, last: 2, overwrites: [1] },
+    Buffer { name: "in", size: 0, alignment: 3, first: 0, last: 1 },
+  ]
+}
+
+expect parse("").buffers.is_empty()
+expect parse(concat([byte_order_mark, "a 1 1 0 0"])).buffers[0].name == "a"
+
+test "a line of the wrong shape is refused" {
+  line = each("a", "a 1 1 0", "a 1 1 0 0 overwrites", "a 1 1 0 0 b", "a 1 1 0 0 over b")
+  expect parse("\n{line}") fails InvalidLine { line_number: 2, problem: :wrong_shape }
+}
+
+test "a number that's out of range is refused" {
+  size = each("-1", "1.5", "4K", "1152921504606846977", "99999999999999999999")
+  expect problem_in("a {size} 1 0 0")
+    == "1: the size must be a whole number from 0 to 1152921504606846976"
+  expect parse("a 1 0 0 0") fails InvalidLine { problem: :bad_number("alignment", _, _), .. }
+  expect parse("a 1 1 -1 0") fails InvalidLine { problem: :bad_number("first step", _, _), .. }
+  expect parse("a 1 1 0 x") fails InvalidLine { problem: :bad_number("last step", _, _), .. }
+  expect problem_in("a 1 1 3 2") == "1: the last step is before the first"
+}
+
+test "sizes that could overflow an offset are refused" {
+  expect problem_in("a {max_bytes - 1} 1 0 0") == "none"
+  expect parse("a {max_bytes - 1} 1 0 0\nb 0 1 0 0") fails InvalidLine {
+    line_number: 2,
+    problem: :too_many_bytes,
+  }
+}
+
+test "a name is printable and unique" {
+  expect problem_in([0xFF]) == "1: the line isn't UTF-8"
+  expect problem_in(concat([[u8(27)], "a 1 1 0 0"])) == "1: the name has a control character"
+  expect problem_in("é 1 1 0 0\né 1 1 1 1") == "2: there's already a buffer named é"
+}
+
+test "an output only overwrites an input that ends at its first step" {
+  expect problem_in("a 1 1 0 0\nb 1 1 0 1 overwrites a") == "none"
+  expect problem_in("b 1 1 0 1 overwrites a") == "1: there's no buffer named a"
+  expect problem_in("a 1 1 0 2\nb 1 1 1 3 overwrites a")
+    == "2: can't overwrite a at step 1, because its last step is 2"
+  expect problem_in("a 1 1 0 0\nb 1 1 1 3 overwrites a")
+    == "2: can't overwrite a at step 1, because its last step is 0"
+}
+
+test "a buffer can't be both an output and an input of one step" {
+  list = each(
+    "a 1 1 0 0 overwrites a",
+    "b 1 1 0 0 overwrites a\na 1 1 0 0 overwrites b",
+    "in 1 1 0 1\na 1 1 1 1 overwrites in\nout 1 1 1 2 overwrites a",
+  )
+
+  expect parse(list) fails InvalidLine { problem: :input_is_output("a"), .. }
+}
+
+test "damaged input is read or refused, and never panics" (position: u16, new_byte: u8?) {
+  var list = copy "a 16 4 0 1 # input\nb 8 8 1 2 overwrites a\n".bytes
+  at = Int(position) % list.size
+  if new_byte is some(byte) { list[at] = byte } else { list.truncate(at) }
+  _ = problem_in(list)
+}
