@@ -4,6 +4,7 @@
 import cli
 import io
 import system
+import ./bound
 import ./pipeline
 
 // Gives fixed offsets to buffers with known lifetimes, so that they fit one small region.
@@ -37,7 +38,7 @@ fn print(text: Str) fails Failure {
 }
 
 fn run(options: Options) fails Failure {
-  print("{read_pipeline(options.file).buffers.size.with_noun("buffer", "buffers")}\n")
+  print("lower bound: {bound.lower_bound(read_pipeline(options.file))} bytes\n")
 }
 
 fn main() -> u8 {

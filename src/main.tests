@@ -13,7 +13,7 @@ fn with_tool(scene: fn()) {
 
 test "the list comes from a file or from standard input" with scenarios {
   with_tool(() => {
-    expected = CommandResult { stdout: "3 buffers\n" }
+    expected = CommandResult { stdout: "lower bound: 160 bytes\n" }
     expect run_command("in") == expected
     expect run_command("", input: three_stages) == expected
     expect run_command("-", input: three_stages) == expected

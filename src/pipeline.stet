@@ -29,6 +29,13 @@ pub data Buffer {
 // input and such an output at one step.
 pub type Pipeline { pub readonly buffers: List<Buffer> }
 
+// Returns the buffers' ids, smallest key first. Ties stay in the order of the list.
+pub fn Pipeline.ids_by(self, key: fn(Buffer) -> Int) -> List<Id> {
+  var ids = List.filled_by(@buffers.size, id => Size(id))
+  ids.sort_by_int(id => key(@buffers[id]))
+  ids
+}
+
 pub data InvalidLine { line_number: Int, problem: Problem }
 
 pub type Problem =

@@ -1,0 +1,37 @@
+import ./pipeline { parse }
+import ./samples { Sketch }
+
+expect busiest_step(parse("")) is none and lower_bound(parse("")) == 0
+
+test "a buffer counts at both its first step and its last" {
+  expect busiest_step(parse("a 5 1 0 2\nb 7 1 2 4\nc 6 1 5 5")) == Load { step: 2, bytes: 12 }
+}
+
+test "of two equally busy steps, the earlier one is named" {
+  far = Int.max_value()
+  expect busiest_step(parse("a 5 1 {far} {far}\nb 5 1 7 9")) == Load { step: 7, bytes: 5 }
+}
+
+test "overwriting saves the smaller of the two sizes" {
+  expect lower_bound(parse("a 9 1 0 1\nb 4 1 1 2 overwrites a")) == 9
+  expect lower_bound(parse("a 4 1 0 1\nb 9 1 1 2 overwrites a")) == 9
+}
+
+test "an output overwrites only one input, and an input is overwritten only once" {
+  expect lower_bound(parse("a 3 1 0 1\nb 5 1 0 1\nc 9 1 1 2 overwrites a b")) == 12
+  expect lower_bound(parse("a 9 1 0 1\nb 3 1 1 1 overwrites a\nc 5 1 1 1 overwrites a")) == 12
+}
+
+test "no plan is smaller than the bound" (sketches: List<Sketch>) {
+  sample = samples.of_sketches(sketches.first_items(4))
+  expect lower_bound(sample) <= samples.smallest_possible(sample.buffers)
+}
+
+test "with no overwriting, the bound is the most bytes alive at a step" (sketches: List<Sketch>) {
+  sample = samples.of_sketches(sketches.map(sketch => Sketch { ..sketch, overwrite_mask: 0 }))
+  alive = List.filled_by(8, step => {
+    sample.buffers.filter(b => b.first <= step <= b.last).sum(b => Int(b.size))
+  })
+
+  expect lower_bound(sample) == alive.max()
+}

@@ -1,0 +1,84 @@
+// Pipelines for tests, and a slow model of the rules that calls none of the planner's code.
+import random
+import ./pipeline { Buffer, Pipeline }
+
+type Small = Int where 0 <= it <= 3
+
+// The outline of a buffer. The ranges are narrow so that buffers often meet and tie.
+pub data Sketch {
+  size: Int where 0 <= it <= 12,
+  alignment: Int where 1 <= it <= 4,
+  first: Small,
+  extra_steps: Small,
+  overwrite_mask: u8,  // Bit n says whether it may overwrite the nth input that it could.
+}
+
+pub fn of_sketches(sketches: [Sketch]) -> Pipeline {
+  var list = "", is_output = List<Bool>()
+  for id, sketch in sketches {
+    last = sketch.first + sketch.extra_steps
+    list.add("b{id} {sketch.size} {sketch.alignment} {sketch.first} {last}")
+
+    var inputs = "", mask = sketch.overwrite_mask
+    for input_id, input in sketches[..id] {
+      if input.first + input.extra_steps != sketch.first { continue }
+      if input.extra_steps == 0 and is_output[input_id] { continue }
+      if mask % 2 == 1 { inputs.add(" b{input_id}") }
+      mask /= 2
+    }
+
+    is_output.push(not inputs.is_empty())
+    list.add(if inputs.is_empty() { "\n" } else { " overwrites{inputs}\n" })
+  }
+
+  pipeline.parse(list) catch e { panic("{e.problem.message()}") }
+}
+
+// A pipeline in which a buffer starts at each step, and may often overwrite one that ends there.
+pub fn long_pipeline(seed: Int, count: Size, longest_life: Size) -> Pipeline {
+  var rng = random.new(seed), list = "", ending_at = Map<Int, Int>()
+  for id in 0..count {
+    last = id + rng.between(1, longest_life)
+    list.add("b{id} {rng.below(200)} {[1, 3, 4, 16][rng.below(4)]} {id} {last}")
+    if ending_at.get(id) is some(input) and rng.chance(0.5) { list.add(" overwrites b{input}") }
+    list.add("\n")
+    ending_at[last] = id
+  }
+
+  pipeline.parse(list) catch e { panic("{e.problem.message()}") }
+}
+
+// Whether the rules forbid two buffers from being at these offsets.
+pub fn clash(buffers: [Buffer], a: Int, a_offset: Int, b: Int, b_offset: Int) -> Bool {
+  share_a_step = max(buffers[a].first, buffers[b].first) <= min(buffers[a].last, buffers[b].last)
+  share_a_byte =
+    max(a_offset, b_offset) < min(a_offset + buffers[a].size, b_offset + buffers[b].size)
+  is_allowed = buffers[a].overwrites.has(b) or buffers[b].overwrites.has(a)
+  share_a_step and share_a_byte and not (is_allowed and a_offset == b_offset)
+}
+
+// Finds the size of the best plan by trying every offset. It only suits a few small buffers.
+pub fn smallest_possible(buffers: [Buffer]) -> Int {
+  var size = 0, offsets = List<Int>()
+  while not can_finish(buffers, size, edit offsets) { size += 1 }
+  size
+}
+
+fn can_finish(buffers: [Buffer], size: Int, edit offsets: List<Int>) -> Bool {
+  id = offsets.size
+  buffer = buffers.get(id) else return true
+  for offset in 0..=size - buffer.size by buffer.alignment {
+    var fits = true
+    for other in 0..id {
+      if clash(buffers, id, offset, other, offsets[other]) { fits = false }
+    }
+
+    if not fits { continue }
+
+    offsets.push(offset)
+    if can_finish(buffers, size, edit offsets) { return true }
+    offsets.pop()
+  }
+
+  false
+}
