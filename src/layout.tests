@@ -1,0 +1,58 @@
+import random
+import ./pipeline { parse }
+import ./samples { Sketch }
+
+// The plain version of lowest_offset, which tries each aligned offset against each placed buffer.
+fn plain_lowest_offset(buffers: [Buffer], offsets: [ByteCount?], id: Id) -> Int {
+  var offset = 0, other = 0
+  while other < buffers.size {
+    if offsets[other] is some(taken) and samples.clash(buffers, id, offset, other, taken) {
+      offset += buffers[id].alignment
+      other = 0
+    } else {
+      other += 1
+    }
+  }
+
+  offset
+}
+
+fn expect_plain_offsets(sample: Pipeline, seed: Int) {
+  var layout = Layout(sample), order = sample.ids_by(_ => 0), rng = random.new(seed)
+  rng.shuffle(edit order)
+  for id in order {
+    offset = layout.lowest_offset(id)
+    expect offset == plain_lowest_offset(sample.buffers, layout.offsets, id)
+    layout.place(id, offset)
+  }
+
+  expect plan.check(sample.buffers, layout.plan())
+}
+
+fn plan_in_list_order(list: Str) -> Plan {
+  var layout = Layout(parse(list))
+  for id in 0..layout.items.size { layout.place(id, layout.lowest_offset(id)) }
+  layout.plan()
+}
+
+test "a buffer takes the lowest gap that's still wide enough once it's aligned" {
+  list = "a 3 1 0 1\ngap 6 1 0 0\nb 2 1 0 1\nwide 6 4 1 1\nfits 5 4 1 1"
+  expect plan_in_list_order(list) == Plan { offsets: [0, 3, 9, 12, 4], size: 18 }
+}
+
+test "an output takes its input's offset only if that meets its own alignment" {
+  start = "low 2 1 0 2\nin 8 2 0 1\n"
+  expect plan_in_list_order("{start}out 8 2 1 2 overwrites in").offsets == [0, 2, 2]
+  expect plan_in_list_order("{start}out 8 4 1 2 overwrites in").offsets == [0, 2, 12]
+}
+
+test "it agrees with the plain version" (sketches: List<Sketch>, seed: u8) {
+  expect_plain_offsets(samples.of_sketches(sketches), seed)
+}
+
+test "it agrees with the plain version across many eras" {
+  seed = each(0..4)
+  sample = samples.long_pipeline(seed, 100, each(3, 40))
+  expect era_starts(sample).size > 3
+  expect_plain_offsets(sample, seed)
+}
