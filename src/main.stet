@@ -4,8 +4,9 @@
 import cli
 import io
 import system
-import ./bound
-import ./pipeline
+import ./pipeline { Pipeline }
+import ./planner
+import ./report
 
 // Gives fixed offsets to buffers with known lifetimes, so that they fit one small region.
 // Each line of FILE is: NAME SIZE ALIGNMENT FIRST LAST [overwrites INPUT...]
@@ -21,7 +22,7 @@ table Exit     | code: u8 {
 
 type Failure { exit: Exit, message: Text }
 
-fn read_pipeline(file: cli.FileOrDash?) -> pipeline.Pipeline fails Failure {
+fn read_pipeline(file: cli.FileOrDash?) -> Pipeline fails Failure {
   list = io.reader_or_stdin(file?.path()).read_all() catch e {
     fail Failure { exit: :unreadable, message: "{e}" }
   }
@@ -38,7 +39,9 @@ fn print(text: Str) fails Failure {
 }
 
 fn run(options: Options) fails Failure {
-  print("lower bound: {bound.lower_bound(read_pipeline(options.file))} bytes\n")
+  given = read_pipeline(options.file)
+  outcome = planner.find_plan(given)
+  print(report.of_outcome(given.buffers, outcome))
 }
 
 fn main() -> u8 {

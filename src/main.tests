@@ -4,7 +4,25 @@ import server/scenarios { CommandResult, run_command, start_command }
 const three_stages = """
   raw   100 4 0 1
   gray   60 4 1 2
-  edges 100 4 2 3
+  edges 100 4 2 3 overwrites gray
+  """
+
+const three_stages_report = """
+  buffer  offset  size  align  first  last  overwrites
+  raw          0   100      4      0     1
+  gray       100    60      4      1     2
+  edges        0   100      4      2     3
+
+  tried                  bytes
+  largest first            160
+  longest life first       160
+  most byte-steps first    160
+  busiest step first       160
+  earliest first           160
+
+  lower bound: 160 bytes, at step 1
+  plan: 160 bytes (largest first), optimal
+
   """
 
 fn with_tool(scene: fn()) {
@@ -13,10 +31,32 @@ fn with_tool(scene: fn()) {
 
 test "the list comes from a file or from standard input" with scenarios {
   with_tool(() => {
-    expected = CommandResult { stdout: "lower bound: 160 bytes\n" }
+    expected = CommandResult { stdout: three_stages_report }
     expect run_command("in") == expected
     expect run_command("", input: three_stages) == expected
     expect run_command("-", input: three_stages) == expected
+  })
+}
+
+test "an output that takes its input's bytes names it" with scenarios {
+  with_tool(() => {
+    printed = run_command("", input: "a 8 1 0 1\nb 8 1 1 2 overwrites a").stdout
+    expect printed.lines()[2] == "b            0     8      1      1     2  a"
+  })
+}
+
+test "a plan above the bound says by how much, and isn't called optimal" with scenarios {
+  with_tool(() => {
+    printed = run_command("", input: "a 3 4 0 0\nb 3 4 0 0").stdout
+    expect printed.contains("plan: 7 bytes (largest first), 1 byte (16.67%) above the bound\n")
+    expect not printed.contains("optimal")
+  })
+}
+
+test "an empty list needs no bytes" with scenarios {
+  with_tool(() => {
+    expect run_command("", input: "# nothing").stdout
+      .contains("lower bound: 0 bytes\nplan: 0 bytes (largest first), optimal\n")
   })
 }
 

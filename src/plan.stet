@@ -1,9 +1,17 @@
 // What makes a plan sound, and the check that every printed plan has to pass. The code that finds
 // plans is free to be clever, because this module shares nothing with it.
-import ./pipeline { Buffer, ByteCount }
+import ./pipeline { Buffer, ByteCount, Id }
 
 // An offset for each buffer, in the order of the list, and the size of the region.
 pub data Plan { offsets: List<ByteCount>, size: ByteCount }
+
+// Returns the input whose bytes the plan gives to this output, if there is one.
+pub fn Plan.input_under(self, buffers: [Buffer], output: Id) -> Id? {
+  if buffers[output].size == 0 { return none }
+  buffers[output].overwrites.first_where(input => {
+    buffers[input].size > 0 and @offsets[input] == @offsets[output]
+  })
+}
 
 pub spec fn is_sound(buffers: [Buffer], plan: Plan) -> Bool {
   plan.offsets.size == buffers.size

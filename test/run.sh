@@ -20,7 +20,7 @@ expect_text() {
 
 printf 'a 8 4 0 1\nb 8 4 2 3\n' > in
 expect_exit 0 "$PROGRAM" in
-expect_text out 'lower bound: 8 bytes'
+expect_text out 'plan: 8 bytes (largest first), optimal'
 
 echo 'a 8 0 0 1' > invalid
 expect_exit 1 "$PROGRAM" invalid
