@@ -3,6 +3,7 @@ import ./bound { Load }
 import ./layout { Layout }
 import ./pipeline { Buffer, Id, Pipeline }
 import ./plan { Plan }
+import ./skyline
 
 pub table Order | title: Str {
   largest       | "largest first"
@@ -10,6 +11,7 @@ pub table Order | title: Str {
   area          | "most byte-steps first"
   busiest       | "busiest step first"
   earliest      | "earliest first"
+  bottom_up     | "bottom up"
 }
 
 pub fn place_all(pipeline: Pipeline, order: Order) -> Plan {
@@ -18,22 +20,26 @@ pub fn place_all(pipeline: Pipeline, order: Order) -> Plan {
   layout.plan()
 }
 
-// Among equals, the larger buffer goes first, and then the earlier one.
+// Remaining ties go to the earlier buffer.
 fn arrange(pipeline: Pipeline, order: Order) -> List<Id> {
   loads = bound.loads(pipeline)
-  keys =
-    pipeline.buffers.map(buffer => (-priority(buffer, order, loads), -buffer.size, buffer.first))
-  pipeline.ids_by(_ => 0).sorted_by(id => keys[id])
+  priorities = pipeline.buffers.map(buffer => priority(buffer, order, loads))
+  var ids = pipeline.ids_by(buffer => buffer.first)
+  ids.sort_with((a, b) => priorities[a] > priorities[b])
+  if order is :bottom_up { skyline.bottom_up(pipeline, ids) } else { ids }
 }
 
-fn priority(buffer: Buffer, order: Order, loads: [Load]) -> i128 {
+// The highest goes first, and the second number breaks ties.
+fn priority(buffer: Buffer, order: Order, loads: [Load]) -> (i128, i128) {
+  size = i128(buffer.size)
   steps = i128(buffer.last - buffer.first) + 1
   match order {
-    :largest => buffer.size
-    :longest => steps
-    :area => steps * buffer.size
-    :busiest => peak_load(buffer, loads)
-    :earliest => -buffer.first
+    :largest => (size, 0)
+    :longest => (steps, size)
+    :area => (steps * size, size)
+    :busiest => (peak_load(buffer, loads), size)
+    :earliest => (-buffer.first, size)
+    :bottom_up => (peak_load(buffer, loads), steps)
   }
 }
 

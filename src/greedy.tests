@@ -1,7 +1,7 @@
 import ./pipeline { parse }
 import ./samples { Sketch }
 
-test "each order puts a different buffer first" {
+test "each order arranges the buffers in its own way" {
   sample = parse("""
     early   1 1 0 0
     long    1 1 1 50
@@ -15,6 +15,7 @@ test "each order puts a different buffer first" {
   expect arrange(sample, :area) == [2, 1, 3, 4, 0]
   expect arrange(sample, :busiest) == [4, 2, 1, 3, 0]
   expect arrange(sample, :earliest) == [0, 2, 1, 4, 3]
+  expect arrange(sample, :bottom_up) == [1, 0, 3, 2, 4]
 }
 
 test "every order gives a sound plan" (sketches: List<Sketch>, order: Order) {

@@ -19,6 +19,7 @@ const three_stages_report = """
   most byte-steps first    160
   busiest step first       160
   earliest first           160
+  bottom up                160
 
   lower bound: 160 bytes, at step 1
   plan: 160 bytes (largest first), optimal
