@@ -142,15 +142,59 @@ pub fn Layout.place(edit self, id: Id, offset: ByteCount) {
   item = @items[id]
   if item.size == 0 { return }
 
-  slot = Slot { start: offset, end: offset + item.size, first: item.first, last: item.last, id }
+  slot = @slot(id)
   for edit slots in @eras[item.first_era..=item.last_era] {
     slots.insert(slots.partition_point(other => other.start <= offset), slot)
   }
 }
 
+pub fn Layout.remove(edit self, id: Id) {
+  start = @slot(id).start
+  @offsets[id] = none
+  item = @items[id]
+  if item.size == 0 { return }
+
+  for edit slots in @eras[item.first_era..=item.last_era] {
+    var at = slots.partition_point(other => other.start < start)
+    while slots[at].id != id { at += 1 }
+    slots.remove(at)
+  }
+}
+
+pub fn Layout.slot(self, id: Id) -> Slot {
+  start = @offsets[id] else panic("the buffer has been placed")
+  item = @items[id]
+  Slot { start, end: start + item.size, first: item.first, last: item.last, id }
+}
+
+// Returns the placed buffers that have bytes and share a step with this one, which may be among
+// them.
+pub fn Layout.alive_with(self, id: Id) -> List<Slot> {
+  item = @items[id]
+  var found = List<Slot>()
+  for era in item.first_era..=item.last_era {
+    for slot in @eras[era] {
+      if slot.first > item.last or slot.last < item.first { continue }
+      is_new = era == item.first_era or era == @items[slot.id].first_era
+      if is_new { found.push(slot) }
+    }
+  }
+
+  found
+}
+
+// The most slots that `lowest_offset` or `alive_with` looks at for this buffer.
+pub fn Layout.slots_to_scan(self, id: Id) -> Int {
+  @eras[@items[id].first_era..=@items[id].last_era].sum(slots => slots.size)
+}
+
 pub fn Layout.plan(self) -> Plan {
-  offsets = @offsets.map(offset => offset else panic("every buffer has been placed"))
-  var size = 0
-  for id, item in @items { size = max(size, offsets[id] + item.size) }
+  var offsets = List<ByteCount>(), size: ByteCount = 0
+  for id in 0..@items.size {
+    slot = @slot(id)
+    offsets.push(slot.start)
+    size = max(size, slot.end)
+  }
+
   Plan { offsets, size }
 }

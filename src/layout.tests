@@ -17,16 +17,34 @@ fn plain_lowest_offset(buffers: [Buffer], offsets: [ByteCount?], id: Id) -> Int 
   offset
 }
 
+// Places the buffers in a random order, and then lifts half of them out and places them again.
 fn expect_plain_offsets(sample: Pipeline, seed: Int) {
+  buffers = sample.buffers
   var layout = Layout(sample), order = sample.ids_by(_ => 0), rng = random.new(seed)
-  rng.shuffle(edit order)
-  for id in order {
-    offset = layout.lowest_offset(id)
-    expect offset == plain_lowest_offset(sample.buffers, layout.offsets, id)
-    layout.place(id, offset)
+  for count in [order.size, order.size / 2] {
+    rng.shuffle(edit order)
+    for id in order[..count] {
+      if layout.offsets[id] is not none { layout.remove(id) }
+    }
+
+    for id in order[..count] {
+      offset = layout.lowest_offset(id)
+      expect offset == plain_lowest_offset(buffers, layout.offsets, id)
+      layout.place(id, offset)
+    }
+
+    expect plan.check(buffers, layout.plan())
   }
 
-  expect plan.check(sample.buffers, layout.plan())
+  for id, buffer in buffers {
+    alive = order.filter(other => {
+      buffers[other].size > 0
+        and buffers[other].first <= buffer.last
+        and buffer.first <= buffers[other].last
+    })
+
+    expect layout.alive_with(id).map(slot => slot.id).sorted() == alive.sorted()
+  }
 }
 
 fn plan_in_list_order(list: Str) -> Plan {

@@ -10,9 +10,12 @@ import ./report
 
 // Gives fixed offsets to buffers with known lifetimes, so that they fit one small region.
 // Each line of FILE is: NAME SIZE ALIGNMENT FIRST LAST [overwrites INPUT...]
-data Options { file: cli.FileOrDash? }
+data Options {
+  file: cli.FileOrDash?,
+  effort: u32 = 10,  // how long to search: 10 takes up to about a second, and 0 skips it
+}
 
-Options is cli.Cli { file as "FILE" }
+Options is cli.Cli { file as "FILE", effort as "--effort N" }
 
 table Exit     | code: u8 {
   invalid_list | 1
@@ -40,7 +43,7 @@ fn print(text: Str) fails Failure {
 
 fn run(options: Options) fails Failure {
   given = read_pipeline(options.file)
-  outcome = planner.find_plan(given)
+  outcome = planner.find_plan(given, options.effort)
   print(report.of_outcome(given.buffers, outcome))
 }
 

@@ -4,6 +4,15 @@ import ./bound { Load }
 import ./greedy
 import ./pipeline { Pipeline }
 import ./plan { Plan }
+import ./search
+
+// A search can get stuck by bad luck, so several run side by side. Their number doesn't depend on
+// the machine's cores, since the plan would then depend on them too.
+const search_count = 4
+
+// A search's work at an effort of 1. A short list has few arrangements to try, so it gets less.
+const work_per_buffer = 200_000
+const max_work = 30_000_000
 
 pub data Attempt { method: Text, plan: Plan }
 
@@ -20,17 +29,30 @@ pub fn Outcome.lower_bound(self) -> Int { @busiest?.bytes else 0 }
 
 pub fn Outcome.is_optimal(self) -> Bool { @chosen.plan.size == @lower_bound() }
 
-pub fn find_plan(pipeline: Pipeline) -> Outcome {
+// The search's work grows in proportion to `effort`, and 0 skips it.
+pub fn find_plan(pipeline: Pipeline, effort: u32) -> Outcome {
   claim plan.is_sound(pipeline.buffers, result.chosen.plan)
   claim result.is_optimal() == (result.chosen.plan.size == bound.lower_bound(pipeline))
 
-  attempts = parallel.map(greedy.Order.all, order => {
+  var attempts = parallel.map(greedy.Order.all, order => {
     Attempt { method: order.title, plan: greedy.place_all(pipeline, order) }
   })
 
+  attempts.append(searches(pipeline, smallest(attempts).plan, effort))
   chosen = smallest(attempts)
   if not plan.check(pipeline.buffers, chosen.plan) { panic("the planner made an unsound plan") }
   Outcome { attempts, chosen, busiest: bound.busiest_step(pipeline) }
+}
+
+fn searches(pipeline: Pipeline, start: Plan, effort: u32) -> List<Attempt> {
+  lower_bound = bound.lower_bound(pipeline)
+  if effort == 0 or start.size == lower_bound { return [] }
+
+  work = Int(effort) * min(pipeline.buffers.size * work_per_buffer, max_work)
+  parallel.filled_by(search_count, seed => Attempt {
+    method: "search {seed + 1}",
+    plan: search.improve(pipeline, start, lower_bound, work, seed),
+  })
 }
 
 // Of equal plans, the one that was tried first wins.

@@ -2,21 +2,31 @@ import ./pipeline { parse }
 import ./samples { Sketch }
 
 test "a later order wins if the first leaves a hole" {
-  outcome = find_plan(parse("a 4 1 0 0\nb 3 1 0 1\nc 3 1 1 2\nd 4 1 2 2"))
+  outcome = find_plan(parse("a 4 1 0 0\nb 3 1 0 1\nc 3 1 1 2\nd 4 1 2 2"), 1)
   expect outcome.attempts[0].plan.size == 10
   expect outcome.chosen.method == "earliest first" and outcome.chosen.plan.size == 7
-  expect outcome.is_optimal()
+  expect outcome.is_optimal() and outcome.attempts.size == greedy.Order.all.size
+}
+
+test "the search improves on the best order, unless it's skipped" {
+  sample = parse("a 5 1 0 2\nb 7 1 3 4\nc 3 1 2 3\nd 7 1 2 3\ne 4 1 4 5\nf 7 1 5 7")
+  skipped = find_plan(sample, 0)
+  expect skipped.chosen.plan.size == 18 and skipped.attempts.size == greedy.Order.all.size
+
+  searched = find_plan(sample, 1)
+  expect searched.chosen.method == "search 1" and searched.chosen.plan.size == 17
+  expect searched.is_optimal()
 }
 
 test "a plan that can't be beaten isn't called optimal if it's above the bound" {
-  outcome = find_plan(parse("a 1 4 0 0\nb 1 4 0 0"))
+  outcome = find_plan(parse("a 1 4 0 0\nb 1 4 0 0"), 1)
   expect outcome.chosen.plan.size == 5 and outcome.lower_bound() == 2
   expect not outcome.is_optimal()
 }
 
 test "nothing beats a plan that's called optimal" (sketches: List<Sketch>) {
   sample = samples.of_sketches(sketches.first_items(4))
-  outcome = find_plan(sample)
+  outcome = find_plan(sample, 0)
   best = samples.smallest_possible(sample.buffers)
   expect outcome.chosen.plan.size >= best
   if outcome.is_optimal() { expect outcome.chosen.plan.size == best }

@@ -1,0 +1,41 @@
+import ./bound
+import ./greedy
+import ./pipeline { parse }
+import ./samples { Sketch }
+
+fn improved(sample: Pipeline, work: Int, seed: Int = 0) -> Plan {
+  improve(sample, greedy.place_all(sample, :largest), bound.lower_bound(sample), work, seed)
+}
+
+test "it closes a hole that the greedy order left, and stops at the bound" {
+  sample = parse("a 4 1 0 0\nb 3 1 0 1\nc 3 1 1 2\nd 4 1 2 2")
+  expect improved(sample, 0).size == 10
+  expect improved(sample, Int.max_value(), seed: each(0..8)).size == 7
+}
+
+test "it stops when the work runs out, if the bound can't be met" {
+  expect improved(parse("a 1 4 0 0\nb 1 4 0 0"), 10_000).size == 5
+}
+
+test "the plan stays sound, and more work never makes it larger" (
+  sketches: List<Sketch>,
+  seed: u8,
+) {
+  sample = samples.of_sketches(sketches)
+  plans = [0, 1_000, 10_000].map(work => improved(sample, work, seed))
+  expect plans.all(found => plan.check(sample.buffers, found))
+  expect plans[0].size >= plans[1].size >= plans[2].size
+}
+
+test "it shrinks a long pipeline, and the same seed gives the same plan" {
+  sample = samples.long_pipeline(each(0..3), 200, 30)
+  found = improved(sample, 300_000)
+  expect plan.check(sample.buffers, found) and found.size < improved(sample, 0).size
+  expect found == improved(sample, 300_000)
+}
+
+test "the largest sizes and steps don't overflow" {
+  far = Int.max_value()
+  sample = parse("a {1 << 59} 1 0 {far}\nb {1 << 57} {(1 << 58) + 1} {far} {far}\nc 1 9 0 {far}")
+  expect plan.check(sample.buffers, improved(sample, 10_000))
+}
