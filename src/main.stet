@@ -1,11 +1,13 @@
-// bufplan [FILE]
+// bufplan [--effort N] [--no-run] [FILE]
 //
-// Reads a list of buffers from the file, or from standard input if there's none.
+// Reads a list of buffers from the file, or from standard input if there's none. It prints a plan
+// for them, and then runs the plan.
 import cli
 import io
 import system
 import ./pipeline { Pipeline }
 import ./planner
+import ./rehearsal
 import ./report
 
 // Gives fixed offsets to buffers with known lifetimes, so that they fit one small region.
@@ -13,6 +15,7 @@ import ./report
 data Options {
   file: cli.FileOrDash?,
   effort: u32 = 10,  // how long to search: 10 takes up to about a second, and 0 skips it
+  no_run: Bool,      // don't run the plan with patterned bytes
 }
 
 Options is cli.Cli { file as "FILE", effort as "--effort N" }
@@ -21,6 +24,7 @@ table Exit     | code: u8 {
   invalid_list | 1
   unreadable   | 2
   output_lost  | 3
+  run_failed   | 4
 }
 
 type Failure { exit: Exit, message: Text }
@@ -45,6 +49,13 @@ fn run(options: Options) fails Failure {
   given = read_pipeline(options.file)
   outcome = planner.find_plan(given, options.effort)
   print(report.of_outcome(given.buffers, outcome))
+  if options.no_run { return }
+
+  intact_bytes = rehearsal.run(given.buffers, outcome.chosen.plan) catch damage {
+    fail Failure { exit: :run_failed, message: report.of_damage(given.buffers, damage) }
+  }
+
+  print(report.of_run(intact_bytes))
 }
 
 fn main() -> u8 {

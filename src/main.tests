@@ -23,6 +23,7 @@ const three_stages_report = """
 
   lower bound: 160 bytes, at step 1
   plan: 160 bytes (largest first), optimal
+  run: passed, 260 bytes written and read back
 
   """
 
@@ -51,6 +52,13 @@ test "a plan above the bound says by how much, and isn't called optimal" with sc
     printed = run_command("--effort 1", input: "a 3 4 0 0\nb 3 4 0 0").stdout
     expect printed.contains("plan: 7 bytes (largest first), 1 byte (16.67%) above the bound\n")
     expect not printed.contains("optimal")
+  })
+}
+
+test "--no-run plans a region that would take too long to run" with scenarios {
+  with_tool(() => {
+    expect run_command("--no-run", input: "a {1 << 59} 1 0 0").stdout
+      .ends_with("plan: {1 << 59} bytes (largest first), optimal\n")
   })
 }
 

@@ -3,9 +3,19 @@ import unicode
 import ./pipeline { Buffer }
 import ./plan { Plan }
 import ./planner { Outcome }
+import ./rehearsal { Damage }
 
 pub fn of_outcome(buffers: [Buffer], outcome: Outcome) -> Text {
   "{offset_table(buffers, outcome.chosen.plan)}\n{attempt_table(outcome)}\n{summary(outcome)}"
+}
+
+pub fn of_run(intact_bytes: Int) -> Text {
+  "run: passed, {bytes(intact_bytes)} written and read back\n"
+}
+
+pub fn of_damage(buffers: [Buffer], damage: Damage) -> Text {
+  name = buffers[damage.id].name
+  "the run failed: {name} had lost its byte at offset {damage.address} by step {damage.step}"
 }
 
 fn offset_table(buffers: [Buffer], plan: Plan) -> Text {
@@ -60,3 +70,6 @@ fn bytes(count: i128) -> Text {
 }
 
 expect percent(1, 4) == "25.00%" and percent(1, 1 << 60) == "0.01%" and percent(3, 2) == "150.00%"
+
+expect of_damage(pipeline.parse("a 8 1 0 3").buffers, Damage { id: 0, step: 3, address: 5 })
+  == "the run failed: a had lost its byte at offset 5 by step 3"

@@ -1,0 +1,64 @@
+import ./greedy
+import ./pipeline { ByteCount, parse }
+import ./samples { Sketch }
+
+fn run_at(list: Str, take offsets: List<ByteCount>) -> Int {
+  run(parse(list).buffers, Plan { offsets, size: 1 << 50 })
+}
+
+test "every byte of a sound plan is read back once" {
+  sample = samples.long_pipeline(each(0..3), 600, 20)
+  found = greedy.place_all(sample, :largest)
+  expect run_range(schedule(sample.buffers, found), 0, found.size, each(100, window_bytes))
+    == sample.buffers.sum(buffer => Int(buffer.size))
+}
+
+test "one shared byte is found, even at a window's edge" {
+  size = each(1, 9, window_bytes, window_bytes + 1, 9 * window_bytes)
+  expect run_at("a {size} 1 0 1\nb 8 1 1 2", [0, size]) == size + 8
+  expect run_at("a {size} 1 0 1\nb 8 1 1 2", [0, size - 1]) fails Damage {
+    id: 0,
+    step: 1,
+    address: size - 1,
+  }
+}
+
+test "an output can overwrite its input exactly, but not at a shift" {
+  list = "a 16 1 0 1\nb 12 1 1 2 overwrites a"
+  expect run_at(list, [0, 0]) == 28
+  expect run_at(list, [0, 4]) fails Damage { id: 0, step: 1, address: 4 }
+}
+
+test "the part of an input that its output doesn't cover is still protected" {
+  list = "a 16 1 0 1\nb 8 1 1 2 overwrites a\nc 8 1 1 2"
+  expect run_at(list, [0, 0, 8]) fails Damage { id: 0, step: 1, address: 8 }
+}
+
+test "a large gap between buffers costs no time or memory" {
+  expect run_at("a 8 1 0 0\nb 8 1 0 0", [0, 1 << 49]) == 16
+}
+
+test "patterns tell buffers apart" {
+  patterns = List.filled_by(5_000, id => pattern_of(id))
+  expect Set.of(patterns).size == patterns.size
+  for at in 0..8 {
+    expect Set.of(patterns[..256].map(word => pattern_byte(word, at))).size == 256
+  }
+}
+
+type Nudge { which: u8, offset: Int where 0 <= it <= 16 }
+
+test "it fails exactly when the proved check does" (sketches: List<Sketch>, nudges: List<Nudge>) {
+  sample =
+    samples.of_sketches(sketches.first_items(256).map(sketch => Sketch { ..sketch, alignment: 1 }))
+  if sample.buffers.is_empty() { return }
+
+  var moved = greedy.place_all(sample, :earliest)
+  moved.size += 32
+  for nudge in nudges.first_items(2) {
+    moved.offsets[Int(nudge.which) % sample.buffers.size] = nudge.offset
+  }
+
+  passes = (run_range(schedule(sample.buffers, moved), 0, moved.size, 11) >= 0) catch _ { false }
+  expect passes == plan.check(sample.buffers, moved)
+}
