@@ -1,5 +1,6 @@
 // These tests run the real main on a simulated machine.
 import server/scenarios { CommandResult, run_command, start_command }
+import ./samples { Sketch }
 
 const three_stages = """
   raw   100 4 0 1
@@ -66,6 +67,35 @@ test "an empty list needs no bytes" with scenarios {
   with_tool(() => {
     expect run_command("", input: "# nothing").stdout
       .contains("lower bound: 0 bytes\nplan: 0 bytes (largest first), optimal\n")
+  })
+}
+
+fn number_in(line: Str, column: Int) -> Int {
+  line.words().get(column)?.to_int() else panic("the column holds a number")
+}
+
+// The claims stop short of the text, so this reads the plan back from what's printed.
+test "the printed plan keeps the rules" (sketches: List<Sketch>) with scenarios {
+  buffers = samples.of_sketches(sketches).buffers
+  with_tool(() => {
+    ran = run_command("--effort 0", input: samples.list_of(sketches))
+    expect ran.exit_code == 0
+    [table, tried, summary] = ran.stdout.split_text("\n\n") else panic("there are three parts")
+
+    offsets = table.lines()[1..].map(line => number_in(line, 1))
+    var size = 0
+    for id, buffer in buffers {
+      expect offsets[id] % buffer.alignment == 0
+      for other in 0..id {
+        expect not samples.clash(buffers, id, offsets[id], other, offsets[other])
+      }
+
+      size = max(size, offsets[id] + buffer.size)
+    }
+
+    expect number_in(summary.lines()[1], 1) == size
+    expect tried.lines()[1..].map(line => number_in(line, line.words().count() - 1)).min() == size
+    expect summary.contains("optimal") == (number_in(summary.lines()[0], 2) == size)
   })
 }
 

@@ -14,6 +14,10 @@ pub data Sketch {
 }
 
 pub fn of_sketches(sketches: [Sketch]) -> Pipeline {
+  pipeline.parse(list_of(sketches)) catch e { panic("{e.problem.message()}") }
+}
+
+pub fn list_of(sketches: [Sketch]) -> Text {
   var list = "", is_output = List<Bool>()
   for id, sketch in sketches {
     last = sketch.first + sketch.extra_steps
@@ -31,7 +35,7 @@ pub fn of_sketches(sketches: [Sketch]) -> Pipeline {
     list.add(if inputs.is_empty() { "\n" } else { " overwrites{inputs}\n" })
   }
 
-  pipeline.parse(list) catch e { panic("{e.problem.message()}") }
+  list
 }
 
 // A pipeline in which a buffer starts at each step, and may often overwrite one that ends there.

@@ -1,0 +1,68 @@
+#!/bin/sh
+# Plans and runs thousands of buffers with the built program, $PROGRAM, and checks what it prints.
+set -eu
+
+# Each list takes a second or two. This leaves room for a slow or busy machine.
+max_seconds=30
+
+# Prints COUNT buffers of up to MAX_SIZE bytes, which live for up to MAX_LIFE steps. One starts at
+# each step, and half may overwrite one that ends there.
+make_list() {
+  awk -v count="$1" -v max_size="$2" -v max_life="$3" '
+    function below(n) { seed = (seed * 48271) % 2147483647; return seed % n }
+    BEGIN {
+      seed = 1
+      for (id = 0; id < count; id++) {
+        last = id + 1 + below(max_life)
+        printf "b%d %d %d %d %d", id, 1 + below(max_size), 2 ^ below(7), id, last
+        if ((id in ending_at) && below(2)) printf " overwrites b%d", ending_at[id]
+        printf "\n"
+        ending_at[last] = id
+      }
+    }'
+}
+
+# Compares the printed offsets with the list, whose buffers are in order of their first steps.
+check_plan() {
+  awk -v max_excess="$1" '
+    function refuse(why) { print why; exit 1 }
+    NR == FNR {
+      count = NR; name[NR] = $1; size[NR] = $2; align[NR] = $3; first[NR] = $4; last[NR] = $5
+      input[NR] = $7
+      next
+    }
+    FNR > 1 && FNR <= count + 1 { offset[FNR - 1] = $2; next }
+    /^lower bound:/ { bound = $3 }
+    /^plan:/ { region = $2 }
+    /^run: passed/ { read_back = $3 }
+    END {
+      for (a = 1; a <= count; a++) {
+        total += size[a]
+        end = offset[a] + size[a]
+        if (offset[a] % align[a] || end > region) refuse(name[a] " is misplaced")
+        for (b = a + 1; b <= count && first[b] <= last[a]; b++) {
+          if (offset[b] >= end || offset[b] + size[b] <= offset[a]) continue
+          if (input[b] != name[a] || offset[b] != offset[a]) refuse(name[a] " overlaps " name[b])
+        }
+      }
+      if (region < bound || region > bound * (1 + max_excess)) refuse(region " against " bound)
+      if (read_back != total) refuse("the run read " read_back " bytes of " total)
+    }' list out
+}
+
+# Takes the arguments of make_list, and then how far above the bound the plan may be.
+try_list() {
+  make_list "$1" "$2" "$3" > list
+  started=$(date +%s)
+  "$PROGRAM" list > out
+  seconds=$(($(date +%s) - started))
+  [ "$seconds" -le "$max_seconds" ] || { echo "$*: took $seconds s"; exit 1; }
+  check_plan "$4"
+}
+
+try_list 5000 10000 5000 0.02  # Thousands are alive at once.
+try_list 5000 100000 200 0.05
+try_list 10000 8000000 20 0.02  # These are the size of whole images, and add up to 40 GB.
+
+# The cores race, but the plan doesn't depend on which wins.
+"$PROGRAM" list | cmp - out
