@@ -19,3 +19,20 @@
 4. A plan is called optimal only when it meets the lower bound.
 5. No plan can be smaller than the lower bound.
 6. The patterned run passes a sound plan, and tells me if one buffer damages another.
+
+## Other rules
+- An alignment is any whole number from 1, and not only a power of two. Offsets count from the start
+  of the region, so the region itself has to meet every alignment.
+- A buffer may have size 0. It gets offset 0, and overlaps nothing.
+- Steps are whole numbers from 0, and may have gaps. Buffers may be listed in any order.
+- A name is one word without `#` or control characters, and no two buffers have the same one.
+- All sizes and alignments together may come to 2^60 bytes, so that no offset overflows.
+- An output may name several inputs, and several outputs may name one input, but a plan pairs each
+  with at most one. Permission to overwrite doesn't oblige the plan to.
+- A buffer that lives for one step can't both overwrite and be overwritten.
+- Where a step's outputs compete for its inputs, the lower bound may assume a larger saving than any
+  pairing gives. It's then lower than it could be, and never too high.
+- The same list and effort always give the same plan. Of equal plans, the one listed first under
+  `tried` is chosen, and of equally busy steps, the earliest is named.
+- The run is sure to notice any overlap in a list of up to 256 buffers. In a longer one, patterns can
+  agree by chance on an overlap of fewer than 8 bytes.
