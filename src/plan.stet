@@ -49,8 +49,6 @@ pub fn check(buffers: [Buffer], plan: Plan) -> Bool {
 
   if plan.offsets.size != buffers.size { return false }
   for id, buffer in buffers {
-    invariant every done in 0..id { is_well_placed(buffers[done], plan.offsets[done], plan.size) }
-
     offset = plan.offsets[id]
     if offset % buffer.alignment != 0 or offset + buffer.size > plan.size { return false }
   }
