@@ -66,3 +66,9 @@ try_list 10000 8000000 20 0.02  # These are the size of whole images, and add up
 
 # The cores race, but the plan doesn't depend on which wins.
 "$PROGRAM" list | cmp - out
+
+# Tuning mustn't change an answer. This is the checksum of what the untuned program printed.
+awk -v count=20000 -v seed=1 -v far_percent=5 -f "$(dirname "$0")/image_pipeline.awk" > list
+"$PROGRAM" list > out
+check_plan 0.0001
+[ "$(cksum < out)" = "4035156058 1034781" ] || { echo "the image pipeline's plan has changed"; exit 1; }
