@@ -12,8 +12,8 @@ pub fn lower_bound(pipeline: Pipeline) -> Int { busiest_step(pipeline)?.bytes el
 // Returns the load of each step at which a buffer starts, in order. The load only falls in between.
 pub fn loads(pipeline: Pipeline) -> List<Load> {
   buffers = pipeline.buffers
-  by_first = pipeline.ids_by(buffer => buffer.first)
-  by_last = pipeline.ids_by(buffer => buffer.last)
+  by_first = pipeline.by_first
+  by_last = pipeline.by_last
 
   var found = List<Load>(), alive_bytes = 0, ended = 0
   for starting in by_first.chunks_by(id => buffers[id].first) {

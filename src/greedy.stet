@@ -24,7 +24,7 @@ pub fn place_all(pipeline: Pipeline, order: Order) -> Plan {
 fn arrange(pipeline: Pipeline, order: Order) -> List<Id> {
   loads = bound.loads(pipeline)
   priorities = pipeline.buffers.map(buffer => priority(buffer, order, loads))
-  var ids = pipeline.ids_by(buffer => buffer.first)
+  var ids = copy pipeline.by_first
   ids.sort_with((a, b) => priorities[a] > priorities[b])
   if order is :bottom_up { skyline.bottom_up(pipeline, ids) } else { ids }
 }

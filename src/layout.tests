@@ -20,7 +20,9 @@ fn plain_lowest_offset(buffers: [Buffer], offsets: [ByteCount?], id: Id) -> Int 
 // Places the buffers in a random order, and then lifts half of them out and places them again.
 fn expect_plain_offsets(sample: Pipeline, seed: Int) {
   buffers = sample.buffers
-  var layout = Layout(sample), order = sample.ids_by(_ => 0), rng = random.new(seed)
+  var layout = Layout(sample)
+  var order = pipeline.ids_by(sample.buffers, _ => 0)
+  var rng = random.new(seed)
   for count in [order.size, order.size / 2] {
     rng.shuffle(edit order)
     for id in order[..count] {

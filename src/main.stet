@@ -51,7 +51,7 @@ fn run(options: Options) fails Failure {
   print(report.of_outcome(given.buffers, outcome))
   if options.no_run { return }
 
-  intact_bytes = rehearsal.run(given.buffers, outcome.chosen.plan) catch damage {
+  intact_bytes = rehearsal.run(given, outcome.chosen.plan) catch damage {
     fail Failure { exit: :run_failed, message: report.of_damage(given.buffers, damage) }
   }
 

@@ -27,12 +27,22 @@ pub data Buffer {
 
 // An input that may be overwritten ends at its output's first step, and no buffer is both such an
 // input and such an output at one step.
-pub type Pipeline { pub readonly buffers: List<Buffer> }
+pub type Pipeline {
+  pub readonly buffers: List<Buffer>,
+  pub readonly by_first: List<Id>,
+  pub readonly by_last: List<Id>,
+}
+
+fn Pipeline.new(take buffers: List<Buffer>) -> Pipeline {
+  by_first = ids_by(buffers, buffer => buffer.first)
+  by_last = ids_by(buffers, buffer => buffer.last)
+  Pipeline { buffers, by_first, by_last }
+}
 
 // Returns the buffers' ids, smallest key first. Ties stay in the order of the list.
-pub fn Pipeline.ids_by(self, key: fn(Buffer) -> Int) -> List<Id> {
-  var ids = List.filled_by(@buffers.size, id => Size(id))
-  ids.sort_by_int(id => key(@buffers[id]))
+pub fn ids_by(buffers: [Buffer], key: fn(Buffer) -> Int) -> List<Id> {
+  var ids = List.filled_by(buffers.size, id => Size(id))
+  ids.sort_by_int(id => key(buffers[id]))
   ids
 }
 
@@ -100,7 +110,7 @@ pub fn parse(list: [u8]) -> Pipeline fails InvalidLine {
     Buffer { ..entry.buffer, overwrites }
   })
 
-  Pipeline { buffers }
+  Pipeline(buffers)
 }
 
 // Returns none if the line is blank or only has a comment.

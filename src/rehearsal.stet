@@ -4,63 +4,75 @@
 // What happens at one address doesn't depend on any other. So the whole pipeline is run on one
 // small window of the region at a time, which stays in the processor's cache however large the
 // region is.
+import masks
 import parallel
-import ./pipeline { Buffer, Id, Step }
+import ./pipeline { Buffer, ByteCount, Id, Pipeline, Step }
 import ./plan { Plan }
 
 const window_bytes = 32 * 1024
 const parts_per_split = 8
 
+// A block is as many words as are tested at once, a row at a time.
+const row_words = 16
+const block_rows = 8
+const block_bytes = block_rows * row_words * 8
+
 // A buffer didn't hold its pattern at this address when it was read.
 pub data Damage { id: Id, step: Step, address: Int }
 
-// What happens in a step, in order. A step reads an input while its other outputs already exist.
-type Phase = create | work_in_place | finish
+type LostByte { id: Id, address: Int }
 
-type Access { step: Step, phase: Phase, is_write: Bool, id: Id, start: Int, end: Int }
+// A buffer is only written at its first step, and only read at its last.
+type Access { is_write: Bool, id: Id, start: ByteCount, end: ByteCount }
 
 // Returns how many bytes were read back intact.
-pub fn run(buffers: [Buffer], plan: Plan) -> Int fails Damage {
-  run_range(schedule(buffers, plan), 0, plan.size, window_bytes)
+pub fn run(pipeline: Pipeline, plan: Plan, window: Size = window_bytes) -> Int fails Damage {
+  run_range(schedule(pipeline, plan), 0, plan.size, window) catch lost {
+    fail Damage { id: lost.id, step: pipeline.buffers[lost.id].last, address: lost.address }
+  }
 }
 
-fn schedule(buffers: [Buffer], plan: Plan) -> List<Access> {
+// Each step creates its outputs, then works in place, and then reads what ends there. So it reads
+// an input while its other outputs already exist.
+fn schedule(pipeline: Pipeline, plan: Plan) -> List<Access> {
+  buffers = pipeline.buffers
   var accesses = List<Access>(), overwritten_bytes = List.filled(buffers.size, 0)
-  for id, buffer in buffers {
-    start = plan.offsets[id]
-    write = Access {
-      step: buffer.first,
-      phase: :create,
-      is_write: true,
-      id,
-      start,
-      end: start + buffer.size,
+  accesses.reserve(2 * buffers.size + buffers.count(buffer => not buffer.overwrites.is_empty()))
+
+  var started = 0, in_place = List<Access>()
+  for ending in pipeline.by_last {
+    while started < buffers.size {
+      id = pipeline.by_first[started]
+      if buffers[id].first > buffers[ending].last { break }
+
+      start = plan.offsets[id]
+      write = Access { is_write: true, id, start, end: start + buffers[id].size }
+      if plan.input_under(buffers, id) is some(input) {
+        // The bytes that the two share are read just before they're written.
+        shared = min(buffers[id].size, buffers[input].size)
+        overwritten_bytes[input] = shared
+        in_place.extend([Access { is_write: false, id: input, start, end: start + shared }, write])
+      } else {
+        accesses.push(write)
+      }
+
+      started += 1
     }
 
-    input = plan.input_under(buffers, id) else {
-      accesses.push(write)
-      continue
-    }
+    // An input ends at the step that overwrites it, so these all belong to the latest step.
+    accesses.extend(in_place)
+    in_place.clear()
 
-    // The bytes that the two share are read just before they're written.
-    shared = min(buffer.size, buffers[input].size)
-    overwritten_bytes[input] = shared
-    in_place = Access { ..write, phase: :work_in_place }
-    accesses.push(Access { ..in_place, is_write: false, id: input, end: start + shared })
-    accesses.push(in_place)
+    start = plan.offsets[ending] + overwritten_bytes[ending]
+    end = plan.offsets[ending] + buffers[ending].size
+    accesses.push(Access { is_write: false, id: ending, start, end })
   }
 
-  for id, buffer in buffers {
-    start = plan.offsets[id] + overwritten_bytes[id]
-    end = plan.offsets[id] + buffer.size
-    accesses.push(Access { step: buffer.last, phase: :finish, is_write: false, id, start, end })
-  }
-
-  accesses.sorted_by(access => (access.step, Int(access.phase)))
+  accesses
 }
 
 // Splits the addresses until they fit in a window, and skips those that nothing uses.
-fn run_range(accesses: [Access], start: Int, end: Int, window: Int) -> Int fails Damage {
+fn run_range(accesses: [Access], start: Int, end: Int, window: Int) -> Int fails LostByte {
   inside = accesses.filter(access => max(access.start, start) < min(access.end, end))
   if inside.is_empty() { return 0 }
   if end - start <= window { return run_window(inside, start, end) }
@@ -74,19 +86,36 @@ fn run_range(accesses: [Access], start: Int, end: Int, window: Int) -> Int fails
     .sum()
 }
 
-fn run_window(accesses: [Access], start: Int, end: Int) -> Int fails Damage {
+fn run_window(accesses: [Access], start: Int, end: Int) -> Int fails LostByte {
   var memory = List.filled(end - start, u8(0)), intact_bytes = 0
-  for access in accesses {
-    from = max(access.start, start)
-    edit bytes = memory[from - start..min(access.end, end) - start]
-    pattern = pattern_of(access.id).rotate_right(from % 8 * 8)
+
+  // The bytes at the window's start that the next write has already filled.
+  var written_ahead = 0
+  for turn, access in accesses {
+    from = max(access.start, start) - start
+    to = min(access.end, end) - start
+    pattern = pattern_from(access.id, start + from)
     if access.is_write {
-      fill(edit bytes, pattern)
-    } else if first_difference(bytes, pattern) is some(at) {
-      fail Damage { id: access.id, step: access.step, address: from + at }
-    } else {
-      intact_bytes += bytes.size
+      fill(edit memory[from + written_ahead..to], pattern)
+      written_ahead = 0
+      continue
     }
+
+    // Most reads are followed by a write of the same bytes, and a core can do both at once.
+    if from == 0
+        and accesses.get(turn + 1) is some(next)
+        and next.is_write
+        and next.start <= start {
+      edit shared = memory[..min(to, next.end - start)]
+      written_ahead = replace_intact_blocks(edit shared, pattern, pattern_from(next.id, start))
+    }
+
+    unread = from + written_ahead
+    if first_difference(memory[unread..to], pattern) is some(at) {
+      fail LostByte { id: access.id, address: start + unread + at }
+    }
+
+    intact_bytes += to - from
   }
 
   intact_bytes
@@ -99,7 +128,34 @@ fn pattern_of(id: Id) -> u64 {
   (u64(id % 256) * 0x0101_0101_0101_0101) ^ (group <<% 8)
 }
 
+fn pattern_from(id: Id, address: Int) -> u64 { pattern_of(id).rotate_right(address % 8 * 8) }
+
 fn pattern_byte(pattern: u64, at: Size) -> u8 { u8.wrap(pattern >> (at % 8 * 8)) }
+
+// Reads whole blocks and writes over them, until one doesn't hold `expected`. Returns how many
+// bytes that was.
+simd fn replace_intact_blocks(edit bytes: [u8], expected: u64, pattern: u64) -> Size {
+  var done: Size = 0
+  while done + block_bytes <= bytes.size {
+    edit block = bytes[done..done + block_bytes]
+    var different_bits = [u64(0); row_words]
+    for row in 0..block_rows {
+      for k in 0..row_words {
+        different_bits[k] |= block.load_le64((row * row_words + k) * 8) ^ expected
+      }
+    }
+
+    if masks.bitmask_x16(k => different_bits[k] != 0) != 0 { break }
+
+    for row in 0..block_rows {
+      for k in 0..row_words { block.store_le64((row * row_words + k) * 8, pattern) }
+    }
+
+    done += block_bytes
+  }
+
+  done
+}
 
 simd fn fill(edit bytes: [u8], pattern: u64) {
   words = bytes.size / 8

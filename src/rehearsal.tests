@@ -1,15 +1,16 @@
 import ./greedy
 import ./pipeline { ByteCount, parse }
+import ./plain_rehearsal
 import ./samples { Sketch }
 
 fn run_at(list: Str, take offsets: List<ByteCount>) -> Int {
-  run(parse(list).buffers, Plan { offsets, size: 1 << 50 })
+  run(parse(list), Plan { offsets, size: 1 << 50 })
 }
 
 test "every byte of a sound plan is read back once" {
   sample = samples.long_pipeline(each(0..3), 600, 20)
   found = greedy.place_all(sample, :largest)
-  expect run_range(schedule(sample.buffers, found), 0, found.size, each(100, window_bytes))
+  expect run(sample, found, each(100, window_bytes))
     == sample.buffers.sum(buffer => Int(buffer.size))
 }
 
@@ -59,6 +60,37 @@ test "it fails exactly when the proved check does" (sketches: List<Sketch>, nudg
     moved.offsets[Int(nudge.which) % sample.buffers.size] = nudge.offset
   }
 
-  passes = (run_range(schedule(sample.buffers, moved), 0, moved.size, 11) >= 0) catch _ { false }
+  passes = (run(sample, moved, 11) >= 0) catch _ { false }
   expect passes == plan.check(sample.buffers, moved)
+}
+
+test "damage is found in bytes that are read and overwritten at once" {
+  size = 3 * block_bytes + 5
+  address = each(0, 7, block_bytes - 1, block_bytes, 3 * block_bytes - 1, size - 1)
+  list = "a {size} 1 0 2\nspeck 1 1 1 1\nb {size} 1 2 3 overwrites a"
+  expect run_at(list, [0, size, 0]) == 2 * size + 1
+  expect run_at(list, [0, address, 0]) fails Damage { id: 0, step: 2, address }
+}
+
+// Returns the sample with every size and offset `scale` times as large.
+fn scaled(sketches: [Sketch], nudges: [Nudge], scale: Int) -> (Pipeline, Plan) {
+  var found = greedy.place_all(samples.of_sketches(sketches), :earliest)
+  for nudge in nudges {
+    if found.offsets.is_empty() { break }
+    found.offsets[Int(nudge.which) % sketches.size] = nudge.offset
+  }
+
+  offsets = found.offsets.map(offset => ByteCount(offset * scale))
+  (samples.of_sketches(sketches, scale), Plan { offsets, size: (found.size + 32) * scale })
+}
+
+test "it agrees with the plain version" (sketches: List<Sketch>, nudges: List<Nudge>, window: u16) {
+  (sample, moved) = scaled(sketches.first_items(12), nudges.first_items(1), each(1, 301))
+  window_size = 50 + Int(window)
+  found = ("{run(sample, moved, window_size)}") catch damage { "{damage}" }
+  expected = ("{plain_rehearsal.run(sample.buffers, moved, window_size)}") catch damage {
+    "{damage}"
+  }
+
+  expect found == expected
 }

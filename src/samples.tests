@@ -13,15 +13,15 @@ pub data Sketch {
   overwrite_mask: u8,  // Bit n says whether it may overwrite the nth input that it could.
 }
 
-pub fn of_sketches(sketches: [Sketch]) -> Pipeline {
-  pipeline.parse(list_of(sketches)) catch e { panic("{e.problem.message()}") }
+pub fn of_sketches(sketches: [Sketch], scale: Int = 1) -> Pipeline {
+  pipeline.parse(list_of(sketches, scale)) catch e { panic("{e.problem.message()}") }
 }
 
-pub fn list_of(sketches: [Sketch]) -> Text {
+pub fn list_of(sketches: [Sketch], scale: Int = 1) -> Text {
   var list = "", is_output = List<Bool>()
   for id, sketch in sketches {
     last = sketch.first + sketch.extra_steps
-    list.add("b{id} {sketch.size} {sketch.alignment} {sketch.first} {last}")
+    list.add("b{id} {sketch.size * scale} {sketch.alignment} {sketch.first} {last}")
 
     var inputs = "", mask = sketch.overwrite_mask
     for input_id, input in sketches[..id] {

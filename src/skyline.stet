@@ -20,7 +20,7 @@ const laid = Int.max_value()
 // Of the buffers that fit on a ledge, it takes the one that comes first in `preferred`.
 pub fn bottom_up(pipeline: Pipeline, preferred: [Id]) -> List<Id> {
   buffers = pipeline.buffers
-  by_first = pipeline.ids_by(buffer => buffer.first)
+  by_first = pipeline.by_first
   firsts = by_first.map(id => buffers[id].first)
   var ranks = List.filled(buffers.size, Size(0))
   for rank, id in preferred { ranks[id] = rank }

@@ -13,5 +13,6 @@ test "the lower of two ledges is built on first" {
 
 test "every buffer comes exactly once" (sketches: List<Sketch>) {
   sample = samples.of_sketches(sketches)
-  expect bottom_up(sample, sample.ids_by(buffer => -buffer.size)).sorted() == sample.ids_by(_ => 0)
+  expect bottom_up(sample, pipeline.ids_by(sample.buffers, buffer => -buffer.size)).sorted()
+    == pipeline.ids_by(sample.buffers, _ => 0)
 }
