@@ -25,18 +25,34 @@ pub data Buffer {
   overwrites: List<Id> = [],  // The inputs that it may overwrite.
 } where first <= last
 
+// A life, with time counted in buffers: `from` of them start before it, and `to` before it's over.
+// So two buffers share a step exactly when their spans overlap.
+pub data Span { from: Size, to: Size }
+
 // An input that may be overwritten ends at its output's first step, and no buffer is both such an
 // input and such an output at one step.
 pub type Pipeline {
   pub readonly buffers: List<Buffer>,
   pub readonly by_first: List<Id>,
   pub readonly by_last: List<Id>,
+  pub readonly spans: List<Span>,
 }
 
 fn Pipeline.new(take buffers: List<Buffer>) -> Pipeline {
   by_first = ids_by(buffers, buffer => buffer.first)
   by_last = ids_by(buffers, buffer => buffer.last)
-  Pipeline { buffers, by_first, by_last }
+  var spans = List.filled(buffers.size, Span { from: 0, to: 0 }), from: Size = 0, to: Size = 0
+  for position, id in by_first {
+    if buffers[by_first[from]].first < buffers[id].first { from = position }
+    spans[id].from = from
+  }
+
+  for id in by_last {
+    while to < buffers.size and buffers[by_first[to]].first <= buffers[id].last { to += 1 }
+    spans[id].to = to
+  }
+
+  Pipeline { buffers, by_first, by_last, spans }
 }
 
 // Returns the buffers' ids, smallest key first. Ties stay in the order of the list.

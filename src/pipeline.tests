@@ -68,3 +68,8 @@ test "damaged input is read or refused, and never panics" (position: u16, new_by
   if new_byte is some(byte) { list[at] = byte } else { list.truncate(at) }
   _ = problem_in(list)
 }
+
+test "spans count time in buffers" {
+  spans = parse("a 1 1 7 7\nb 1 1 0 6\nc 1 1 7 99\nd 1 1 3 7\ne 1 1 8 8").spans
+  expect spans.map(span => (span.from, span.to)) == [(2, 4), (0, 2), (2, 5), (1, 4), (4, 5)]
+}

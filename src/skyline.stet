@@ -1,107 +1,94 @@
-// Orders buffers from the bottom of the region up, as a mason would lay stones: each one goes on
-// the lowest ledge of the skyline so far. That leaves fewer holes than any order that's fixed up
-// front.
+// Orders buffers from the bottom of the region up, as a mason would lay stones: each one goes on a
+// ledge of the skyline so far that's lower than both its sides. That leaves fewer holes than any
+// order that's fixed up front.
+//
+// Nothing can change such a ledge before it's built on. So it makes no difference to the plan which
+// of them goes first, and the mason takes the leftmost.
 //
 // This only proposes an order, so it can ignore alignment and overwriting.
 import ./pipeline { Id, Pipeline }
 
-// Time is counted in buffers here: a step's position is how many buffers started before it.
+// Time is counted in buffers here, as in a span.
 type Ledge { height: Int, start: Size, end: Size }
-Ledge is Ordered
 
-// A ledge that's in the heap but not in the lists has since been merged into a wider one.
-type Skyline { starting_at: List<Ledge?>, ending_at: List<Ledge?>, by_height: Heap<Ledge> }
+// The ledges on each side of the mason, nearest last. Those on the left step down towards him.
+type Skyline { left: List<Ledge> = [], right: List<Ledge> = [] }
 
-// A buffer that hasn't been laid yet. One that has keeps its position, and never fits again.
-type Stone { rank: Size, end: Int }
-
+// The rank of a buffer that has been laid.
 const laid = Int.max_value()
 
 // Of the buffers that fit on a ledge, it takes the one that comes first in `preferred`.
 pub fn bottom_up(pipeline: Pipeline, preferred: [Id]) -> List<Id> {
-  buffers = pipeline.buffers
-  by_first = pipeline.by_first
-  firsts = by_first.map(id => buffers[id].first)
-  var ranks = List.filled(buffers.size, Size(0))
-  for rank, id in preferred { ranks[id] = rank }
-  var stones = by_first.map(id => Stone {
-    rank: ranks[id],
-    end: firsts.partition_point(first => first <= buffers[id].last),
-  })
+  var positions = List.filled(preferred.size, Size(0)), ranks = List.filled(preferred.size, 0)
+  for position, id in pipeline.by_first { positions[id] = position }
+  for rank, id in preferred { ranks[positions[id]] = rank }
+  ends = pipeline.by_first.map(id => Int(pipeline.spans[id].to))
 
-  var skyline = Skyline(buffers.size), order = List<Id>()
-  while order.size < buffers.size {
-    ledge = skyline.take_lowest()
-    at = best_fit(stones, ledge) else {
-      skyline.add(Ledge { ..ledge, height: skyline.lower_side(ledge) })
+  var skyline = Skyline {}, order = List<Id>()
+  skyline.add(Ledge { height: 0, start: 0, end: preferred.size })
+  while order.size < preferred.size {
+    ledge = skyline.take_hollow()
+    rank = best_fit(ranks[ledge.start..ledge.end], ends[ledge.start..ledge.end], ledge.end)
+    if rank == laid {
+      skyline.add(Ledge { ..ledge, height: skyline.lower_side() })
       continue
     }
 
-    id = by_first[at]
-    start = firsts.partition_point(first => first < buffers[id].first)
-    end = replace(edit stones[at].end, laid)
-    skyline.add(Ledge { ..ledge, end: start })
-    skyline.add(Ledge { ..ledge, start: end })
-    skyline.add(Ledge { height: ledge.height + buffers[id].size, start, end })
+    id = preferred[rank]
+    span = pipeline.spans[id]
+    ranks[positions[id]] = laid
+    top = ledge.height + pipeline.buffers[id].size
+    skyline.add(Ledge { ..ledge, start: span.to })
+    skyline.add(Ledge { height: top, start: span.from, end: span.to })
+    skyline.add(Ledge { ..ledge, end: span.from })
     order.push(id)
   }
 
   order
 }
 
-fn best_fit(stones: [Stone], ledge: Ledge) -> Size? {
-  var best: Size? = none, best_rank = stones.size
-  for at in ledge.start..ledge.end {
-    if stones[at].rank < best_rank and stones[at].end <= ledge.end {
-      best = at
-      best_rank = stones[at].rank
-    }
+// Returns the best rank among the buffers that end by `limit`.
+simd fn best_fit(ranks: [Int], ends: [Int], limit: Int) -> Int {
+  require ranks.size == ends.size
+
+  var best = laid
+  for at, rank in ranks {
+    best = min(best, if ends[at] <= limit { rank } else { laid })
   }
 
   best
 }
 
-fn Skyline.new(width: Size) -> Skyline {
-  no_ledges: List<Ledge?> = List.filled(width + 1, none)
-  var skyline = Skyline { starting_at: no_ledges, ending_at: no_ledges, by_height: Heap() }
-  skyline.add(Ledge { height: 0, start: 0, end: width })
-  skyline
-}
-
-// Fills a gap in the skyline, and merges the ledge with any neighbor of the same height.
-fn Skyline.add(edit self, take ledge: Ledge) {
+// Puts a ledge just to the right of the mason, and merges it with the next if they're level.
+fn Skyline.add(edit self, ledge: Ledge) {
   if ledge.start == ledge.end { return }
-  if @ending_at[ledge.start] is some(left) and left.height == ledge.height {
-    @remove(left)
-    ledge.start = left.start
+  if edit @right.last() is some(next) and next.height == ledge.height {
+    next.start = ledge.start
+  } else {
+    @right.push(ledge)
   }
-
-  if @starting_at[ledge.end] is some(right) and right.height == ledge.height {
-    @remove(right)
-    ledge.end = right.end
-  }
-
-  @starting_at[ledge.start] = ledge
-  @ending_at[ledge.end] = ledge
-  @by_height.push(ledge, (a, b) => a < b)
 }
 
-fn Skyline.remove(edit self, ledge: Ledge) {
-  @starting_at[ledge.start] = none
-  @ending_at[ledge.end] = none
-}
+// Removes the leftmost ledge that's lower than both its sides, and leaves the mason in its place.
+fn Skyline.take_hollow(edit self) -> Ledge {
+  // What was added last may have made a hollow of a ledge that he has passed.
+  while @left.last() is some(passed) and passed.height <= @right[@right.size - 1].height {
+    @add(passed)
+    @left.pop()
+  }
 
-fn Skyline.take_lowest(edit self) -> Ledge {
   loop {
-    ledge = @by_height.pop((a, b) => a < b) else panic("every gap in the skyline is filled again")
-    if @starting_at[ledge.start] == ledge {
-      @remove(ledge)
-      return ledge
-    }
+    ledge = @right.pop() else panic("every gap in the skyline is filled again")
+    next = @right.last() else return ledge
+    if next.height > ledge.height { return ledge }
+    @left.push(ledge)
   }
 }
 
-fn Skyline.lower_side(self, ledge: Ledge) -> Int {
-  sides = [@ending_at[ledge.start], @starting_at[ledge.end]].filter_map(side => side?.height)
-  sides.min() else panic("any buffer fits on a ledge that has no sides")
+fn Skyline.lower_side(self) -> Int {
+  match (@left.last()?.height, @right.last()?.height) {
+    (some(left), some(right)) => min(left, right)
+    (some(side), none) | (none, some(side)) => side
+    (none, none) => panic("any buffer fits on a ledge that has no sides")
+  }
 }

@@ -1,4 +1,6 @@
+import random
 import ./pipeline { parse }
+import ./plain_skyline
 import ./samples { Sketch }
 
 test "the floor is filled before anything is stacked" {
@@ -15,4 +17,25 @@ test "every buffer comes exactly once" (sketches: List<Sketch>) {
   sample = samples.of_sketches(sketches)
   expect bottom_up(sample, pipeline.ids_by(sample.buffers, buffer => -buffer.size)).sorted()
     == pipeline.ids_by(sample.buffers, _ => 0)
+}
+
+// A buffer's offset only depends on those that were placed before it and share a step with it.
+fn expect_plain_order(sample: Pipeline, seed: Int) {
+  var preferred = copy sample.by_first, rng = random.new(seed)
+  rng.shuffle(edit preferred)
+  found = bottom_up(sample, preferred)
+  expected = plain_skyline.bottom_up(sample, preferred)
+  for buffer in sample.buffers {
+    alive = sample.buffers.map(other => other.first <= buffer.first <= other.last)
+    expect found.filter(id => alive[id]) == expected.filter(id => alive[id])
+  }
+}
+
+test "buffers that share a step come in the plain order" (sketches: List<Sketch>, seed: u8) {
+  expect_plain_order(samples.of_sketches(sketches), seed)
+}
+
+test "they do in a long pipeline too" {
+  seed = each(0..4)
+  expect_plain_order(samples.long_pipeline(seed, 200, each(1, 3, 40)), seed)
 }
