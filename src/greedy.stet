@@ -1,8 +1,10 @@
 // Greedy plans: each takes the buffers in some order, and puts every one as low as it fits.
+import ./board { Board }
 import ./bound { Load }
 import ./layout { Layout }
 import ./pipeline { Buffer, Id, Pipeline }
 import ./plan { Plan }
+import ./seating { Seating }
 import ./skyline
 
 pub table Order | title: Str {
@@ -14,10 +16,27 @@ pub table Order | title: Str {
   bottom_up     | "bottom up"
 }
 
-pub fn place_all(pipeline: Pipeline, order: Order) -> Plan {
+// The plan is the same with or without the pipeline's seating, which only makes it faster.
+pub fn place_all(pipeline: Pipeline, order: Order, seated: read Seating? = none) -> Plan {
+  ids = arrange(pipeline, order)
+  if seated is some(rows) and place_in_rows(rows, ids) is some(found) { return found }
+
   var layout = Layout(pipeline)
-  for id in arrange(pipeline, order) { layout.place(id, layout.lowest_offset(id)) }
+  for id in ids { layout.place(id, layout.lowest_offset(id)) }
   layout.plan()
+}
+
+// Returns none if the plan grows too large for a row's lanes.
+simd fn place_in_rows(seated: Seating, ids: [Id]) -> Plan? {
+  var board = Board(seated)
+  for id in ids {
+    seat = seated.seats[id] else continue
+    guest = seated.guests[seat]
+    offset = try board.lowest_offset(seated, guest, seating.max_lane)
+    board.place(seat, offset, offset + guest.size)
+  }
+
+  board.plan(seated)
 }
 
 // Remaining ties go to the earlier buffer.

@@ -28,3 +28,21 @@ test "the largest sizes and steps don't overflow" {
   sample = parse("a {1 << 59} 1 0 {far}\nb {1 << 57} {(1 << 58) + 1} {far} {far}")
   expect plan.check(sample.buffers, place_all(sample, each(Order.all)))
 }
+
+fn expect_same_in_rows(sample: Pipeline, order: Order) {
+  expect place_all(sample, order, seating.of(sample)) == place_all(sample, order)
+}
+
+test "rows give the same plan as sorted lists" (sketches: List<Sketch>, order: Order) {
+  // At the larger scale, some plans outgrow the lanes.
+  expect_same_in_rows(samples.of_sketches(sketches, each(1, 1 << 28)), order)
+}
+
+test "they do in a long pipeline too" {
+  expect_same_in_rows(samples.long_pipeline(each(0..2), 300, each(3, 100)), each(Order.all))
+}
+
+test "they do at the very top of the lanes" {
+  size = Int(seating.max_lane) - each(0..4)
+  expect_same_in_rows(parse("a {size} 1 0 0\nb 2 {each(1, 3, 1 << 58)} 0 0"), each(Order.all))
+}

@@ -5,6 +5,7 @@ import ./greedy
 import ./pipeline { Pipeline }
 import ./plan { Plan }
 import ./search
+import ./seating
 
 // A search can get stuck by bad luck, so several run side by side. Their number doesn't depend on
 // the machine's cores, since the plan would then depend on them too.
@@ -34,8 +35,9 @@ pub fn find_plan(pipeline: Pipeline, effort: u32) -> Outcome {
   claim plan.is_sound(pipeline.buffers, result.chosen.plan)
   claim result.is_optimal() == (result.chosen.plan.size == bound.lower_bound(pipeline))
 
+  seated = seating.of(pipeline)
   var attempts = parallel.map(greedy.Order.all, order => {
-    Attempt { method: order.title, plan: greedy.place_all(pipeline, order) }
+    Attempt { method: order.title, plan: greedy.place_all(pipeline, order, seated) }
   })
 
   attempts.append(searches(pipeline, smallest(attempts).plan, effort))
