@@ -53,13 +53,13 @@ pub fn Layout.new(pipeline: Pipeline) -> Layout {
 }
 
 // Returns the first step of each era.
-fn era_starts(pipeline: Pipeline) -> List<Step> {
-  firsts = pipeline.buffers.map(buffer => buffer.first).sorted()
-  lasts = pipeline.buffers.map(buffer => buffer.last).sorted()
+pub fn era_starts(pipeline: Pipeline) -> List<Step> {
+  buffers = pipeline.buffers
   var starts = List<Step>(), next_era_at = 0
-  for started, step in firsts {
-    if started < next_era_at or (started > 0 and firsts[started - 1] == step) { continue }
-    inherited = started - lasts.partition_point(last => last < step)
+  for started, id in pipeline.by_first {
+    if started < next_era_at or pipeline.spans[id].from < started { continue }
+    step = buffers[id].first
+    inherited = started - pipeline.by_last.partition_point(other => buffers[other].last < step)
     starts.push(step)
     next_era_at = started + max(inherited, min_starts_per_era)
   }

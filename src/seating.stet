@@ -37,6 +37,7 @@ pub type Guest {
   pub readonly alignment: Alignment = 1,
   pub readonly from: u32 = 0,
   pub readonly to: u32 = 0,
+  pub readonly neighbor_count: u32 = 0,
   groups: Range = Range {},
   partners: Range = Range {},
 }
@@ -171,6 +172,7 @@ simd fn Seating.find_groups(edit self, pipeline: Pipeline, take tiers: List<Rang
       }
     }
 
+    @guests[seat].neighbor_count = u32(@groups[start..].sum(group => group.neighbors.count_ones()))
     @guests[seat].groups = Range { start, end: @groups.size }
   }
 }
