@@ -1,5 +1,6 @@
 // A plan that's being built for seated buffers. It finds the same offsets as a Layout, but keeps
 // nothing in order, so placing or lifting a buffer is only a store.
+import masks
 import ./pipeline { Alignment, ByteCount }
 import ./plan { Plan }
 import ./seating { Group, Guest, Lanes, Seat, Seating, has_lane, row_size }
@@ -14,6 +15,16 @@ pub fn Board.new(seating: Seating) -> Board {
   Board { rows: List.filled(seating.row_count(), empty) }
 }
 
+pub fn Board.of_plan(seating: Seating, plan: Plan) -> Board {
+  var board = Board(seating)
+  for id, offset in plan.offsets {
+    seat = seating.seats[id] else continue
+    board.place(seat, u32(offset), u32(offset + seating.guests[seat].size))
+  }
+
+  board
+}
+
 pub inline fn Board.start(self, seat: Seat) -> u32 {
   @rows[seat / row_size].starts[seat % row_size]
 }
@@ -24,6 +35,10 @@ pub inline fn Board.place(edit self, seat: Seat, start: u32, end: u32) {
   edit row = @rows[seat / row_size]
   row.starts[seat % row_size] = start
   row.ends[seat % row_size] = end
+}
+
+pub inline fn Board.remove(edit self, seat: Seat) {
+  @rows[seat / row_size].ends[seat % row_size] = 0
 }
 
 // Returns the lowest aligned offset at which the buffer fits among those that are placed, or none
@@ -83,6 +98,16 @@ pub simd fn Board.size(self) -> u32 {
   }
 
   size
+}
+
+pub simd fn Board.seats_ending_at(self, end: u32) -> List<Seat> {
+  var seats = List<Seat>()
+  for at, row in @rows {
+    lanes = masks.bitmask_x16(lane => row.ends[lane] == end)
+    seating.each_seat(u32(at), lanes, seat => seats.push(seat))
+  }
+
+  seats
 }
 
 pub fn Board.plan(self, seating: Seating) -> Plan {

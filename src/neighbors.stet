@@ -6,7 +6,7 @@ import ./board { Board }
 import ./layout
 import ./pipeline { Pipeline }
 import ./ranking { Ranking }
-import ./seating { Group, Guest, Lanes, Seat, Seating, has_lane, max_lane, row_size }
+import ./seating { Group, Guest, Lanes, Seat, Seating, each_seat, has_lane, max_lane, row_size }
 
 // Ranking this many buffers too many costs less than another look at all the neighbors.
 const spare_candidates = 8
@@ -94,7 +94,7 @@ pub simd fn Picker.neighbor_at(edit self, board: Board, guest: Guest, index: Int
   }
 
   for group in groups {
-    each_seat(group, @met_in(group, era, first_era), seat => {
+    each_seat(group.row, @met_in(group, era, first_era), seat => {
       @ranking.add(seat, board.start(seat), @placed_at[seat])
     })
   }
@@ -117,7 +117,7 @@ inline fn Picker.meeting_era(self, seat: Seat, first_era: u32) -> Int {
 pub simd fn Picker.all(edit self, board: Board, guest: Guest, edit chosen: List<Seat>) {
   first_era = @eras.first(guest)
   for group in @seating.groups_of(guest) {
-    each_seat(group, group.neighbors, seat => {
+    each_seat(group.row, group.neighbors, seat => {
       major = (@meeting_era(seat, first_era) << 32) | board.start(seat)
       @ranking.add(seat, major, @placed_at[seat])
     })
@@ -164,7 +164,7 @@ pub simd fn Picker.nearest(
 
   for at, group in groups {
     near = masks.bitmask_x16(lane => @keys[at][lane] <= cut.limit)
-    each_seat(group, near, seat => {
+    each_seat(group.row, near, seat => {
       start = board.start(seat)
       by_distance = (Int(distance(start, level)) - (1 << 31)) * (1 << 32)
       major = by_distance + 2 * @meeting_era(seat, first_era) + Int(start > level)
@@ -205,12 +205,4 @@ inline fn narrow(keys: [Lanes], total: Int, wanted: Int) -> Cut {
   }
 
   cut
-}
-
-inline fn each_seat(group: Group, lanes: u16, visit: fn(Seat)) {
-  var rest = u64(lanes)
-  while rest != 0 {
-    visit(group.row * row_size + u32(masks.first_set_bit(rest)))
-    rest = masks.clear_first_set_bit(rest)
-  }
 }

@@ -2,10 +2,12 @@
 import parallel
 import ./bound { Load }
 import ./greedy
+import ./neighbors { Eras }
 import ./pipeline { Pipeline }
 import ./plan { Plan }
+import ./row_search
 import ./search
-import ./seating
+import ./seating { Seating }
 
 // A search can get stuck by bad luck, so several run side by side. Their number doesn't depend on
 // the machine's cores, since the plan would then depend on them too.
@@ -40,20 +42,31 @@ pub fn find_plan(pipeline: Pipeline, effort: u32) -> Outcome {
     Attempt { method: order.title, plan: greedy.place_all(pipeline, order, seated) }
   })
 
-  attempts.append(searches(pipeline, smallest(attempts).plan, effort))
+  attempts.append(searches(pipeline, seated, smallest(attempts).plan, effort))
   chosen = smallest(attempts)
   if not plan.check(pipeline.buffers, chosen.plan) { panic("the planner made an unsound plan") }
   Outcome { attempts, chosen, busiest: bound.busiest_step(pipeline) }
 }
 
-fn searches(pipeline: Pipeline, start: Plan, effort: u32) -> List<Attempt> {
+fn searches(pipeline: Pipeline, seated: read Seating?, start: Plan, effort: u32) -> List<Attempt> {
   lower_bound = bound.lower_bound(pipeline)
   if effort == 0 or start.size == lower_bound { return [] }
 
   work = Int(effort) * min(pipeline.buffers.size * work_per_buffer, max_work)
+  if seated is some(rows) and start.size <= seating.max_lane {
+    eras = Eras(pipeline, rows)
+    return each_search(
+      seed => row_search.improve(pipeline, rows, eras, start, lower_bound, work, seed)
+    )
+  }
+
+  each_search(seed => search.improve(pipeline, start, lower_bound, work, seed))
+}
+
+fn each_search(improve: pure fn(Int) -> Plan) -> List<Attempt> {
   parallel.filled_by(search_count, seed => Attempt {
     method: "search {seed + 1}",
-    plan: search.improve(pipeline, start, lower_bound, work, seed),
+    plan: improve(seed),
   })
 }
 

@@ -4,18 +4,20 @@
 //
 // So the current plan is always the smallest so far. The search counts its work instead of watching
 // the clock, so that a list gives the same plan on every machine.
+//
+// row_search.stet makes the same moves faster, for most pipelines. Change the two together.
 import random { Rng }
 import ./layout { Layout, Slot }
 import ./pipeline { Id, Pipeline }
 import ./plan { Plan }
 
 // These did well on random and image-like pipelines, though little depends on their exact values.
-const max_lifted = 40
-const max_hops = 2
+pub const max_lifted = 40
+pub const max_hops = 2
 
 // A unit of work is about one look at a placed buffer. Sorting or moving a buffer takes several.
-const work_to_sort = 5
-const work_to_move = 50
+pub const work_to_sort = 5
+pub const work_to_move = 50
 
 type Search {
   layout: Layout,
@@ -25,7 +27,7 @@ type Search {
   work_left: Int,
 }
 
-type Reordering = nudged | largest | longest | shuffled
+pub type Reordering = nudged | largest | longest | shuffled
 
 // Stops when the plan meets the lower bound or the work runs out.
 pub fn improve(pipeline: Pipeline, start: Plan, lower_bound: Int, work: Int, seed: Int) -> Plan {

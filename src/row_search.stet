@@ -1,0 +1,135 @@
+// The search, for a pipeline that's seated in rows. It makes exactly the moves that search.stet
+// does, and counts the same work for them, so it finds the same plan in far less time.
+import random { Rng }
+import ./board { Board }
+import ./lift { Lift }
+import ./neighbors { Eras, Picker }
+import ./pipeline { Buffer, Pipeline }
+import ./plan { Plan }
+import ./ranking { Ranking }
+import ./search { Reordering, max_hops, max_lifted, work_to_move, work_to_sort }
+import ./seating { Guest, Seat, Seating }
+
+type Search {
+  buffers: [Buffer],
+  seating: read Seating,
+  eras: read Eras,
+  board: Board,
+  picker: Picker,
+  lift: Lift,
+  ranking: Ranking = Ranking(),
+  rng: Rng,
+  size: u32 = 0,
+  at_top: List<Seat> = [],  // The buffers that end at `size`.
+  work_left: Int,
+}
+
+// `start` has to be a sound plan, with its empty buffers at 0.
+pub fn improve(
+  pipeline: Pipeline,
+  seated: Seating,
+  eras: Eras,
+  start: Plan,
+  lower_bound: Int,
+  work: Int,
+  seed: Int,
+) -> Plan {
+  require start.size <= seating.max_lane
+
+  var search = Search {
+    buffers: pipeline.buffers,
+    seating: seated,
+    eras,
+    board: Board.of_plan(seated, start),
+    picker: Picker(seated, eras),
+    lift: Lift(seated, eras),
+    rng: random.new(seed),
+    work_left: work,
+  }
+
+  var lifted = List<Seat>()
+  search.find_top()
+  while search.size > lower_bound and search.work_left > 0 {
+    search.choose_buffers(edit lifted)
+    search.reorder(edit lifted)
+    search.try_move(lifted)
+    if search.at_top.is_empty() { search.find_top() }
+  }
+
+  search.board.plan(seated)
+}
+
+fn Search.find_top(edit self) {
+  @size = @board.size()
+  @at_top = @board.seats_ending_at(@size)
+  @at_top.sort_by(seat => @seating.guests[seat].id)
+  @work_left -= @buffers.size * work_to_sort
+}
+
+fn Search.try_move(edit self, lifted: [Seat]) {
+  below_top = lifted.count(seat => @board.end(seat) < @size)
+  outcome = @lift.try_order(edit @board, lifted, @size)
+  @work_left -= lifted.size * work_to_move + outcome.slots_scanned
+  for seat in lifted { @picker.note_placed(seat) }
+  if not outcome.is_kept { return }
+
+  @work_left -= @at_top.size + below_top
+  for turn, seat in lifted {
+    if @board.end(seat) == @size and @lift.has_moved(@board, turn, seat) { @at_top.push(seat) }
+  }
+
+  @at_top.retain(seat => @board.end(seat) == @size)
+}
+
+fn Search.choose_buffers(edit self, edit chosen: List<Seat>) {
+  top = @at_top[@rng.below(@at_top.size)]
+  var center = @visit(top)
+  for _ in 0..@rng.between(0, max_hops) { center = @visit(@any_neighbor(center)) }
+
+  count = @rng.between(2, max_lifted)
+  if center.neighbor_count > count {
+    @work_left -= center.neighbor_count * work_to_sort
+    level = @board.start(@any_neighbor(center))
+    @picker.nearest(@board, center, level, count, edit chosen)
+  } else {
+    @picker.all(@board, center, edit chosen)
+  }
+
+  chosen.push_unique(top)
+}
+
+fn Search.visit(edit self, seat: Seat) -> Guest {
+  guest = @seating.guests[seat]
+  @work_left -= @eras.slots_to_scan(guest)
+  guest
+}
+
+fn Search.any_neighbor(edit self, guest: Guest) -> Seat {
+  @picker.neighbor_at(@board, guest, @rng.below(guest.neighbor_count))
+}
+
+fn Search.reorder(edit self, edit seats: List<Seat>) {
+  match Reordering.all[@rng.below(Reordering.all.size)] {
+    :nudged => {
+      for at, seat in seats { @ranking.add(seat, @board.start(seat), at) }
+      @ranking.sort_into(edit seats)
+      for _ in 0..@rng.between(1, 3) {
+        moved = seats.remove(@rng.below(seats.size))
+        seats.insert(@rng.between(0, seats.size), moved)
+      }
+    }
+    :largest => @sort_roughly(edit seats, buffer => F64(buffer.size))
+    :longest => @sort_roughly(edit seats, buffer => F64(buffer.last - buffer.first) + 1.0)
+    :shuffled => @rng.shuffle(edit seats)
+  }
+}
+
+// Positive floats are in the same order as their bits.
+fn Search.sort_roughly(edit self, edit seats: List<Seat>, weight: fn(Buffer) -> F64) {
+  for at, seat in seats {
+    noisy_weight = weight(@buffers[@seating.guests[seat].id]) * (0.5 + @rng.float())
+    @ranking.add(seat, -Int(noisy_weight.bits()), at)
+  }
+
+  @ranking.sort_into(edit seats)
+}

@@ -1,0 +1,51 @@
+import ./bound
+import ./greedy { Order }
+import ./pipeline { parse }
+import ./samples { Sketch }
+
+fn expect_plain_plan(sample: Pipeline, order: Order, work: Int, seed: Int) {
+  seated = seating.of(sample) else return
+  start = greedy.place_all(sample, order)
+  if start.size > seating.max_lane { return }
+
+  // With a bound of 0, the search goes on until the work runs out.
+  expect improve(sample, seated, Eras(sample, seated), start, 0, work, seed)
+    == search.improve(sample, start, 0, work, seed)
+}
+
+test "it finds the plain search's plan" (
+  sketches: List<Sketch>,
+  order: Order,
+  work: u16,
+  seed: u8,
+) {
+  expect_plain_plan(samples.of_sketches(sketches, each(1, 1 << 26)), order, work, seed)
+}
+
+// These plans keep changing, so they'd differ if the two stopped after different moves.
+test "it does in a long pipeline too" {
+  seed = each(0..3)
+  sample = samples.long_pipeline(seed, 200, each(3, 30, 100))
+  expect seating.of(sample) is not none
+  expect_plain_plan(sample, Order.all[seed], 300_000, seed)
+}
+
+test "it stops at the bound" {
+  sample = parse("a 4 1 0 0\nb 3 1 0 1\nc 3 1 1 2\nd 4 1 2 2")
+  seated = try seating.of(sample)
+  start = greedy.place_all(sample, :largest)
+  lower_bound = bound.lower_bound(sample)
+  seed = each(0..8)
+  expect improve(sample, seated, Eras(sample, seated), start, lower_bound, Int.max_value(), seed)
+    == search.improve(sample, start, lower_bound, Int.max_value(), seed)
+}
+
+test "the largest sizes, alignments and steps that it takes don't overflow" {
+  far = Int.max_value()
+  size = seating.max_lane - 10
+  sample = parse("a {size} 1 0 {far}\nb 9 {(1 << 58) + 1} {far} {far}\nc 1 1 0 {far}")
+  start = Plan { offsets: [10, 0, 9], size: seating.max_lane }
+  seated = try seating.of(sample)
+  expect improve(sample, seated, Eras(sample, seated), start, 0, 10_000, 0)
+    == search.improve(sample, start, 0, 10_000, 0)
+}
