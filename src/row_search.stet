@@ -75,7 +75,7 @@ fn Search.try_move(edit self, lifted: [Seat]) {
 
   @work_left -= @at_top.size + below_top
   for turn, seat in lifted {
-    if @board.end(seat) == @size and @lift.has_moved(@board, turn, seat) { @at_top.push(seat) }
+    if @board.end(seat) == @size and (outcome.moved >> turn) & 1 != 0 { @at_top.push(seat) }
   }
 
   @at_top.retain(seat => @board.end(seat) == @size)
