@@ -5,26 +5,38 @@ import ./pipeline { Buffer, Id, Pipeline, Step }
 pub data Load { step: Step, bytes: Int }
 
 // Returns the earliest of the busiest steps, or none if there are no buffers.
-pub fn busiest_step(pipeline: Pipeline) -> Load? { loads(pipeline).max_by(load => load.bytes) }
+pub fn busiest_step(pipeline: Pipeline) -> Load? {
+  by_position = loads(pipeline)
+  position = try by_position.find_max_by(bytes => bytes)
+  Load { step: pipeline.buffers[pipeline.by_first[position]].first, bytes: by_position[position] }
+}
 
 pub fn lower_bound(pipeline: Pipeline) -> Int { busiest_step(pipeline)?.bytes else 0 }
 
-// Returns the load of each step at which a buffer starts, in order. The load only falls in between.
-pub fn loads(pipeline: Pipeline) -> List<Load> {
+// Returns the load at each buffer's first step, earliest first. The load only falls in between.
+pub fn loads(pipeline: Pipeline) -> List<Int> {
   buffers = pipeline.buffers
   by_first = pipeline.by_first
   by_last = pipeline.by_last
 
-  var found = List<Load>(), alive_bytes = 0, ended = 0
-  for starting in by_first.chunks_by(id => buffers[id].first) {
-    step = buffers[starting[0]].first
-    alive_bytes += starting.sum(id => Int(buffers[id].size))
+  var found = List<Int>(), alive_bytes = 0, ended = 0
+  var best_for_input = List.filled(buffers.size, 0)
+  found.reserve(buffers.size)
+  while found.size < buffers.size {
+    step = buffers[by_first[found.size]].first
+    var started = found.size
+    while started < buffers.size and buffers[by_first[started]].first == step {
+      alive_bytes += buffers[by_first[started]].size
+      started += 1
+    }
+
     while buffers[by_last[ended]].last < step {
       alive_bytes -= buffers[by_last[ended]].size
       ended += 1
     }
 
-    found.push(Load { step, bytes: alive_bytes - most_saved(buffers, starting) })
+    saved = most_saved(buffers, by_first[found.size..started], edit best_for_input)
+    while found.size < started { found.push(alive_bytes - saved) }
   }
 
   found
@@ -33,19 +45,22 @@ pub fn loads(pipeline: Pipeline) -> List<Load> {
 // Returns a limit on the bytes that one step's outputs can share with its inputs. An output can
 // overwrite only one input, and an input can be overwritten by only one output. So if each output
 // gets its best input, that's a limit, and the same goes for each input and its best output.
-fn most_saved(buffers: [Buffer], outputs: [Id]) -> Int {
-  var by_outputs = 0, best_for_input = Map<Id, Int>()
+//
+// A buffer is only an input at its last step, so `best_for_input` never needs clearing.
+fn most_saved(buffers: [Buffer], outputs: [Id], edit best_for_input: [Int]) -> Int {
+  var by_outputs = 0, by_inputs = 0
   for output in outputs {
     var best_for_output = 0
     for input in buffers[output].overwrites {
       saved = min(buffers[output].size, buffers[input].size)
       best_for_output = max(best_for_output, saved)
-      edit best = best_for_input.get_or_insert(input, 0)
-      best = max(best, saved)
+      if saved > best_for_input[input] {
+        by_inputs += saved - replace(edit best_for_input[input], saved)
+      }
     }
 
     by_outputs += best_for_output
   }
 
-  min(by_outputs, best_for_input.values().sum())
+  min(by_outputs, by_inputs)
 }

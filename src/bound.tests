@@ -1,4 +1,5 @@
 import ./pipeline { parse }
+import ./plain_bound
 import ./samples { Sketch }
 
 expect busiest_step(parse("")) is none and lower_bound(parse("")) == 0
@@ -34,4 +35,10 @@ test "with no overwriting, the bound is the most bytes alive at a step" (sketche
   })
 
   expect lower_bound(sample) == alive.max()
+}
+
+test "the loads agree with the plain version" (sketches: List<Sketch>) {
+  sample = samples.of_sketches(sketches)
+  firsts = sample.buffers.map(buffer => buffer.first).sorted()
+  expect loads(sample) == firsts.map(step => plain_bound.load_at(sample.buffers, step))
 }

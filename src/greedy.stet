@@ -1,6 +1,6 @@
 // Greedy plans: each takes the buffers in some order, and puts every one as low as it fits.
 import ./board { Board }
-import ./bound { Load }
+import ./bound
 import ./layout { Layout }
 import ./pipeline { Buffer, Id, Pipeline }
 import ./plan { Plan }
@@ -39,34 +39,54 @@ simd fn place_in_rows(seated: Seating, ids: [Id]) -> Plan? {
   board.plan(seated)
 }
 
-// Remaining ties go to the earlier buffer.
+// The highest key goes first. A sort keeps the order of ties, so each key breaks the next one's,
+// and remaining ties go to the earlier buffer.
 fn arrange(pipeline: Pipeline, order: Order) -> List<Id> {
-  loads = bound.loads(pipeline)
-  priorities = pipeline.buffers.map(buffer => priority(buffer, order, loads))
+  buffers = pipeline.buffers
   var ids = copy pipeline.by_first
-  ids.sort_with((a, b) => priorities[a] > priorities[b])
-  if order is :bottom_up { skyline.bottom_up(pipeline, ids) } else { ids }
-}
-
-// The highest goes first, and the second number breaks ties.
-fn priority(buffer: Buffer, order: Order, loads: [Load]) -> (i128, i128) {
-  size = i128(buffer.size)
-  steps = i128(buffer.last - buffer.first) + 1
   match order {
-    :largest => (size, 0)
-    :longest => (steps, size)
-    :area => (steps * size, size)
-    :busiest => (peak_load(buffer, loads), size)
-    :earliest => (-buffer.first, size)
-    :bottom_up => (peak_load(buffer, loads), steps)
+    :largest => sort_down(edit ids, id => buffers[id].size)
+    :longest => {
+      sort_down(edit ids, id => buffers[id].size)
+      sort_down(edit ids, id => extra_steps(buffers[id]))
+    }
+    :area => {
+      sort_down(edit ids, id => buffers[id].size)
+      sort_down(edit ids, id => Int(area(buffers[id]) % (1 << 62)))
+      sort_down(edit ids, id => Int(area(buffers[id]) >> 62))
+    }
+    :busiest => {
+      peaks = peak_loads(pipeline)
+      sort_down(edit ids, id => buffers[id].size)
+      sort_down(edit ids, id => peaks[id])
+    }
+    :earliest => {
+      sort_down(edit ids, id => buffers[id].size)
+      sort_down(edit ids, id => -buffers[id].first)
+    }
+    :bottom_up => {
+      peaks = peak_loads(pipeline)
+      sort_down(edit ids, id => extra_steps(buffers[id]))
+      sort_down(edit ids, id => peaks[id])
+      return skyline.bottom_up(pipeline, ids)
+    }
   }
+
+  ids
 }
 
-// Returns the load of the busiest step in the buffer's life.
-fn peak_load(buffer: Buffer, loads: [Load]) -> Int {
-  from = loads.partition_point(load => load.step < buffer.first)
-  to = loads.partition_point(load => load.step <= buffer.last)
-  var peak = 0
-  for load in loads[from..to] { peak = max(peak, load.bytes) }
-  peak
+fn sort_down(edit ids: [Id], key: fn(Id) -> Int) { ids.sort_by_int(id => -key(id)) }
+
+fn extra_steps(buffer: Buffer) -> Int { buffer.last - buffer.first }
+
+fn area(buffer: Buffer) -> i128 { (i128(extra_steps(buffer)) + 1) * buffer.size }
+
+// Returns the load of the busiest step in each buffer's life.
+simd fn peak_loads(pipeline: Pipeline) -> List<Int> {
+  loads = bound.loads(pipeline)
+  pipeline.spans.map(span => {
+    var peak = 0
+    for bytes in loads[span.from..span.to] { peak = max(peak, bytes) }
+    peak
+  })
 }

@@ -1,4 +1,5 @@
 import ./pipeline { parse }
+import ./plain_bound
 import ./samples { Sketch }
 
 test "each order arranges the buffers in its own way" {
@@ -45,4 +46,43 @@ test "they do in a long pipeline too" {
 test "they do at the very top of the lanes" {
   size = Int(seating.max_lane) - each(0..4)
   expect_same_in_rows(parse("a {size} 1 0 0\nb 2 {each(1, 3, 1 << 58)} 0 0"), each(Order.all))
+}
+
+// The plain version of arrange's keys. The highest goes first, and the second number breaks ties.
+fn plain_priority(buffers: [Buffer], buffer: Buffer, order: Order) -> (i128, i128) {
+  size = i128(buffer.size)
+  steps = i128(buffer.last - buffer.first) + 1
+  var peak = 0
+  for other in buffers {
+    if buffer.first <= other.first <= buffer.last {
+      peak = max(peak, plain_bound.load_at(buffers, other.first))
+    }
+  }
+
+  match order {
+    :largest => (size, 0)
+    :longest => (steps, size)
+    :area => (steps * size, size)
+    :busiest => (peak, size)
+    :earliest => (-buffer.first, size)
+    :bottom_up => (peak, steps)
+  }
+}
+
+fn expect_plain_order(sample: Pipeline, order: Order) {
+  priorities = sample.buffers.map(buffer => plain_priority(sample.buffers, buffer, order))
+  var ids = copy sample.by_first
+  ids.sort_with((a, b) => priorities[a] > priorities[b])
+  if order is :bottom_up { ids = skyline.bottom_up(sample, ids) }
+  expect arrange(sample, order) == ids
+}
+
+test "each order agrees with its plain version" (sketches: List<Sketch>, order: Order) {
+  expect_plain_order(samples.of_sketches(sketches.first_items(30)), order)
+}
+
+test "it does with more byte-steps than an Int holds" {
+  far = Int.max_value()
+  list = "a 3 1 0 {far}\nb {1 << 58} 1 5 {far}\nc 9 1 1 {1 << 61}\nd 5 1 2 {1 << 62}\ne 7 1 0 0"
+  expect_plain_order(parse(list), each(Order.all))
 }
