@@ -94,60 +94,77 @@ pub fn Problem.message(self) -> Text {
 
 const byte_order_mark: [u8] = [0xEF, 0xBB, 0xBF]
 
-// A line whose inputs haven't been looked up yet, since they may be listed after it.
-type Entry { line_number: Int, buffer: Buffer, inputs: List<Text> }
+// A buffer whose inputs haven't been looked up yet, since they may be listed after it.
+type Output { id: Id, line_number: Int, inputs: Str }
+
+// What a line says. `inputs` is empty, or has the words after "overwrites".
+type Entry { name: Str, buffer: Buffer, inputs: Str }
 
 pub fn parse(list: [u8]) -> Pipeline fails InvalidLine {
-  var entries = List<Entry>(), ids = Map<Text, Id>(), total_bytes = 0
-  for index, line in (list.strip_prefix(byte_order_mark) else list).lines() {
-    line_number = index + 1
-    parsed = parse_line(line, line_number) catch problem {
-      fail InvalidLine { line_number, problem }
-    }
-
-    entry = parsed else continue
-    name = entry.buffer.name
-    if ids.has(name) {
+  var buffers = List<Buffer>(), outputs = List<Output>(), ids = Map<Str, Id>()
+  var line_number = 0, total_bytes = 0
+  for line in (list.strip_prefix(byte_order_mark) else list).split('\n') {
+    line_number += 1
+    parsed = parse_line(line) catch problem { fail InvalidLine { line_number, problem } }
+    Entry { name, buffer, inputs } = take (parsed else continue)
+    id = buffers.size
+    if ids.get_or_insert(name, id) != id {
       fail InvalidLine { line_number, problem: :repeated_name(name) }
     }
 
-    total_bytes += entry.buffer.size + entry.buffer.alignment
+    total_bytes += buffer.size + buffer.alignment
     if total_bytes > max_bytes { fail InvalidLine { line_number, problem: :too_many_bytes } }
 
-    ids[name] = entries.size
-    entries.push(entry)
+    if not inputs.is_empty() { outputs.push(Output { id, line_number, inputs }) }
+    buffers.push(buffer)
   }
 
-  buffers = entries.map(entry => {
-    overwrites = find_inputs(entry, entries, ids) catch problem {
-      fail InvalidLine { line_number: entry.line_number, problem }
+  var is_output = List.filled(buffers.size, false)
+  for output in outputs { is_output[output.id] = true }
+  for output in outputs {
+    buffers[output.id].overwrites = find_inputs(output, buffers, ids, is_output) catch problem {
+      fail InvalidLine { line_number: output.line_number, problem }
     }
-
-    Buffer { ..entry.buffer, overwrites }
-  })
+  }
 
   Pipeline(buffers)
 }
 
 // Returns none if the line is blank or only has a comment.
-fn parse_line(line: [u8], line_number: Int) -> Entry? fails Problem {
-  text = line.cut('#').0.utf8() else fail :not_utf8
-  words = text.words().list()
-  if words.is_empty() { return none }
-  if words.size < 5 or words.size == 6 { fail :wrong_shape }
-  if words.size > 6 and words[5] != "overwrites" { fail :wrong_shape }
+fn parse_line(line: [u8]) -> Entry? fails Problem {
+  var rest = line.cut('#').0.utf8() else fail :not_utf8
+  name = take_word(edit rest)
+  if name.is_empty() { return none }
 
-  name = words[0]
-  if name.char_list().any(c => c.is_unsafe_to_print()) { fail :unprintable_name }
-  size = parse_number(words[1], "size", 0, max_bytes)
-  alignment = parse_number(words[2], "alignment", 1, max_bytes)
-  first = parse_number(words[3], "first step", 0, Int.max_value())
-  last = parse_number(words[4], "last step", 0, Int.max_value())
+  size_word = take_word(edit rest)
+  alignment_word = take_word(edit rest)
+  first_word = take_word(edit rest)
+  last_word = take_word(edit rest)
+  keyword = take_word(edit rest)
+  inputs = rest.trim()
+  if last_word.is_empty() { fail :wrong_shape }
+  if not keyword.is_empty() and (keyword != "overwrites" or inputs.is_empty()) { fail :wrong_shape }
+
+  for c in name.chars {
+    if c.is_unsafe_to_print() { fail :unprintable_name }
+  }
+
+  size = parse_number(size_word, "size", 0, max_bytes)
+  alignment = parse_number(alignment_word, "alignment", 1, max_bytes)
+  first = parse_number(first_word, "first step", 0, Int.max_value())
+  last = parse_number(last_word, "last step", 0, Int.max_value())
   if last < first { fail :ends_before_it_starts }
 
-  var inputs = List<Text>()
-  for at in 6..words.size { inputs.push(words[at]) }
-  Entry { line_number, buffer: Buffer { name, size, alignment, first, last }, inputs }
+  Entry { name, buffer: Buffer { name, size, alignment, first, last }, inputs }
+}
+
+// Returns an empty word if there are no more.
+inline fn take_word(edit rest: Str) -> Str {
+  text = rest.trim_start()
+  var end = 0
+  while end < text.size and not text[end].is_space() { end += 1 }
+  rest = text[end..]
+  text[..end]
 }
 
 fn parse_number(word: Str, field: Str, low: Int, high: Int) -> Int fails Problem {
@@ -155,15 +172,16 @@ fn parse_number(word: Str, field: Str, low: Int, high: Int) -> Int fails Problem
   fail :bad_number(field, low, high)
 }
 
-// Returns the inputs that the entry may overwrite, sorted and without repeats.
-fn find_inputs(output: Entry, entries: [Entry], ids: Map<Text, Id>) -> List<Id> fails Problem {
-  step = output.buffer.first
+// Returns the inputs that the output may overwrite, sorted and without repeats.
+fn find_inputs(output: Output, buffers: [Buffer], ids: Map<Str, Id>, is_output: [Bool]) -> List<Id>
+    fails Problem {
+  step = buffers[output.id].first
   var found = List<Id>()
-  for name in output.inputs {
+  for name in output.inputs.words() {
     id = ids.get(name) else fail :unknown_input(name)
-    input = entries[id]
-    if input.buffer.last != step { fail :input_ends_elsewhere(name, input.buffer.last, step) }
-    if input.buffer.first == step and not input.inputs.is_empty() { fail :input_is_output(name) }
+    input = buffers[id]
+    if input.last != step { fail :input_ends_elsewhere(name, input.last, step) }
+    if input.first == step and is_output[id] { fail :input_is_output(name) }
     found.push(id)
   }
 

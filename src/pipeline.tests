@@ -1,3 +1,6 @@
+import sim
+import ./plain_pipeline
+
 fn problem_in(list: [u8]) -> Text {
   _ = parse(list) catch e { return "{e.line_number}: {e.problem.message()}" }
   "none"
@@ -72,4 +75,35 @@ test "damaged input is read or refused, and never panics" (position: u16, new_by
 test "spans count time in buffers" {
   spans = parse("a 1 1 7 7\nb 1 1 0 6\nc 1 1 7 99\nd 1 1 3 7\ne 1 1 8 8").spans
   expect spans.map(span => (span.from, span.to)) == [(2, 4), (0, 2), (2, 5), (1, 4), (4, 5)]
+}
+
+fn expect_plain_reading(list: [u8]) {
+  found = ("{parse(list).buffers}") catch e { "{e}" }
+  expected = ("{plain_pipeline.parse(list)}") catch e { "{e}" }
+  expect found == expected
+}
+
+test "any byte anywhere in a list is read as the plain version reads it" {
+  var list = copy "é 1 4 0 1#\r\nb 8 8 1 2 overwrites é \n".bytes
+  for at in 0..list.size {
+    original = list[at]
+    for byte in 0..256 {
+      list[at] = u8(byte)
+      expect_plain_reading(list)
+    }
+
+    list[at] = original
+    expect_plain_reading(list[..at])
+  }
+}
+
+test "so are generated lists" (line_count: u8) {
+  var list = ""
+  for _ in 0..line_count % 5 {
+    list.add("{sim.one_of(["a", "b", "c", "d", "é"])} 8 1 {Sim.below(2)} {Sim.below(2) + 1}")
+    list.add(sim.one_of(["", "", " overwrites a", "\toverwrites  b a b ", " overwrites", " x"]))
+    list.add(sim.one_of(["\n", "\r\n", " # c\n", "\n\n", "\n \n"]))
+  }
+
+  expect_plain_reading(list)
 }

@@ -1,0 +1,80 @@
+// The plain version of reading a list, which copies every word.
+import ./pipeline { Buffer, Id, InvalidLine, Problem, max_bytes }
+
+const byte_order_mark: [u8] = [0xEF, 0xBB, 0xBF]
+
+// A line whose inputs haven't been looked up yet, since they may be listed after it.
+type Entry { line_number: Int, buffer: Buffer, inputs: List<Text> }
+
+pub fn parse(list: [u8]) -> List<Buffer> fails InvalidLine {
+  var entries = List<Entry>(), ids = Map<Text, Id>(), total_bytes = 0
+  for index, line in (list.strip_prefix(byte_order_mark) else list).lines() {
+    line_number = index + 1
+    parsed = parse_line(line, line_number) catch problem {
+      fail InvalidLine { line_number, problem }
+    }
+
+    entry = parsed else continue
+    name = entry.buffer.name
+    if ids.has(name) {
+      fail InvalidLine { line_number, problem: :repeated_name(name) }
+    }
+
+    total_bytes += entry.buffer.size + entry.buffer.alignment
+    if total_bytes > max_bytes { fail InvalidLine { line_number, problem: :too_many_bytes } }
+
+    ids[name] = entries.size
+    entries.push(entry)
+  }
+
+  entries.map(entry => {
+    overwrites = find_inputs(entry, entries, ids) catch problem {
+      fail InvalidLine { line_number: entry.line_number, problem }
+    }
+
+    Buffer { ..entry.buffer, overwrites }
+  })
+}
+
+// Returns none if the line is blank or only has a comment.
+fn parse_line(line: [u8], line_number: Int) -> Entry? fails Problem {
+  text = line.cut('#').0.utf8() else fail :not_utf8
+  words = text.words().list()
+  if words.is_empty() { return none }
+  if words.size < 5 or words.size == 6 { fail :wrong_shape }
+  if words.size > 6 and words[5] != "overwrites" { fail :wrong_shape }
+
+  name = words[0]
+  if name.char_list().any(c => c.is_unsafe_to_print()) { fail :unprintable_name }
+  size = parse_number(words[1], "size", 0, max_bytes)
+  alignment = parse_number(words[2], "alignment", 1, max_bytes)
+  first = parse_number(words[3], "first step", 0, Int.max_value())
+  last = parse_number(words[4], "last step", 0, Int.max_value())
+  if last < first { fail :ends_before_it_starts }
+
+  var inputs = List<Text>()
+  for at in 6..words.size { inputs.push(words[at]) }
+  Entry { line_number, buffer: Buffer { name, size, alignment, first, last }, inputs }
+}
+
+fn parse_number(word: Str, field: Str, low: Int, high: Int) -> Int fails Problem {
+  if word.parse_digits(10) is some(number) and low <= number <= high { return number }
+  fail :bad_number(field, low, high)
+}
+
+// Returns the inputs that the entry may overwrite, sorted and without repeats.
+fn find_inputs(output: Entry, entries: [Entry], ids: Map<Text, Id>) -> List<Id> fails Problem {
+  step = output.buffer.first
+  var found = List<Id>()
+  for name in output.inputs {
+    id = ids.get(name) else fail :unknown_input(name)
+    input = entries[id]
+    if input.buffer.last != step { fail :input_ends_elsewhere(name, input.buffer.last, step) }
+    if input.buffer.first == step and not input.inputs.is_empty() { fail :input_is_output(name) }
+    found.push(id)
+  }
+
+  found.sort()
+  found.dedup()
+  found
+}
