@@ -6,7 +6,9 @@ import ./planner { Outcome }
 import ./rehearsal { Damage }
 
 pub fn of_outcome(buffers: [Buffer], outcome: Outcome) -> Text {
-  "{offset_table(buffers, outcome.chosen.plan)}\n{attempt_table(outcome)}\n{summary(outcome)}"
+  var text = offset_table(buffers, outcome.chosen.plan)
+  text.add("\n{attempt_table(outcome)}\n{summary(outcome)}")
+  text
 }
 
 pub fn of_run(intact_bytes: Int) -> Text {
@@ -18,22 +20,57 @@ pub fn of_damage(buffers: [Buffer], damage: Damage) -> Text {
   "the run failed: {name} had lost its byte at offset {damage.address} by step {damage.step}"
 }
 
-fn offset_table(buffers: [Buffer], plan: Plan) -> Text {
-  var rows: List<List<Text>> = [
-    ["buffer", "offset", "size", "align", "first", "last", "overwrites"],
-  ]
-  for id, buffer in buffers {
-    offset = plan.offsets[id]
-    var row: List<Text> = [buffer.name]
-    for number in [offset, buffer.size, buffer.alignment, buffer.first, buffer.last] {
-      row.push("{number}")
-    }
+const number_titles: [Str; 5] = ["offset", "size", "align", "first", "last"]
+const column_gap = 2
 
-    if plan.input_under(buffers, id) is some(input) { row.push(buffers[input].name) }
-    rows.push(row)
+// Lays the table out as `unicode.format_table` would, without making a text for each cell.
+fn offset_table(buffers: [Buffer], plan: Plan) -> Text {
+  var name_width = "buffer".size, largest = [0; 5]
+  for id, buffer in buffers {
+    name_width = max(name_width, display_width(buffer.name))
+    for column, number in numbers(buffer, plan.offsets[id]) {
+      largest[column] = max(largest[column], number)
+    }
   }
 
-  unicode.format_table(rows, [:left, :right, :right, :right, :right, :right, :left])
+  var table = "buffer".pad_end(name_width), widths = [0; 5]
+  for column, title in number_titles {
+    widths[column] = column_gap + max(title.size, digit_count(largest[column]))
+    table.add(title.pad_start(widths[column]))
+  }
+
+  table.add("  overwrites\n")
+  blanks = " ".repeat(name_width + widths.sum())
+  for id, buffer in buffers {
+    table.add(buffer.name)
+    table.add(blanks[..name_width - display_width(buffer.name)])
+    for column, number in numbers(buffer, plan.offsets[id]) {
+      table.add(blanks[..widths[column] - digit_count(number)])
+      table.add_int(number)
+    }
+
+    if plan.input_under(buffers, id) is some(input) { table.add("  {buffers[input].name}") }
+    table.push('\n')
+  }
+
+  table
+}
+
+fn numbers(buffer: Buffer, offset: Int) -> [Int; 5] {
+  [offset, buffer.size, buffer.alignment, buffer.first, buffer.last]
+}
+
+// A name has no control characters.
+fn display_width(name: Str) -> Int {
+  if name.bytes.is_ascii() { name.size } else { unicode.display_width(name) }
+}
+
+const powers_of_ten = List.filled_by(19, exponent => Int(10).pow(exponent))
+
+// A bit is worth a little over 1233/4096 of a digit.
+fn digit_count(number: Int) -> Int {
+  at_least = u64(number).bit_width() * 1233 / 4096
+  max(1, at_least + Int(number >= powers_of_ten[at_least]))
 }
 
 fn attempt_table(outcome: Outcome) -> Text {
