@@ -57,8 +57,15 @@ pub inline fn Board.lowest_offset(self, seating: Seating, guest: Guest, ceiling:
 // Returns `from` if the buffer fits there. Otherwise it returns a higher aligned offset, and the
 // buffer fits at none in between.
 pub inline fn Board.pass_obstacles(self, seating: Seating, guest: Guest, from: u32) -> Int {
-  highest = @highest_end(seating.groups_of(guest), from + guest.size)
-  var offset = align(max(from, highest), guest.alignment)
+  groups = seating.groups_of(guest)
+  var highest = @highest_end(groups[..guest.lasting_groups], from + guest.size)
+  if highest <= from and guest.lasting_groups < groups.size {
+    highest = @highest_end(groups[guest.lasting_groups..], from + guest.size)
+  }
+
+  if highest > from { return align(highest, guest.alignment) }
+
+  var offset = Int(from)
   for partner in seating.partners_of(guest) {
     start = Int(@start(partner))
     end = @end(partner)

@@ -61,7 +61,7 @@ pub simd fn Lift.try_order(edit self, edit board: Board, seats: [Seat], top: u32
   var slots_scanned = 0, moved = u64(0), displaced = u64(0)
   for turn, seat in seats {
     guest = @seating.guests[seat]
-    slots_scanned += @eras.slots_to_scan(guest) - @missing_slots[turn]
+    slots_scanned += @eras.lives[seat].slots_to_scan - @missing_slots[turn]
     ceiling = if room_at_top > 0 { top } else { top - 1 }
     offset = @lowest_offset(board, guest, turn, (displaced >> turn) & 1 != 0, ceiling) else {
       for undone, its_seat in seats { board.place(its_seat, @starts[undone], @ends[undone]) }
@@ -85,8 +85,8 @@ inline fn Lift.pick_up(edit self, board: Board, turn: Size, seat: Seat) {
   guest = @seating.guests[seat]
   @froms[turn] = guest.from
   @tos[turn] = guest.to
-  @first_eras[turn] = @eras.first(guest)
-  @after_eras[turn] = @eras.after(guest)
+  @first_eras[turn] = @eras.lives[seat].first_era
+  @after_eras[turn] = @eras.lives[seat].after_era
   @starts[turn] = board.start(seat)
   @ends[turn] = board.end(seat)
   @freed_starts[turn] = @freed[seat / row_size].starts[seat % row_size]
@@ -152,6 +152,8 @@ inline fn Lift.lowest_offset(
 ) -> u32? {
   old_offset = Int(@starts[turn])
   freed_end = @freed_ends[turn]
+  if (freed_end == 0) & (not is_in_the_way) & (@ends[turn] <= ceiling) { return @starts[turn] }
+
   lowest = @freed_starts[turn] - min(@freed_starts[turn], guest.size - 1)
   var offset = min(align(lowest, guest.alignment), old_offset)
   loop {

@@ -6,52 +6,58 @@ import ./board { Board }
 import ./layout
 import ./pipeline { Pipeline }
 import ./ranking { Ranking }
-import ./seating { Group, Guest, Lanes, Seat, Seating, each_seat, has_lane, max_lane, row_size }
+import ./seating { Group, Lanes, Seat, Seating, has_lane, max_lane, row_size }
 
 // Ranking this many buffers too many costs less than another look at all the neighbors.
 const spare_candidates = 8
 
+// A buffer's life in a Layout's eras.
+pub data Life {
+  first_era: u32 = 0,
+  after_era: u32 = 0,
+  started: u32 = 0,        // How many seated buffers start before it's over.
+  slots_to_scan: u32 = 0,  // What `Layout.slots_to_scan` returns when every buffer is placed.
+}
+
 // A Layout's eras, for seated buffers.
 pub type Eras {
-  by_position: List<u32>,
-  firsts: List<Lanes>,        // Each seat's first era.
-  started_before: List<Int>,  // How many buffers start before each era.
-  slots_before: List<Int>,    // How many slots a full Layout has before each era.
+  pub readonly lives: List<Life>,  // By seat.
+  firsts: List<Lanes>,             // Each seat's first era.
+  by_first: List<Seat>,
+  started_before: List<u32>,  // How many of those start before each era.
 }
 
 pub fn Eras.new(pipeline: Pipeline, seating: Seating) -> Eras {
   starts = layout.era_starts(pipeline)
-  var by_position = List<u32>(), era = 0
+  var by_position = List<u32>(), started_by = List<u32>()
+  var by_first = List<Seat>(), started_before = List<u32>()
   for id in pipeline.by_first {
-    if starts.get(era + 1) == pipeline.buffers[id].first { era += 1 }
-    by_position.push(u32(era))
+    if starts.get(started_before.size) == pipeline.buffers[id].first {
+      started_before.push(u32(by_first.size))
+    }
+
+    by_position.push(u32(started_before.size - 1))
+    if seating.seats[id] is some(seat) { by_first.push(seat) }
+    started_by.push(u32(by_first.size))
   }
 
-  var started_before = List.filled(starts.size + 1, 0), slots_before = copy started_before
-  for guest in seating.guests {
-    if guest.size == 0 { continue }
-    first = by_position[guest.from]
-    started_before[first + 1] += 1
-    for alive in first..=by_position[guest.to - 1] { slots_before[alive + 1] += 1 }
+  started_before.push(u32(by_first.size))
+
+  var lives = List.filled(seating.guests.size, Life {}), slots = List.filled(starts.size, 0)
+  for seat in by_first {
+    edit life = lives[seat]
+    life.first_era = by_position[seating.guests[seat].from]
+    life.after_era = by_position[seating.guests[seat].to - 1] + 1
+    life.started = started_by[seating.guests[seat].to - 1]
+    for edit count in slots[life.first_era..life.after_era] { count += 1 }
   }
 
-  for next in 1..=starts.size {
-    started_before[next] += started_before[next - 1]
-    slots_before[next] += slots_before[next - 1]
+  for edit life in lives {
+    life.slots_to_scan = u32(slots[life.first_era..life.after_era].sum())
   }
 
   firsts = seating.lanes(guest => by_position[guest.from])
-  Eras { by_position, firsts, started_before, slots_before }
-}
-
-pub inline fn Eras.first(self, guest: Guest) -> u32 { @by_position[guest.from] }
-
-// Returns the era after the buffer's last.
-pub inline fn Eras.after(self, guest: Guest) -> u32 { @by_position[guest.to - 1] + 1 }
-
-// What `Layout.slots_to_scan` returns when every buffer is placed.
-pub inline fn Eras.slots_to_scan(self, guest: Guest) -> Int {
-  @slots_before[@after(guest)] - @slots_before[@first(guest)]
+  Eras { lives, firsts, by_first, started_before }
 }
 
 pub type Picker {
@@ -60,7 +66,7 @@ pub type Picker {
   placed_at: List<Int>,  // By seat.
   clock: Int,
   ranking: Ranking = Ranking(),
-  sorted: List<Seat> = [],
+  met: List<Seat> = [],    // The neighbors that first meet a buffer in one era.
   keys: List<Lanes> = [],  // A row for each group.
 }
 
@@ -76,54 +82,49 @@ pub inline fn Picker.note_placed(edit self, seat: Seat) {
 }
 
 // Returns the neighbor at this index of the list.
-pub simd fn Picker.neighbor_at(edit self, board: Board, guest: Guest, index: Int) -> Seat {
-  groups = @seating.groups_of(guest)
-  first_era = @eras.first(guest)
-  var met_at_first = 0
-  for group in groups {
-    met_at_first += @met_in(group, first_era, first_era).count_ones()
-  }
+pub simd fn Picker.neighbor_at(edit self, board: Board, center: Seat, index: Int) -> Seat {
+  guest = @seating.guests[center]
+  first_era = @eras.lives[center].first_era
 
-  // All the buffers that start in a later era are neighbors, up to the end of the life.
-  var era = first_era, index_in_era = index
-  if index >= met_at_first {
-    later_eras = @eras.started_before[first_era + 1..@eras.after(guest)]
-    started = later_eras[0] + index - met_at_first
-    era += u32(later_eras.partition_point(before => before <= started))
-    index_in_era = started - @eras.started_before[era]
-  }
-
-  for group in groups {
-    each_seat(group.row, @met_in(group, era, first_era), seat => {
-      @ranking.add(seat, board.start(seat), @placed_at[seat])
+  // The neighbors that start after its first era are the last of all to start before it ends.
+  started_before = @eras.started_before
+  started = @eras.lives[center].started
+  position = Int(started) - guest.neighbor_count + index
+  var index_in_era = index
+  @met.clear()
+  if position >= started_before[first_era + 1] {
+    era = @eras.lives[@eras.by_first[position]].first_era
+    @met.extend(@eras.by_first[started_before[era]..min(started_before[era + 1], started)])
+    index_in_era = position - started_before[era]
+  } else {
+    firsts = @eras.firsts[..]
+    push_seats(edit @met, @seating.groups_of(guest), (_, group) => {
+      row = firsts[group.row]
+      group.neighbors & masks.bitmask_x16(lane => row[lane] <= first_era)
     })
   }
 
-  @ranking.sort_into(edit @sorted)
-  @sorted[index_in_era]
-}
-
-// Returns which neighbors first meet the buffer in this era.
-inline fn Picker.met_in(self, group: Group, era: u32, first_era: u32) -> u16 {
-  firsts = @eras.firsts[group.row]
-  group.neighbors & masks.bitmask_x16(lane => max(firsts[lane], first_era) == era)
-}
-
-inline fn Picker.meeting_era(self, seat: Seat, first_era: u32) -> Int {
-  max(@eras.firsts[seat / row_size][seat % row_size], first_era)
+  placed_at = @placed_at[..]
+  @ranking.sort(edit @met, (_, seat) => (Int(board.start(seat)), placed_at[seat]))
+  @met[index_in_era]
 }
 
 // Leaves the whole list in `chosen`.
-pub simd fn Picker.all(edit self, board: Board, guest: Guest, edit chosen: List<Seat>) {
-  first_era = @eras.first(guest)
-  for group in @seating.groups_of(guest) {
-    each_seat(group.row, group.neighbors, seat => {
-      major = (@meeting_era(seat, first_era) << 32) | board.start(seat)
-      @ranking.add(seat, major, @placed_at[seat])
-    })
-  }
+pub fn Picker.all(edit self, board: Board, center: Seat, edit chosen: List<Seat>) {
+  chosen.clear()
+  push_seats(
+    edit chosen,
+    @seating.groups_of(@seating.guests[center]),
+    (_, group) => group.neighbors,
+  )
 
-  @ranking.sort_into(edit chosen)
+  lives = @eras.lives[..]
+  placed_at = @placed_at[..]
+  first_era = lives[center].first_era
+  @ranking.sort(edit chosen, (_, seat) => {
+    era = Int(max(lives[seat].first_era, first_era))
+    ((era << 32) + board.start(seat), placed_at[seat])
+  })
 }
 
 // Leaves in `chosen` the `count` neighbors that start nearest to `level`, nearest first. Ties stay
@@ -131,13 +132,14 @@ pub simd fn Picker.all(edit self, board: Board, guest: Guest, edit chosen: List<
 pub simd fn Picker.nearest(
   edit self,
   board: Board,
-  guest: Guest,
+  center: Seat,
   level: u32,
   count: Size,
   edit chosen: List<Seat>,
 ) {
+  guest = @seating.guests[center]
   groups = @seating.groups_of(guest)
-  first_era = @eras.first(guest)
+  first_era = @eras.lives[center].first_era
   @keys.grow_to(groups.size, [0; row_size])
   edit keys = @keys[..groups.size]
   for at, group in groups {
@@ -162,17 +164,18 @@ pub simd fn Picker.nearest(
     cut = narrow(keys, cut.count, count)
   }
 
-  for at, group in groups {
-    near = masks.bitmask_x16(lane => @keys[at][lane] <= cut.limit)
-    each_seat(group.row, near, seat => {
-      start = board.start(seat)
-      by_distance = (Int(distance(start, level)) - (1 << 31)) * (1 << 32)
-      major = by_distance + 2 * @meeting_era(seat, first_era) + Int(start > level)
-      @ranking.add(seat, major, @placed_at[seat])
-    })
-  }
+  chosen.clear()
+  push_seats(edit chosen, groups, (at, _) => masks.bitmask_x16(lane => keys[at][lane] <= cut.limit))
 
-  @ranking.sort_into(edit chosen)
+  lives = @eras.lives[..]
+  placed_at = @placed_at[..]
+  @ranking.sort(edit chosen, (_, seat) => {
+    start = board.start(seat)
+    by_distance = (Int(distance(start, level)) - (1 << 31)) * (1 << 32)
+    era = Int(max(lives[seat].first_era, first_era))
+    (by_distance + 2 * era + Int(start > level), placed_at[seat])
+  })
+
   chosen.truncate(count)
 }
 
@@ -205,4 +208,21 @@ inline fn narrow(keys: [Lanes], total: Int, wanted: Int) -> Cut {
   }
 
   cut
+}
+
+// Pushes the seats that `lanes` picks in each group. It's hard to predict how many a group has, so
+// one loop goes through four of them.
+inline fn push_seats(edit seats: List<Seat>, groups: [Group], lanes: fn(Size, Group) -> u16) {
+  for first in 0..groups.size by 4 {
+    var picked = u64(0)
+    for at in first..min(first + 4, groups.size) {
+      picked |= u64(lanes(at, groups[at])) <<% (at % 4 * row_size)
+    }
+
+    while picked != 0 {
+      bit = masks.first_set_bit(picked)
+      seats.push(groups[first + bit / row_size].row * row_size + u32(bit % row_size))
+      picked = masks.clear_first_set_bit(picked)
+    }
+  }
 }

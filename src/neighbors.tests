@@ -19,21 +19,21 @@ fn expect_plain_picks(sample: Pipeline, seed: Int, levels: Int, spacing: Int) {
   }
 
   for id in order.first_items(20) {
-    guest = seated.guests[seated.seats[id] else continue]
+    center = seated.seats[id] else continue
     alive = lists.alive_with(id)
-    expect eras.slots_to_scan(guest) == lists.slots_to_scan(id)
-    expect guest.neighbor_count == alive.size
+    expect eras.lives[center].slots_to_scan == lists.slots_to_scan(id)
+    expect seated.guests[center].neighbor_count == alive.size
 
-    picker.all(rows, guest, edit chosen)
+    picker.all(rows, center, edit chosen)
     expect chosen.map(seat => Int(seated.guests[seat].id)) == alive.map(slot => Int(slot.id))
 
     for index in [0, rng.below(alive.size), alive.size - 1] {
-      expect picker.neighbor_at(rows, guest, index) == seated.seats[alive[index].id]
+      expect picker.neighbor_at(rows, center, index) == seated.seats[alive[index].id]
     }
 
     level = alive[rng.below(alive.size)].start
     count = rng.between(1, min(alive.size, 40))
-    picker.nearest(rows, guest, u32(level), count, edit chosen)
+    picker.nearest(rows, center, u32(level), count, edit chosen)
     expected = alive.sorted_by(slot => (slot.start - level).abs()).map(slot => Int(slot.id))
     expect chosen.map(seat => Int(seated.guests[seat].id)) == expected[..count]
   }

@@ -1,46 +1,39 @@
 // Sorts a few dozen seats by counting how many come before each. That's more comparisons than a
 // sort makes, but they're done 16 at a time, and there's no branch to mispredict.
-import hint
 import ./seating { Seat, row_size }
 
-// Seats are ordered by their major keys, and then by their minor keys. No two may tie on both.
-pub type Ranking {
-  majors: List<Int> = [],
-  minors: List<Int> = [],
-  seats: List<Seat> = [],
-  pub readonly size: Size = 0,
-}
+// Scratch space, in whole rows.
+pub type Ranking { majors: List<Int> = [], minors: List<Int> = [], seats: List<Seat> = [] }
 
 pub fn Ranking.new() -> Ranking { Ranking {} }
 
-// A major key has to leave room for a tie to be broken.
-pub type Major = Int where it < Int.max_value()
+// Sorts by a major and a minor key, which `keys` returns for each seat in turn, given its index.
+// No two seats may tie on both, and a major key has to be less than the largest Int.
+pub inline fn Ranking.sort(edit self, edit seats: [Seat], keys: fn(Size, Seat) -> (Int, Int)) {
+  if seats.size > @seats.size {
+    @majors.grow_to(seats.size.round_up(row_size), 0)
+    @minors.grow_to(@majors.size, 0)
+    @seats.grow_to(@majors.size, 0)
+  }
 
-pub inline fn Ranking.add(edit self, seat: Seat, major: Major, minor: Int) {
-  if @size == @seats.size { @add_row() }
-  @majors[@size] = major
-  @minors[@size] = minor
-  @seats[@size] = seat
-  @size += 1
+  edit majors = @majors[..seats.size]
+  edit minors = @minors[..seats.size]
+  edit unsorted = @seats[..seats.size]
+  for at, seat in seats {
+    (majors[at], minors[at]) = keys(at, seat)
+    unsorted[at] = seat
+  }
+
+  put_in_order(@majors, @minors, @seats, edit seats)
 }
 
-fn Ranking.add_row(edit self) {
-  hint.no_inline()
-  @majors.grow_by(row_size, 0)
-  @minors.grow_by(row_size, 0)
-  @seats.grow_by(row_size, 0)
-}
+simd fn put_in_order(majors: [Int], minors: [Int], unsorted: [Seat], edit sorted: [Seat]) {
+  require sorted.size <= majors.size, minors.size == majors.size, unsorted.size == majors.size
 
-// Empties the ranking, and leaves its seats in `sorted`.
-pub simd fn Ranking.sort_into(edit self, edit sorted: List<Seat>) {
-  count = replace(edit @size, 0)
-  sorted.grow_to(count, 0)
-  sorted.truncate(count)
-  majors = @majors[..count]
-  minors = @minors[..count]
+  count = sorted.size
   for first in 0..count by row_size {
-    row_majors = @majors[first..first + row_size]
-    row_minors = @minors[first..first + row_size]
+    row_majors = majors[first..first + row_size]
+    row_minors = minors[first..first + row_size]
     var ranks = [0; row_size]
     for other in 0..count {
       major = majors[other]
@@ -51,6 +44,6 @@ pub simd fn Ranking.sort_into(edit self, edit sorted: List<Seat>) {
       }
     }
 
-    for lane in 0..min(row_size, count - first) { sorted[ranks[lane]] = @seats[first + lane] }
+    for lane in 0..min(row_size, count - first) { sorted[ranks[lane]] = unsorted[first + lane] }
   }
 }

@@ -8,7 +8,7 @@ import ./pipeline { Buffer, Pipeline }
 import ./plan { Plan }
 import ./ranking { Ranking }
 import ./search { Reordering, max_hops, max_lifted, work_to_move, work_to_sort }
-import ./seating { Guest, Seat, Seating }
+import ./seating { Seat, Seating }
 
 type Search {
   buffers: [Buffer],
@@ -87,8 +87,9 @@ fn Search.choose_buffers(edit self, edit chosen: List<Seat>) {
   for _ in 0..@rng.between(0, max_hops) { center = @visit(@any_neighbor(center)) }
 
   count = @rng.between(2, max_lifted)
-  if center.neighbor_count > count {
-    @work_left -= center.neighbor_count * work_to_sort
+  neighbor_count = @seating.guests[center].neighbor_count
+  if neighbor_count > count {
+    @work_left -= neighbor_count * work_to_sort
     level = @board.start(@any_neighbor(center))
     @picker.nearest(@board, center, level, count, edit chosen)
   } else {
@@ -98,21 +99,19 @@ fn Search.choose_buffers(edit self, edit chosen: List<Seat>) {
   chosen.push_unique(top)
 }
 
-fn Search.visit(edit self, seat: Seat) -> Guest {
-  guest = @seating.guests[seat]
-  @work_left -= @eras.slots_to_scan(guest)
-  guest
+fn Search.visit(edit self, seat: Seat) -> Seat {
+  @work_left -= @eras.lives[seat].slots_to_scan
+  seat
 }
 
-fn Search.any_neighbor(edit self, guest: Guest) -> Seat {
-  @picker.neighbor_at(@board, guest, @rng.below(guest.neighbor_count))
+fn Search.any_neighbor(edit self, seat: Seat) -> Seat {
+  @picker.neighbor_at(@board, seat, @rng.below(@seating.guests[seat].neighbor_count))
 }
 
 fn Search.reorder(edit self, edit seats: List<Seat>) {
   match Reordering.all[@rng.below(Reordering.all.size)] {
     :nudged => {
-      for at, seat in seats { @ranking.add(seat, @board.start(seat), at) }
-      @ranking.sort_into(edit seats)
+      @ranking.sort(edit seats, (at, seat) => (Int(@board.start(seat)), Int(at)))
       for _ in 0..@rng.between(1, 3) {
         moved = seats.remove(@rng.below(seats.size))
         seats.insert(@rng.between(0, seats.size), moved)
@@ -126,10 +125,8 @@ fn Search.reorder(edit self, edit seats: List<Seat>) {
 
 // Positive floats are in the same order as their bits.
 fn Search.sort_roughly(edit self, edit seats: List<Seat>, weight: fn(Buffer) -> F64) {
-  for at, seat in seats {
+  @ranking.sort(edit seats, (at, seat) => {
     noisy_weight = weight(@buffers[@seating.guests[seat].id]) * (0.5 + @rng.float())
-    @ranking.add(seat, -Int(noisy_weight.bits()), at)
-  }
-
-  @ranking.sort_into(edit seats)
+    (-Int(noisy_weight.bits()), Int(at))
+  })
 }

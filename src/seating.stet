@@ -20,6 +20,9 @@ pub const max_lane = u32.max_value()
 // than this many alive at once, the sorted lists of a Layout are faster.
 const max_alive = 128
 
+// A buffer has at most a group for each neighbor, and a lane has to hold the count of them all.
+const max_buffers = max_lane / (2 * max_alive)
+
 // The lives in one tier differ in length by at most this many bits.
 const bits_per_tier = 5
 
@@ -28,7 +31,7 @@ const bits_per_tier = 5
 pub data Group { row: u32, neighbors: u16, strangers: u16 }
 
 // Part of one of the seating's lists.
-data Range { start: Size = 0, end: Size = 0 }
+data Range { start: u32 = 0, end: u32 = 0 }
 
 // The buffer in a seat. `from` and `to` are its span.
 pub type Guest {
@@ -39,6 +42,7 @@ pub type Guest {
   pub readonly to: u32 = 0,
   pub readonly neighbor_count: u32 = 0,
   groups: Range = Range {},
+  pub readonly lasting_groups: u32 = 0,  // How many of them are from its own tier or a higher one.
   partners: Range = Range {},
 }
 
@@ -52,7 +56,7 @@ pub type Seating {
 // Returns none if the pipeline doesn't suit rows.
 pub fn of(pipeline: Pipeline) -> Seating? {
   buffers = pipeline.buffers
-  if buffers.size > max_lane / 2 or most_alive(pipeline) > max_alive { return none }
+  if buffers.size > max_buffers or most_alive(pipeline) > max_alive { return none }
   if buffers.any(buffer => buffer.size > max_lane) { return none }
 
   var seating = Seating { guests: [], seats: List.filled(buffers.size, none) }
@@ -115,7 +119,7 @@ fn Seating.seat_guests(edit self, pipeline: Pipeline) -> List<Range> {
 
   @guests.reserve(tiers.sum(ids => ids.size.round_up(row_size)))
   tiers.map(ids => {
-    start = @row_count()
+    start = u32(@row_count())
     for id in ids {
       buffer = pipeline.buffers[id]
       @seats[id] = Seat(@guests.size)
@@ -129,7 +133,7 @@ fn Seating.seat_guests(edit self, pipeline: Pipeline) -> List<Range> {
     }
 
     @guests.grow_to(@guests.size.round_up(row_size), Guest {})
-    Range { start, end: @row_count() }
+    Range { start, end: u32(@row_count()) }
   })
 }
 
@@ -146,9 +150,9 @@ fn Seating.find_partners(edit self, pipeline: Pipeline) {
   pairs.sort_by_int(pair => pair.0)
   for (seat, partner) in pairs {
     edit range = @guests[seat].partners
-    if range.start == range.end { range.start = @partners.size }
+    if range.start == range.end { range.start = u32(@partners.size) }
     @partners.push(partner)
-    range.end = @partners.size
+    range.end = u32(@partners.size)
   }
 }
 
@@ -160,7 +164,7 @@ simd fn Seating.find_groups(edit self, pipeline: Pipeline, take tiers: List<Rang
     seat = @seats[id] else continue
     guest = @guests[seat]
     start = @groups.size
-    for edit tier in tiers {
+    for edit tier in reverse tiers {
       for row in tier.start..tier.end {
         if froms[row][0] >= guest.to { break }
         lasting = masks.bitmask_x16(lane => tos[row][lane] > guest.from)
@@ -171,6 +175,8 @@ simd fn Seating.find_groups(edit self, pipeline: Pipeline, take tiers: List<Rang
           @groups.push(Group { row: u32(row), neighbors, strangers: neighbors })
         }
       }
+
+      if seat / row_size < tier.end { @guests[seat].lasting_groups = u32(@groups.size - start) }
     }
 
     for at in guest.partners.start..guest.partners.end {
@@ -181,6 +187,6 @@ simd fn Seating.find_groups(edit self, pipeline: Pipeline, take tiers: List<Rang
     }
 
     @guests[seat].neighbor_count = u32(@groups[start..].sum(group => group.neighbors.count_ones()))
-    @guests[seat].groups = Range { start, end: @groups.size }
+    @guests[seat].groups = Range { start: u32(start), end: u32(@groups.size) }
   }
 }
