@@ -20,6 +20,9 @@ pub const max_lane = u32.max_value()
 // than this many alive at once, the sorted lists of a Layout are faster.
 const max_alive = 128
 
+// A list that's crowded for its length is one deep stack, where that happens sooner.
+fn most_alive_for(buffer_count: Size) -> Int { (buffer_count / 8).clamp(max_alive / 2, max_alive) }
+
 // A buffer has at most a group for each neighbor, and a lane has to hold the count of them all.
 const max_buffers = max_lane / (2 * max_alive)
 
@@ -56,7 +59,10 @@ pub type Seating {
 // Returns none if the pipeline doesn't suit rows.
 pub fn of(pipeline: Pipeline) -> Seating? {
   buffers = pipeline.buffers
-  if buffers.size > max_buffers or most_alive(pipeline) > max_alive { return none }
+  if buffers.size > max_buffers or most_alive(pipeline) > most_alive_for(buffers.size) {
+    return none
+  }
+
   if buffers.any(buffer => buffer.size > max_lane) { return none }
 
   var seating = Seating { guests: [], seats: List.filled(buffers.size, none) }

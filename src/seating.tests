@@ -41,11 +41,12 @@ test "they do across many rows and tiers" {
   expect_plain_neighbors(sample)
 }
 
-fn all_alive(count: Size) -> Pipeline {
-  parse(List.filled_by(count, id => "b{id} 1 1 {id} 999").join("\n"))
+fn crowded(count: Size, alive: Size) -> Pipeline {
+  parse(List.filled_by(count, id => "b{id} 1 1 {id} {id + alive - 1}").join("\n"))
 }
 
 test "a pipeline that's too crowded or too large for rows gets no seating" {
-  expect of(all_alive(max_alive)) is not none and of(all_alive(max_alive + 1)) is none
+  (count, alive) = each((100, 64), (800, 100), (2_000, 128))
+  expect of(crowded(count, alive)) is not none and of(crowded(count, alive + 1)) is none
   expect of(parse("a {max_lane} 1 0 0")) is not none and of(parse("a {1 << 32} 1 0 0")) is none
 }
