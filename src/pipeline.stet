@@ -93,6 +93,7 @@ pub fn Problem.message(self) -> Text {
 }
 
 const byte_order_mark: [u8] = [0xEF, 0xBB, 0xBF]
+const shortest_line = "a 0 1 0 0\n"
 
 // A buffer whose inputs haven't been looked up yet, since they may be listed after it.
 type Output { id: Id, line_number: Int, inputs: Str }
@@ -102,6 +103,10 @@ type Entry { name: Str, buffer: Buffer, inputs: Str }
 
 pub fn parse(list: [u8]) -> Pipeline fails InvalidLine {
   var buffers = List<Buffer>(), outputs = List<Output>(), ids = Map<Str, Id>()
+  most_buffers = min(list.count(byte => byte == '\n'), list.size / shortest_line.size) + 1
+  buffers.reserve(most_buffers)
+  ids.reserve(most_buffers)
+
   var line_number = 0, total_bytes = 0
   for line in (list.strip_prefix(byte_order_mark) else list).split('\n') {
     line_number += 1

@@ -38,18 +38,33 @@ pub fn find_plan(pipeline: Pipeline, effort: u32) -> Outcome {
   claim result.is_optimal() == (result.chosen.plan.size == bound.lower_bound(pipeline))
 
   seated = seating.of(pipeline)
-  var attempts = parallel.map(greedy.Order.all, order => {
+  busiest = bound.busiest_step(pipeline)
+  var attempts = greedy_attempts(pipeline, seated)
+  attempts.append(
+    searches(pipeline, seated, smallest(attempts).plan, busiest?.bytes else 0, effort)
+  )
+  chosen = smallest(attempts)
+  if not plan.check(pipeline.buffers, chosen.plan) { panic("the planner made an unsound plan") }
+  Outcome { attempts, chosen, busiest }
+}
+
+// The last orders take longest, so they're started first.
+fn greedy_attempts(pipeline: Pipeline, seated: read Seating?) -> List<Attempt> {
+  var attempts = parallel.map(greedy.Order.all.reversed(), order => {
     Attempt { method: order.title, plan: greedy.place_all(pipeline, order, seated) }
   })
 
-  attempts.append(searches(pipeline, seated, smallest(attempts).plan, effort))
-  chosen = smallest(attempts)
-  if not plan.check(pipeline.buffers, chosen.plan) { panic("the planner made an unsound plan") }
-  Outcome { attempts, chosen, busiest: bound.busiest_step(pipeline) }
+  attempts.reverse()
+  attempts
 }
 
-fn searches(pipeline: Pipeline, seated: read Seating?, start: Plan, effort: u32) -> List<Attempt> {
-  lower_bound = bound.lower_bound(pipeline)
+fn searches(
+  pipeline: Pipeline,
+  seated: read Seating?,
+  start: Plan,
+  lower_bound: Int,
+  effort: u32,
+) -> List<Attempt> {
   if effort == 0 or start.size == lower_bound { return [] }
 
   work = Int(effort) * min(pipeline.buffers.size * work_per_buffer, max_work)
