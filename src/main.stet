@@ -6,6 +6,7 @@ import cli
 import io
 import system
 import ./pipeline { Pipeline }
+import ./plan { Plan }
 import ./planner
 import ./rehearsal
 import ./report
@@ -45,13 +46,19 @@ fn print(text: Str) fails Failure {
   }
 }
 
+// Returns only the chosen plan, so that the others are freed before it's run.
+fn print_plan(given: Pipeline, effort: u32) -> Plan fails Failure {
+  outcome = planner.find_plan(given, effort)
+  print(report.of_outcome(given.buffers, outcome))
+  outcome.chosen.plan
+}
+
 fn run(options: Options) fails Failure {
   given = read_pipeline(options.file)
-  outcome = planner.find_plan(given, options.effort)
-  print(report.of_outcome(given.buffers, outcome))
+  chosen = print_plan(given, options.effort)
   if options.no_run { return }
 
-  intact_bytes = rehearsal.run(given, outcome.chosen.plan) catch damage {
+  intact_bytes = rehearsal.run(given, chosen) catch damage {
     fail Failure { exit: :run_failed, message: report.of_damage(given.buffers, damage) }
   }
 

@@ -10,7 +10,9 @@ import ./pipeline { Buffer, ByteCount, Id, Pipeline, Step }
 import ./plan { Plan }
 
 const window_bytes = 32 * 1024
-const parts_per_split = 8
+
+// Each split copies the accesses, so a few wide ones take less memory than many narrow ones.
+const parts_per_split = 64
 
 // A block is as many words as are tested at once, a row at a time.
 const row_words = 16
@@ -24,6 +26,8 @@ type LostByte { id: Id, address: Int }
 
 // A buffer is only written at its first step, and only read at its last.
 type Access { is_write: Bool, id: Id, start: ByteCount, end: ByteCount }
+
+fn Access.touches(self, start: Int, end: Int) -> Bool { max(@start, start) < min(@end, end) }
 
 // Returns how many bytes were read back intact.
 pub fn run(pipeline: Pipeline, plan: Plan, window: Size = window_bytes) -> Int fails Damage {
@@ -73,7 +77,12 @@ fn schedule(pipeline: Pipeline, plan: Plan) -> List<Access> {
 
 // Splits the addresses until they fit in a window, and skips those that nothing uses.
 fn run_range(accesses: [Access], start: Int, end: Int, window: Int) -> Int fails LostByte {
-  inside = accesses.filter(access => max(access.start, start) < min(access.end, end))
+  var inside = List<Access>()
+  inside.reserve(accesses.count(access => access.touches(start, end)))
+  for access in accesses {
+    if access.touches(start, end) { inside.push(access) }
+  }
+
   if inside.is_empty() { return 0 }
   if end - start <= window { return run_window(inside, start, end) }
 
