@@ -110,8 +110,10 @@ pub simd fn Board.size(self) -> u32 {
 pub simd fn Board.seats_ending_at(self, end: u32) -> List<Seat> {
   var seats = List<Seat>()
   for at, row in @rows {
-    lanes = masks.bitmask_x16(lane => row.ends[lane] == end)
-    seating.each_seat(u32(at), lanes, seat => seats.push(seat))
+    if masks.bitmask_x16(lane => row.ends[lane] == end) == 0 { continue }
+    for lane in 0..row_size {
+      if row.ends[lane] == end { seats.push(Seat(at * row_size + lane)) }
+    }
   }
 
   seats

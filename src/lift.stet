@@ -109,9 +109,9 @@ inline fn Lift.compare_pairs(edit self, count: Size) {
       for lane in 0..row_size {
         turn = first + lane
         from = max(@first_eras[turn], @first_eras[other])
-        shared_eras = max(from, min(@after_eras[turn], @after_eras[other])) -% from
+        shared_eras = max(from, min(@after_eras[turn], @after_eras[other])) - from
         missing[lane] = if has_lane(earlier, lane) {
-          missing[lane] +% shared_eras
+          missing[lane] + shared_eras
         } else {
           missing[lane]
         }
@@ -124,7 +124,7 @@ inline fn Lift.compare_pairs(edit self, count: Size) {
 
     for lane in 0..row_size {
       turn = first + lane
-      @missing_slots[turn] = missing[lane] +% (@after_eras[turn] -% @first_eras[turn])
+      @missing_slots[turn] = missing[lane] + (@after_eras[turn] - @first_eras[turn])
       @freed_starts[turn] = lows[lane]
       @freed_ends[turn] = highs[lane]
     }

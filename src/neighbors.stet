@@ -179,7 +179,7 @@ pub simd fn Picker.nearest(
   chosen.truncate(count)
 }
 
-inline fn distance(a: u32, b: u32) -> u32 { max(a, b) -% min(a, b) }
+inline fn distance(a: u32, b: u32) -> u32 { max(a, b) - min(a, b) }
 
 // `count` keys are at most `limit`.
 type Cut { limit: u32, count: Int }
@@ -204,7 +204,8 @@ inline fn narrow(keys: [Lanes], total: Int, wanted: Int) -> Cut {
     if count >= wanted { cut = Cut { limit: below, count } } else { low = above }
 
     // The keys may be of any magnitude, so this is the geometric mean.
-    guess = u32((F64(low) * F64(cut.limit)).sqrt().to_int_clamped(0, max_lane))
+    mean = (F64(low) * F64(cut.limit)).sqrt().to_int() else panic("it's between two keys")
+    guess = u32(mean)
   }
 
   cut
@@ -216,7 +217,7 @@ inline fn push_seats(edit seats: List<Seat>, groups: [Group], lanes: fn(Size, Gr
   for first in 0..groups.size by 4 {
     var picked = u64(0)
     for at in first..min(first + 4, groups.size) {
-      picked |= u64(lanes(at, groups[at])) <<% (at % 4 * row_size)
+      picked |= u64(lanes(at, groups[at])) << (at % 4 * row_size)
     }
 
     while picked != 0 {

@@ -2,8 +2,11 @@
 // sort makes, but they're done 16 at a time, and there's no branch to mispredict.
 import ./seating { Seat, row_size }
 
+// A major key leaves room for a tie to be broken.
+type Major = Int where it < Int.max_value()
+
 // Scratch space, in whole rows.
-pub type Ranking { majors: List<Int> = [], minors: List<Int> = [], seats: List<Seat> = [] }
+pub type Ranking { majors: List<Major> = [], minors: List<Int> = [], seats: List<Seat> = [] }
 
 pub fn Ranking.new() -> Ranking { Ranking {} }
 
@@ -20,14 +23,16 @@ pub inline fn Ranking.sort(edit self, edit seats: [Seat], keys: fn(Size, Seat) -
   edit minors = @minors[..seats.size]
   edit unsorted = @seats[..seats.size]
   for at, seat in seats {
-    (majors[at], minors[at]) = keys(at, seat)
+    (major, minor) = keys(at, seat)
+    majors[at] = major
+    minors[at] = minor
     unsorted[at] = seat
   }
 
   put_in_order(@majors, @minors, @seats, edit seats)
 }
 
-simd fn put_in_order(majors: [Int], minors: [Int], unsorted: [Seat], edit sorted: [Seat]) {
+simd fn put_in_order(majors: [Major], minors: [Int], unsorted: [Seat], edit sorted: [Seat]) {
   require sorted.size <= majors.size, minors.size == majors.size, unsorted.size == majors.size
 
   count = sorted.size
@@ -36,11 +41,13 @@ simd fn put_in_order(majors: [Int], minors: [Int], unsorted: [Seat], edit sorted
     row_minors = minors[first..first + row_size]
     var ranks = [0; row_size]
     for other in 0..count {
+      invariant every lane in 0..row_size { 0 <= ranks[lane] <= other }
+
       major = majors[other]
       minor = minors[other]
       for lane in 0..row_size {
-        limit = if minor < row_minors[lane] { row_majors[lane] +% 1 } else { row_majors[lane] }
-        ranks[lane] = if major < limit { ranks[lane] +% 1 } else { ranks[lane] }
+        limit = if minor < row_minors[lane] { row_majors[lane] + 1 } else { row_majors[lane] }
+        ranks[lane] += Int(major < limit)
       }
     }
 

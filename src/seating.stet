@@ -98,14 +98,6 @@ pub fn Seating.lanes(self, number: fn(Guest) -> u32) -> List<Lanes> {
 
 pub inline fn has_lane(mask: u16, lane: Int) -> Bool { (mask >> lane) & 1 != 0 }
 
-pub inline fn each_seat(row: u32, lanes: u16, visit: fn(Seat)) {
-  var rest = u64(lanes)
-  while rest != 0 {
-    visit(row * row_size + u32(masks.first_set_bit(rest)))
-    rest = masks.clear_first_set_bit(rest)
-  }
-}
-
 fn most_alive(pipeline: Pipeline) -> Int {
   var most = 0
   for ended, id in pipeline.by_last { most = max(most, pipeline.spans[id].to - ended) }
