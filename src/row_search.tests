@@ -49,3 +49,25 @@ test "the largest sizes, alignments and steps that it takes don't overflow" {
   expect improve(sample, seated, Eras(sample, seated), start, 0, 10_000, 0)
     == search.improve(sample, start, 0, 10_000, 0)
 }
+
+// Finds an amount of work that's just enough for the plain search to change its plan once more. If
+// the two counted even one unit differently, they'd disagree on one side of it.
+test "it counts exactly the same work" {
+  seed = each(0..3)
+  sample = samples.long_pipeline(seed, 100, each(5, 40))
+  start = greedy.place_all(sample, :earliest)
+  var too_little = 0, enough = 1 << 16
+  last_plan = search.improve(sample, start, 0, enough, seed)
+  expect last_plan != start
+  while enough - too_little > 1 {
+    work = (too_little + enough) / 2
+    if search.improve(sample, start, 0, work, seed) == last_plan {
+      enough = work
+    } else {
+      too_little = work
+    }
+  }
+
+  expect_plain_plan(sample, :earliest, too_little, seed)
+  expect_plain_plan(sample, :earliest, enough, seed)
+}

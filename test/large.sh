@@ -60,15 +60,22 @@ try_list() {
   check_plan "$4"
 }
 
+# Tuning mustn't change an answer. Each checksum is of what the untuned program printed.
+expect_checksum() {
+  [ "$(cksum < out)" = "$1" ] || { echo "the plan whose checksum was $1 has changed"; exit 1; }
+}
+
 try_list 5000 10000 5000 0.02  # Thousands are alive at once.
+expect_checksum "1242468949 220571"
 try_list 5000 100000 200 0.05
+expect_checksum "1090400366 215661"
 try_list 10000 8000000 20 0.02  # These are the size of whole images, and add up to 40 GB.
+expect_checksum "3965217067 471543"
 
 # The cores race, but the plan doesn't depend on which wins.
 "$PROGRAM" list | cmp - out
 
-# Tuning mustn't change an answer. This is the checksum of what the untuned program printed.
 awk -v count=20000 -v seed=1 -v far_percent=5 -f "$(dirname "$0")/image_pipeline.awk" > list
 "$PROGRAM" list > out
 check_plan 0.0001
-[ "$(cksum < out)" = "4035156058 1034781" ] || { echo "the image pipeline's plan has changed"; exit 1; }
+expect_checksum "4035156058 1034781"
