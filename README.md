@@ -53,13 +53,19 @@ The plan's last column says where that happens:
     run: passed, 29420224 bytes written and read back
 
 - `--effort N` sets how long to search if no greedy order meets the bound. The default is 10, which
-  takes up to about a second, and 0 skips the search.
+  takes up to about two seconds, and 0 skips the search.
 - `--no-run` skips the patterned run, whose time grows with the buffers' total size.
 
 It exits with 1 for a mistake in the list, 2 for a wrong option or a file that can't be read, 3 if
 output was lost, and 4 if the run found damage.
 
-On four cores, 10,000 buffers that add up to 40 GB are planned and run in about two seconds.
+## Speed
+On four cores with AVX-512, an image pipeline of 20,000 buffers that add up to 30 GB is planned and
+run in about 0.4 s and 12 MB. test/image_pipeline.awk prints that list.
+
+The planner looks at 16 buffers at a time if the region is under 4 GB, and at most 128 are alive at
+once, or as few as 64 in a short list. Otherwise it uses sorted lists, which take about two seconds
+for thousands of buffers. The plan is the same either way.
 
 ## What's proved, checked and tested
 **Checked on every run,** before anything is printed: buffers that are alive at the same step share
@@ -78,4 +84,6 @@ and the planner is proved to return no plan that fails it. That it always finds 
 - That no plan can beat the lower bound, against an exhaustive search on small pipelines.
 - That a buffer goes as low as it fits, against a plain version, and that a search's plan never grows.
 - That the patterned run fails exactly when the check does, on small pipelines.
-- The time and the plans' sizes, on 5,000 to 10,000 buffers.
+- That the fast code gives the same answers as plain versions: the reader, the bound, the greedy
+  orders, the search, the table and the run.
+- The time, the plans' sizes and a checksum of all that's printed, on 5,000 to 20,000 buffers.
