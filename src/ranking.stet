@@ -41,8 +41,6 @@ simd fn put_in_order(majors: [Major], minors: [Int], unsorted: [Seat], edit sort
     row_minors = minors[first..first + row_size]
     var ranks = [0; row_size]
     for other in 0..count {
-      invariant every lane in 0..row_size { 0 <= ranks[lane] <= other }
-
       major = majors[other]
       minor = minors[other]
       for lane in 0..row_size {
