@@ -29,16 +29,29 @@ pub data Buffer {
 // So two buffers share a step exactly when their spans overlap.
 pub data Span { from: Size, to: Size }
 
-// An input that may be overwritten ends at its output's first step, and no buffer is both such an
-// input and such an output at one step.
 pub type Pipeline {
   pub readonly buffers: List<Buffer>,
   pub readonly by_first: List<Id>,
   pub readonly by_last: List<Id>,
   pub readonly spans: List<Span>,
 }
+  claim every output in @buffers {
+    every input in output.overwrites { can_be_input(@buffers, input, output.first) }
+  }
+
+// An input that may be overwritten ends at its output's first step, and no buffer is both such an
+// input and such an output at one step.
+pub spec fn can_be_input(buffers: [Buffer], id: Id, step: Int) -> Bool {
+  id < buffers.size
+    and buffers[id].last == step
+    and (buffers[id].first < step or buffers[id].overwrites.is_empty())
+}
 
 fn Pipeline.new(take buffers: List<Buffer>) -> Pipeline {
+  proved require every output in buffers {
+    every input in output.overwrites { can_be_input(buffers, input, output.first) }
+  }
+
   by_first = ids_by(buffers, buffer => buffer.first)
   by_last = ids_by(buffers, buffer => buffer.last)
   var spans = List.filled(buffers.size, Span { from: 0, to: 0 }), from: Size = 0, to: Size = 0
@@ -109,6 +122,8 @@ pub fn parse(list: [u8]) -> Pipeline fails InvalidLine {
 
   var line_number = 0, total_bytes = 0
   for line in (list.strip_prefix(byte_order_mark) else list).split('\n') {
+    invariant every buffer in buffers { buffer.overwrites.is_empty() }
+
     line_number += 1
     parsed = parse_line(line) catch problem { fail InvalidLine { line_number, problem } }
     Entry { name, buffer, inputs } = take (parsed else continue)
@@ -125,8 +140,18 @@ pub fn parse(list: [u8]) -> Pipeline fails InvalidLine {
   }
 
   var is_output = List.filled(buffers.size, false)
-  for output in outputs { is_output[output.id] = true }
+  for at, output in outputs {
+    invariant every earlier in outputs[..at] { is_output.get(earlier.id) == true }
+
+    is_output[output.id] = true
+  }
+
   for output in outputs {
+    invariant every id, buffer in buffers { is_output[id] or buffer.overwrites.is_empty() }
+    invariant every buffer in buffers {
+      every input in buffer.overwrites { is_ready(buffers, is_output, input, buffer.first) }
+    }
+
     buffers[output.id].overwrites = find_inputs(output, buffers, ids, is_output) catch problem {
       fail InvalidLine { line_number: output.line_number, problem }
     }
@@ -137,6 +162,8 @@ pub fn parse(list: [u8]) -> Pipeline fails InvalidLine {
 
 // Returns none if the line is blank or only has a comment.
 fn parse_line(line: [u8]) -> Entry? fails Problem {
+  claim if succeeds and result is some(entry) { entry.buffer.overwrites.is_empty() }
+
   var rest = line.cut('#').0.utf8() else fail :not_utf8
   name = take_word(edit rest)
   if name.is_empty() { return none }
@@ -180,9 +207,15 @@ fn parse_number(word: Str, field: Str, low: Int, high: Int) -> Int fails Problem
 // Returns the inputs that the output may overwrite, sorted and without repeats.
 fn find_inputs(output: Output, buffers: [Buffer], ids: Map<Str, Id>, is_output: [Bool]) -> List<Id>
     fails Problem {
+  claim if succeeds {
+    every id in result { is_ready(buffers, is_output, id, buffers[output.id].first) }
+  }
+
   step = buffers[output.id].first
   var found = List<Id>()
   for name in output.inputs.words() {
+    invariant every id in found { is_ready(buffers, is_output, id, step) }
+
     id = ids.get(name) else fail :unknown_input(name)
     input = buffers[id]
     if input.last != step { fail :input_ends_elsewhere(name, input.last, step) }
@@ -193,4 +226,11 @@ fn find_inputs(output: Output, buffers: [Buffer], ids: Map<Str, Id>, is_output: 
   found.sort()
   found.dedup()
   found
+}
+
+// What `can_be_input` will say once every output has been given its inputs.
+spec fn is_ready(buffers: [Buffer], is_output: [Bool], id: Id, step: Int) -> Bool {
+  id < buffers.size
+    and buffers[id].last == step
+    and (buffers[id].first < step or is_output.get(id) == false)
 }
