@@ -38,6 +38,35 @@ pub type Pipeline {
   claim every output in @buffers {
     every input in output.overwrites { can_be_input(@buffers, input, output.first) }
   }
+  // Each order has every buffer once, earliest first.
+  claim has_each_once(@by_first, @buffers.size) and has_each_once(@by_last, @buffers.size)
+  claim is_in_order(@by_first, id => @buffers[id].first)
+  claim is_in_order(@by_last, id => @buffers[id].last)
+  // A span counts the buffers that start before its own, and those that start by its last step.
+  claim @spans.size == @buffers.size
+  claim every id, span in @spans {
+    start_by(@buffers, @by_first, span.from, @buffers[id].first - 1)
+      and start_by(@buffers, @by_first, span.to, @buffers[id].last)
+  }
+
+pub spec fn has_each_once(ids: [Id], count: Int) -> Bool {
+  ids.size == count
+    and (every id in ids { id < count })
+    and (every id in 0..count { ids.has(id) })
+    and is_permutation(ids, range_list(0, count))
+}
+
+pub spec fn is_in_order(ids: [Id], key: fn(Id) -> Int) -> Bool {
+  every later in 0..ids.size {
+    every earlier in 0..later { key(ids[earlier]) <= key(ids[later]) }
+  }
+}
+
+// Whether the buffers that start by this step are exactly the first `count` of the order.
+pub spec fn start_by(buffers: [Buffer], order: [Id], count: Int, step: Int) -> Bool {
+  count <= order.size
+    and every position, id in order { (position < count) == (buffers[id].first <= step) }
+}
 
 // An input that may be overwritten ends at its output's first step, and no buffer is both such an
 // input and such an output at one step.
@@ -45,6 +74,15 @@ pub spec fn can_be_input(buffers: [Buffer], id: Id, step: Int) -> Bool {
   id < buffers.size
     and buffers[id].last == step
     and (buffers[id].first < step or buffers[id].overwrites.is_empty())
+}
+
+// Two buffers share a step exactly when their spans overlap.
+pub proof fn spans_overlap_when_lives_do(pipeline: Pipeline, a: Id, b: Id) {
+  require a < pipeline.buffers.size, b < pipeline.buffers.size
+  claim (pipeline.spans[a].from < pipeline.spans[b].to)
+    == (pipeline.buffers[a].first <= pipeline.buffers[b].last)
+
+  prove pipeline.by_first.has(a)
 }
 
 fn Pipeline.new(take buffers: List<Buffer>) -> Pipeline {
@@ -56,11 +94,29 @@ fn Pipeline.new(take buffers: List<Buffer>) -> Pipeline {
   by_last = ids_by(buffers, buffer => buffer.last)
   var spans = List.filled(buffers.size, Span { from: 0, to: 0 }), from: Size = 0, to: Size = 0
   for position, id in by_first {
+    invariant from <= max(position - 1, 0)
+    invariant position == 0
+      or start_by(buffers, by_first, from, buffers[by_first[position - 1]].first - 1)
+    invariant every done in by_first[..position] {
+      start_by(buffers, by_first, spans[done].from, buffers[done].first - 1)
+    }
+
     if buffers[by_first[from]].first < buffers[id].first { from = position }
     spans[id].from = from
   }
 
-  for id in by_last {
+  for position, id in by_last {
+    invariant to <= buffers.size
+    invariant to == 0
+      or (position > 0 and buffers[by_first[to - 1]].first <= buffers[by_last[position - 1]].last)
+    invariant every other, span in spans {
+      start_by(buffers, by_first, span.from, buffers[other].first - 1)
+    }
+
+    invariant every done in by_last[..position] {
+      start_by(buffers, by_first, spans[done].to, buffers[done].last)
+    }
+
     while to < buffers.size and buffers[by_first[to]].first <= buffers[id].last { to += 1 }
     spans[id].to = to
   }
@@ -70,6 +126,9 @@ fn Pipeline.new(take buffers: List<Buffer>) -> Pipeline {
 
 // Returns the buffers' ids, smallest key first. Ties stay in the order of the list.
 pub fn ids_by(buffers: [Buffer], key: fn(Buffer) -> Int) -> List<Id> {
+  claim has_each_once(result, buffers.size)
+  claim is_in_order(result, id => key(buffers[id]))
+
   var ids = List.filled_by(buffers.size, id => Size(id))
   ids.sort_by_int(id => key(buffers[id]))
   ids
