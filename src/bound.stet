@@ -1,8 +1,62 @@
 // The lower bound: no plan is smaller than what the busiest step needs by itself.
+part proofs/packing
+
 import ./pipeline { Buffer, Id, Pipeline, Step }
+import ./plan { Plan }
 
 // What the buffers that are alive at a step need, if overwriting saves all that it can.
 pub data Load { step: Step, bytes: Int }
+
+// An output can overwrite only one input, and an input can be overwritten by only one output. So if
+// each output gets its best input, that's a limit on what's saved, and the same goes for each input
+// and its best output.
+pub spec fn load_at(buffers: [Buffer], step: Int) -> Int {
+  ids = range_list(0, buffers.size)
+  by_outputs = ids.sum(id => saved_as_output(buffers, id, step))
+  by_inputs = ids.sum(id => saved_as_input(buffers, id, step))
+  ids.sum(id => alive_size(buffers, id, step)) - min(by_outputs, by_inputs)
+}
+
+spec fn alive_size(buffers: [Buffer], id: Int, step: Int) -> Int {
+  buffer = buffers.get(id) else return 0
+  if buffer.first <= step <= buffer.last { buffer.size } else { 0 }
+}
+
+spec fn saved_as_output(buffers: [Buffer], id: Int, step: Int) -> Int {
+  buffer = buffers.get(id) else return 0
+  if buffer.first == step { best_with_inputs(buffers, id, buffer.overwrites) } else { 0 }
+}
+
+spec fn saved_as_input(buffers: [Buffer], id: Int, step: Int) -> Int {
+  buffer = buffers.get(id) else return 0
+  if buffer.last == step { best_with_outputs(buffers, id, range_list(0, buffers.size)) } else { 0 }
+}
+
+spec fn best_with_inputs(buffers: [Buffer], output: Int, inputs: [Int]) -> Int {
+  claim result >= 0, every input in inputs { saving(buffers, output, input) <= result }
+
+  last = inputs.last() else return 0
+  max(best_with_inputs(buffers, output, inputs[..inputs.size - 1]), saving(buffers, output, last))
+}
+
+spec fn best_with_outputs(buffers: [Buffer], input: Int, outputs: [Int]) -> Int {
+  claim result >= 0, every output in outputs { saving(buffers, output, input) <= result }
+  claim result == 0 or any output in outputs { saving(buffers, output, input) == result }
+
+  last = outputs.last() else return 0
+  max(best_with_outputs(buffers, input, outputs[..outputs.size - 1]), saving(buffers, last, input))
+}
+
+// The bytes that two buffers share if one overwrites the other, or 0 if it may not.
+spec fn saving(buffers: [Buffer], output: Int, input: Int) -> Int {
+  if 0 <= output < buffers.size
+      and 0 <= input < buffers.size
+      and buffers[output].overwrites.has(input) {
+    min(buffers[output].size, buffers[input].size)
+  } else {
+    0
+  }
+}
 
 // Returns the earliest of the busiest steps, or none if there are no buffers.
 pub fn busiest_step(pipeline: Pipeline) -> Load? {

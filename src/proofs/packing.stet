@@ -1,0 +1,76 @@
+// Why no sound plan is smaller than the load at any step.
+//
+// Cut from the start of each buffer the most that it could save as an output. What's left of the
+// buffers that are alive then shares no byte, so it has to fit in the region side by side. The same
+// goes for cutting what each could save as an input.
+part of bound
+
+pub proof fn no_plan_is_below_a_load(buffers: [Buffer], found: Plan, step: Int) {
+  require plan.is_sound(buffers, found)
+  claim load_at(buffers, step) <= found.size
+
+  uncut_bytes_fit(buffers, found, step, id => saved_as_output(buffers, id, step))
+  uncut_bytes_fit(buffers, found, step, id => saved_as_input(buffers, id, step))
+}
+
+proof fn uncut_bytes_fit(buffers: [Buffer], found: Plan, step: Int, cut: fn(Int) -> Int) {
+  require plan.is_sound(buffers, found)
+  require every id in 0..buffers.size { cut(id) >= 0 }
+  require every output in 0..buffers.size {
+    every input in 0..buffers.size {
+      if buffers[output].first == step and buffers[input].last == step {
+        saving(buffers, output, input) <= max(cut(output), cut(input))
+      }
+    }
+  }
+
+  spec ids = range_list(0, buffers.size)
+  claim ids.sum(id => alive_size(buffers, id, step)) - ids.sum(cut) <= found.size
+
+  extents = ids.map(id => Extent {
+    start: found.offsets[id] + cut(id),
+    end: found.offsets[id] + alive_size(buffers, id, step),
+  })
+
+  prove are_apart(extents)
+  apart_extents_fit(extents, found.size)
+  prove ids.sum(id => alive_size(buffers, id, step) - cut(id))
+    <= extents.sum(extent => bytes_below(extent, found.size))
+}
+
+// A range of addresses, which is empty unless it ends after it starts.
+spec data Extent { start: Int, end: Int }
+
+spec fn are_apart(extents: [Extent]) -> Bool {
+  every b in 0..extents.size {
+    every a in 0..b {
+      max(extents[a].start, extents[b].start) >= min(extents[a].end, extents[b].end)
+    }
+  }
+}
+
+spec fn bytes_below(extent: Extent, limit: Int) -> Int {
+  max(min(extent.end, limit) - max(extent.start, 0), 0)
+}
+
+proof fn apart_extents_fit(extents: [Extent], limit: Int) {
+  require are_apart(extents), limit >= 0
+  decreases limit
+  claim extents.sum(extent => bytes_below(extent, limit)) <= limit
+
+  if limit > 0 {
+    apart_extents_fit(extents, limit - 1)
+    an_address_is_held_once(extents, limit - 1)
+  }
+}
+
+proof fn an_address_is_held_once(extents: [Extent], address: Int) {
+  require are_apart(extents), address >= 0
+  claim extents.sum(extent => bytes_below(extent, address + 1))
+    == extents.sum(extent => bytes_below(extent, address))
+      + Int(any extent in extents { extent.start <= address < extent.end })
+
+  if not extents.is_empty() {
+    an_address_is_held_once(extents[..extents.size - 1], address)
+  }
+}
