@@ -5,7 +5,17 @@
 // goes for cutting what each could save as an input.
 part of bound
 
-pub proof fn no_plan_is_below_a_load(buffers: [Buffer], found: Plan, step: Int) {
+proof fn a_load_is_a_lower_bound(buffers: [Buffer], step: Int) {
+  claim is_lower_bound(buffers, load_at(buffers, step))
+
+  prove every found: Plan {
+    if plan.is_sound(buffers, found) { load_at(buffers, step) <= found.size }
+  } by {
+    no_plan_is_below_a_load(buffers, found, step)
+  }
+}
+
+proof fn no_plan_is_below_a_load(buffers: [Buffer], found: Plan, step: Int) {
   require plan.is_sound(buffers, found)
   claim load_at(buffers, step) <= found.size
 

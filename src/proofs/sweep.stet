@@ -1,0 +1,133 @@
+// Why the running totals in `loads` add up to each step's load, and why it can skip the steps at
+// which nothing starts.
+part of bound
+
+spec fn total_size(buffers: [Buffer], ids: [Int]) -> Int {
+  ids.sum(id => buffers.get(id)?.size else 0)
+}
+
+spec fn saved_by(buffers: [Buffer], outputs: [Int]) -> Int {
+  outputs.sum(id => best_as_output(buffers, id))
+}
+
+spec fn best_as_output(buffers: [Buffer], id: Int) -> Int {
+  buffer = buffers.get(id) else return 0
+  best_with_inputs(buffers, id, buffer.overwrites)
+}
+
+proof fn alive_is_started_less_ended(pipeline: Pipeline, step: Int, started: Int, ended: Int) {
+  spec buffers = pipeline.buffers
+
+  require started >= 0, start_by(buffers, pipeline.by_first, started, step)
+  require 0 <= ended <= buffers.size
+  require every at, id in pipeline.by_last { (at < ended) == (buffers[id].last < step) }
+
+  claim range_list(0, buffers.size).sum(id => alive_size(buffers, id, step))
+    == total_size(buffers, pipeline.by_first[..started])
+      - total_size(buffers, pipeline.by_last[..ended])
+
+  sum_of_part(
+    pipeline.by_first,
+    0,
+    started,
+    id => buffers.get(id)?.size else 0,
+    id => if buffers.get(id) is some(buffer) and buffer.first <= step { buffer.size } else { 0 },
+  )
+  sum_of_part(
+    pipeline.by_last,
+    0,
+    ended,
+    id => buffers.get(id)?.size else 0,
+    id => if buffers.get(id) is some(buffer) and buffer.last < step { buffer.size } else { 0 },
+  )
+}
+
+proof fn outputs_are_together(pipeline: Pipeline, step: Int, from: Int, to: Int) {
+  spec buffers = pipeline.buffers
+
+  require 0 <= from <= to <= buffers.size
+  require every at, id in pipeline.by_first { (from <= at < to) == (buffers[id].first == step) }
+
+  claim range_list(0, buffers.size).sum(id => saved_as_output(buffers, id, step))
+    == saved_by(buffers, pipeline.by_first[from..to])
+
+  sum_of_part(
+    pipeline.by_first,
+    from,
+    to,
+    id => best_as_output(buffers, id),
+    id => saved_as_output(buffers, id, step),
+  )
+}
+
+proof fn inputs_have_no_other_outputs(pipeline: Pipeline, step: Int, from: Int, to: Int) {
+  spec buffers = pipeline.buffers
+
+  require 0 <= from <= to <= buffers.size
+  require every at, id in pipeline.by_first { (from <= at < to) == (buffers[id].first == step) }
+
+  claim every id in 0..buffers.size {
+    best_with_outputs(buffers, id, pipeline.by_first[from..to]) == saved_as_input(buffers, id, step)
+  }
+
+  prove every id in 0..buffers.size {
+    pipeline.by_first[from..to].has(id) == (buffers[id].first == step)
+  }
+
+  prove every id in 0..buffers.size { range_list(0, buffers.size)[id] == id }
+}
+
+proof fn loads_peak_at_a_start(buffers: [Buffer], step: Int, peak: Int) {
+  require every buffer in buffers { load_at(buffers, buffer.first) <= load_at(buffers, peak) }
+  decreases step + 1
+  claim load_at(buffers, step) <= load_at(buffers, peak)
+
+  ids = range_list(0, buffers.size)
+  if step < 0 {
+    prove every id in ids {
+      0 <= saved_as_input(buffers, id, peak) <= alive_size(buffers, id, peak)
+    }
+
+    sum_le(ids, id => saved_as_input(buffers, id, peak), id => alive_size(buffers, id, peak))
+    prove load_at(buffers, step) == 0
+  } else if every buffer in buffers { buffer.first != step } {
+    loads_peak_at_a_start(buffers, step - 1, peak)
+    sum_le(
+      ids,
+      id => alive_size(buffers, id, step) + saved_as_input(buffers, id, step - 1),
+      id => alive_size(buffers, id, step - 1),
+    )
+    prove ids.sum(id => saved_as_output(buffers, id, step)) == 0
+    prove ids.sum(id => saved_as_input(buffers, id, step)) >= 0
+  }
+}
+
+// A sum over part of an order is a sum over all the ids, in which the others count for nothing.
+proof fn sum_of_part(
+  order: [Int],
+  from: Int,
+  to: Int,
+  amount: fn(Int) -> Int,
+  masked: fn(Int) -> Int,
+) {
+  require 0 <= from <= to <= order.size, is_permutation(order, range_list(0, order.size))
+  require every at, id in order {
+    masked(id) == if from <= at < to { amount(id) } else { 0 }
+  }
+
+  claim order[from..to].sum(amount) == range_list(0, order.size).sum(masked)
+
+  permutation_sum(order, range_list(0, order.size), masked)
+  prove order[..from].sum(masked) == 0 and order[to..].sum(masked) == 0
+  sum_same(order[from..to], amount, masked)
+}
+
+proof fn sums_differ(before: [Int], after: [Int], gain: fn(Int) -> Int) {
+  require before.size == after.size
+  require every at in 0..before.size { after[at] == before[at] + gain(at) }
+  claim after.sum() == before.sum() + range_list(0, before.size).sum(gain)
+
+  if not before.is_empty() {
+    sums_differ(before[..before.size - 1], after[..after.size - 1], gain)
+  }
+}
