@@ -62,28 +62,30 @@ fn check_pairs(buffers: [Buffer], offsets: [ByteCount]) -> Bool {
   claim result == all_get_along(buffers, offsets)
 
   by_first = buffers.sorted_indexes((a, b) => a.first < b.first)
+
+  // Every plan that's tried is checked, so the inner loop reads these lists straight through.
+  firsts = by_first.map(id => buffers[id].first)
+  starts = by_first.map(id => Int(offsets[id]))
+  ends = by_first.map(id => offsets[id] + buffers[id].size)
   for rank, earlier in by_first {
     invariant every i in 0..rank {
       every j in i + 1..by_first.size { get_along(buffers, offsets, by_first[i], by_first[j]) }
     }
 
-    for later_rank in rank + 1..by_first.size {
-      invariant every j in rank + 1..later_rank {
-        get_along(buffers, offsets, earlier, by_first[j])
-      }
+    (last, start, end) = (buffers[earlier].last, starts[rank], ends[rank])
+    for later in rank + 1..by_first.size {
+      invariant every j in rank + 1..later { get_along(buffers, offsets, earlier, by_first[j]) }
 
-      later = by_first[later_rank]
-      if buffers[later].first > buffers[earlier].last { break }
-      if not can_coexist(buffers, offsets, earlier, later) { return false }
+      if firsts[later] > last { break }
+      if min(end, ends[later]) <= max(start, starts[later]) { continue }
+      if not can_overlap(buffers, offsets, earlier, by_first[later]) { return false }
     }
   }
 
   true
 }
 
-fn can_coexist(buffers: [Buffer], offsets: [ByteCount], a: Int, b: Int) -> Bool {
-  shared_end = min(offsets[a] + buffers[a].size, offsets[b] + buffers[b].size)
-  if shared_end <= max(offsets[a], offsets[b]) { return true }
+fn can_overlap(buffers: [Buffer], offsets: [ByteCount], a: Int, b: Int) -> Bool {
   offsets[a] == offsets[b] and (may_overwrite(buffers, a, b) or may_overwrite(buffers, b, a))
 }
 

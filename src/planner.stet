@@ -3,7 +3,7 @@ import parallel
 import ./bound { Load }
 import ./greedy
 import ./neighbors { Eras }
-import ./pipeline { Pipeline }
+import ./pipeline { Buffer, Pipeline }
 import ./plan { Plan }
 import ./row_search
 import ./search
@@ -35,6 +35,7 @@ pub fn Outcome.is_optimal(self) -> Bool { @chosen.plan.size == @lower_bound() }
 // The search's work grows in proportion to `effort`, and 0 skips it.
 pub fn find_plan(pipeline: Pipeline, effort: u32) -> Outcome {
   claim plan.is_sound(pipeline.buffers, result.chosen.plan)
+  claim all_are_sound(pipeline.buffers, result.attempts)
   claim result.is_optimal() == (result.chosen.plan.size == bound.lower_bound(pipeline))
 
   seated = seating.of(pipeline)
@@ -44,14 +45,28 @@ pub fn find_plan(pipeline: Pipeline, effort: u32) -> Outcome {
     searches(pipeline, seated, smallest(attempts).plan, busiest?.bytes else 0, effort)
   )
   chosen = smallest(attempts)
-  if not plan.check(pipeline.buffers, chosen.plan) { panic("the planner made an unsound plan") }
   Outcome { attempts, chosen, busiest }
+}
+
+pub spec fn all_are_sound(buffers: [Buffer], attempts: [Attempt]) -> Bool {
+  every attempt in attempts { plan.is_sound(buffers, attempt.plan) }
+}
+
+// Every attempt's size is printed, so the plans that lose are checked too.
+fn checked(pipeline: Pipeline, take attempt: Attempt) -> Attempt {
+  claim plan.is_sound(pipeline.buffers, result.plan)
+
+  if not plan.check(pipeline.buffers, attempt.plan) { panic("the planner made an unsound plan") }
+  attempt
 }
 
 // The last orders take longest, so they're started first.
 fn greedy_attempts(pipeline: Pipeline, seated: read Seating?) -> List<Attempt> {
+  claim all_are_sound(pipeline.buffers, result)
+
   var attempts = parallel.map(greedy.Order.all.reversed(), order => {
-    Attempt { method: order.title, plan: greedy.place_all(pipeline, order, seated) }
+    found = greedy.place_all(pipeline, order, seated)
+    checked(pipeline, Attempt { method: order.title, plan: found })
   })
 
   attempts.reverse()
@@ -65,23 +80,25 @@ fn searches(
   lower_bound: Int,
   effort: u32,
 ) -> List<Attempt> {
+  claim all_are_sound(pipeline.buffers, result)
+
   if effort == 0 or start.size == lower_bound { return [] }
 
   work = Int(effort) * min(pipeline.buffers.size * work_per_buffer, max_work)
   if seated is some(rows) and start.size <= seating.max_lane {
     eras = Eras(pipeline, rows)
     return each_search(
-      seed => row_search.improve(pipeline, rows, eras, start, lower_bound, work, seed)
+      pipeline,
+      seed => row_search.improve(pipeline, rows, eras, start, lower_bound, work, seed),
     )
   }
 
-  each_search(seed => search.improve(pipeline, start, lower_bound, work, seed))
+  each_search(pipeline, seed => search.improve(pipeline, start, lower_bound, work, seed))
 }
 
-fn each_search(improve: pure fn(Int) -> Plan) -> List<Attempt> {
-  parallel.filled_by(search_count, seed => Attempt {
-    method: "search {seed + 1}",
-    plan: improve(seed),
+fn each_search(pipeline: Pipeline, improve: pure fn(Int) -> Plan) -> List<Attempt> {
+  parallel.filled_by(search_count, seed => {
+    checked(pipeline, Attempt { method: "search {seed + 1}", plan: improve(seed) })
   })
 }
 

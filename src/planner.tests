@@ -1,3 +1,5 @@
+import sim
+import tasks
 import ./pipeline { parse }
 import ./samples { Sketch }
 
@@ -30,4 +32,17 @@ test "nothing beats a plan that's called optimal" (sketches: List<Sketch>) {
   best = samples.smallest_possible(sample.buffers)
   expect outcome.chosen.plan.size >= best
   if outcome.is_optimal() { expect outcome.chosen.plan.size == best }
+}
+
+test "an unsound plan stops the planner, even if it would have lost" {
+  sample = parse("a 8 1 0 0\nb 8 1 0 0")
+  unsound_seed = each(0..search_count)
+  sim.allow_panics(1)
+  expect tasks.isolated(() => each_search(sample, seed => {
+    if seed == unsound_seed {
+      Plan { offsets: [0, 7], size: 99 }
+    } else {
+      Plan { offsets: [0, 8], size: 16 }
+    }
+  })) fails tasks.StopReport { .. }
 }
