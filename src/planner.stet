@@ -3,7 +3,7 @@ import parallel
 import ./bound { Load }
 import ./greedy
 import ./neighbors { Eras }
-import ./pipeline { Buffer, Pipeline }
+import ./pipeline { Buffer, Pipeline, Step }
 import ./plan { Plan }
 import ./row_search
 import ./search
@@ -37,6 +37,17 @@ pub fn find_plan(pipeline: Pipeline, effort: u32) -> Outcome {
   claim plan.is_sound(pipeline.buffers, result.chosen.plan)
   claim all_are_sound(pipeline.buffers, result.attempts)
   claim result.is_optimal() == (result.chosen.plan.size == bound.lower_bound(pipeline))
+  claim bound.is_lower_bound(pipeline.buffers, result.lower_bound())
+  claim every step: Step {
+    bound.load_at(pipeline.buffers, step) <= result.lower_bound()
+  }
+
+  claim if result.busiest is some(load) { load.bytes == bound.load_at(pipeline.buffers, load.step) }
+
+  // Nothing beats a plan that's called optimal.
+  claim if result.is_optimal() {
+    bound.is_lower_bound(pipeline.buffers, result.chosen.plan.size)
+  }
 
   seated = seating.of(pipeline)
   busiest = bound.busiest_step(pipeline)

@@ -82,18 +82,19 @@ fn attempt_table(outcome: Outcome) -> Text {
 fn summary(outcome: Outcome) -> Text {
   size = outcome.chosen.plan.size
   source = if outcome.busiest is some(load) { ", at step {load.step}" } else { "" }
-  verdict = if outcome.is_optimal() {
-    "optimal"
-  } else {
-    excess = size - outcome.lower_bound()
-    "{bytes(excess)} ({percent(excess, outcome.lower_bound())}) above the bound"
-  }
-
   """
     lower bound: {bytes(outcome.lower_bound())}{source}
-    plan: {bytes(size)} ({outcome.chosen.method}), {verdict}
+    plan: {bytes(size)} ({outcome.chosen.method}), {verdict(outcome)}
 
     """
+}
+
+fn verdict(outcome: Outcome) -> Text {
+  claim (result == "optimal") == outcome.is_optimal()
+
+  if outcome.is_optimal() { return "optimal" }
+  excess = outcome.chosen.plan.size - outcome.lower_bound()
+  "{bytes(excess)} ({percent(excess, outcome.lower_bound())}) above the bound"
 }
 
 // Rounds up, so that a plan that misses the bound never shows 0.00%.
