@@ -8,7 +8,7 @@ import system
 import ./pipeline { Pipeline }
 import ./plan { Plan }
 import ./planner
-import ./rehearsal
+import ./rehearsal { Damage }
 import ./report
 
 // Gives fixed offsets to buffers with known lifetimes, so that they fit one small region.
@@ -53,23 +53,32 @@ fn print_plan(given: Pipeline, effort: u32) -> Plan fails Failure {
   outcome.chosen.plan
 }
 
-fn run(options: Options) fails Failure {
+fn run(options: Options, rehearse: fn(Pipeline, Plan) -> Int fails Damage) fails Failure {
   given = read_pipeline(options.file)
   chosen = print_plan(given, options.effort)
   if options.no_run { return }
 
-  intact_bytes = rehearsal.run(given, chosen) catch damage {
+  intact_bytes = rehearse(given, chosen) catch damage {
     fail Failure { exit: :run_failed, message: report.of_damage(given.buffers, damage) }
   }
 
   print(report.of_run(intact_bytes))
 }
 
-fn main() -> u8 {
+// No list leads to a run that finds damage, so the tests pass a `rehearse` that causes some.
+fn command(rehearse: fn(Pipeline, Plan) -> Int fails Damage) -> u8 {
   options = cli.read<Options>("bufplan") catch e { return cli.report(e) }
-  run(options) catch failure {
+  run(options, rehearse) catch failure {
     return io.report(failure.exit.code, "bufplan: {system.unquoted_line(failure.message)}")
   }
 
   0
+}
+
+fn main() -> u8 {
+  claim if io.write_stdout failed _ { result == 3 }
+  claim if rehearsal.run failed _ { result == 4 }
+  claim before report.of_run(intact_bytes) { rehearsal.run returned intact_bytes }
+
+  command((given, chosen) => rehearsal.run(given, chosen))
 }

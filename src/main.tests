@@ -1,4 +1,5 @@
 // These tests run the real main on a simulated machine.
+import tasks
 import server/scenarios { CommandResult, run_command, start_command }
 import ./samples { Sketch }
 
@@ -114,8 +115,50 @@ test "a mistake in the list exits with 1, and a missing file with 2" with scenar
 
 test "output that's lost exits with 3" with scenarios {
   with_tool(() => {
-    process = start_command("in")
+    process = start_command(each("in", "--no-run in"))
     process.close_output()
     expect process.wait_for_exit(1m) == 3
+    expect process.stderr() == lost_output
+  })
+}
+
+const lost_output = "bufplan: the output is incomplete: \"standard output\": it's closed\n"
+const three_stages_plan = three_stages_report.cut_text("run: ").0
+
+fn main_with_slow_run() -> u8 {
+  command((given, chosen) => {
+    _ = tasks.sleep(10s)
+    rehearsal.run(given, chosen)
+  })
+}
+
+test "so does losing only the run's last line" with scenarios {
+  scenarios.run(main_with_slow_run, autostart: false, files: [("in", three_stages)], () => {
+    process = start_command("in")
+    expect process.wait_for_exit(1s) is none and process.stdout() == three_stages_plan
+    process.close_output()
+    expect process.wait_for_exit(1m) == 3
+    expect process.stderr() == lost_output
+  })
+}
+
+// Runs the plan with its second buffer a byte too low.
+fn main_with_damage() -> u8 {
+  command((given, chosen) => {
+    var moved = copy chosen
+    moved.offsets[1] -= 1
+    rehearsal.run(given, moved)
+  })
+}
+
+test "a run that finds damage names it and exits with 4" with scenarios {
+  scenarios.run(main_with_damage, autostart: false, files: [("in", three_stages)], () => {
+    expect run_command("in") == CommandResult {
+      exit_code: 4,
+      stdout: three_stages_plan,
+      stderr: "bufplan: the run failed: raw had lost its byte at offset 99 by step 1\n",
+    }
+
+    expect run_command("--no-run in") == CommandResult { stdout: three_stages_plan }
   })
 }

@@ -29,5 +29,16 @@ expect_text err 'line 1: the alignment'
 expect_exit 2 "$PROGRAM" missing
 expect_text err 'no such file or folder'
 
+# A table that's larger than a pipe holds can't all be written before its reader has gone.
+awk 'BEGIN { for (id = 0; id < 50000; id++) print "b" id, 1, 1, id, id }' > long
+{ "$PROGRAM" long 2> err || echo $? > code; } | true
+[ "$(cat code)" = 3 ] || { echo "a closed pipe: expected exit code 3"; exit 1; }
+expect_text err 'the output is incomplete'
+
+if [ -c /dev/full ]; then
+  expect_exit 3 sh -c '"$PROGRAM" in > /dev/full'
+  expect_text err 'the output is incomplete'
+fi
+
 expect_exit 0 "$PROGRAM" --help
 expect_text out usage
