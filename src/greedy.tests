@@ -48,6 +48,37 @@ test "they do at the very top of the lanes" {
   expect_same_in_rows(parse("a {size} 1 0 0\nb 2 {each(1, 3, 1 << 58)} 0 0"), each(Order.all))
 }
 
+test "they do with sizes and alignments of any magnitude" (seed: u32, order: Order) {
+  sample = samples.varied(seed, 60, each(8, 28, 32, 50))
+  expect_same_in_rows(sample, order)
+  expect plan.check(sample.buffers, place_all(sample, order))
+}
+
+fn near_the_top(seed: Int, order: Order, excess: Int) -> Pipeline {
+  samples.near_size(seating.max_lane + excess, seed, 20, sample => place_all(sample, order).size)
+}
+
+test "they do in a region of about 4 GB" (seed: u32, order: Order) {
+  expect_same_in_rows(near_the_top(seed, order, each(-1, 0, 1)), order)
+}
+
+// Rows that always gave up would agree with the sorted lists too.
+test "rows answer up to their last byte, and give way just above it" {
+  excess = each(0, 1)
+  var exact_count = 0
+  for seed in 0..60 {
+    order = Order.all[seed % Order.all.size]
+    sample = near_the_top(seed, order, excess)
+    expected = place_all(sample, order)
+    seated = seating.of(sample) else continue
+    found = place_in_rows(seated, arrange(sample, order))
+    expect if expected.size <= seating.max_lane { found == expected } else { found is none }
+    exact_count += Int(expected.size == seating.max_lane + excess)
+  }
+
+  expect exact_count >= 20
+}
+
 // The plain version of arrange's keys. The highest goes first, and the second number breaks ties.
 fn plain_priority(buffers: [Buffer], buffer: Buffer, order: Order) -> (i128, i128) {
   size = i128(buffer.size)
@@ -79,6 +110,10 @@ fn expect_plain_order(sample: Pipeline, order: Order) {
 
 test "each order agrees with its plain version" (sketches: List<Sketch>, order: Order) {
   expect_plain_order(samples.of_sketches(sketches.first_items(30)), order)
+}
+
+test "it does with sizes and steps of any magnitude" (seed: u32, order: Order) {
+  expect_plain_order(samples.varied(seed, 20, each(8, 50)), order)
 }
 
 test "it does with more byte-steps than an Int holds" {

@@ -17,8 +17,27 @@ fn plain_lowest_offset(buffers: [Buffer], offsets: [ByteCount?], id: Id) -> Int 
   offset
 }
 
+// The same for buffers that are too large to step through. It only tries the floor, and the first
+// aligned offsets from each placed buffer's start and end.
+fn lowest_edge(buffers: [Buffer], offsets: [ByteCount?], id: Id) -> Int {
+  var edges: List<Int> = [0]
+  for other, offset in offsets {
+    if offset is some(taken) { edges.extend([Int(taken), taken + buffers[other].size]) }
+  }
+
+  for offset in edges.map(edge => edge.round_up(buffers[id].alignment)).sorted() {
+    is_free = every other, taken in offsets {
+      not (taken is some(start) and samples.clash(buffers, id, offset, other, start))
+    }
+
+    if is_free { return offset }
+  }
+
+  panic("there's room above the highest buffer")
+}
+
 // Places the buffers in a random order, and then lifts half of them out and places them again.
-fn expect_plain_offsets(sample: Pipeline, seed: Int) {
+fn expect_plain_offsets(sample: Pipeline, seed: Int, is_small: Bool = true) {
   buffers = sample.buffers
   var layout = Layout(sample)
   var order = pipeline.ids_by(sample.buffers, _ => 0)
@@ -31,7 +50,11 @@ fn expect_plain_offsets(sample: Pipeline, seed: Int) {
 
     for id in order[..count] {
       offset = layout.lowest_offset(id)
-      expect offset == plain_lowest_offset(buffers, layout.offsets, id)
+      expect offset == lowest_edge(buffers, layout.offsets, id)
+      if is_small {
+        expect offset == plain_lowest_offset(buffers, layout.offsets, id)
+      }
+
       layout.place(id, offset)
     }
 
@@ -68,6 +91,10 @@ test "an output takes its input's offset only if that meets its own alignment" {
 
 test "it agrees with the plain version" (sketches: List<Sketch>, seed: u8) {
   expect_plain_offsets(samples.of_sketches(sketches), seed)
+}
+
+test "it does with sizes and alignments of any magnitude" (seed: u32) {
+  expect_plain_offsets(samples.varied(seed, 40, each(8, 50)), seed, is_small: false)
 }
 
 test "it agrees with the plain version across many eras" {

@@ -38,6 +38,10 @@ test "buffers land where a layout would put them" (sketches: List<Sketch>, seed:
   expect_plain_drops(samples.of_sketches(sketches.first_items(20)), seed)
 }
 
+test "they do with sizes and alignments of any magnitude" (seed: u32) {
+  expect_plain_drops(samples.varied(seed, 40, each(8, 24)), seed)
+}
+
 test "they do in a long pipeline too" {
   seed = each(0..3)
   expect_plain_drops(samples.long_pipeline(seed, 100, each(3, 40)), seed)

@@ -52,9 +52,8 @@ pub fn find_plan(pipeline: Pipeline, effort: u32) -> Outcome {
   seated = seating.of(pipeline)
   busiest = bound.busiest_step(pipeline)
   var attempts = greedy_attempts(pipeline, seated)
-  attempts.append(
-    searches(pipeline, seated, smallest(attempts).plan, busiest?.bytes else 0, effort)
-  )
+  work = Int(effort) * min(pipeline.buffers.size * work_per_buffer, max_work)
+  attempts.append(searches(pipeline, seated, smallest(attempts).plan, busiest?.bytes else 0, work))
   chosen = smallest(attempts)
   Outcome { attempts, chosen, busiest }
 }
@@ -89,13 +88,12 @@ fn searches(
   seated: read Seating?,
   start: Plan,
   lower_bound: Int,
-  effort: u32,
+  work: Int,
 ) -> List<Attempt> {
   claim all_are_sound(pipeline.buffers, result)
 
-  if effort == 0 or start.size == lower_bound { return [] }
+  if work == 0 or start.size == lower_bound { return [] }
 
-  work = Int(effort) * min(pipeline.buffers.size * work_per_buffer, max_work)
   if seated is some(rows) and start.size <= seating.max_lane {
     eras = Eras(pipeline, rows)
     return each_search(

@@ -46,3 +46,17 @@ test "an unsound plan stops the planner, even if it would have lost" {
     }
   })) fails tasks.StopReport { .. }
 }
+
+// Near 4 GB, some of one list's plans fit in rows, and others have to use the sorted lists.
+test "the attempts are the same with and without rows" (seed: u32) {
+  sample = samples.near_size(seating.max_lane + each(0, 1), seed, 12, candidate => {
+    smallest(greedy_attempts(candidate, none)).plan.size
+  })
+
+  seated = seating.of(sample)
+  attempts = greedy_attempts(sample, seated)
+  expect attempts == greedy_attempts(sample, none)
+
+  start = smallest(attempts).plan
+  expect searches(sample, seated, start, 0, 20_000) == searches(sample, none, start, 0, 20_000)
+}

@@ -94,3 +94,21 @@ test "it agrees with the plain version" (sketches: List<Sketch>, nudges: List<Nu
 
   expect found == expected
 }
+
+test "it does with inputs that are listed after their outputs" (seed: u32, nudges: List<Nudge>) {
+  sample = samples.varied(seed, 12, each(3, 11))
+  var moved = greedy.place_all(sample, :largest)
+  for nudge in nudges.first_items(1) {
+    // A buffer is moved onto another, or a little above it.
+    id = Int(nudge.which) % sample.buffers.size
+    onto = moved.offsets[Int(seed) % sample.buffers.size] + nudge.offset / 4
+    moved.offsets[id] = onto.round_up(sample.buffers[id].alignment)
+    moved.size = max(moved.size, moved.offsets[id] + sample.buffers[id].size)
+  }
+
+  found = ("{run(sample, moved, 1_500)}") catch damage { "{damage}" }
+  expected = ("{plain_rehearsal.run(sample.buffers, moved, 1_500)}") catch damage { "{damage}" }
+  expect found == expected
+  expect (found == "{sample.buffers.sum(buffer => Int(buffer.size))}")
+    == plan.check(sample.buffers, moved)
+}

@@ -29,6 +29,10 @@ test "the table agrees with the plain version" (sketches: List<Sketch>) {
   expect_plain_table(samples.of_sketches(sketches, each(1, 99_999)))
 }
 
+test "it does for numbers of any magnitude" (seed: u32) {
+  expect_plain_table(samples.varied(seed, 10, 54))
+}
+
 test "it does for any name" (name: Text) {
   expect_plain_table(parse("{name} 1 1 0 0\nout 1 1 0 0 overwrites {name}") catch _ { return })
 }

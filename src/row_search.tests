@@ -30,6 +30,18 @@ test "it does in a long pipeline too" {
   expect_plain_plan(sample, Order.all[seed], 300_000, seed)
 }
 
+test "it does with sizes and alignments of any magnitude" (seed: u32, order: Order) {
+  expect_plain_plan(samples.varied(seed, 60, each(8, 28)), order, 30_000, seed)
+}
+
+test "it does in a region of just under 4 GB" (seed: u32, order: Order) {
+  sample = samples.near_size(seating.max_lane - each(0, 1), seed, 30, candidate => {
+    greedy.place_all(candidate, order).size
+  })
+
+  expect_plain_plan(sample, order, 30_000, seed)
+}
+
 test "it stops at the bound" {
   sample = parse("a 4 1 0 0\nb 3 1 0 1\nc 3 1 1 2\nd 4 1 2 2")
   seated = try seating.of(sample)

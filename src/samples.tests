@@ -1,5 +1,5 @@
 // Pipelines for tests, and a slow model of the rules that calls none of the planner's code.
-import random
+import random { Rng }
 import ./pipeline { Buffer, Pipeline }
 
 type Small = Int where 0 <= it <= 3
@@ -50,6 +50,72 @@ pub fn long_pipeline(seed: Int, count: Size, longest_life: Size) -> Pipeline {
   }
 
   pipeline.parse(list) catch e { panic("{e.problem.message()}") }
+}
+
+// A pipeline that has what sketches lack: sizes and alignments of any magnitude up to `max_bits`,
+// steps that are far apart, and inputs that are listed after their outputs.
+pub fn varied(seed: Int, max_count: Size, max_bits: Size) -> Pipeline {
+  of_lines(varied_lines(seed, max_count, max_bits))
+}
+
+// A varied pipeline on top of one more buffer, whose size brings the plan that `size_of` measures
+// close to `target`. It often meets it exactly.
+pub fn near_size(
+  target: Int,
+  seed: Int,
+  max_count: Size,
+  size_of: fn(Pipeline) -> Int,
+) -> Pipeline {
+  lines = varied_lines(seed, max_count, [4, 16, 28, 31][seed.floor_mod(4)])
+  var floor_size = 0, sample = of_lines(lines)
+  for _ in 0..2 {
+    floor_size = max(floor_size + target - size_of(sample), 0)
+    sample = of_lines(lines + [lasting("floor", floor_size, 1)])
+  }
+
+  // Padding can leave the plan short. A lid's alignment puts it just above all the rest.
+  size = size_of(sample)
+  if not (0 < size < target) { return sample }
+  of_lines(lines + [lasting("floor", floor_size, 1), lasting("lid", target - size, size)])
+}
+
+fn lasting(name: Str, size: Int, alignment: Int) -> Text {
+  "{name} {size} {alignment} 0 {Int.max_value()}"
+}
+
+fn of_lines(lines: [Text]) -> Pipeline {
+  pipeline.parse(lines.join("\n")) catch e { panic("{e.problem.message()}") }
+}
+
+fn varied_lines(seed: Int, max_count: Size, max_bits: Size) -> List<Text> {
+  var rng = random.new(seed), lines = List<Text>(), can_be_input = List<(Int, Int)>()
+  count = rng.between(1, max_count)
+  step_count = rng.between(1, count)
+  stride = [1, 1, 7, 1 << 50][rng.below(4)]
+  alignment_bits = [0, min(max_bits, 6), max_bits][rng.below(3)]
+  for id in 0..count {
+    first = id * step_count / count
+    last = first + rng.below([2, 4, step_count][rng.below(3)])
+    size = any_number(edit rng, max_bits)
+    alignment = max(any_number(edit rng, alignment_bits), 1)
+    var inputs = ""
+    for (input, its_last) in can_be_input {
+      if its_last == first and rng.chance(0.4) { inputs.add(" b{input}") }
+    }
+
+    if inputs.is_empty() or first < last { can_be_input.push((id, last)) }
+    overwrites = if inputs.is_empty() { "" } else { " overwrites{inputs}" }
+    lines.push("b{id} {size} {alignment} {first * stride} {last * stride}{overwrites}")
+  }
+
+  rng.shuffle(edit lines)
+  lines
+}
+
+// Favors the powers of two, and the numbers on each side of them.
+fn any_number(edit rng: Rng, max_bits: Size) -> Int {
+  power = 1 << max(rng.between(0, max_bits), rng.between(0, max_bits))
+  [power, power, power - 1, power + 1, rng.below(power), rng.below(power)][rng.below(6)]
 }
 
 // Whether the rules forbid two buffers from being at these offsets.

@@ -35,6 +35,10 @@ test "a buffer's groups hold those that share a step with it" (sketches: List<Sk
   expect_plain_neighbors(samples.of_sketches(sketches))
 }
 
+test "they do with long gaps, and inputs that are listed after their outputs" (seed: u32) {
+  expect_plain_neighbors(samples.varied(seed, 100, 31))
+}
+
 test "they do across many rows and tiers" {
   sample = samples.long_pipeline(each(0..2), 200, each(3, 40, 100))
   expect of(sample) is not none

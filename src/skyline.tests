@@ -35,6 +35,10 @@ test "buffers that share a step come in the plain order" (sketches: List<Sketch>
   expect_plain_order(samples.of_sketches(sketches), seed)
 }
 
+test "they do with sizes and steps of any magnitude" (seed: u32) {
+  expect_plain_order(samples.varied(seed, 40, each(2, 50)), seed)
+}
+
 test "they do in a long pipeline too" {
   seed = each(0..4)
   expect_plain_order(samples.long_pipeline(seed, 200, each(1, 3, 40)), seed)
