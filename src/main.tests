@@ -100,7 +100,8 @@ test "the printed plan keeps the rules" (sketches: List<Sketch>) with scenarios 
   })
 }
 
-test "a mistake in the list exits with 1, and a missing file with 2" with scenarios {
+test "a mistake in the list exits with 1, and a missing file or a wrong option with 2"
+    with scenarios {
   with_tool(() => {
     expect run_command("", input: "\na 1 1 2 1") == CommandResult {
       exit_code: 1,
@@ -109,6 +110,7 @@ test "a mistake in the list exits with 1, and a missing file with 2" with scenar
 
     expect run_command("x")
       == CommandResult { exit_code: 2, stderr: "bufplan: \"x\": no such file or folder\n" }
+    expect run_command(each("--effort x in", "--fast in", "in in")).exit_code == 2
     expect run_command("--help").stdout.contains("usage")
   })
 }
