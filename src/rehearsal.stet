@@ -4,6 +4,8 @@
 // What happens at one address doesn't depend on any other. So the whole pipeline is run on one
 // small window of the region at a time, which stays in the processor's cache however large the
 // region is.
+part proofs/patterns
+
 import masks
 import parallel
 import ./pipeline { Buffer, ByteCount, Id, Pipeline, Step }
@@ -137,6 +139,15 @@ fn pattern_of(id: Id) -> u64 {
   (u64(id % 256) * 0x0101_0101_0101_0101) ^ (group <<% 8)
 }
 
+// So in a list of up to 256 buffers, none can pass for another at any address.
+pub proof fn patterns_differ_in_every_byte(a: Id, b: Id, address: Size) {
+  require a != b, a / 256 == b / 256
+  claim pattern_byte(pattern_of(a), address) != pattern_byte(pattern_of(b), address)
+
+  group = u64(a / 256 + 1) *% 0x9E37_79B9_7F4A_7C15
+  a_mask_keeps_bytes_apart(u8(a % 256), u8(b % 256), group <<% 8, address % 8)
+}
+
 fn pattern_from(id: Id, address: Int) -> u64 { pattern_of(id).rotate_right(address % 8 * 8) }
 
 fn pattern_byte(pattern: u64, at: Size) -> u8 { u8.wrap(pattern >> (at % 8 * 8)) }
@@ -144,39 +155,97 @@ fn pattern_byte(pattern: u64, at: Size) -> u8 { u8.wrap(pattern >> (at % 8 * 8))
 // Reads whole blocks and writes over them, until one doesn't hold `expected`. Returns how many
 // bytes that was.
 simd fn replace_intact_blocks(edit bytes: [u8], expected: u64, pattern: u64) -> Size {
+  claim result <= bytes.size and result % 8 == 0
+  claim every at in 0..result { (old bytes)[at] == pattern_byte(expected, at) }
+  claim every at in 0..bytes.size {
+    bytes[at] == if at < result { pattern_byte(pattern, at) } else { (old bytes)[at] }
+  }
+
   var done: Size = 0
   while done + block_bytes <= bytes.size {
+    invariant done <= bytes.size and done % 8 == 0
+    invariant every at in 0..done { (old bytes)[at] == pattern_byte(expected, at) }
+    invariant every at in 0..bytes.size {
+      bytes[at] == if at < done { pattern_byte(pattern, at) } else { (old bytes)[at] }
+    }
+
     edit block = bytes[done..done + block_bytes]
-    var different_bits = [u64(0); row_words]
-    for row in 0..block_rows {
-      for k in 0..row_words {
-        different_bits[k] |= block.load_le64((row * row_words + k) * 8) ^ expected
-      }
-    }
-
-    if masks.bitmask_x16(k => different_bits[k] != 0) != 0 { break }
-
-    for row in 0..block_rows {
-      for k in 0..row_words { block.store_le64((row * row_words + k) * 8, pattern) }
-    }
-
+    if not is_block_intact(block, expected) { break }
+    fill_block(edit block, pattern)
     done += block_bytes
   }
 
   done
 }
 
+inline fn is_block_intact(block: [u8], pattern: u64) -> Bool {
+  require block.size == block_bytes
+  claim if result { holds(block, pattern) }
+
+  var different_bits = [u64(0); row_words]
+  for row in 0..block_rows {
+    invariant if different_bits.all(bits => bits == 0) {
+      words_hold(block, row * row_words, pattern)
+    }
+
+    for k in 0..row_words {
+      invariant if different_bits.all(bits => bits == 0) {
+        words_hold(block, row * row_words + k, pattern)
+      }
+
+      different_bits[k] |= block.load_le64((row * row_words + k) * 8) ^ pattern
+    }
+  }
+
+  proof words_are_bytes(block, block_rows * row_words, pattern)
+  masks.bitmask_x16(k => different_bits[k] != 0) == 0
+}
+
+inline fn fill_block(edit block: [u8], pattern: u64) {
+  require block.size == block_bytes
+  claim holds(block, pattern)
+
+  for row in 0..block_rows {
+    invariant every at in 0..row * row_words * 8 { block[at] == pattern_byte(pattern, at) }
+
+    for k in 0..row_words {
+      invariant every at in 0..(row * row_words + k) * 8 { block[at] == pattern_byte(pattern, at) }
+
+      block.store_le64((row * row_words + k) * 8, pattern)
+    }
+  }
+}
+
+spec fn holds(bytes: [u8], pattern: u64) -> Bool {
+  every at in 0..bytes.size { bytes[at] == pattern_byte(pattern, at) }
+}
+
 simd fn fill(edit bytes: [u8], pattern: u64) {
+  claim holds(bytes, pattern)
+
   words = bytes.size / 8
-  for word in 0..words { bytes.store_le64(word * 8, pattern) }
+  for word in 0..words {
+    invariant every at in 0..word * 8 { bytes[at] == pattern_byte(pattern, at) }
+
+    bytes.store_le64(word * 8, pattern)
+  }
+
   for at in words * 8..bytes.size { bytes[at] = pattern_byte(pattern, at) }
 }
 
 simd fn first_difference(bytes: [u8], pattern: u64) -> Size? {
+  claim if result is some(at) { at < bytes.size and bytes[at] != pattern_byte(pattern, at) }
+  claim every at in 0..(result else bytes.size) { bytes[at] == pattern_byte(pattern, at) }
+
   words = bytes.size / 8
   var different_bits = u64(0)
-  for word in 0..words { different_bits |= bytes.load_le64(word * 8) ^ pattern }
+  for word in 0..words {
+    invariant if different_bits == 0 { words_hold(bytes, word, pattern) }
 
+    different_bits |= bytes.load_le64(word * 8) ^ pattern
+  }
+
+  proof words_are_bytes(bytes, words, pattern)
   unchecked = if different_bits == 0 { words * 8 } else { 0 }
   for at in unchecked..bytes.size {
     if bytes[at] != pattern_byte(pattern, at) { return at }
