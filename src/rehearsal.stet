@@ -25,14 +25,40 @@ const block_bytes = block_rows * row_words * 8
 pub data Damage { id: Id, step: Step, address: Int }
 
 type LostByte { id: Id, address: Int }
+type Verdict = intact(bytes: Int) | damaged(LostByte)
 
 // A buffer is only written at its first step, and only read at its last.
 type Access { is_write: Bool, id: Id, start: ByteCount, end: ByteCount }
 
 fn Access.touches(self, start: Int, end: Int) -> Bool { max(@start, start) < min(@end, end) }
 
+// The plain version of a run: what one address holds after some accesses.
+spec fn byte_after(accesses: [Access], address: Int) -> u8 {
+  last = accesses.last() else return 0
+  if last.is_write and last.start <= address < last.end { return byte_of(last.id, address) }
+  byte_after(accesses[..accesses.size - 1], address)
+}
+
+spec fn byte_of(id: Id, address: Int) -> u8 { pattern_byte(pattern_of(id), address.floor_mod(8)) }
+
+// Whether every read of this address finds its own buffer's pattern there.
+spec fn is_intact(accesses: [Access], address: Int) -> Bool {
+  last = accesses.last() else return true
+  earlier = accesses[..accesses.size - 1]
+  is_intact(earlier, address)
+    and (last.is_write
+      or not (last.start <= address < last.end)
+      or byte_after(earlier, address) == byte_of(last.id, address))
+}
+
+spec fn all_intact(accesses: [Access], start: Int, end: Int) -> Bool {
+  every address in start..end { is_intact(accesses, address) }
+}
+
 // Returns how many bytes were read back intact.
 pub fn run(pipeline: Pipeline, plan: Plan, window: Size = window_bytes) -> Int fails Damage {
+  claim succeeds == all_intact(schedule(pipeline, plan), 0, plan.size)
+
   run_range(schedule(pipeline, plan), 0, plan.size, window) catch lost {
     fail Damage { id: lost.id, step: pipeline.buffers[lost.id].last, address: lost.address }
   }
@@ -79,9 +105,19 @@ fn schedule(pipeline: Pipeline, plan: Plan) -> List<Access> {
 
 // Splits the addresses until they fit in a window, and skips those that nothing uses.
 fn run_range(accesses: [Access], start: Int, end: Int, window: Int) -> Int fails LostByte {
+  require 0 <= start
+  claim succeeds == all_intact(accesses, start, end)
+
   var inside = List<Access>()
   inside.reserve(accesses.count(access => access.touches(start, end)))
-  for access in accesses {
+  for turn, access in accesses {
+    invariant every kept in inside { kept.touches(start, end) }
+    invariant every address in start..end {
+      byte_after(inside, address) == byte_after(accesses[..turn], address)
+        and is_intact(inside, address) == is_intact(accesses[..turn], address)
+    }
+
+    prove accesses[..turn + 1][..turn] == accesses[..turn]
     if access.touches(start, end) { inside.push(access) }
   }
 
@@ -89,25 +125,68 @@ fn run_range(accesses: [Access], start: Int, end: Int, window: Int) -> Int fails
   if end - start <= window { return run_window(inside, start, end) }
 
   part = (end - start).ceil_div(parts_per_split).round_up(window)
-  parallel
-    .filled_by((end - start).ceil_div(part), index => {
-      from = start + index * part
-      run_range(inside, from, min(from + part, end), window)
-    })
-    .sum()
+  verdicts = parallel.filled_by((end - start).ceil_div(part), index => {
+    from = start + index * part
+    run_part(inside, from, min(from + part, end), window)
+  })
+
+  var intact_bytes = 0
+  for index, verdict in verdicts {
+    invariant all_intact(inside, start, min(start + index * part, end))
+
+    spec from = start + index * part
+    prove (verdict is :intact(_)) == all_intact(inside, from, min(from + part, end))
+    match verdict {
+      :intact(bytes) => intact_bytes += bytes
+      :damaged(lost) => fail lost
+    }
+  }
+
+  intact_bytes
+}
+
+// A proof can't follow a failure out of a parallel loop, so each part returns its own.
+fn run_part(accesses: [Access], start: Int, end: Int, window: Int) -> Verdict {
+  require 0 <= start
+  claim (result is :intact(_)) == all_intact(accesses, start, end)
+
+  :intact(run_range(accesses, start, end, window) catch lost { return :damaged(lost) })
 }
 
 fn run_window(accesses: [Access], start: Int, end: Int) -> Int fails LostByte {
+  proved require 0 <= start, every access in accesses { access.touches(start, end) }
+  claim succeeds == all_intact(accesses, start, end)
+
   var memory = List.filled(end - start, u8(0)), intact_bytes = 0
 
   // The bytes at the window's start that the next write has already filled.
   var written_ahead = 0
   for turn, access in accesses {
+    invariant memory.size == end - start and all_intact(accesses[..turn], start, end)
+    invariant 0 <= written_ahead <= memory.size and written_ahead % 8 == 0
+    invariant written_ahead == 0
+      or (accesses.get(turn) is some(write)
+        and write.is_write
+        and write.start <= start
+        and start + written_ahead <= write.end)
+    invariant every at in 0..written_ahead { memory[at] == byte_of(accesses[turn].id, start + at) }
+    invariant every at in written_ahead..memory.size {
+      memory[at] == byte_after(accesses[..turn], start + at)
+    }
+
+    spec before = memory
+    prove accesses[..turn + 1][..turn] == accesses[..turn]
     from = max(access.start, start) - start
     to = min(access.end, end) - start
     pattern = pattern_from(access.id, start + from)
     if access.is_write {
       fill(edit memory[from + written_ahead..to], pattern)
+      prove every at in from + written_ahead..to {
+        memory[at] == byte_of(access.id, start + at)
+      } by {
+        prove memory[from + written_ahead..to][at - from - written_ahead] == memory[at]
+      }
+
       written_ahead = 0
       continue
     }
@@ -122,8 +201,19 @@ fn run_window(accesses: [Access], start: Int, end: Int) -> Int fails LostByte {
     }
 
     unread = from + written_ahead
+    prove every at in 0..written_ahead { before[at] == byte_of(access.id, start + at) }
     if first_difference(memory[unread..to], pattern) is some(at) {
+      prove not is_intact(accesses[..turn + 1], start + unread + at)
+      proof damage_is_never_undone(accesses, turn + 1, start + unread + at)
       fail LostByte { id: access.id, address: start + unread + at }
+    }
+
+    prove every at in unread..to { before[at] == byte_of(access.id, start + at) } by {
+      prove memory[unread..to][at - unread] == before[at]
+    }
+
+    prove every address in start..end { is_intact(accesses[..turn + 1], address) } by {
+      prove before[address - start] == byte_after(accesses[..turn], address)
     }
 
     intact_bytes += to - from
@@ -148,7 +238,14 @@ pub proof fn patterns_differ_in_every_byte(a: Id, b: Id, address: Size) {
   a_mask_keeps_bytes_apart(u8(a % 256), u8(b % 256), group <<% 8, address % 8)
 }
 
-fn pattern_from(id: Id, address: Int) -> u64 { pattern_of(id).rotate_right(address % 8 * 8) }
+fn pattern_from(id: Id, address: Int) -> u64 {
+  proved require address >= 0
+  claim every at: Size { pattern_byte(result, at) == byte_of(id, address + at) } by {
+    a_rotation_shifts_bytes(pattern_of(id), address % 8, at % 8)
+  }
+
+  pattern_of(id).rotate_right(address % 8 * 8)
+}
 
 fn pattern_byte(pattern: u64, at: Size) -> u8 { u8.wrap(pattern >> (at % 8 * 8)) }
 

@@ -1,4 +1,4 @@
-// How a pattern's words are made of its bytes.
+// How a pattern's words are made of its bytes, and why a run can stop at the first damage.
 part of rehearsal
 
 spec fn words_hold(bytes: [u8], count: Int, pattern: u64) -> Bool {
@@ -24,5 +24,20 @@ proof fn a_mask_keeps_bytes_apart(a: u8, b: u8, mask: u64, at: Size) {
   claim pattern_byte((u64(a) * 0x0101_0101_0101_0101) ^ mask, at)
       != pattern_byte((u64(b) * 0x0101_0101_0101_0101) ^ mask, at) by {
     cases at
+  }
+}
+
+proof fn a_rotation_shifts_bytes(pattern: u64, shift: Size, at: Size) {
+  require shift < 8, at < 8
+  claim pattern_byte(pattern.rotate_right(shift * 8), at)
+    == pattern_byte(pattern, (shift + at) % 8) by bits
+}
+
+proof fn damage_is_never_undone(accesses: [Access], count: Int, address: Int) {
+  require 0 <= count <= accesses.size
+  claim if is_intact(accesses, address) { is_intact(accesses[..count], address) }
+
+  if count < accesses.size {
+    damage_is_never_undone(accesses[..accesses.size - 1], count, address)
   }
 }
