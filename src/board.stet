@@ -94,8 +94,27 @@ inline fn Board.highest_end(self, groups: [Group], limit: u32) -> u32 {
 }
 
 pub inline fn align(offset: u32, alignment: Alignment) -> Int {
-  if alignment & (alignment - 1) == 0 { return (offset + alignment - 1) & -alignment }
+  claim result % alignment == 0 and offset <= result < offset + alignment
+
+  if alignment & (alignment - 1) == 0 {
+    proof a_mask_rounds_down(offset + alignment - 1, alignment)
+    return (offset + alignment - 1) & -alignment
+  }
+
   Int(offset).round_up(alignment)
+}
+
+proof fn a_mask_rounds_down(number: Int, alignment: Alignment) {
+  require 0 <= number < 1 << 61, alignment & (alignment - 1) == 0
+  claim (number & -alignment) % alignment == 0
+  claim number - alignment < number & -alignment <= number
+
+  prove any bit in 0..61 { alignment == 1 << bit } by bits
+  prove every bit in 0..61 {
+    if alignment == 1 << bit { number & -alignment == number - number % alignment }
+  } by {
+    cases bit
+  }
 }
 
 pub simd fn Board.size(self) -> u32 {

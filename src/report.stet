@@ -69,6 +69,8 @@ const powers_of_ten = List.filled_by(19, exponent => Int(10).pow(exponent))
 
 // A bit is worth a little over 1233/4096 of a digit.
 fn digit_count(number: Int) -> Int {
+  claim result == "{number}".size
+
   at_least = u64(number).bit_width() * 1233 / 4096
   max(1, at_least + Int(number >= powers_of_ten[at_least]))
 }
