@@ -3,6 +3,9 @@
 // Time is cut into eras, and each era lists the placed buffers that are alive in it, by offset. An
 // era lasts until as many buffers have started in it as it inherited. So the lists take linear
 // space in all, and a buffer is compared with about as many others as are alive beside it.
+part proofs/layout
+
+import ./fit
 import ./pipeline { Buffer, ByteCount, Id, Pipeline, Step }
 import ./plan { Plan }
 
@@ -27,12 +30,19 @@ pub type Layout {
   pub readonly items: List<Item>,
   pub readonly offsets: List<ByteCount?>,
   eras: List<List<Slot>>,
+  pub readonly buffers: ProofOnly<List<Buffer>>,
 }
+  claim @offsets.size == @items.size
+  claim describe(@items, @buffers, @eras.size) and list_partners(@items, @buffers)
+  claim every era, slots in @eras { list_era(@items, @offsets, era, slots) }
 
 // How far a search has got through one era, for one buffer.
 type Scan { id: Id, era: Size, next: Size = 0 }
 
 pub fn Layout.new(pipeline: Pipeline) -> Layout {
+  claim result.buffers == pipeline.buffers, every offset in result.offsets { offset is none }
+
+  spec buffers = pipeline.buffers
   starts = era_starts(pipeline)
   var items = pipeline.buffers.map(buffer => Item {
     size: buffer.size,
@@ -44,19 +54,68 @@ pub fn Layout.new(pipeline: Pipeline) -> Layout {
     partners: buffer.overwrites,
   })
 
+  prove describe(items, buffers, starts.size)
+  spec bare = items
   for output, buffer in pipeline.buffers {
-    for input in buffer.overwrites { items[input].partners.push(output) }
+    invariant differ_in_partners(items, bare)
+    invariant every id, item in items {
+      every other: Id {
+        item.partners.has(other)
+          == (buffers[id].overwrites.has(other)
+            or (other < output and buffers[other].overwrites.has(id)))
+      }
+    }
+
+    spec before = items
+    for seen, input in buffer.overwrites {
+      invariant differ_in_partners(items, bare)
+      invariant every id, item in items {
+        every other: Id {
+          item.partners.has(other)
+            == (before[id].partners.has(other)
+              or (other == output and buffer.overwrites[..seen].has(id)))
+        }
+      }
+
+      items[input].partners.push(output)
+    }
   }
 
-  for edit item in items { item.partners.sort() }
-  Layout { offsets: List.filled(items.size, none), eras: List.filled(starts.size, []), items }
+  spec unsorted = items
+  for done, edit item in items {
+    invariant differ_in_partners(items, bare)
+    invariant every id in 0..done { items[id].partners.is_sorted() }
+    invariant every id in 0..items.size {
+      every other: Id {
+        items[id].partners.has(other) == unsorted[id].partners.has(other)
+      }
+    }
+
+    item.partners.sort()
+  }
+
+  prove describe(items, buffers, starts.size)
+  prove list_partners(items, buffers)
+  Layout {
+    offsets: List.filled(items.size, none),
+    eras: List.filled(starts.size, []),
+    items,
+    buffers: proof_only(pipeline.buffers),
+  }
 }
 
 // Returns the first step of each era.
 pub fn era_starts(pipeline: Pipeline) -> List<Step> {
+  claim result.is_sorted()
+
   buffers = pipeline.buffers
   var starts = List<Step>(), next_era_at = 0
   for started, id in pipeline.by_first {
+    invariant starts.is_sorted()
+    invariant every step in starts {
+      started > 0 and step <= buffers[pipeline.by_first[started - 1]].first
+    }
+
     if started < next_era_at or pipeline.spans[id].from < started { continue }
     step = buffers[id].first
     inherited = started - pipeline.by_last.partition_point(other => buffers[other].last < step)
@@ -69,31 +128,68 @@ pub fn era_starts(pipeline: Pipeline) -> List<Step> {
 
 // Returns the lowest aligned offset at which the buffer fits among those that are placed.
 pub fn Layout.lowest_offset(self, id: Id) -> Int {
+  claim fit.is_lowest_fit(@buffers, @offsets, id, result)
+
   item = @items[id]
   if item.size == 0 { return 0 }
 
   var scans = List<Scan>()
-  for era in item.first_era..=item.last_era { scans.push(Scan { id, era }) }
+  for era in item.first_era..item.last_era + 1 {
+    invariant scans.size == era - item.first_era
+    invariant every at, scan in scans { scan == Scan { id, era: item.first_era + at } }
+
+    scans.push(Scan { id, era })
+  }
 
   // Getting past an obstacle in one era can run into another elsewhere.
   var offset = 0
   loop {
+    invariant offset >= 0 and fit.none_fits(@buffers, @offsets, id, 0, offset)
+    invariant @are_up_to(scans, id, offset)
+
     before = offset
-    for edit scan in scans { offset = @pass_strangers(edit scan, offset, item.alignment) }
-    offset = @pass_partners(item, offset, item.alignment)
-    if offset == before { return offset }
+    for done, edit scan in scans {
+      invariant offset >= before and fit.none_fits(@buffers, @offsets, id, 0, offset)
+      invariant @are_up_to(scans, id, offset)
+      invariant done == 0 or offset % item.alignment == 0
+      invariant if offset == before {
+        every era in item.first_era..item.first_era + done {
+          are_clear(@buffers, id, @eras[era], offset)
+        }
+      }
+
+      offset = @pass_strangers(edit scan, offset, item.alignment)
+    }
+
+    offset = @pass_partners(id, offset, item.alignment)
+    if offset == before {
+      proof a_clear_offset_fits(self, id, offset)
+      return offset
+    }
   }
 }
 
 // Returns the lowest aligned offset, at or above `from`, that's clear of the era's buffers, apart
 // from partners. The slots that it has passed can't be in the way of any higher offset.
 fn Layout.pass_strangers(self, edit scan: Scan, from: Int, alignment: Int) -> Int {
+  proved require scan.id < @items.size and @items[scan.id].size > 0 and from >= 0
+  proved require alignment == @items[scan.id].alignment and @is_up_to(scan, from)
+  claim scan.id == old scan.id and scan.era == old scan.era and @is_up_to(scan, result)
+  claim result >= from and result % alignment == 0
+  claim fit.none_fits(@buffers, @offsets, scan.id, from, result)
+  claim are_clear(@buffers, scan.id, @eras[scan.era], result)
+
   item = @items[scan.id]
   slots = @eras[scan.era]
+  prove list_era(@items, @offsets, scan.era, slots)
   has_partners = not item.partners.is_empty()
   var offset = from, at = scan.next
   while at < slots.size {
+    invariant at <= slots.size and are_passed(@buffers, scan.id, slots[..at], offset)
+    invariant offset >= from and fit.none_fits(@buffers, @offsets, scan.id, from, offset)
+
     slot = slots[at]
+    prove is_current(@items, @offsets, slot) and slot.end > slot.start
 
     // Aligning takes a division, so it waits until there's a gap that might do.
     if slot.start - item.size >= offset {
@@ -102,10 +198,17 @@ fn Layout.pass_strangers(self, edit scan: Scan, from: Int, alignment: Int) -> In
     }
 
     at += 1
+    prove item.partners.has(slot.id) == fit.are_partners(@buffers, scan.id, slot.id)
     if has_partners and item.is_partner(slot) { continue }
 
     // Whether two buffers share a step is too hard to predict for a branch.
     shares_a_step = (slot.first <= item.last) & (item.first <= slot.last)
+    prove if shares_a_step {
+      every blocked in offset..slot.end {
+        fit.is_in_the_way(@buffers, @offsets, scan.id, blocked, slot.id)
+      }
+    }
+
     offset = max(offset, slot.end * Int(shares_a_step))
   }
 
@@ -114,17 +217,40 @@ fn Layout.pass_strangers(self, edit scan: Scan, from: Int, alignment: Int) -> In
 }
 
 fn Item.is_partner(self, slot: Slot) -> Bool {
+  proved require @partners.is_sorted()
+  claim result == ((slot.last == @first or slot.first == @last) and @partners.has(slot.id))
+
   (slot.last == @first or slot.first == @last)
     and @partners.get(@partners.partition_point(id => id < slot.id)) == slot.id
 }
 
 // Moves the offset up for each partner that the item would overlap at a different offset.
-fn Layout.pass_partners(self, item: Item, from: Int, alignment: Int) -> Int {
+fn Layout.pass_partners(self, id: Id, from: Int, alignment: Int) -> Int {
+  proved require id < @items.size and alignment == @items[id].alignment
+  claim result >= from and fit.none_fits(@buffers, @offsets, id, from, result)
+  claim if result == from {
+    every partner in @items[id].partners {
+      not fit.is_in_the_way(@buffers, @offsets, id, from, partner)
+    }
+  }
+
+  item = @items[id]
   var offset = from
-  for partner in item.partners {
+  for done, partner in item.partners {
+    invariant offset >= from and fit.none_fits(@buffers, @offsets, id, from, offset)
+    invariant if offset == from {
+      every passed in item.partners[..done] {
+        not fit.is_in_the_way(@buffers, @offsets, id, from, passed)
+      }
+    }
+
     start = @offsets[partner] else continue
     end = start + @items[partner].size
     if max(start, offset) >= min(end, offset + item.size) { continue }
+    prove every blocked in offset..end {
+      blocked == start or fit.is_in_the_way(@buffers, @offsets, id, blocked, partner)
+    }
+
     offset = if start >= offset and start % alignment == 0 {
       start
     } else {
@@ -137,26 +263,52 @@ fn Layout.pass_partners(self, item: Item, from: Int, alignment: Int) -> Int {
 
 pub fn Layout.place(edit self, id: Id, offset: ByteCount) {
   require @offsets[id] is none
+  claim @buffers == old @buffers and @offsets == (old @offsets).with_item_at(id, offset)
 
   @offsets[id] = offset
   item = @items[id]
   if item.size == 0 { return }
 
-  slot = @slot(id)
-  for edit slots in @eras[item.first_era..=item.last_era] {
-    slots.insert(slots.partition_point(other => other.start <= offset), slot)
+  slot = Slot { start: offset, end: offset + item.size, first: item.first, last: item.last, id }
+  for era in item.first_era..item.last_era + 1 {
+    invariant @eras.size == old @eras.size
+    invariant every other, slots in @eras {
+      if item.first_era <= other < era {
+        list_era(@items, @offsets, other, slots)
+      } else {
+        slots == (old @eras)[other]
+      }
+    }
+
+    edit slots = @eras[era]
+    at = slots.partition_point(other => other.start <= offset)
+    proof a_slot_is_added(@items, old @offsets, era, slots, at, slot)
+    slots.insert(at, slot)
   }
 }
 
 pub fn Layout.remove(edit self, id: Id) {
+  claim @buffers == old @buffers and @offsets == (old @offsets).with_item_at(id, none)
+
   start = @slot(id).start
   @offsets[id] = none
   item = @items[id]
   if item.size == 0 { return }
 
-  for edit slots in @eras[item.first_era..=item.last_era] {
+  for era in item.first_era..item.last_era + 1 {
+    invariant @eras.size == old @eras.size
+    invariant every other, slots in @eras {
+      if item.first_era <= other < era {
+        list_era(@items, @offsets, other, slots)
+      } else {
+        slots == (old @eras)[other]
+      }
+    }
+
+    edit slots = @eras[era]
     var at = slots.partition_point(other => other.start < start)
     while slots[at].id != id { at += 1 }
+    proof a_slot_is_removed(@items, old @offsets, era, slots, at)
     slots.remove(at)
   }
 }
@@ -189,8 +341,14 @@ pub fn Layout.slots_to_scan(self, id: Id) -> Int {
 }
 
 pub fn Layout.plan(self) -> Plan {
+  claim fit.is_plan_of(@buffers, @offsets, result)
+
   var offsets = List<ByteCount>(), size: ByteCount = 0
   for id in 0..@items.size {
+    invariant offsets.size == id and every done in 0..id { @offsets[done] == offsets[done] }
+    invariant every done in 0..id { offsets[done] + @items[done].size <= size }
+    invariant size == 0 or any done in 0..id { offsets[done] + @items[done].size == size }
+
     slot = @slot(id)
     offsets.push(slot.start)
     size = max(size, slot.end)
