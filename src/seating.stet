@@ -3,8 +3,11 @@
 // it. Buffers whose lives are alike sit together, so that's only a few rows.
 //
 // Empty buffers are in nobody's way, and get no seat.
+part proofs/seating
+
 import masks
-import ./pipeline { Alignment, Id, Pipeline }
+import ./fit
+import ./pipeline { Alignment, Buffer, Id, Pipeline, Span }
 
 pub const row_size = 16
 
@@ -106,47 +109,154 @@ fn most_alive(pipeline: Pipeline) -> Int {
 
 // Seats each tier in rows of its own, by first step, and returns each tier's rows.
 fn Seating.seat_guests(edit self, pipeline: Pipeline) -> List<Range> {
-  var tiers = List<List<Id>>()
-  for id in pipeline.by_first {
-    if pipeline.buffers[id].size == 0 { continue }
-    span = pipeline.spans[id]
-    tier = u64(span.to - span.from).bit_width() / bits_per_tier
-    tiers.grow_to(tier + 1, [])
-    tiers[tier].push(id)
-  }
+  proved require @guests.is_empty(), @seats.size == pipeline.buffers.size
+  proved require every seat in @seats { seat is none }
+  claim are_seated(pipeline, @guests, @seats) and are_tiers(@guests, result)
+  claim every guest in @guests { guest.partners == Range {} }
 
-  @guests.reserve(tiers.sum(ids => ids.size.round_up(row_size)))
-  tiers.map(ids => {
-    start = u32(@row_count())
-    for id in ids {
-      buffer = pipeline.buffers[id]
-      @seats[id] = Seat(@guests.size)
-      @guests.push(Guest {
-        id: u32(id),
-        size: u32(buffer.size),
-        alignment: buffer.alignment,
-        from: u32(pipeline.spans[id].from),
-        to: u32(pipeline.spans[id].to),
-      })
+  rolls = ids_by_tier(pipeline)
+  @guests.reserve(rolls.sum(ids => ids.size.round_up(row_size)))
+  var tiers = List<Range>()
+  for tier, ids in rolls {
+    invariant @guests.size % row_size == 0 and @seats.size == pipeline.buffers.size
+    invariant match_up(pipeline, @guests, @seats) and are_tiers(@guests, tiers)
+    invariant every guest in @guests { guest.partners == Range {} }
+    invariant every id, seat in @seats {
+      (seat is not none) == (pipeline.buffers[id].size > 0 and tier_of(pipeline.spans[id]) < tier)
     }
 
-    @guests.grow_to(@guests.size.round_up(row_size), Guest {})
-    Range { start, end: u32(@row_count()) }
-  })
+    prove is_roll(pipeline, ids, tier)
+    tiers.push(@seat_tier(pipeline, ids, proof_only(tier)))
+  }
+
+  tiers
 }
 
-fn Seating.find_partners(edit self, pipeline: Pipeline) {
+fn tier_of(span: Span) -> Size { u64(span.to - span.from).bit_width() / bits_per_tier }
+
+fn ids_by_tier(pipeline: Pipeline) -> List<List<Id>> {
+  claim every tier, ids in result { is_roll(pipeline, ids, tier) }
+  claim every id, span in pipeline.spans {
+    pipeline.buffers[id].size == 0 or (result.get(tier_of(span)) is some(ids) and ids.has(id))
+  }
+
+  proof by_first_is_by_span(pipeline)
+  var rolls = List<List<Id>>()
+  for position, id in pipeline.by_first {
+    invariant every tier, ids in rolls { is_roll(pipeline, ids, tier) }
+    invariant every ids in rolls {
+      every listed in ids { pipeline.by_first[..position].has(listed) }
+    }
+
+    invariant every done in pipeline.by_first[..position] {
+      pipeline.buffers[done].size == 0
+        or (rolls.get(tier_of(pipeline.spans[done])) is some(ids) and ids.has(done))
+    }
+
+    if pipeline.buffers[id].size == 0 { continue }
+    tier = tier_of(pipeline.spans[id])
+    rolls.grow_to(tier + 1, [])
+    rolls[tier].push(id)
+  }
+
+  rolls
+}
+
+fn Seating.seat_tier(edit self, pipeline: Pipeline, ids: [Id], tier: ProofOnly<Int>) -> Range {
+  proved require @guests.size % row_size == 0 and @seats.size == pipeline.buffers.size
+  proved require match_up(pipeline, @guests, @seats) and is_roll(pipeline, ids, tier)
+  proved require every id in ids { @seats[id] is none }
+  claim match_up(pipeline, @guests, @seats) and is_tier(@guests, result)
+  claim result.start * row_size == old @guests.size and result.end * row_size == @guests.size
+  claim (old @guests).is_prefix_of(@guests) and @seats.size == old @seats.size
+  claim every guest in @guests[old @guests.size..] { guest.partners == Range {} }
+  claim every id, seat in @seats {
+    (seat is not none) == ((old @seats)[id] is not none or ids.has(id))
+  }
+
+  start = u32(@row_count())
+  for done, id in ids {
+    invariant @guests.size == start * row_size + done and (old @guests).is_prefix_of(@guests)
+    invariant @seats.size == old @seats.size and match_up(pipeline, @guests, @seats)
+    invariant every seat in start * row_size..@guests.size {
+      @guests[seat].partners == Range {}
+        and @guests[seat].from == pipeline.spans[ids[seat - start * row_size]].from
+    }
+
+    invariant every other, seat in @seats {
+      (seat is not none) == ((old @seats)[other] is not none or ids[..done].has(other))
+    }
+
+    buffer = pipeline.buffers[id]
+    @seats[id] = Seat(@guests.size)
+    @guests.push(Guest {
+      id: u32(id),
+      size: u32(buffer.size),
+      alignment: buffer.alignment,
+      from: u32(pipeline.spans[id].from),
+      to: u32(pipeline.spans[id].to),
+    })
+  }
+
+  @guests.grow_to(@guests.size.round_up(row_size), Guest {})
+  Range { start, end: u32(@row_count()) }
+}
+
+// Returns each two seats whose guests are partners, both ways round.
+fn Seating.pair_up(self, pipeline: Pipeline) -> List<(Seat, Seat)> {
+  proved require are_seated(pipeline, @guests, @seats)
+  claim every a: Seat {
+    every b: Seat {
+      result.has((a, b)) == are_paired(pipeline.buffers, @guests, a, b)
+    }
+  }
+
+  spec buffers = pipeline.buffers
   var pairs = List<(Seat, Seat)>()
   for id, buffer in pipeline.buffers {
+    invariant every (a, b) in pairs { are_paired(buffers, @guests, a, b) }
+    invariant every done in 0..id { are_listed(pairs, @seats, done, buffers[done].overwrites) }
+
     output = @seats[id] else continue
-    for input_id in buffer.overwrites {
+    for seen, input_id in buffer.overwrites {
+      invariant every (a, b) in pairs { are_paired(buffers, @guests, a, b) }
+      invariant every done in 0..id { are_listed(pairs, @seats, done, buffers[done].overwrites) }
+      invariant are_listed(pairs, @seats, id, buffer.overwrites[..seen])
+
       input = @seats[input_id] else continue
       pairs.extend([(output, input), (input, output)])
     }
   }
 
+  pairs
+}
+
+fn Seating.find_partners(edit self, pipeline: Pipeline) {
+  proved require are_seated(pipeline, @guests, @seats) and @partners.is_empty()
+  proved require every guest in @guests { guest.partners == Range {} }
+  claim are_same_guests(@guests, old @guests)
+  claim list_partners(pipeline.buffers, @guests, @partners)
+
+  var pairs = @pair_up(pipeline)
   pairs.sort_by_int(pair => pair.0)
-  for (seat, partner) in pairs {
+  prove every a: Seat {
+    every b: Seat {
+      pairs.has((a, b)) == are_paired(pipeline.buffers, @guests, a, b)
+    }
+  }
+
+  for done, (seat, partner) in pairs {
+    invariant are_same_guests(@guests, old @guests)
+    invariant @partners.size == done and every at in 0..done { @partners[at] == pairs[at].1 }
+    invariant every other, guest in @guests {
+      guest.partners.start <= guest.partners.end <= done and every at in 0..done {
+        (guest.partners.start <= at < guest.partners.end) == (pairs[at].0 == other)
+      }
+    }
+
+    prove @guests.get(seat) is some(guest)
+      and (guest.partners.start == guest.partners.end
+        or (pairs[guest.partners.start].0 == seat and pairs[done - 1].0 == seat))
     edit range = @guests[seat].partners
     if range.start == range.end { range.start = u32(@partners.size) }
     @partners.push(partner)
