@@ -39,7 +39,9 @@ pub spec fn is_in_the_way(
 pub spec fn share_a_step(a: Buffer, b: Buffer) -> Bool { a.first <= b.last and b.first <= a.last }
 
 pub spec fn are_partners(buffers: [Buffer], a: Int, b: Int) -> Bool {
-  buffers[a].overwrites.has(b) or buffers[b].overwrites.has(a)
+  0 <= a < buffers.size
+    and 0 <= b < buffers.size
+    and (buffers[a].overwrites.has(b) or buffers[b].overwrites.has(a))
 }
 
 // Every buffer is placed, and the region ends where the highest one does.

@@ -59,8 +59,19 @@ pub type Seating {
   partners: List<Seat> = [],
 }
 
+// Each buffer that has bytes has its own seat, and lists exactly its strangers and its partners.
+pub spec fn Seating.is_for(self, pipeline: Pipeline) -> Bool {
+  are_seated(pipeline, @guests, @seats)
+    and list_partners(pipeline.buffers, @guests, @partners)
+    and every seat, guest in @guests {
+      guest.size == 0 or list_strangers(pipeline.buffers, @guests, seat, guest.groups, @groups)
+    }
+}
+
 // Returns none if the pipeline doesn't suit rows.
 pub fn of(pipeline: Pipeline) -> Seating? {
+  claim if result is some(seating) { seating.is_for(pipeline) }
+
   buffers = pipeline.buffers
   if buffers.size > max_buffers or most_alive(pipeline) > most_alive_for(buffers.size) {
     return none
@@ -92,6 +103,11 @@ pub inline fn Seating.partners_of(self, guest: Guest) -> [Seat] {
 
 // Returns a row for each 16 seats, with a number for each guest.
 pub fn Seating.lanes(self, number: fn(Guest) -> u32) -> List<Lanes> {
+  claim result.size == @guests.size / row_size
+  claim every row, lanes in result {
+    every lane in 0..row_size { lanes[lane] == number(@guests[row * row_size + lane]) }
+  }
+
   List.filled_by(@row_count(), row => {
     var lanes = [u32(0); row_size]
     for lane in 0..row_size { lanes[lane] = number(@guests[row * row_size + lane]) }
@@ -266,35 +282,150 @@ fn Seating.find_partners(edit self, pipeline: Pipeline) {
 
 // As time goes on, it drops the rows at the start of each tier whose buffers have all ended.
 simd fn Seating.find_groups(edit self, pipeline: Pipeline, take tiers: List<Range>) {
+  proved require are_seated(pipeline, @guests, @seats) and are_tiers(@guests, tiers)
+  proved require list_partners(pipeline.buffers, @guests, @partners)
+  claim are_same_guests(@guests, old @guests)
+  claim list_partners(pipeline.buffers, @guests, @partners)
+  claim every seat in 0..@guests.size {
+    @guests[seat].size == 0
+      or list_strangers(pipeline.buffers, @guests, seat, @guests[seat].groups, @groups)
+  }
+
+  spec buffers = pipeline.buffers
+  spec guests = @guests
+  spec var now = 0
+  proof by_first_is_by_span(pipeline)
   froms = @lanes(guest => guest.from)
   tos = @lanes(guest => guest.to)
-  for id in pipeline.by_first {
+  prove are_columns(guests, froms, tos)
+  for position, id in pipeline.by_first {
+    invariant are_same_guests(@guests, guests)
+    invariant every seat, guest in @guests { guest.partners == guests[seat].partners }
+    invariant every later in pipeline.by_first[position..] { now <= pipeline.spans[later].from }
+    invariant are_tiers_from(guests, tiers, now)
+    invariant every done in pipeline.by_first[..position] {
+      if @seats[done] is some(seat) {
+        list_strangers(buffers, guests, seat, @guests[seat].groups, @groups)
+      }
+    }
+
     seat = @seats[id] else continue
     guest = @guests[seat]
     start = @groups.size
-    for edit tier in reverse tiers {
-      for row in tier.start..tier.end {
-        if froms[row][0] >= guest.to { break }
-        lasting = masks.bitmask_x16(lane => tos[row][lane] > guest.from)
-        if lasting == 0 and row == tier.start { tier.start += 1 }
-
-        neighbors = lasting & masks.bitmask_x16(lane => froms[row][lane] < guest.to)
-        if neighbors != 0 {
-          @groups.push(Group { row: u32(row), neighbors, strangers: neighbors })
-        }
+    spec now = Int(guest.from)
+    spec earlier = @groups
+    spec before = @guests
+    prove guest.from == guests[seat].from and guest.to == guests[seat].to
+    for level in reverse 0..tiers.size {
+      invariant are_tiers_from(guests, tiers, now) and tiers.size >= level
+      invariant earlier.is_prefix_of(@groups)
+      invariant are_same_guests(@guests, guests)
+      invariant every other, its in @guests {
+        its.partners == guests[other].partners and its.groups == before[other].groups
       }
 
+      invariant every group in @groups[start..] { marks_neighbors(guests, guest, group) }
+      invariant every tier in tiers[level..] {
+        cover_rows(guests, guest, @groups[start..], tier.start, tier.end)
+      }
+
+      edit tier = tiers[level]
+      push_groups(edit @groups, edit tier, guest, froms, tos, proof_only(guests))
       if seat / row_size < tier.end { @guests[seat].lasting_groups = u32(@groups.size - start) }
     }
 
-    for at in guest.partners.start..guest.partners.end {
-      partner = @partners[at]
-      for edit group in @groups[start..] {
-        group.strangers &= ~(u16(group.row == partner / row_size) << (partner % row_size))
-      }
-    }
-
+    spec marked = @groups[start..]
+    spec partners = @partners[guest.partners.start..guest.partners.end]
+    leave_out(edit @groups[start..], @partners[guest.partners.start..guest.partners.end])
+    prove earlier.is_prefix_of(@groups)
+    proof strangers_are_neighbors_less_partners(
+      buffers,
+      guests,
+      seat,
+      guest,
+      tiers,
+      partners,
+      marked,
+      @groups[start..],
+    )
     @guests[seat].neighbor_count = u32(@groups[start..].sum(group => group.neighbors.count_ones()))
     @guests[seat].groups = Range { start: u32(start), end: u32(@groups.size) }
+    prove list_strangers(buffers, guests, seat, @guests[seat].groups, @groups)
+    prove every done in pipeline.by_first[..position] {
+      if @seats[done] is some(other) and other != seat {
+        @groups[before[other].groups.start..before[other].groups.end]
+          == earlier[before[other].groups.start..before[other].groups.end]
+      }
+    }
+  }
+
+  prove every seat in 0..guests.size {
+    guests[seat].size == 0
+      or (pipeline.by_first.has(guests[seat].id)
+        and list_strangers(buffers, guests, seat, @guests[seat].groups, @groups))
+  }
+}
+
+// Pushes a group for each row of the tier that has any of the guest's neighbors.
+inline fn push_groups(
+  edit groups: List<Group>,
+  edit tier: Range,
+  guest: Guest,
+  froms: [Lanes],
+  tos: [Lanes],
+  guests: ProofOnly<List<Guest>>,
+) {
+  proved require are_columns(guests, froms, tos) and is_tier(guests, tier)
+  proved require every other in guests { other.size > 0 or other.to == 0 }
+  claim tier.end == old tier.end and tier.start >= old tier.start
+  claim every row in old tier.start..tier.start { has_ended(guests, row, guest.from) }
+  claim (old groups).is_prefix_of(groups)
+  claim every group in groups[old groups.size..] { marks_neighbors(guests, guest, group) }
+  claim cover_rows(guests, guest, groups[old groups.size..], tier.start, tier.end)
+
+  for row in tier.start..tier.end {
+    invariant tier.end == old tier.end and tier.start >= old tier.start
+    invariant every dropped in old tier.start..tier.start { has_ended(guests, dropped, guest.from) }
+    invariant (old groups).is_prefix_of(groups)
+    invariant every group in groups[old groups.size..] { marks_neighbors(guests, guest, group) }
+    invariant cover_rows(guests, guest, groups[old groups.size..], old tier.start, row)
+
+    if froms[row][0] >= guest.to { break }
+    lasting = masks.bitmask_x16(lane => tos[row][lane] > guest.from)
+    prove every lane in 0..row_size {
+      has_lane(lasting, lane) == (guests[row * row_size + lane].to > guest.from)
+    }
+
+    if lasting == 0 and row == tier.start { tier.start += 1 }
+
+    neighbors = lasting & masks.bitmask_x16(lane => froms[row][lane] < guest.to)
+    prove every lane in 0..row_size {
+      has_lane(neighbors, lane) == is_neighbor(guests, guest, row * row_size + lane)
+    }
+
+    if neighbors != 0 {
+      groups.push(Group { row: u32(row), neighbors, strangers: neighbors })
+    }
+  }
+}
+
+inline fn leave_out(edit groups: [Group], partners: [Seat]) {
+  claim every at, group in groups { lacks(group, (old groups)[at], partners) }
+
+  for done, partner in partners {
+    invariant every at, group in groups { lacks(group, (old groups)[at], partners[..done]) }
+
+    for passed, edit group in groups {
+      invariant every at in 0..groups.size {
+        lacks(groups[at], (old groups)[at], partners[..done + Int(at < passed)])
+      }
+
+      spec was = group.strangers
+      group.strangers &= ~(u16(group.row == partner / row_size) << (partner % row_size))
+      prove every lane in 0..row_size {
+        has_lane(group.strangers, lane)
+          == (has_lane(was, lane) and group.row * row_size + lane != partner)
+      }
+    }
   }
 }

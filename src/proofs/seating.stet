@@ -118,3 +118,108 @@ spec fn list_partners(buffers: [Buffer], guests: [Guest], partners: [Seat]) -> B
     }
   }
 }
+
+spec fn are_columns(guests: [Guest], froms: [Lanes], tos: [Lanes]) -> Bool {
+  froms.size == guests.size / row_size and tos.size == froms.size and every row in 0..froms.size {
+    every lane in 0..row_size {
+      froms[row][lane] == guests[row * row_size + lane].from
+        and tos[row][lane] == guests[row * row_size + lane].to
+    }
+  }
+}
+
+spec fn has_ended(guests: [Guest], row: Int, now: Int) -> Bool {
+  every lane in 0..row_size { guests[row * row_size + lane].to <= now }
+}
+
+// Every row is still in a tier, unless all its buffers have ended.
+spec fn are_tiers_from(guests: [Guest], tiers: [Range], now: Int) -> Bool {
+  (every tier in tiers { is_tier(guests, tier) }) and every row in 0..guests.size / row_size {
+    has_ended(guests, row, now) or any tier in tiers { tier.start <= row < tier.end }
+  }
+}
+
+spec fn is_neighbor(guests: [Guest], guest: Guest, seat: Int) -> Bool {
+  is_taken(guests, seat) and guests[seat].from < guest.to and guest.from < guests[seat].to
+}
+
+spec fn marks_neighbors(guests: [Guest], guest: Guest, group: Group) -> Bool {
+  every lane in 0..row_size {
+    has_lane(group.strangers, lane) == is_neighbor(guests, guest, group.row * row_size + lane)
+  }
+}
+
+// There's a group for each of these rows that has a neighbor.
+spec fn cover_rows(guests: [Guest], guest: Guest, groups: [Group], start: Int, end: Int) -> Bool {
+  every row in start..end {
+    (every lane in 0..row_size { not is_neighbor(guests, guest, row * row_size + lane) })
+      or any group in groups { group.row == row }
+  }
+}
+
+spec fn lacks(group: Group, before: Group, seats: [Int]) -> Bool {
+  group.row == before.row and every lane in 0..row_size {
+    has_lane(group.strangers, lane)
+      == (has_lane(before.strangers, lane) and not seats.has(group.row * row_size + lane))
+  }
+}
+
+spec fn are_strangers(buffers: [Buffer], guests: [Guest], a: Int, b: Int) -> Bool {
+  is_neighbor(guests, guests[a], b) and not are_paired(buffers, guests, a, b)
+}
+
+spec fn list_strangers(
+  buffers: [Buffer],
+  guests: [Guest],
+  seat: Int,
+  range: Range,
+  groups: [Group],
+) -> Bool {
+  range.start <= range.end <= groups.size
+    and mark_strangers(buffers, guests, seat, groups[range.start..range.end])
+}
+
+spec fn mark_strangers(buffers: [Buffer], guests: [Guest], seat: Int, groups: [Group]) -> Bool {
+  (every group in groups {
+    every lane in 0..row_size {
+      has_lane(group.strangers, lane)
+        == are_strangers(buffers, guests, seat, group.row * row_size + lane)
+    }
+  })
+    and every other in 0..guests.size {
+      not are_strangers(buffers, guests, seat, other)
+        or any group in groups { group.row == other / row_size }
+    }
+}
+
+proof fn strangers_are_neighbors_less_partners(
+  buffers: [Buffer],
+  guests: [Guest],
+  seat: Int,
+  guest: Guest,
+  tiers: [Range],
+  partners: [Seat],
+  before: [Group],
+  after: [Group],
+) {
+  require is_taken(guests, seat), guests.size % row_size == 0
+  require every other in 0..guests.size { guests[other].size == 0 or other <= max_lane }
+  require guest.from == guests[seat].from and guest.to == guests[seat].to
+  require are_tiers_from(guests, tiers, guest.from)
+  require every tier in tiers { cover_rows(guests, guest, before, tier.start, tier.end) }
+  require every group in before { marks_neighbors(guests, guest, group) }
+  require every other: Seat {
+    partners.has(other) == are_paired(buffers, guests, seat, other)
+  }
+
+  require before.size == after.size, every at, group in after { lacks(group, before[at], partners) }
+  claim mark_strangers(buffers, guests, seat, after)
+
+  prove every other in 0..guests.size {
+    not is_neighbor(guests, guest, other) or any group in before { group.row == other / row_size }
+  } by {
+    prove other == other / row_size * row_size + other % row_size
+    prove not is_neighbor(guests, guest, other)
+      or not has_ended(guests, other / row_size, guest.from)
+  }
+}
