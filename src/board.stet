@@ -1,7 +1,10 @@
 // A plan that's being built for seated buffers. It finds the same offsets as a Layout, but keeps
 // nothing in order, so placing or lifting a buffer is only a store.
+part proofs/board
+
 import masks
-import ./pipeline { Alignment, ByteCount }
+import ./fit
+import ./pipeline { Alignment, ByteCount, Id, Pipeline }
 import ./plan { Plan }
 import ./seating { Group, Guest, Lanes, Seat, Seating, has_lane, row_size }
 
@@ -9,6 +12,34 @@ import ./seating { Group, Guest, Lanes, Seat, Seating, has_lane, row_size }
 pub data Row { starts: Lanes, ends: Lanes }
 
 pub type Board { pub readonly rows: List<Row> }
+
+// Whether the board has each seated buffer at its offset, and nothing else. Empty ones stay at 0.
+pub spec fn Board.shows(self, seating: Seating, offsets: [ByteCount?]) -> Bool {
+  @rows.size * row_size == seating.guests.size
+    and offsets.size == seating.seats.size
+    and (every id, seat in seating.seats { seat is not none or (offsets[id] else 0) == 0 })
+    and every seat, guest in seating.guests {
+      if guest.size > 0 and offsets.get(guest.id) is some(some(offset)) {
+        @rows[seat / row_size].starts[seat % row_size] == offset
+          and @rows[seat / row_size].ends[seat % row_size] == offset + guest.size
+      } else {
+        @rows[seat / row_size].ends[seat % row_size] == 0
+      }
+    }
+}
+
+pub spec fn Board.is_lowest(
+  self,
+  groups: [Group],
+  partners: [Seat],
+  guest: Guest,
+  offset: Int,
+) -> Bool {
+  offset >= 0
+    and offset % guest.alignment == 0
+    and not @blocks(groups, partners, guest, offset)
+    and @blocks_all(groups, partners, guest, 0, offset)
+}
 
 pub fn Board.new(seating: Seating) -> Board {
   empty = Row { starts: [0; row_size], ends: [0; row_size] }
@@ -44,8 +75,16 @@ pub inline fn Board.remove(edit self, seat: Seat) {
 // Returns the lowest aligned offset at which the buffer fits among those that are placed, or none
 // if it wouldn't then end by `ceiling`.
 pub inline fn Board.lowest_offset(self, seating: Seating, guest: Guest, ceiling: u32) -> u32? {
+  claim if result is some(offset) and guest.size > 0 {
+    @is_lowest(seating.groups_of(guest), seating.partners_of(guest), guest, offset)
+  }
+
   var offset = 0
   while offset + guest.size <= ceiling {
+    invariant offset >= 0 and offset % guest.alignment == 0
+    invariant guest.size == 0
+      or @blocks_all(seating.groups_of(guest), seating.partners_of(guest), guest, 0, offset)
+
     next = @pass_obstacles(seating, guest, u32(offset))
     if next == offset { return u32(offset) }
     offset = next
@@ -57,19 +96,46 @@ pub inline fn Board.lowest_offset(self, seating: Seating, guest: Guest, ceiling:
 // Returns `from` if the buffer fits there. Otherwise it returns a higher aligned offset, and the
 // buffer fits at none in between.
 pub inline fn Board.pass_obstacles(self, seating: Seating, guest: Guest, from: u32) -> Int {
+  spec partners = seating.partners_of(guest)
+  claim result == from or (result > from and result % guest.alignment == 0)
+  claim if result == from and from % guest.alignment == 0 {
+    not @blocks(seating.groups_of(guest), partners, guest, from)
+  }
+
+  claim @blocks_all(seating.groups_of(guest), partners, guest, from, result)
+
   groups = seating.groups_of(guest)
   var highest = @highest_end(groups[..guest.lasting_groups], from + guest.size)
   if highest <= from and guest.lasting_groups < groups.size {
     highest = @highest_end(groups[guest.lasting_groups..], from + guest.size)
   }
 
-  if highest > from { return align(highest, guest.alignment) }
+  prove every group in groups {
+    groups[..guest.lasting_groups].has(group) or groups[guest.lasting_groups..].has(group)
+  }
+
+  prove (highest > from) == @has_stranger(groups, from, from + guest.size)
+  if highest > from {
+    prove @has_stranger(groups, highest - 1, from + guest.size)
+    prove every blocked in Int(from)..highest {
+      @has_stranger(groups, blocked, blocked + guest.size)
+    }
+
+    return align(highest, guest.alignment)
+  }
 
   var offset = Int(from)
-  for partner in seating.partners_of(guest) {
+  for done, partner in seating.partners_of(guest) {
+    invariant offset == from or (offset > from and offset % guest.alignment == 0)
+    invariant @blocks_all(groups, partners, guest, from, offset)
+    invariant if offset == from {
+      every passed in partners[..done] { not @is_shifted(passed, guest, from) }
+    }
+
     start = Int(@start(partner))
     end = @end(partner)
     if max(start, offset) >= min(Int(end), offset + guest.size) { continue }
+    prove every blocked in offset..end { blocked == start or @is_shifted(partner, guest, blocked) }
     can_share = start >= offset and align(u32(start), guest.alignment) == start
     offset = if can_share { start } else { align(end, guest.alignment) }
   }
@@ -79,17 +145,42 @@ pub inline fn Board.pass_obstacles(self, seating: Seating, guest: Guest, from: u
 
 // Returns the highest end among the strangers that start below `limit`.
 inline fn Board.highest_end(self, groups: [Group], limit: u32) -> u32 {
+  claim not @has_stranger(groups, result, limit)
+  claim result == 0 or @has_stranger(groups, result - 1, limit)
+
   var ends = [u32(0); row_size]
-  for group in groups {
+  for done, group in groups {
+    invariant every end in ends { end == 0 or @has_stranger(groups, end - 1, limit) }
+    invariant every passed in groups[..done] {
+      every lane in 0..row_size {
+        not @is_below(passed, lane, limit) or @rows[passed.row].ends[lane] <= ends[lane]
+      }
+    }
+
     row = @rows[group.row]
+    spec before = ends
     for lane in 0..row_size {
+      invariant every at in 0..row_size {
+        ends[at]
+          == if at < lane and @is_below(group, at, limit) {
+            max(before[at], row.ends[at])
+          } else {
+            before[at]
+          }
+      }
+
       is_below = has_lane(group.strangers, lane) & (row.starts[lane] < limit)
       ends[lane] = if is_below { max(ends[lane], row.ends[lane]) } else { ends[lane] }
     }
   }
 
   var highest = u32(0)
-  for lane in 0..row_size { highest = max(highest, ends[lane]) }
+  for lane in 0..row_size {
+    invariant (highest == 0 or ends.has(highest)) and every at in 0..lane { ends[at] <= highest }
+
+    highest = max(highest, ends[lane])
+  }
+
   highest
 }
 
@@ -104,20 +195,13 @@ pub inline fn align(offset: u32, alignment: Alignment) -> Int {
   Int(offset).round_up(alignment)
 }
 
-proof fn a_mask_rounds_down(number: Int, alignment: Alignment) {
-  require 0 <= number < 1 << 61, alignment & (alignment - 1) == 0
-  claim (number & -alignment) % alignment == 0
-  claim number - alignment < number & -alignment <= number
-
-  prove any bit in 0..61 { alignment == 1 << bit } by bits
-  prove every bit in 0..61 {
-    if alignment == 1 << bit { number & -alignment == number - number % alignment }
-  } by {
-    cases bit
-  }
-}
-
 pub simd fn Board.size(self) -> u32 {
+  claim every row in @rows {
+    every end in row.ends { end <= result }
+  }
+
+  claim result == 0 or any row in @rows { row.ends.has(result) }
+
   var size = u32(0)
   for row in @rows {
     for lane in 0..row_size { size = max(size, row.ends[lane]) }

@@ -7,7 +7,7 @@ part proofs/seating
 
 import masks
 import ./fit
-import ./pipeline { Alignment, Buffer, Id, Pipeline, Span }
+import ./pipeline { Alignment, Buffer, Id, Pipeline, Span, spans_overlap_when_lives_do }
 
 pub const row_size = 16
 

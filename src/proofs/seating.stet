@@ -223,3 +223,52 @@ proof fn strangers_are_neighbors_less_partners(
       or not has_ended(guests, other / row_size, guest.from)
   }
 }
+
+// What `is_for` says of one buffer, in terms of the list.
+pub proof fn a_guest_lists_its_neighbors(seated: Seating, pipeline: Pipeline, id: Id) {
+  require seated.is_for(pipeline), id < pipeline.buffers.size, seated.seats[id] is not none
+
+  spec buffers = pipeline.buffers
+  spec guests = seated.guests
+  spec seat = seated.seats[id] else 0
+  spec groups = seated.groups_of(guests[seat])
+  spec partners = seated.partners_of(guests[seat])
+  claim every partner in partners {
+    is_taken(guests, partner)
+      and fit.are_partners(buffers, id, guests[partner].id)
+      and fit.share_a_step(buffers[id], buffers[guests[partner].id])
+  }
+
+  claim every group in groups {
+    every lane in 0..row_size {
+      if has_lane(group.strangers, lane) {
+        is_taken(guests, group.row * row_size + lane)
+          and not fit.are_partners(buffers, id, guests[group.row * row_size + lane].id)
+          and fit.share_a_step(buffers[id], buffers[guests[group.row * row_size + lane].id])
+      }
+    }
+  }
+
+  claim every other, its_seat in seated.seats {
+    if its_seat is some(taken) and fit.share_a_step(buffers[id], buffers[other]) {
+      if fit.are_partners(buffers, id, other) {
+        partners.has(taken)
+      } else {
+        any group in groups {
+          group.row == taken / row_size and has_lane(group.strangers, taken % row_size)
+        }
+      }
+    }
+  }
+
+  prove mark_strangers(buffers, guests, seat, groups)
+  prove every other in 0..guests.size {
+    if guests[other].size > 0 {
+      is_neighbor(guests, guests[seat], other)
+        == fit.share_a_step(buffers[id], buffers[guests[other].id])
+    }
+  } by {
+    spans_overlap_when_lives_do(pipeline, id, guests[other].id)
+    spans_overlap_when_lives_do(pipeline, guests[other].id, id)
+  }
+}

@@ -1,0 +1,144 @@
+// Why the lanes that a Board looks at are those of the buffers that are in the way.
+part of board
+
+// Whether one of the groups' strangers starts below `limit` and ends above `floor`.
+spec fn Board.has_stranger(self, groups: [Group], floor: Int, limit: Int) -> Bool {
+  any group in groups {
+    any lane in 0..row_size {
+      @is_below(group, lane, limit) and @rows[group.row].ends[lane] > floor
+    }
+  }
+}
+
+spec fn Board.is_below(self, group: Group, lane: Int, limit: Int) -> Bool {
+  group.row < @rows.size
+    and has_lane(group.strangers, lane)
+    and @rows[group.row].starts[lane] < limit
+}
+
+// Whether a partner would overlap the guest, and not start where it does.
+spec fn Board.is_shifted(self, partner: Seat, guest: Guest, offset: Int) -> Bool {
+  partner / row_size < @rows.size
+    and @start(partner) != offset
+    and max(@start(partner), offset) < min(@end(partner), offset + guest.size)
+}
+
+spec fn Board.blocks(self, groups: [Group], partners: [Seat], guest: Guest, offset: Int) -> Bool {
+  @has_stranger(groups, offset, offset + guest.size)
+    or any partner in partners { @is_shifted(partner, guest, offset) }
+}
+
+// The guest fits at none of the aligned offsets in `from..to`.
+spec fn Board.blocks_all(
+  self,
+  groups: [Group],
+  partners: [Seat],
+  guest: Guest,
+  from: Int,
+  to: Int,
+) -> Bool {
+  every offset in from..to {
+    offset % guest.alignment != 0 or @blocks(groups, partners, guest, offset)
+  }
+}
+
+pub proof fn lanes_give_the_lowest_fit(
+  board: Board,
+  seated: Seating,
+  pipeline: Pipeline,
+  offsets: [ByteCount?],
+  id: Id,
+  offset: Int,
+) {
+  require seated.is_for(pipeline), board.shows(seated, offsets), id < offsets.size
+  require seated.seats[id] is not none
+
+  spec seat = seated.seats[id] else 0
+  spec guest = seated.guests[seat]
+
+  require board.is_lowest(seated.groups_of(guest), seated.partners_of(guest), guest, offset)
+
+  claim fit.is_lowest_fit(pipeline.buffers, offsets, id, offset)
+
+  prove every lower in 0..offset + 1 {
+    fit.fits(pipeline.buffers, offsets, id, lower)
+      == (lower % guest.alignment == 0
+        and not board.blocks(seated.groups_of(guest), seated.partners_of(guest), guest, lower))
+  } by {
+    lanes_block_what_buffers_do(board, seated, pipeline, offsets, id, lower)
+  }
+}
+
+proof fn lanes_block_what_buffers_do(
+  board: Board,
+  seated: Seating,
+  pipeline: Pipeline,
+  offsets: [ByteCount?],
+  id: Id,
+  offset: Int,
+) {
+  require seated.is_for(pipeline), board.shows(seated, offsets), id < offsets.size, offset >= 0
+  require seated.seats[id] is not none
+
+  spec seat = seated.seats[id] else 0
+  spec guest = seated.guests[seat]
+  spec buffers = pipeline.buffers
+  spec groups = seated.groups_of(guest)
+  spec partners = seated.partners_of(guest)
+  claim board.blocks(groups, partners, guest, offset)
+    == any other in 0..buffers.size { fit.is_in_the_way(buffers, offsets, id, offset, other) }
+
+  seating.a_guest_lists_its_neighbors(seated, pipeline, id)
+  prove every other in 0..buffers.size {
+    if fit.is_in_the_way(buffers, offsets, id, offset, other) {
+      board.blocks(groups, partners, guest, offset)
+    }
+  } by {
+    its_seat = seated.seats[other] else 0
+    prove seated.seats[other] is not none
+    if fit.are_partners(buffers, id, other) {
+      prove partners.has(its_seat) and board.is_shifted(its_seat, guest, offset)
+    } else {
+      prove any group in groups {
+        group.row == its_seat / row_size
+          and board.is_below(group, its_seat % row_size, offset + guest.size)
+      }
+
+      prove board.has_stranger(groups, offset, offset + guest.size)
+    }
+  }
+
+  prove every partner in partners {
+    if board.is_shifted(partner, guest, offset) {
+      fit.is_in_the_way(buffers, offsets, id, offset, seated.guests[partner].id)
+    }
+  }
+
+  prove every group in groups {
+    every lane in 0..row_size {
+      if board.is_below(group, lane, offset + guest.size)
+          and board.rows[group.row].ends[lane] > offset {
+        fit.is_in_the_way(
+          buffers,
+          offsets,
+          id,
+          offset,
+          seated.guests[group.row * row_size + lane].id,
+        )
+      }
+    }
+  }
+}
+
+proof fn a_mask_rounds_down(number: Int, alignment: Alignment) {
+  require 0 <= number < 1 << 61, alignment & (alignment - 1) == 0
+  claim (number & -alignment) % alignment == 0
+  claim number - alignment < number & -alignment <= number
+
+  prove any bit in 0..61 { alignment == 1 << bit } by bits
+  prove every bit in 0..61 {
+    if alignment == 1 << bit { number & -alignment == number - number % alignment }
+  } by {
+    cases bit
+  }
+}
