@@ -223,6 +223,8 @@ pub simd fn Board.seats_ending_at(self, end: u32) -> List<Seat> {
 }
 
 pub fn Board.plan(self, seating: Seating) -> Plan {
+  claim @is_read_as(seating, result)
+
   offsets =
     seating.seats.map(seat => ByteCount(if seat is some(taken) { @start(taken) } else { 0 }))
   Plan { offsets, size: @size() }

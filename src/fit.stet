@@ -1,6 +1,6 @@
 // Where a buffer fits in a plan that's being built. The sorted lists and the rows both claim to
 // find the lowest such offset, so they agree with each other.
-import ./pipeline { Buffer, ByteCount }
+import ./pipeline { Buffer, ByteCount, max_bytes }
 import ./plan { Plan }
 
 // `offsets` has none for each buffer that isn't placed yet.
@@ -52,4 +52,44 @@ pub spec fn is_plan_of(buffers: [Buffer], offsets: [ByteCount?], found: Plan) ->
     })
     and (found.size == 0
       or any id, offset in found.offsets { offset + buffers[id].size == found.size })
+}
+
+// The plain version of a greedy plan, which tries each offset in turn for each of these buffers.
+pub spec fn greedy_offsets(buffers: [Buffer], ids: [Int]) -> [ByteCount?] {
+  claim result.size == buffers.size
+
+  id = ids.last() else return List.filled(buffers.size, none)
+  earlier = greedy_offsets(buffers, ids[..ids.size - 1])
+  if not (0 <= id < buffers.size) { return earlier }
+  earlier.with_item_at(id, first_fit(buffers, earlier, id, 0))
+}
+
+spec fn first_fit(buffers: [Buffer], offsets: [ByteCount?], id: Int, from: Int) -> ByteCount? {
+  require offsets.size == buffers.size, 0 <= id < buffers.size, from >= 0
+  decreases max_bytes + 1 - from
+
+  if from > max_bytes { return none }
+  if fits(buffers, offsets, id, from) { from } else { first_fit(buffers, offsets, id, from + 1) }
+}
+
+pub proof fn the_lowest_fit_comes_next(buffers: [Buffer], ids: [Int], turn: Int, offset: Int) {
+  require 0 <= turn < ids.size, 0 <= ids[turn] < buffers.size, offset <= max_bytes
+
+  spec earlier = greedy_offsets(buffers, ids[..turn])
+
+  require is_lowest_fit(buffers, earlier, ids[turn], offset)
+
+  claim greedy_offsets(buffers, ids[..turn + 1]) == earlier.with_item_at(ids[turn], offset)
+
+  prove ids[..turn + 1][..turn] == ids[..turn]
+  prove every from in 0..offset + 1 {
+    first_fit(buffers, earlier, ids[turn], 0) == first_fit(buffers, earlier, ids[turn], from)
+  }
+}
+
+pub proof fn offsets_have_one_plan(buffers: [Buffer], offsets: [ByteCount?], a: Plan, b: Plan) {
+  require offsets.size == buffers.size,
+    is_plan_of(buffers, offsets, a),
+    is_plan_of(buffers, offsets, b)
+  claim a == b
 }

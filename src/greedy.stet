@@ -1,6 +1,7 @@
 // Greedy plans: each takes the buffers in some order, and puts every one as low as it fits.
-import ./board { Board }
+import ./board { Board, lanes_give_the_lowest_fit, the_top_lane_ends_the_plan }
 import ./bound
+import ./fit
 import ./layout { Layout }
 import ./pipeline { Buffer, Id, Pipeline }
 import ./plan { Plan }
@@ -16,26 +17,86 @@ pub table Order | title: Str {
   bottom_up     | "bottom up"
 }
 
-// The plan is the same with or without the pipeline's seating, which only makes it faster.
 pub fn place_all(pipeline: Pipeline, order: Order, seated: read Seating? = none) -> Plan {
-  ids = arrange(pipeline, order)
-  if seated is some(rows) and place_in_rows(rows, ids) is some(found) { return found }
+  proved require if seated is some(rows) { rows.is_for(pipeline) }
+
+  place_in_turn(pipeline, arrange(pipeline, order), seated)
+}
+
+fn place_in_turn(pipeline: Pipeline, ids: [Id], seated: read Seating?) -> Plan {
+  proved require if seated is some(rows) { rows.is_for(pipeline) }
+  claim is_greedy(pipeline.buffers, ids, result)
+  claim seated is not none or not fit.greedy_offsets(pipeline.buffers, ids).has(none)
+
+  if seated is some(rows) and place_in_rows(pipeline, rows, ids) is some(found) { return found }
+  place_in_lists(pipeline, ids)
+}
+
+// If the order leaves no buffer out, the plan has each one as low as it fits at its turn.
+spec fn is_greedy(buffers: [Buffer], ids: [Id], found: Plan) -> Bool {
+  offsets = fit.greedy_offsets(buffers, ids)
+  offsets.has(none) or fit.is_plan_of(buffers, offsets, found)
+}
+
+// The plan is the same with or without the pipeline's seating, which only makes it faster.
+pub fn rows_change_no_plan(pipeline: Pipeline, ids: [Id], rows: Seating) -> Bool {
+  proved require rows.is_for(pipeline)
+  claim result
+
+  fast = place_in_turn(pipeline, ids, rows)
+  plain = place_in_turn(pipeline, ids, none)
+  spec offsets = fit.greedy_offsets(pipeline.buffers, ids)
+  proof fit.offsets_have_one_plan(pipeline.buffers, offsets, fast, plain)
+  fast == plain
+}
+
+fn place_in_lists(pipeline: Pipeline, ids: [Id]) -> Plan {
+  claim fit.is_plan_of(pipeline.buffers, fit.greedy_offsets(pipeline.buffers, ids), result)
 
   var layout = Layout(pipeline)
-  for id in ids { layout.place(id, layout.lowest_offset(id)) }
+  for turn, id in ids {
+    invariant layout.buffers == pipeline.buffers
+    invariant layout.offsets == fit.greedy_offsets(pipeline.buffers, ids[..turn])
+
+    offset = layout.lowest_offset(id)
+    layout.place(id, offset)
+    proof fit.the_lowest_fit_comes_next(pipeline.buffers, ids, turn, offset)
+  }
+
   layout.plan()
 }
 
 // Returns none if the plan grows too large for a row's lanes.
-simd fn place_in_rows(seated: Seating, ids: [Id]) -> Plan? {
+simd fn place_in_rows(pipeline: Pipeline, seated: Seating, ids: [Id]) -> Plan? {
+  proved require seated.is_for(pipeline)
+  claim if result is some(found) { is_greedy(pipeline.buffers, ids, found) }
+
   var board = Board(seated)
-  for id in ids {
-    seat = seated.seats[id] else continue
+  for turn, id in ids {
+    spec offsets = fit.greedy_offsets(pipeline.buffers, ids[..turn])
+
+    invariant board.shows(seated, offsets)
+
+    seat = seated.seats[id] else {
+      proof fit.the_lowest_fit_comes_next(pipeline.buffers, ids, turn, 0)
+      continue
+    }
+
     guest = seated.guests[seat]
     offset = try board.lowest_offset(seated, guest, seating.max_lane)
+    proof lanes_give_the_lowest_fit(board, seated, pipeline, offsets, id, offset)
+    proof fit.the_lowest_fit_comes_next(pipeline.buffers, ids, turn, offset)
     board.place(seat, offset, offset + guest.size)
   }
 
+  prove ids[..ids.size] == ids
+  proof the_top_lane_ends_the_plan(
+    board,
+    seated,
+    pipeline,
+    fit.greedy_offsets(pipeline.buffers, ids),
+    board.plan(seated),
+  )
   board.plan(seated)
 }
 

@@ -71,7 +71,7 @@ test "rows answer up to their last byte, and give way just above it" {
     sample = near_the_top(seed, order, excess)
     expected = place_all(sample, order)
     seated = seating.of(sample) else continue
-    found = place_in_rows(seated, arrange(sample, order))
+    found = place_in_rows(sample, seated, arrange(sample, order))
     expect if expected.size <= seating.max_lane { found == expected } else { found is none }
     exact_count += Int(expected.size == seating.max_lane + excess)
   }

@@ -72,6 +72,7 @@ fn checked(pipeline: Pipeline, take attempt: Attempt) -> Attempt {
 
 // The last orders take longest, so they're started first.
 fn greedy_attempts(pipeline: Pipeline, seated: read Seating?) -> List<Attempt> {
+  proved require if seated is some(rows) { rows.is_for(pipeline) }
   claim all_are_sound(pipeline.buffers, result)
 
   var attempts = parallel.map(greedy.Order.all.reversed(), order => {

@@ -142,3 +142,52 @@ proof fn a_mask_rounds_down(number: Int, alignment: Alignment) {
     cases bit
   }
 }
+
+pub proof fn the_top_lane_ends_the_plan(
+  board: Board,
+  seated: Seating,
+  pipeline: Pipeline,
+  offsets: [ByteCount?],
+  found: Plan,
+) {
+  require seated.is_for(pipeline), board.shows(seated, offsets), board.is_read_as(seated, found)
+  claim offsets.has(none) or fit.is_plan_of(pipeline.buffers, offsets, found)
+
+  if not offsets.has(none) {
+    prove every id, offset in found.offsets {
+      offsets[id] == offset and offset + pipeline.buffers[id].size <= found.size
+    } by {
+      prove offsets[id] is not none
+      if seated.seats[id] is some(seat) {
+        prove board.rows[seat / row_size].ends[seat % row_size]
+          == offset + pipeline.buffers[id].size
+      }
+    }
+
+    prove every at, row in board.rows {
+      every lane, end in row.ends {
+        end == 0
+          or (found.offsets.get(seated.guests[at * row_size + lane].id) is some(offset)
+            and offset + pipeline.buffers[seated.guests[at * row_size + lane].id].size == end)
+      }
+    }
+  }
+}
+
+pub spec fn Board.is_read_as(self, seating: Seating, found: Plan) -> Bool {
+  found.offsets.size == seating.seats.size
+    and (every id, seat in seating.seats {
+      if seat is some(taken) {
+        taken / row_size < @rows.size
+          and found.offsets[id] == @rows[taken / row_size].starts[taken % row_size]
+      } else {
+        found.offsets[id] == 0
+      }
+    })
+    and (every row in @rows {
+      every end in row.ends { end <= found.size }
+    })
+    and (found.size == 0 or any row in @rows {
+      any end in row.ends { end == found.size }
+    })
+}
