@@ -158,17 +158,7 @@ inline fn Board.highest_end(self, groups: [Group], limit: u32) -> u32 {
     }
 
     row = @rows[group.row]
-    spec before = ends
     for lane in 0..row_size {
-      invariant every at in 0..row_size {
-        ends[at]
-          == if at < lane and @is_below(group, at, limit) {
-            max(before[at], row.ends[at])
-          } else {
-            before[at]
-          }
-      }
-
       is_below = has_lane(group.strangers, lane) & (row.starts[lane] < limit)
       ends[lane] = if is_below { max(ends[lane], row.ends[lane]) } else { ends[lane] }
     }

@@ -184,11 +184,6 @@ fn most_saved(buffers: [Buffer], outputs: [Id], edit best_for_input: [Int]) -> I
   var by_outputs = 0, by_inputs = 0
   for done, output in outputs {
     invariant by_outputs == saved_by(buffers, outputs[..done])
-    invariant by_inputs == best_for_input.sum() - (old best_for_input).sum()
-    invariant every id in 0..buffers.size {
-      best_for_input[id]
-        == max((old best_for_input)[id], best_with_outputs(buffers, id, outputs[..done]))
-    }
 
     var best_for_output = 0
     spec before = best_for_input

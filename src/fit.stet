@@ -81,7 +81,6 @@ pub proof fn the_lowest_fit_comes_next(buffers: [Buffer], ids: [Int], turn: Int,
 
   claim greedy_offsets(buffers, ids[..turn + 1]) == earlier.with_item_at(ids[turn], offset)
 
-  prove ids[..turn + 1][..turn] == ids[..turn]
   prove every from in 0..offset + 1 {
     first_fit(buffers, earlier, ids[turn], 0) == first_fit(buffers, earlier, ids[turn], from)
   }

@@ -45,8 +45,6 @@ pub fn rows_change_no_plan(pipeline: Pipeline, ids: [Id], rows: Seating) -> Bool
 
   fast = place_in_turn(pipeline, ids, rows)
   plain = place_in_turn(pipeline, ids, none)
-  spec offsets = fit.greedy_offsets(pipeline.buffers, ids)
-  proof fit.offsets_have_one_plan(pipeline.buffers, offsets, fast, plain)
   fast == plain
 }
 
@@ -55,7 +53,6 @@ fn place_in_lists(pipeline: Pipeline, ids: [Id]) -> Plan {
 
   var layout = Layout(pipeline)
   for turn, id in ids {
-    invariant layout.buffers == pipeline.buffers
     invariant layout.offsets == fit.greedy_offsets(pipeline.buffers, ids[..turn])
 
     offset = layout.lowest_offset(id)
@@ -85,11 +82,9 @@ simd fn place_in_rows(pipeline: Pipeline, seated: Seating, ids: [Id]) -> Plan? {
     guest = seated.guests[seat]
     offset = try board.lowest_offset(seated, guest, seating.max_lane)
     proof lanes_give_the_lowest_fit(board, seated, pipeline, offsets, id, offset)
-    proof fit.the_lowest_fit_comes_next(pipeline.buffers, ids, turn, offset)
     board.place(seat, offset, offset + guest.size)
   }
 
-  prove ids[..ids.size] == ids
   proof the_top_lane_ends_the_plan(
     board,
     seated,

@@ -111,7 +111,6 @@ pub fn era_starts(pipeline: Pipeline) -> List<Step> {
   buffers = pipeline.buffers
   var starts = List<Step>(), next_era_at = 0
   for started, id in pipeline.by_first {
-    invariant starts.is_sorted()
     invariant every step in starts {
       started > 0 and step <= buffers[pipeline.by_first[started - 1]].first
     }
@@ -136,7 +135,6 @@ pub fn Layout.lowest_offset(self, id: Id) -> Int {
   var scans = List<Scan>()
   for era in item.first_era..item.last_era + 1 {
     invariant scans.size == era - item.first_era
-    invariant every at, scan in scans { scan == Scan { id, era: item.first_era + at } }
 
     scans.push(Scan { id, era })
   }
@@ -144,7 +142,6 @@ pub fn Layout.lowest_offset(self, id: Id) -> Int {
   // Getting past an obstacle in one era can run into another elsewhere.
   var offset = 0
   loop {
-    invariant offset >= 0 and fit.none_fits(@buffers, @offsets, id, 0, offset)
     invariant @are_up_to(scans, id, offset)
 
     before = offset
@@ -181,15 +178,12 @@ fn Layout.pass_strangers(self, edit scan: Scan, from: Int, alignment: Int) -> In
 
   item = @items[scan.id]
   slots = @eras[scan.era]
-  prove list_era(@items, @offsets, scan.era, slots)
   has_partners = not item.partners.is_empty()
   var offset = from, at = scan.next
   while at < slots.size {
-    invariant at <= slots.size and are_passed(@buffers, scan.id, slots[..at], offset)
     invariant offset >= from and fit.none_fits(@buffers, @offsets, scan.id, from, offset)
 
     slot = slots[at]
-    prove is_current(@items, @offsets, slot) and slot.end > slot.start
 
     // Aligning takes a division, so it waits until there's a gap that might do.
     if slot.start - item.size >= offset {
@@ -198,16 +192,10 @@ fn Layout.pass_strangers(self, edit scan: Scan, from: Int, alignment: Int) -> In
     }
 
     at += 1
-    prove item.partners.has(slot.id) == fit.are_partners(@buffers, scan.id, slot.id)
     if has_partners and item.is_partner(slot) { continue }
 
     // Whether two buffers share a step is too hard to predict for a branch.
     shares_a_step = (slot.first <= item.last) & (item.first <= slot.last)
-    prove if shares_a_step {
-      every blocked in offset..slot.end {
-        fit.is_in_the_way(@buffers, @offsets, scan.id, blocked, slot.id)
-      }
-    }
 
     offset = max(offset, slot.end * Int(shares_a_step))
   }
@@ -247,9 +235,6 @@ fn Layout.pass_partners(self, id: Id, from: Int, alignment: Int) -> Int {
     start = @offsets[partner] else continue
     end = start + @items[partner].size
     if max(start, offset) >= min(end, offset + item.size) { continue }
-    prove every blocked in offset..end {
-      blocked == start or fit.is_in_the_way(@buffers, @offsets, id, blocked, partner)
-    }
 
     offset = if start >= offset and start % alignment == 0 {
       start
@@ -271,7 +256,6 @@ pub fn Layout.place(edit self, id: Id, offset: ByteCount) {
 
   slot = Slot { start: offset, end: offset + item.size, first: item.first, last: item.last, id }
   for era in item.first_era..item.last_era + 1 {
-    invariant @eras.size == old @eras.size
     invariant every other, slots in @eras {
       if item.first_era <= other < era {
         list_era(@items, @offsets, other, slots)
@@ -296,15 +280,6 @@ pub fn Layout.remove(edit self, id: Id) {
   if item.size == 0 { return }
 
   for era in item.first_era..item.last_era + 1 {
-    invariant @eras.size == old @eras.size
-    invariant every other, slots in @eras {
-      if item.first_era <= other < era {
-        list_era(@items, @offsets, other, slots)
-      } else {
-        slots == (old @eras)[other]
-      }
-    }
-
     edit slots = @eras[era]
     var at = slots.partition_point(other => other.start < start)
     while slots[at].id != id { at += 1 }
@@ -345,10 +320,6 @@ pub fn Layout.plan(self) -> Plan {
 
   var offsets = List<ByteCount>(), size: ByteCount = 0
   for id in 0..@items.size {
-    invariant offsets.size == id and every done in 0..id { @offsets[done] == offsets[done] }
-    invariant every done in 0..id { offsets[done] + @items[done].size <= size }
-    invariant size == 0 or any done in 0..id { offsets[done] + @items[done].size == size }
-
     slot = @slot(id)
     offsets.push(slot.start)
     size = max(size, slot.end)

@@ -81,8 +81,6 @@ pub proof fn spans_overlap_when_lives_do(pipeline: Pipeline, a: Id, b: Id) {
   require a < pipeline.buffers.size, b < pipeline.buffers.size
   claim (pipeline.spans[a].from < pipeline.spans[b].to)
     == (pipeline.buffers[a].first <= pipeline.buffers[b].last)
-
-  prove pipeline.by_first.has(a)
 }
 
 fn Pipeline.new(take buffers: List<Buffer>) -> Pipeline {
@@ -181,8 +179,6 @@ pub fn parse(list: [u8]) -> Pipeline fails InvalidLine {
 
   var line_number = 0, total_bytes = 0
   for line in (list.strip_prefix(byte_order_mark) else list).split('\n') {
-    invariant every buffer in buffers { buffer.overwrites.is_empty() }
-
     line_number += 1
     parsed = parse_line(line) catch problem { fail InvalidLine { line_number, problem } }
     Entry { name, buffer, inputs } = take (parsed else continue)

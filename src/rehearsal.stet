@@ -135,6 +135,7 @@ fn run_range(accesses: [Access], start: Int, end: Int, window: Int) -> Int fails
     invariant all_intact(inside, start, min(start + index * part, end))
 
     spec from = start + index * part
+    prove verdict == run_part(inside, from, min(from + part, end), window)
     prove (verdict is :intact(_)) == all_intact(inside, from, min(from + part, end))
     match verdict {
       :intact(bytes) => intact_bytes += bytes
@@ -175,18 +176,11 @@ fn run_window(accesses: [Access], start: Int, end: Int) -> Int fails LostByte {
     }
 
     spec before = memory
-    prove accesses[..turn + 1][..turn] == accesses[..turn]
     from = max(access.start, start) - start
     to = min(access.end, end) - start
     pattern = pattern_from(access.id, start + from)
     if access.is_write {
       fill(edit memory[from + written_ahead..to], pattern)
-      prove every at in from + written_ahead..to {
-        memory[at] == byte_of(access.id, start + at)
-      } by {
-        prove memory[from + written_ahead..to][at - from - written_ahead] == memory[at]
-      }
-
       written_ahead = 0
       continue
     }
@@ -201,20 +195,12 @@ fn run_window(accesses: [Access], start: Int, end: Int) -> Int fails LostByte {
     }
 
     unread = from + written_ahead
-    prove every at in 0..written_ahead { before[at] == byte_of(access.id, start + at) }
     if first_difference(memory[unread..to], pattern) is some(at) {
-      prove not is_intact(accesses[..turn + 1], start + unread + at)
       proof damage_is_never_undone(accesses, turn + 1, start + unread + at)
       fail LostByte { id: access.id, address: start + unread + at }
     }
 
-    prove every at in unread..to { before[at] == byte_of(access.id, start + at) } by {
-      prove memory[unread..to][at - unread] == before[at]
-    }
-
-    prove every address in start..end { is_intact(accesses[..turn + 1], address) } by {
-      prove before[address - start] == byte_after(accesses[..turn], address)
-    }
+    prove every at in unread..to { before[at] == byte_of(access.id, start + at) }
 
     intact_bytes += to - from
   }
@@ -261,7 +247,6 @@ simd fn replace_intact_blocks(edit bytes: [u8], expected: u64, pattern: u64) -> 
   var done: Size = 0
   while done + block_bytes <= bytes.size {
     invariant done <= bytes.size and done % 8 == 0
-    invariant every at in 0..done { (old bytes)[at] == pattern_byte(expected, at) }
     invariant every at in 0..bytes.size {
       bytes[at] == if at < done { pattern_byte(pattern, at) } else { (old bytes)[at] }
     }
@@ -303,13 +288,7 @@ inline fn fill_block(edit block: [u8], pattern: u64) {
   claim holds(block, pattern)
 
   for row in 0..block_rows {
-    invariant every at in 0..row * row_words * 8 { block[at] == pattern_byte(pattern, at) }
-
-    for k in 0..row_words {
-      invariant every at in 0..(row * row_words + k) * 8 { block[at] == pattern_byte(pattern, at) }
-
-      block.store_le64((row * row_words + k) * 8, pattern)
-    }
+    for k in 0..row_words { block.store_le64((row * row_words + k) * 8, pattern) }
   }
 }
 
@@ -321,12 +300,7 @@ simd fn fill(edit bytes: [u8], pattern: u64) {
   claim holds(bytes, pattern)
 
   words = bytes.size / 8
-  for word in 0..words {
-    invariant every at in 0..word * 8 { bytes[at] == pattern_byte(pattern, at) }
-
-    bytes.store_le64(word * 8, pattern)
-  }
-
+  for word in 0..words { bytes.store_le64(word * 8, pattern) }
   for at in words * 8..bytes.size { bytes[at] = pattern_byte(pattern, at) }
 }
 

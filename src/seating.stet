@@ -134,14 +134,10 @@ fn Seating.seat_guests(edit self, pipeline: Pipeline) -> List<Range> {
   @guests.reserve(rolls.sum(ids => ids.size.round_up(row_size)))
   var tiers = List<Range>()
   for tier, ids in rolls {
-    invariant @guests.size % row_size == 0 and @seats.size == pipeline.buffers.size
-    invariant match_up(pipeline, @guests, @seats) and are_tiers(@guests, tiers)
-    invariant every guest in @guests { guest.partners == Range {} }
     invariant every id, seat in @seats {
       (seat is not none) == (pipeline.buffers[id].size > 0 and tier_of(pipeline.spans[id]) < tier)
     }
 
-    prove is_roll(pipeline, ids, tier)
     tiers.push(@seat_tier(pipeline, ids, proof_only(tier)))
   }
 
@@ -231,7 +227,6 @@ fn Seating.pair_up(self, pipeline: Pipeline) -> List<(Seat, Seat)> {
   var pairs = List<(Seat, Seat)>()
   for id, buffer in pipeline.buffers {
     invariant every (a, b) in pairs { are_paired(buffers, @guests, a, b) }
-    invariant every done in 0..id { are_listed(pairs, @seats, done, buffers[done].overwrites) }
 
     output = @seats[id] else continue
     for seen, input_id in buffer.overwrites {
@@ -262,7 +257,6 @@ fn Seating.find_partners(edit self, pipeline: Pipeline) {
   }
 
   for done, (seat, partner) in pairs {
-    invariant are_same_guests(@guests, old @guests)
     invariant @partners.size == done and every at in 0..done { @partners[at] == pairs[at].1 }
     invariant every other, guest in @guests {
       guest.partners.start <= guest.partners.end <= done and every at in 0..done {
@@ -297,10 +291,7 @@ simd fn Seating.find_groups(edit self, pipeline: Pipeline, take tiers: List<Rang
   proof by_first_is_by_span(pipeline)
   froms = @lanes(guest => guest.from)
   tos = @lanes(guest => guest.to)
-  prove are_columns(guests, froms, tos)
   for position, id in pipeline.by_first {
-    invariant are_same_guests(@guests, guests)
-    invariant every seat, guest in @guests { guest.partners == guests[seat].partners }
     invariant every later in pipeline.by_first[position..] { now <= pipeline.spans[later].from }
     invariant are_tiers_from(guests, tiers, now)
     invariant every done in pipeline.by_first[..position] {
@@ -313,18 +304,7 @@ simd fn Seating.find_groups(edit self, pipeline: Pipeline, take tiers: List<Rang
     guest = @guests[seat]
     start = @groups.size
     spec now = Int(guest.from)
-    spec earlier = @groups
-    spec before = @guests
-    prove guest.from == guests[seat].from and guest.to == guests[seat].to
     for level in reverse 0..tiers.size {
-      invariant are_tiers_from(guests, tiers, now) and tiers.size >= level
-      invariant earlier.is_prefix_of(@groups)
-      invariant are_same_guests(@guests, guests)
-      invariant every other, its in @guests {
-        its.partners == guests[other].partners and its.groups == before[other].groups
-      }
-
-      invariant every group in @groups[start..] { marks_neighbors(guests, guest, group) }
       invariant every tier in tiers[level..] {
         cover_rows(guests, guest, @groups[start..], tier.start, tier.end)
       }
@@ -337,7 +317,6 @@ simd fn Seating.find_groups(edit self, pipeline: Pipeline, take tiers: List<Rang
     spec marked = @groups[start..]
     spec partners = @partners[guest.partners.start..guest.partners.end]
     leave_out(edit @groups[start..], @partners[guest.partners.start..guest.partners.end])
-    prove earlier.is_prefix_of(@groups)
     proof strangers_are_neighbors_less_partners(
       buffers,
       guests,
@@ -350,13 +329,6 @@ simd fn Seating.find_groups(edit self, pipeline: Pipeline, take tiers: List<Rang
     )
     @guests[seat].neighbor_count = u32(@groups[start..].sum(group => group.neighbors.count_ones()))
     @guests[seat].groups = Range { start: u32(start), end: u32(@groups.size) }
-    prove list_strangers(buffers, guests, seat, @guests[seat].groups, @groups)
-    prove every done in pipeline.by_first[..position] {
-      if @seats[done] is some(other) and other != seat {
-        @groups[before[other].groups.start..before[other].groups.end]
-          == earlier[before[other].groups.start..before[other].groups.end]
-      }
-    }
   }
 
   prove every seat in 0..guests.size {
@@ -384,25 +356,11 @@ inline fn push_groups(
   claim cover_rows(guests, guest, groups[old groups.size..], tier.start, tier.end)
 
   for row in tier.start..tier.end {
-    invariant tier.end == old tier.end and tier.start >= old tier.start
-    invariant every dropped in old tier.start..tier.start { has_ended(guests, dropped, guest.from) }
-    invariant (old groups).is_prefix_of(groups)
-    invariant every group in groups[old groups.size..] { marks_neighbors(guests, guest, group) }
-    invariant cover_rows(guests, guest, groups[old groups.size..], old tier.start, row)
-
     if froms[row][0] >= guest.to { break }
     lasting = masks.bitmask_x16(lane => tos[row][lane] > guest.from)
-    prove every lane in 0..row_size {
-      has_lane(lasting, lane) == (guests[row * row_size + lane].to > guest.from)
-    }
-
     if lasting == 0 and row == tier.start { tier.start += 1 }
 
     neighbors = lasting & masks.bitmask_x16(lane => froms[row][lane] < guest.to)
-    prove every lane in 0..row_size {
-      has_lane(neighbors, lane) == is_neighbor(guests, guest, row * row_size + lane)
-    }
-
     if neighbors != 0 {
       groups.push(Group { row: u32(row), neighbors, strangers: neighbors })
     }
@@ -412,20 +370,9 @@ inline fn push_groups(
 inline fn leave_out(edit groups: [Group], partners: [Seat]) {
   claim every at, group in groups { lacks(group, (old groups)[at], partners) }
 
-  for done, partner in partners {
-    invariant every at, group in groups { lacks(group, (old groups)[at], partners[..done]) }
-
-    for passed, edit group in groups {
-      invariant every at in 0..groups.size {
-        lacks(groups[at], (old groups)[at], partners[..done + Int(at < passed)])
-      }
-
-      spec was = group.strangers
+  for partner in partners {
+    for edit group in groups {
       group.strangers &= ~(u16(group.row == partner / row_size) << (partner % row_size))
-      prove every lane in 0..row_size {
-        has_lane(group.strangers, lane)
-          == (has_lane(was, lane) and group.row * row_size + lane != partner)
-      }
     }
   }
 }

@@ -95,36 +95,12 @@ proof fn lanes_block_what_buffers_do(
     }
   } by {
     its_seat = seated.seats[other] else 0
-    prove seated.seats[other] is not none
     if fit.are_partners(buffers, id, other) {
       prove partners.has(its_seat) and board.is_shifted(its_seat, guest, offset)
     } else {
       prove any group in groups {
         group.row == its_seat / row_size
           and board.is_below(group, its_seat % row_size, offset + guest.size)
-      }
-
-      prove board.has_stranger(groups, offset, offset + guest.size)
-    }
-  }
-
-  prove every partner in partners {
-    if board.is_shifted(partner, guest, offset) {
-      fit.is_in_the_way(buffers, offsets, id, offset, seated.guests[partner].id)
-    }
-  }
-
-  prove every group in groups {
-    every lane in 0..row_size {
-      if board.is_below(group, lane, offset + guest.size)
-          and board.rows[group.row].ends[lane] > offset {
-        fit.is_in_the_way(
-          buffers,
-          offsets,
-          id,
-          offset,
-          seated.guests[group.row * row_size + lane].id,
-        )
       }
     }
   }
@@ -138,8 +114,6 @@ proof fn a_mask_rounds_down(number: Int, alignment: Alignment) {
   prove any bit in 0..61 { alignment == 1 << bit } by bits
   prove every bit in 0..61 {
     if alignment == 1 << bit { number & -alignment == number - number % alignment }
-  } by {
-    cases bit
   }
 }
 
@@ -154,16 +128,6 @@ pub proof fn the_top_lane_ends_the_plan(
   claim offsets.has(none) or fit.is_plan_of(pipeline.buffers, offsets, found)
 
   if not offsets.has(none) {
-    prove every id, offset in found.offsets {
-      offsets[id] == offset and offset + pipeline.buffers[id].size <= found.size
-    } by {
-      prove offsets[id] is not none
-      if seated.seats[id] is some(seat) {
-        prove board.rows[seat / row_size].ends[seat % row_size]
-          == offset + pipeline.buffers[id].size
-      }
-    }
-
     prove every at, row in board.rows {
       every lane, end in row.ends {
         end == 0

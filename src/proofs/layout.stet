@@ -144,11 +144,7 @@ proof fn a_clear_offset_fits(layout: Layout, id: Id, offset: Int) {
   } by {
     if fit.is_in_the_way(buffers, layout.offsets, id, offset, other) {
       era = max(item.first_era, layout.items[other].first_era)
-      prove not fit.are_partners(buffers, id, other)
       prove era <= item.last_era and is_in_era(layout.items[other], era)
-      prove list_era(layout.items, layout.offsets, era, layout.eras[era])
-      prove are_clear(buffers, id, layout.eras[era], offset)
-      prove any slot in layout.eras[era] { slot.id == other }
     }
   }
 }

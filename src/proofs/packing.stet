@@ -42,10 +42,9 @@ proof fn uncut_bytes_fit(buffers: [Buffer], found: Plan, step: Int, cut: fn(Int)
     end: found.offsets[id] + alive_size(buffers, id, step),
   })
 
+  // Two buffers only overlap from one offset, and then a cut takes all that they share.
   prove are_apart(extents)
   apart_extents_fit(extents, found.size)
-  prove ids.sum(id => alive_size(buffers, id, step) - cut(id))
-    <= extents.sum(extent => bytes_below(extent, found.size))
 }
 
 // A range of addresses, which is empty unless it ends after it starts.

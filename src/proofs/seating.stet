@@ -70,7 +70,6 @@ proof fn by_first_is_by_span(pipeline: Pipeline) {
     }
   }
 
-  permutation_distinct(ids, range_list(0, ids.size), id => id)
   prove every later in 0..ids.size {
     every at in 0..later {
       pipeline.spans[ids[at]].from <= pipeline.spans[ids[later]].from
@@ -218,7 +217,6 @@ proof fn strangers_are_neighbors_less_partners(
   prove every other in 0..guests.size {
     not is_neighbor(guests, guest, other) or any group in before { group.row == other / row_size }
   } by {
-    prove other == other / row_size * row_size + other % row_size
     prove not is_neighbor(guests, guest, other)
       or not has_ended(guests, other / row_size, guest.from)
   }

@@ -88,7 +88,6 @@ proof fn loads_peak_at_a_start(buffers: [Buffer], step: Int, peak: Int) {
       0 <= saved_as_input(buffers, id, peak) <= alive_size(buffers, id, peak)
     }
 
-    sum_le(ids, id => saved_as_input(buffers, id, peak), id => alive_size(buffers, id, peak))
     prove load_at(buffers, step) == 0
   } else if every buffer in buffers { buffer.first != step } {
     loads_peak_at_a_start(buffers, step - 1, peak)
@@ -117,8 +116,8 @@ proof fn sum_of_part(
 
   claim order[from..to].sum(amount) == range_list(0, order.size).sum(masked)
 
-  permutation_sum(order, range_list(0, order.size), masked)
   prove order[..from].sum(masked) == 0 and order[to..].sum(masked) == 0
+
   sum_same(order[from..to], amount, masked)
 }
 
