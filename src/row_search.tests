@@ -1,6 +1,6 @@
 import ./bound
 import ./greedy { Order }
-import ./pipeline { parse }
+import ./pipeline { ByteCount, parse }
 import ./samples { Sketch }
 
 fn expect_plain_plan(sample: Pipeline, order: Order, work: Int, seed: Int) {
@@ -40,6 +40,22 @@ test "it does in a region of just under 4 GB" (seed: u32, order: Order) {
   })
 
   expect_plain_plan(sample, order, 30_000, seed)
+}
+
+// In a greedy plan, no buffer has room below it. Doubling each offset leaves room below most.
+test "it does from a plan that's full of holes" (seed: u32, order: Order) {
+  sample = samples.near_size(seating.max_lane / 2, seed, 30, candidate => {
+    greedy.place_all(candidate, order).size
+  })
+
+  offsets = greedy.place_all(sample, order).offsets.map(offset => ByteCount(2 * offset))
+  var start = Plan { offsets, size: 0 }
+  for id, buffer in sample.buffers { start.size = max(start.size, offsets[id] + buffer.size) }
+  if start.size > seating.max_lane { return }
+
+  seated = seating.of(sample) else return
+  expect improve(sample, seated, Eras(sample, seated), start, 0, 5_000, seed)
+    == search.improve(sample, start, 0, 5_000, seed)
 }
 
 test "it stops at the bound" {
