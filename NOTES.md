@@ -15,7 +15,7 @@
 1. Two buffers that are alive at the same step never share a byte, unless I said that one may
    overwrite the other.
 2. Every offset meets its alignment, and every buffer lies inside the region.
-3. The plan that I get is the smallest one that was tried.
+3. The plan that I get is the smallest one that was tried, and all of those keep rules 1 and 2.
 4. A plan is called optimal only when it meets the lower bound.
 5. No plan can be smaller than the lower bound.
 6. The patterned run passes a sound plan, and tells me if one buffer damages another.

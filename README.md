@@ -68,22 +68,43 @@ once, or as few as 64 in a short list. Otherwise it uses sorted lists, which tak
 for thousands of buffers. The plan is the same either way.
 
 ## What's proved, checked and tested
-**Checked on every run,** before anything is printed: buffers that are alive at the same step share
-no byte, unless one may overwrite the other and both start at the same offset. Every offset meets its
-alignment, and every buffer is inside the region. The check is proved to accept exactly those plans,
-and the planner is proved to return no plan that fails it. That it always finds one is only tested.
+A plan is *sound* if buffers that are alive at the same step share no byte, unless one may overwrite
+the other and both start at the same offset, and if every buffer is aligned and inside the region.
+
+The proofs start from the buffers as they were read, and stop short of the printed text. They're
+about runs that finish: that the program never panics or hangs is only tested.
+
+**Checked on every run,** before anything is printed: each plan under `tried` is sound, and so the
+chosen one is. The check is proved to accept exactly the sound plans, and the planner is proved to
+return none that fails it, since it would panic first. That it never has to is only tested.
 
 **Proved:**
-- In such a plan, a byte is only ever held twice by an input at its last step and an output, at its
+- In a sound plan, a byte is only ever held twice by an input at its last step and an output, at its
   first, that may overwrite it.
+- No sound plan is smaller than the lower bound, however it was found.
+- The bound is the load of the step that's named, and no step has a higher one. A load is the bytes
+  alive, less a limit on what overwriting can save there.
 - The chosen plan is one of those listed under `tried`, and none of them is smaller.
-- The planner calls it optimal exactly when its size equals the lower bound that was worked out.
+- The verdict is "optimal" exactly when its size equals the bound, and then no sound plan beats it.
+- In a list that's accepted, an input that may be overwritten ends at its output's first step, and
+  no buffer is both such an input and such an output at one step. The orders by first and last step,
+  which the planner, the bound and the run share, are sorted and have each buffer once.
+- Given an order that has every buffer, a greedy plan puts each as low as it fits at its turn. The
+  rows of 16 and the sorted lists give the same plan. Making the six orders is only tested.
+- Given its list of writes and reads, the run passes exactly when one that goes a byte at a time
+  would. No two of the first 256 buffers have the same byte at any address. Making that list from
+  the plan is only tested.
+- The exit code is 3 if printing the plan or the run's line fails, and 4 if the run finds damage.
+  The line "run: passed" is only made after a run has passed.
 
 **Only tested:**
-- Reading the list and printing the plan.
-- That no plan can beat the lower bound, against an exhaustive search on small pipelines.
-- That a buffer goes as low as it fits, against a plain version, and that a search's plan never grows.
-- That the patterned run fails exactly when the check does, on small pipelines.
-- That the fast code gives the same answers as plain versions: the reader, the bound, the greedy
-  orders, the search, the table and the run.
+- That the buffers are those of the list, and that what's printed is what was worked out.
+- That the patterned run fails exactly when the check does, on small pipelines. Also the damage that
+  it names, and the bytes that it counts.
+- That a search's plan never grows, and that rows only give up on a plan that outgrows them.
+- That the rest of the fast code gives the same answers as plain versions: the reader, the greedy
+  orders, the search and the table. The orders and the table are tried on sizes and alignments of up
+  to 2^50 bytes, and the search on regions right up to 4 GB, where rows give way to sorted lists.
 - The time, the plans' sizes and a checksum of all that's printed, on 5,000 to 20,000 buffers.
+
+The claims stand beside the code, and their lemmas are in src/proofs/.
