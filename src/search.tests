@@ -1,3 +1,4 @@
+import tasks
 import ./bound
 import ./greedy
 import ./pipeline { parse }
@@ -38,4 +39,36 @@ test "the largest sizes and steps don't overflow" {
   far = Int.max_value()
   sample = parse("a {1 << 59} 1 0 {far}\nb {1 << 57} {(1 << 58) + 1} {far} {far}\nc 1 9 0 {far}")
   expect plan.check(sample.buffers, improved(sample, 10_000))
+}
+
+// A test counts CPU time in steps, so this limit is the same on every machine. A list without any
+// overwriting takes about a fifth of it.
+fn expect_to_end_in_time(sample: Pipeline) {
+  start = greedy.place_all(sample, :largest)
+  if start.size == 0 { return }
+
+  // With a bound of 0, the search goes on until the work runs out.
+  limits = tasks.Limits { cpu: :total(100ms) }
+  expect tasks.isolated(limits: limits, () => improve(sample, start, 0, 1_000_000, 0)) succeeds
+}
+
+// One step, whose outputs may each overwrite any of its inputs.
+fn any_over_any(input_sizes: [Int], output_sizes: [Int]) -> Pipeline {
+  var list = "", inputs = ""
+  for id, size in input_sizes {
+    list.add("in{id} {size} 64 0 1\n")
+    inputs.add(" in{id}")
+  }
+
+  for id, size in output_sizes { list.add("out{id} {size} 64 1 2 overwrites{inputs}\n") }
+  parse(list) catch e { panic("{e.problem.message()}") }
+}
+
+test "it ends in time if many outputs may each overwrite many smaller inputs" {
+  sizes = List.filled_by(300, id => 1_000 + id * 617 % 1_000)
+  expect_to_end_in_time(any_over_any(sizes, sizes.map(size => size + 2_000)))
+}
+
+test "it does if the inputs are empty" {
+  expect_to_end_in_time(any_over_any(List.filled(1_000, 0), [3, 3, 3]))
 }
