@@ -52,6 +52,33 @@ pub fn long_pipeline(seed: Int, count: Size, longest_life: Size) -> Pipeline {
   pipeline.parse(list) catch e { panic("{e.problem.message()}") }
 }
 
+// A pipeline of tiles. Each stage is one step, and may overwrite some or all of the one before it.
+// Stages differ in how many tiles they have, and their tiles grow, shrink or are empty.
+pub fn tiled(seed: Int, stage_count: Size, max_width: Size) -> Pipeline {
+  var rng = random.new(seed), lines = List<Text>(), before = 0
+  share = [1.0, 1.0, 0.9, 0.3][rng.below(4)]
+  for stage in 0..stage_count {
+    width = [1, 3, rng.between(1, max_width), max_width, max_width][rng.below(5)]
+    least = [0, 10, 1_000, 3_000, 100_000][rng.below(5)]
+    spread = least * rng.below(3)
+    alignment = [1, 4, 64, 256][rng.below(4)]
+    for tile in 0..width {
+      var inputs = ""
+      for input in 0..before {
+        if rng.chance(share) { inputs.add(" s{stage - 1}t{input}") }
+      }
+
+      size = least + rng.between(0, spread)
+      overwrites = if inputs.is_empty() { "" } else { " overwrites{inputs}" }
+      lines.push("s{stage}t{tile} {size} {alignment} {stage} {stage + 1}{overwrites}")
+    }
+
+    before = width
+  }
+
+  of_lines(lines)
+}
+
 // A pipeline that has what sketches lack: sizes and alignments of any magnitude up to `max_bits`,
 // steps that are far apart, and inputs that are listed after their outputs.
 pub fn varied(seed: Int, max_count: Size, max_bits: Size) -> Pipeline {

@@ -72,3 +72,12 @@ test "it ends in time if many outputs may each overwrite many smaller inputs" {
 test "it does if the inputs are empty" {
   expect_to_end_in_time(any_over_any(List.filled(1_000, 0), [3, 3, 3]))
 }
+
+test "it does whatever the pipeline's shape" (seed: u32) {
+  expect_to_end_in_time(match seed % 4 {
+    0 => samples.varied(seed, 300, 50)
+    1 => samples.long_pipeline(seed, 500, 1 + seed % 499)
+    2 => samples.tiled(seed, 20, 40)
+    else => samples.tiled(seed, 3, 300)
+  })
+}
