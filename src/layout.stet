@@ -39,6 +39,10 @@ pub type Layout {
 // How far a search has got through one era, for one buffer.
 type Scan { id: Id, era: Size, next: Size = 0 }
 
+// The lowest offset that a search hasn't ruled out. If the buffer would share it with a partner and
+// can't stay, it has to get past that partner too, so nothing else below `fallback` is left to try.
+type Spot { offset: Int = 0, fallback: Int = 0 }
+
 pub fn Layout.new(pipeline: Pipeline) -> Layout {
   claim result.buffers == pipeline.buffers, every offset in result.offsets { offset is none }
 
@@ -140,48 +144,48 @@ pub fn Layout.lowest_offset(self, id: Id) -> Int {
   }
 
   // Getting past an obstacle in one era can run into another elsewhere.
-  var offset = 0
+  var spot = Spot {}
   loop {
-    invariant @are_up_to(scans, id, offset)
+    invariant @is_reached(id, spot) and @are_up_to(scans, id, spot)
 
-    before = offset
+    before = spot.offset
     for done, edit scan in scans {
-      invariant offset >= before and fit.none_fits(@buffers, @offsets, id, 0, offset)
-      invariant @are_up_to(scans, id, offset)
-      invariant done == 0 or offset % item.alignment == 0
-      invariant if offset == before {
+      invariant spot.offset >= before and @is_reached(id, spot)
+      invariant @are_up_to(scans, id, spot)
+      invariant done == 0 or spot.offset % item.alignment == 0
+      invariant if spot.offset == before {
         every era in item.first_era..item.first_era + done {
-          are_clear(@buffers, id, @eras[era], offset)
+          are_clear(@buffers, id, @eras[era], spot.offset)
         }
       }
 
-      offset = @pass_strangers(edit scan, offset, item.alignment)
+      spot = @pass_obstacles(edit scan, spot, item.alignment)
     }
 
-    offset = @pass_partners(id, offset, item.alignment)
-    if offset == before {
-      proof a_clear_offset_fits(self, id, offset)
-      return offset
+    if spot.offset == before {
+      proof a_clear_offset_fits(self, id, spot.offset)
+      return spot.offset
     }
   }
 }
 
-// Returns the lowest aligned offset, at or above `from`, that's clear of the era's buffers, apart
-// from partners. The slots that it has passed can't be in the way of any higher offset.
-fn Layout.pass_strangers(self, edit scan: Scan, from: Int, alignment: Int) -> Int {
-  proved require scan.id < @items.size and @items[scan.id].size > 0 and from >= 0
+// Returns the lowest aligned spot, at or above `from`, that's clear of the era's buffers. The slots
+// that it has passed can't be in the way of any later spot, so each is only passed once.
+fn Layout.pass_obstacles(self, edit scan: Scan, from: Spot, alignment: Int) -> Spot {
+  proved require scan.id < @items.size and @items[scan.id].size > 0 and @is_reached(scan.id, from)
   proved require alignment == @items[scan.id].alignment and @is_up_to(scan, from)
   claim scan.id == old scan.id and scan.era == old scan.era and @is_up_to(scan, result)
-  claim result >= from and result % alignment == 0
-  claim fit.none_fits(@buffers, @offsets, scan.id, from, result)
-  claim are_clear(@buffers, scan.id, @eras[scan.era], result)
+  claim follows(result, from) and result.offset % alignment == 0 and @is_reached(scan.id, result)
+  claim are_clear(@buffers, scan.id, @eras[scan.era], result.offset)
 
   item = @items[scan.id]
   slots = @eras[scan.era]
   has_partners = not item.partners.is_empty()
-  var offset = from, at = scan.next
+  var offset = from.offset, fallback = from.fallback, at = scan.next
   while at < slots.size {
-    invariant offset >= from and fit.none_fits(@buffers, @offsets, scan.id, from, offset)
+    invariant follows(Spot { offset, fallback }, from)
+    invariant @is_reached(scan.id, Spot { offset, fallback })
+    invariant are_passed(@buffers, scan.id, slots[..at], Spot { offset, fallback })
 
     slot = slots[at]
 
@@ -192,16 +196,24 @@ fn Layout.pass_strangers(self, edit scan: Scan, from: Int, alignment: Int) -> In
     }
 
     at += 1
-    if has_partners and item.is_partner(slot) { continue }
+    if has_partners
+        and (slot.start == offset or slot.start >= max(offset, fallback))
+        and item.is_partner(slot)
+        and slot.start % alignment == 0 {
+      offset = slot.start
+      fallback = max(fallback, slot.end)
+      continue
+    }
 
     // Whether two buffers share a step is too hard to predict for a branch.
     shares_a_step = (slot.first <= item.last) & (item.first <= slot.last)
 
-    offset = max(offset, slot.end * Int(shares_a_step))
+    end = slot.end * Int(shares_a_step)
+    offset = if end > offset { max(end, fallback) } else { offset }
   }
 
   scan.next = at
-  offset.round_up(alignment)
+  Spot { offset: offset.round_up(alignment), fallback }
 }
 
 fn Item.is_partner(self, slot: Slot) -> Bool {
@@ -210,40 +222,6 @@ fn Item.is_partner(self, slot: Slot) -> Bool {
 
   (slot.last == @first or slot.first == @last)
     and @partners.get(@partners.partition_point(id => id < slot.id)) == slot.id
-}
-
-// Moves the offset up for each partner that the item would overlap at a different offset.
-fn Layout.pass_partners(self, id: Id, from: Int, alignment: Int) -> Int {
-  proved require id < @items.size and alignment == @items[id].alignment
-  claim result >= from and fit.none_fits(@buffers, @offsets, id, from, result)
-  claim if result == from {
-    every partner in @items[id].partners {
-      not fit.is_in_the_way(@buffers, @offsets, id, from, partner)
-    }
-  }
-
-  item = @items[id]
-  var offset = from
-  for done, partner in item.partners {
-    invariant offset >= from and fit.none_fits(@buffers, @offsets, id, from, offset)
-    invariant if offset == from {
-      every passed in item.partners[..done] {
-        not fit.is_in_the_way(@buffers, @offsets, id, from, passed)
-      }
-    }
-
-    start = @offsets[partner] else continue
-    end = start + @items[partner].size
-    if max(start, offset) >= min(end, offset + item.size) { continue }
-
-    offset = if start >= offset and start % alignment == 0 {
-      start
-    } else {
-      end.round_up(alignment)
-    }
-  }
-
-  offset
 }
 
 pub fn Layout.place(edit self, id: Id, offset: ByteCount) {

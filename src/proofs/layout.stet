@@ -62,21 +62,40 @@ spec fn list_era(items: [Item], offsets: [ByteCount?], era: Int, slots: [Slot]) 
     }
 }
 
-// None of these slots is a stranger that's in the way at this offset, or at any higher one.
-spec fn are_passed(buffers: [Buffer], id: Int, slots: [Slot], offset: Int) -> Bool {
-  every slot in slots { slot.end <= offset or not is_stranger(buffers, id, slot) }
+// The buffer fits nowhere below the spot, or between it and its fallback.
+spec fn Layout.is_reached(self, id: Int, spot: Spot) -> Bool {
+  spot.offset >= 0
+    and fit.none_fits(@buffers, @offsets, id, 0, spot.offset)
+    and fit.none_fits(@buffers, @offsets, id, spot.offset + 1, spot.fallback)
+    and (spot.fallback <= spot.offset or spot.offset % @items[id].alignment == 0)
+}
+
+// A search either stays at an offset, or goes on to its fallback or higher.
+spec fn follows(later: Spot, earlier: Spot) -> Bool {
+  later.fallback >= earlier.fallback
+    and (later.offset == earlier.offset or later.offset >= max(earlier.offset, earlier.fallback))
+}
+
+// None of these slots is in the way at this spot, or at any that follows it.
+spec fn are_passed(buffers: [Buffer], id: Int, slots: [Slot], spot: Spot) -> Bool {
+  every slot in slots {
+    slot.end <= spot.offset
+      or not fit.share_a_step(buffers[id], buffers[slot.id])
+      or (is_shared(buffers, id, slot, spot.offset) and slot.end <= spot.fallback)
+  }
 }
 
 spec fn are_clear(buffers: [Buffer], id: Int, slots: [Slot], offset: Int) -> Bool {
   every slot in slots {
     slot.end <= offset
       or slot.start >= offset + buffers[id].size
-      or not is_stranger(buffers, id, slot)
+      or not fit.share_a_step(buffers[id], buffers[slot.id])
+      or is_shared(buffers, id, slot, offset)
   }
 }
 
-spec fn is_stranger(buffers: [Buffer], id: Int, slot: Slot) -> Bool {
-  fit.share_a_step(buffers[id], buffers[slot.id]) and not fit.are_partners(buffers, id, slot.id)
+spec fn is_shared(buffers: [Buffer], id: Int, slot: Slot, offset: Int) -> Bool {
+  slot.start == offset and fit.are_partners(buffers, id, slot.id)
 }
 
 spec fn differ_in_partners(items: [Item], bare: [Item]) -> Bool {
@@ -108,16 +127,16 @@ proof fn a_slot_is_removed(items: [Item], offsets: [ByteCount?], era: Int, slots
   claim list_era(items, offsets.with_item_at(slots[at].id, none), era, slots.without(at))
 }
 
-spec fn Layout.is_up_to(self, scan: Scan, offset: Int) -> Bool {
+spec fn Layout.is_up_to(self, scan: Scan, spot: Spot) -> Bool {
   scan.era < @eras.size
     and scan.next <= @eras[scan.era].size
-    and are_passed(@buffers, scan.id, @eras[scan.era][..scan.next], offset)
+    and are_passed(@buffers, scan.id, @eras[scan.era][..scan.next], spot)
 }
 
 // There's a scan for each of the buffer's eras.
-spec fn Layout.are_up_to(self, scans: [Scan], id: Int, offset: Int) -> Bool {
+spec fn Layout.are_up_to(self, scans: [Scan], id: Int, spot: Spot) -> Bool {
   scans.size == @items[id].last_era + 1 - @items[id].first_era and every at, scan in scans {
-    scan.id == id and scan.era == @items[id].first_era + at and @is_up_to(scan, offset)
+    scan.id == id and scan.era == @items[id].first_era + at and @is_up_to(scan, spot)
   }
 }
 
@@ -131,10 +150,6 @@ proof fn a_clear_offset_fits(layout: Layout, id: Id, offset: Int) {
   require offset % item.alignment == 0
   require every era in item.first_era..item.last_era + 1 {
     are_clear(buffers, id, layout.eras[era], offset)
-  }
-
-  require every partner in item.partners {
-    not fit.is_in_the_way(buffers, layout.offsets, id, offset, partner)
   }
 
   claim fit.fits(buffers, layout.offsets, id, offset)
