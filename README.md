@@ -63,9 +63,10 @@ output was lost, and 4 if the run found damage.
 On four cores with AVX-512, an image pipeline of 20,000 buffers that add up to 30 GB is planned and
 run in about 0.4 s and 12 MB. test/image_pipeline.awk prints that list.
 
-The planner looks at 16 buffers at a time if the region is under 4 GB, and at most 128 are alive at
-once, or as few as 64 in a short list. Otherwise it uses sorted lists, which take about two seconds
-for thousands of buffers. The plan is the same either way.
+The planner looks at 16 buffers at a time if the region is under 4 GB, at most 128 are alive at once
+(as few as 64 in a short list), and none may overwrite or be overwritten by more than 32 in all.
+Otherwise it uses sorted lists, which take about two seconds for thousands of buffers. The plan is
+the same either way.
 
 ## What's proved, checked and tested
 A plan is *sound* if buffers that are alive at the same step share no byte, unless one may overwrite

@@ -34,6 +34,12 @@ test "it does with sizes and alignments of any magnitude" (seed: u32, order: Ord
   expect_plain_plan(samples.varied(seed, 60, each(8, 28)), order, 30_000, seed)
 }
 
+test "it does when whole stages may overwrite each other" (seed: u32, order: Order) {
+  sample = samples.tiled(seed, 5, 16)
+  expect seating.of(sample) is not none
+  expect_plain_plan(sample, order, 30_000, seed)
+}
+
 test "it does in a region of just under 4 GB" (seed: u32, order: Order) {
   sample = samples.near_size(seating.max_lane - each(0, 1), seed, 30, candidate => {
     greedy.place_all(candidate, order).size

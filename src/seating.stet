@@ -26,6 +26,10 @@ const max_alive = 128
 // A list that's crowded for its length is one deep stack, where that happens sooner.
 fn most_alive_for(buffer_count: Size) -> Int { (buffer_count / 8).clamp(max_alive / 2, max_alive) }
 
+// A buffer's partners are looked at one by one, and again for each that's in the way. With more
+// than this many, the sorted lists are faster, since they pass each only once.
+const max_partners = 32
+
 // A buffer has at most a group for each neighbor, and a lane has to hold the count of them all.
 const max_buffers = max_lane / (2 * max_alive)
 
@@ -82,6 +86,8 @@ pub fn of(pipeline: Pipeline) -> Seating? {
   var seating = Seating { guests: [], seats: List.filled(buffers.size, none) }
   tiers = seating.seat_guests(pipeline)
   seating.find_partners(pipeline)
+  if seating.guests.any(guest => seating.partners_of(guest).size > max_partners) { return none }
+
   seating.find_groups(pipeline, tiers)
   seating
 }

@@ -54,3 +54,18 @@ test "a pipeline that's too crowded or too large for rows gets no seating" {
   expect of(crowded(count, alive)) is not none and of(crowded(count, alive + 1)) is none
   expect of(parse("a {max_lane} 1 0 0")) is not none and of(parse("a {1 << 32} 1 0 0")) is none
 }
+
+// A buffer that may overwrite this many inputs, and be overwritten by this many outputs.
+fn with_partners(input_count: Size, output_count: Size) -> Pipeline {
+  inputs = List.filled_by(input_count, id => "in{id}")
+  lines = inputs.map(name => "{name} 1 1 0 1")
+    + ["middle 1 1 1 2 overwrites {inputs.join(" ")}"]
+    + List.filled_by(output_count, id => "out{id} 1 1 2 3 overwrites middle")
+  parse(lines.join("\n"))
+}
+
+test "nor does one in which a buffer has too many partners" {
+  (inputs, outputs) = each((32, 0), (16, 16), (1, 31))
+  expect of(with_partners(inputs, outputs)) is not none
+  expect of(with_partners(inputs, outputs + 1)) is none
+}
