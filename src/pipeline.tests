@@ -23,6 +23,13 @@ test "a line of the wrong shape is refused" {
   expect parse("\n{line}") fails InvalidLine { line_number: 2, problem: :wrong_shape }
 }
 
+test "lines that end in a carriage return alone aren't taken for one long comment" {
+  expect parse("# name size alignment first last\ra 8 1 0 1\rb 8 1 1 2\r") fails InvalidLine {
+    line_number: 1,
+    ..,
+  }
+}
+
 test "a number that's out of range is refused" {
   size = each("-1", "1.5", "4K", "1152921504606846977", "99999999999999999999")
   expect problem_in("a {size} 1 0 0")
