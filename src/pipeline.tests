@@ -123,3 +123,31 @@ test "so are generated lists" (line_count: u8) {
 
   expect_plain_reading(list)
 }
+
+type LineEnding = lf | cr_lf | cr
+data Line { has_buffer: Bool, has_comment: Bool, ending: LineEnding }
+
+// This goes by what an editor would show, and not by the plain version.
+test "a list is never accepted with a buffer missing" (lines: List<Line>) {
+  var list = "", names = List<Text>()
+  for at, line in lines {
+    if line.has_buffer {
+      names.push("b{at}")
+      list.add("b{at} 8 1 0 0")
+    }
+
+    if line.has_comment { list.add(" # x 8 1 0 0") }
+    list.add(match line.ending {
+      :lf => "\n"
+      :cr_lf => "\r\n"
+      :cr => "\r"
+    })
+  }
+
+  buffers = parse(list).buffers catch _ {
+    expect lines.any(line => line.ending == :cr)
+    return
+  }
+
+  expect buffers.map(buffer => buffer.name) == names
+}
