@@ -25,6 +25,7 @@
   of the region, so the region itself has to meet every alignment.
 - A buffer may have size 0. It gets offset 0, and overlaps nothing.
 - Steps are whole numbers from 0, and may have gaps. Buffers may be listed in any order.
+- Lines end in LF or CR LF. A line with a CR between two words is refused, even in a comment.
 - A name is one word without `#` or control characters, and no two buffers have the same one.
 - All sizes and alignments together may come to 2^60 bytes, so that no offset overflows.
 - An output may name several inputs, and several outputs may name one input, but a plan pairs each

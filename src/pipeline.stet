@@ -136,6 +136,7 @@ pub data InvalidLine { line_number: Int, problem: Problem }
 
 pub type Problem =
   | not_utf8
+  | inner_carriage_return
   | wrong_shape
   | unprintable_name
   | bad_number(field: Text, low: Int, high: Int)
@@ -149,6 +150,7 @@ pub type Problem =
 pub fn Problem.message(self) -> Text {
   match self {
     :not_utf8 => "the line isn't UTF-8"
+    :inner_carriage_return => "lines must end in LF or CR LF, and not in CR alone"
     :wrong_shape => "expected NAME SIZE ALIGNMENT FIRST LAST [overwrites INPUT...]"
     :unprintable_name => "the name has a control character"
     :bad_number(field, low, high) => "the {field} must be a whole number from {low} to {high}"
@@ -220,6 +222,10 @@ fn parse_line(line: [u8]) -> Entry? fails Problem {
   claim if succeeds and result is some(entry) { entry.buffer.overwrites.is_empty() }
 
   var rest = line.cut('#').0.utf8() else fail :not_utf8
+
+  // An editor would show several lines here, and a comment on one mustn't hide the rest.
+  if line.trim().has('\r') { fail :inner_carriage_return }
+
   name = take_word(edit rest)
   if name.is_empty() { return none }
 

@@ -26,7 +26,7 @@ test "a line of the wrong shape is refused" {
 test "lines that end in a carriage return alone aren't taken for one long comment" {
   expect parse("# name size alignment first last\ra 8 1 0 1\rb 8 1 1 2\r") fails InvalidLine {
     line_number: 1,
-    ..,
+    problem: :inner_carriage_return,
   }
 }
 

@@ -39,6 +39,9 @@ pub fn parse(list: [u8]) -> List<Buffer> fails InvalidLine {
 // Returns none if the line is blank or only has a comment.
 fn parse_line(line: [u8], line_number: Int) -> Entry? fails Problem {
   text = line.cut('#').0.utf8() else fail :not_utf8
+  shown_lines = line.split('\r').filter(part => not part.trim().is_empty())
+  if shown_lines.size > 1 { fail :inner_carriage_return }
+
   words = text.words().list()
   if words.is_empty() { return none }
   if words.size < 5 or words.size == 6 { fail :wrong_shape }
