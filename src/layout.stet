@@ -152,7 +152,6 @@ pub fn Layout.lowest_offset(self, id: Id) -> Int {
     for done, edit scan in scans {
       invariant spot.offset >= before and @is_reached(id, spot)
       invariant @are_up_to(scans, id, spot)
-      invariant done == 0 or spot.offset % item.alignment == 0
       invariant if spot.offset == before {
         every era in item.first_era..item.first_era + done {
           are_clear(@buffers, id, @eras[era], spot.offset)

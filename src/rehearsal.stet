@@ -247,6 +247,8 @@ simd fn replace_intact_blocks(edit bytes: [u8], expected: u64, pattern: u64) -> 
   var done: Size = 0
   while done + block_bytes <= bytes.size {
     invariant done <= bytes.size and done % 8 == 0
+
+    // The blocks so far hold the new pattern, and the rest are untouched.
     invariant every at in 0..bytes.size {
       bytes[at] == if at < done { pattern_byte(pattern, at) } else { (old bytes)[at] }
     }

@@ -236,7 +236,6 @@ fn Seating.pair_up(self, pipeline: Pipeline) -> List<(Seat, Seat)> {
 
     output = @seats[id] else continue
     for seen, input_id in buffer.overwrites {
-      invariant every (a, b) in pairs { are_paired(buffers, @guests, a, b) }
       invariant every done in 0..id { are_listed(pairs, @seats, done, buffers[done].overwrites) }
       invariant are_listed(pairs, @seats, id, buffer.overwrites[..seen])
 
