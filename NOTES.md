@@ -9,7 +9,14 @@
   one of the two lifetimes is then probably wrong.
 - **Does the lower bound count padding for alignment?** Here it doesn't: it's the bytes alive at the
   busiest step, less what overwriting can save there. So a plan that can't be beaten may still be
-  above the bound, and isn't called optimal.
+  above the bound, and isn't called optimal. Two buffers of 3 bytes with an alignment of 4 need 7
+  bytes, and the bound is 6. Counting padding would raise some bounds, and end searches sooner.
+- **Should the bound work out the best pairing of a step's outputs with its inputs?** Here it
+  doesn't. Where they compete, it may assume a larger saving than any pairing gives, so it's never
+  too high, but it can be too low and name the wrong step. Take six buffers of 100 bytes: `a`, `b`
+  and `c` live for steps 0 and 1, and `x`, `y` and `z` for 1 and 2. If `x` and `y` may overwrite
+  `a`, and `z` may overwrite `b` or `c`, step 1 needs 400 bytes. The bound is 300 at step 0, so the
+  best plan is reported as 33% above it. The alternative is a weighted matching at each step.
 
 ## Rules that must always hold
 1. Two buffers that are alive at the same step never share a byte, unless I said that one may
@@ -31,9 +38,7 @@
 - An output may name several inputs, and several outputs may name one input, but a plan pairs each
   with at most one. Permission to overwrite doesn't oblige the plan to.
 - A buffer that lives for one step can't both overwrite and be overwritten.
-- Where a step's outputs compete for its inputs, the lower bound may assume a larger saving than any
-  pairing gives. It's then lower than it could be, and never too high.
 - The same list and effort always give the same plan. Of equal plans, the one listed first under
   `tried` is chosen, and of equally busy steps, the earliest is named.
 - The run is sure to notice any overlap in a list of up to 256 buffers. In a longer one, patterns can
-  agree by chance on an overlap of fewer than 8 bytes.
+  agree on an overlap of fewer than 8 bytes. The check before the run still refuses such a plan.

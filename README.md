@@ -53,7 +53,7 @@ The plan's last column says where that happens:
     run: passed, 29420224 bytes written and read back
 
 - `--effort N` sets how long to search if no greedy order meets the bound. The default is 10, which
-  takes up to about two seconds, and 0 skips the search.
+  takes up to two or three seconds on four cores, and 0 skips the search.
 - `--no-run` skips the patterned run, whose time grows with the buffers' total size.
 
 It exits with 1 for a mistake in the list, 2 for a wrong option or a file that can't be read, 3 if
@@ -103,6 +103,8 @@ return none that fails it, since it would panic first. That it never has to is o
 - That the patterned run fails exactly when the check does, on small pipelines. Also the damage that
   it names, and the bytes that it counts.
 - That a search's plan never grows, and that rows only give up on a plan that outgrows them.
+- That a search on sorted lists keeps to its time, on pipelines of many shapes. Rows are only timed
+  on the large lists below.
 - That the rest of the fast code gives the same answers as plain versions: the reader, the greedy
   orders, the search and the table. The orders and the table are tried on sizes and alignments of up
   to 2^50 bytes, and the search on regions right up to 4 GB, where rows give way to sorted lists.

@@ -15,7 +15,7 @@ import ./report
 // Each line of FILE is: NAME SIZE ALIGNMENT FIRST LAST [overwrites INPUT...]
 data Options {
   file: cli.FileOrDash?,
-  effort: u32 = 10,  // how long to search: 10 takes up to about two seconds, and 0 skips it
+  effort: u32 = 10,  // how long to search: 10 takes up to two or three seconds, and 0 skips it
   no_run: Bool,      // don't run the plan with patterned bytes
 }
 
