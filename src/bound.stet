@@ -7,52 +7,65 @@ import ./plan { Plan }
 // What the buffers that are alive at a step need, if overwriting saves all that it can.
 pub data Load { step: Step, bytes: Int }
 
+pub spec fn load_at(buffers: [Buffer], step: Int) -> Int {
+  needed_at(buffers, buffers.map(buffer => Int(buffer.size)), step)
+}
+
+// The bytes that a step needs if the buffers have these sizes.
+//
 // An output can overwrite only one input, and an input can be overwritten by only one output. So if
 // each output gets its best input, that's a limit on what's saved, and the same goes for each input
 // and its best output.
-pub spec fn load_at(buffers: [Buffer], step: Int) -> Int {
+pub spec fn needed_at(buffers: [Buffer], sizes: [Int], step: Int) -> Int {
   ids = range_list(0, buffers.size)
-  by_outputs = ids.sum(id => saved_as_output(buffers, id, step))
-  by_inputs = ids.sum(id => saved_as_input(buffers, id, step))
-  ids.sum(id => alive_size(buffers, id, step)) - min(by_outputs, by_inputs)
+  by_outputs = ids.sum(id => saved_as_output(buffers, sizes, id, step))
+  by_inputs = ids.sum(id => saved_as_input(buffers, sizes, id, step))
+  ids.sum(id => if_alive(buffers, sizes, id, step)) - min(by_outputs, by_inputs)
 }
 
-spec fn alive_size(buffers: [Buffer], id: Int, step: Int) -> Int {
+// `amounts` has one for each buffer, which only counts while the buffer is alive.
+spec fn if_alive(buffers: [Buffer], amounts: [Int], id: Int, step: Int) -> Int {
   buffer = buffers.get(id) else return 0
-  if buffer.first <= step <= buffer.last { buffer.size } else { 0 }
+  if buffer.first <= step <= buffer.last { amounts.get(id) else 0 } else { 0 }
 }
 
-spec fn saved_as_output(buffers: [Buffer], id: Int, step: Int) -> Int {
+spec fn saved_as_output(buffers: [Buffer], sizes: [Int], id: Int, step: Int) -> Int {
   buffer = buffers.get(id) else return 0
-  if buffer.first == step { best_with_inputs(buffers, id, buffer.overwrites) } else { 0 }
+  if buffer.first == step { best_with_inputs(buffers, sizes, id, buffer.overwrites) } else { 0 }
 }
 
-spec fn saved_as_input(buffers: [Buffer], id: Int, step: Int) -> Int {
+spec fn saved_as_input(buffers: [Buffer], sizes: [Int], id: Int, step: Int) -> Int {
   buffer = buffers.get(id) else return 0
-  if buffer.last == step { best_with_outputs(buffers, id, range_list(0, buffers.size)) } else { 0 }
+  if buffer.last == step {
+    best_with_outputs(buffers, sizes, id, range_list(0, buffers.size))
+  } else {
+    0
+  }
 }
 
-spec fn best_with_inputs(buffers: [Buffer], output: Int, inputs: [Int]) -> Int {
-  claim result >= 0, every input in inputs { saving(buffers, output, input) <= result }
+spec fn best_with_inputs(buffers: [Buffer], sizes: [Int], output: Int, inputs: [Int]) -> Int {
+  claim result >= 0, every input in inputs { saving(buffers, sizes, output, input) <= result }
 
   last = inputs.last() else return 0
-  max(best_with_inputs(buffers, output, inputs[..inputs.size - 1]), saving(buffers, output, last))
+  earlier = best_with_inputs(buffers, sizes, output, inputs[..inputs.size - 1])
+  max(earlier, saving(buffers, sizes, output, last))
 }
 
-spec fn best_with_outputs(buffers: [Buffer], input: Int, outputs: [Int]) -> Int {
-  claim result >= 0, every output in outputs { saving(buffers, output, input) <= result }
-  claim result == 0 or any output in outputs { saving(buffers, output, input) == result }
+spec fn best_with_outputs(buffers: [Buffer], sizes: [Int], input: Int, outputs: [Int]) -> Int {
+  claim result >= 0, every output in outputs { saving(buffers, sizes, output, input) <= result }
+  claim result == 0 or any output in outputs { saving(buffers, sizes, output, input) == result }
 
   last = outputs.last() else return 0
-  max(best_with_outputs(buffers, input, outputs[..outputs.size - 1]), saving(buffers, last, input))
+  earlier = best_with_outputs(buffers, sizes, input, outputs[..outputs.size - 1])
+  max(earlier, saving(buffers, sizes, last, input))
 }
 
 // The bytes that two buffers share if one overwrites the other, or 0 if it may not.
-spec fn saving(buffers: [Buffer], output: Int, input: Int) -> Int {
+spec fn saving(buffers: [Buffer], sizes: [Int], output: Int, input: Int) -> Int {
   if 0 <= output < buffers.size
       and 0 <= input < buffers.size
       and buffers[output].overwrites.has(input) {
-    min(buffers[output].size, buffers[input].size)
+    min(sizes.get(output) else 0, sizes.get(input) else 0)
   } else {
     0
   }
@@ -74,7 +87,7 @@ pub fn busiest_step(pipeline: Pipeline) -> Load? {
     }
   }
 
-  by_position = loads(pipeline)
+  by_position = unpadded_loads(pipeline)
   position = try by_position.find_max_by(bytes => bytes)
   load = Load {
     step: pipeline.buffers[pipeline.by_first[position]].first,
@@ -98,73 +111,87 @@ pub spec fn is_lower_bound(buffers: [Buffer], bytes: Int) -> Bool {
   }
 }
 
-// Returns the load at each buffer's first step, earliest first. The load only falls in between.
-pub fn loads(pipeline: Pipeline) -> List<Int> {
-  claim result.size == pipeline.buffers.size
+// Returns the load at each buffer's first step, earliest first, without counting any padding. That
+// load only falls in between.
+pub fn unpadded_loads(pipeline: Pipeline) -> List<Int> {
+  spec buffers = pipeline.buffers
+
+  claim result.size == buffers.size
   claim every position, id in pipeline.by_first {
-    result[position] == load_at(pipeline.buffers, pipeline.buffers[id].first)
+    result[position]
+      == needed_at(buffers, buffers.map(buffer => Int(buffer.size)), buffers[id].first)
   }
+
+  sizes = pipeline.buffers.map(buffer => Int(buffer.size))
+  bytes_needed(pipeline, sizes, pipeline.by_first.map(id => pipeline.buffers[id].first))
+}
+
+// Returns what each of these steps needs if the buffers have these sizes.
+fn bytes_needed(pipeline: Pipeline, sizes: [Int], steps: [Step]) -> List<Int> {
+  proved require sizes.size == pipeline.buffers.size, steps.is_sorted()
+  claim result.size == steps.size
+  claim every at, step in steps { result[at] == needed_at(pipeline.buffers, sizes, step) }
 
   buffers = pipeline.buffers
   by_first = pipeline.by_first
   by_last = pipeline.by_last
 
-  var found = List<Int>(), alive_bytes = 0, ended = 0
+  var found = List<Int>(), alive_bytes = 0, started = 0, ended = 0, swept = -1
   var best_for_input = List.filled(buffers.size, 0)
-  found.reserve(buffers.size)
-  spec var swept = -1
-  while found.size < buffers.size {
-    invariant start_by(buffers, by_first, found.size, swept)
+  found.reserve(steps.size)
+  for done, step in steps {
+    invariant found.size == done and swept == if done == 0 { -1 } else { steps[done - 1] }
+    invariant started >= 0 and start_by(buffers, by_first, started, swept)
     invariant 0 <= ended <= buffers.size
     invariant every at in 0..ended { buffers[by_last[at]].last < swept }
     invariant alive_bytes
-      == total_size(buffers, by_first[..found.size]) - total_size(buffers, by_last[..ended])
+      == total_size(sizes, by_first[..started]) - total_size(sizes, by_last[..ended])
     invariant best_for_input.size == buffers.size
     invariant every best in best_for_input { best >= 0 }
     invariant every id in 0..buffers.size { buffers[id].last <= swept or best_for_input[id] == 0 }
-    invariant every at, bytes in found { bytes == load_at(buffers, buffers[by_first[at]].first) }
+    invariant every at, bytes in found { bytes == needed_at(buffers, sizes, steps[at]) }
 
-    step = buffers[by_first[found.size]].first
-    var started = found.size
-    while started < buffers.size and buffers[by_first[started]].first == step {
-      invariant found.size <= started <= buffers.size
-      invariant every at in found.size..started { buffers[by_first[at]].first == step }
+    if step == swept {
+      found.push(found[done - 1])
+      continue
+    }
+
+    var first_output = started
+    while started < buffers.size and buffers[by_first[started]].first <= step {
+      invariant 0 <= first_output <= started <= buffers.size
+      invariant every at in 0..first_output { buffers[by_first[at]].first < step }
+      invariant every at in first_output..started { buffers[by_first[at]].first == step }
       invariant alive_bytes
-        == total_size(buffers, by_first[..started]) - total_size(buffers, by_last[..ended])
+        == total_size(sizes, by_first[..started]) - total_size(sizes, by_last[..ended])
 
-      alive_bytes += buffers[by_first[started]].size
+      if buffers[by_first[started]].first < step { first_output = started + 1 }
+      alive_bytes += sizes[by_first[started]]
       started += 1
     }
 
-    while buffers[by_last[ended]].last < step {
+    while ended < buffers.size and buffers[by_last[ended]].last < step {
       invariant 0 <= ended <= buffers.size
       invariant every at in 0..ended { buffers[by_last[at]].last < step }
       invariant alive_bytes
-        == total_size(buffers, by_first[..started]) - total_size(buffers, by_last[..ended])
+        == total_size(sizes, by_first[..started]) - total_size(sizes, by_last[..ended])
 
-      alive_bytes -= buffers[by_last[ended]].size
+      alive_bytes -= sizes[by_last[ended]]
       ended += 1
     }
 
     spec before = best_for_input
-    saved = most_saved(buffers, by_first[found.size..started], edit best_for_input)
-    proof alive_is_started_less_ended(pipeline, step, started, ended)
-    proof outputs_are_together(pipeline, step, found.size, started)
-    proof inputs_have_no_other_outputs(pipeline, step, found.size, started)
+    saved = most_saved(buffers, sizes, by_first[first_output..started], edit best_for_input)
+    proof alive_is_started_less_ended(pipeline, sizes, step, started, ended)
+    proof outputs_are_together(pipeline, sizes, step, first_output, started)
+    proof inputs_have_no_other_outputs(pipeline, sizes, step, first_output, started)
     prove every id in 0..buffers.size {
-      best_for_input[id] == before[id] + saved_as_input(buffers, id, step)
+      best_for_input[id] == before[id] + saved_as_input(buffers, sizes, id, step)
     }
 
-    proof sums_differ(before, best_for_input, id => saved_as_input(buffers, id, step))
-    prove alive_bytes - saved == load_at(buffers, step)
-    spec swept = step
-    spec start = found.size
-    while found.size < started {
-      invariant start <= found.size <= started
-      invariant every at, bytes in found { bytes == load_at(buffers, buffers[by_first[at]].first) }
-
-      found.push(alive_bytes - saved)
-    }
+    proof sums_differ(before, best_for_input, id => saved_as_input(buffers, sizes, id, step))
+    prove alive_bytes - saved == needed_at(buffers, sizes, step)
+    found.push(alive_bytes - saved)
+    swept = step
   }
 
   found
@@ -173,30 +200,34 @@ pub fn loads(pipeline: Pipeline) -> List<Int> {
 // Returns a limit on the bytes that one step's outputs can share with its inputs.
 //
 // A buffer is only an input at its last step, so `best_for_input` never needs clearing.
-fn most_saved(buffers: [Buffer], outputs: [Id], edit best_for_input: [Int]) -> Int {
+fn most_saved(buffers: [Buffer], sizes: [Int], outputs: [Id], edit best_for_input: [Int]) -> Int {
   proved require best_for_input.size == buffers.size, every best in best_for_input { best >= 0 }
   claim every id in 0..buffers.size {
-    best_for_input[id] == max((old best_for_input)[id], best_with_outputs(buffers, id, outputs))
+    best_for_input[id]
+      == max((old best_for_input)[id], best_with_outputs(buffers, sizes, id, outputs))
   }
 
-  claim result == min(saved_by(buffers, outputs), best_for_input.sum() - (old best_for_input).sum())
+  claim result
+    == min(saved_by(buffers, sizes, outputs), best_for_input.sum() - (old best_for_input).sum())
 
   var by_outputs = 0, by_inputs = 0
   for done, output in outputs {
-    invariant by_outputs == saved_by(buffers, outputs[..done])
+    invariant by_outputs == saved_by(buffers, sizes, outputs[..done])
 
     var best_for_output = 0
     spec before = best_for_input
     inputs = buffers[output].overwrites
     for seen, input in inputs {
-      invariant best_for_output == best_with_inputs(buffers, output, inputs[..seen])
+      invariant best_for_output == best_with_inputs(buffers, sizes, output, inputs[..seen])
       invariant by_inputs == best_for_input.sum() - (old best_for_input).sum()
       invariant every id in 0..buffers.size {
-        best_for_input[id]
-          == max(before[id], if inputs[..seen].has(id) { saving(buffers, output, id) } else { 0 })
+        best_for_input[id] == max(
+          before[id],
+          if inputs[..seen].has(id) { saving(buffers, sizes, output, id) } else { 0 },
+        )
       }
 
-      saved = min(buffers[output].size, buffers[input].size)
+      saved = min(sizes[output], sizes[input])
       best_for_output = max(best_for_output, saved)
       if saved > best_for_input[input] {
         by_inputs += saved - replace(edit best_for_input[input], saved)

@@ -40,5 +40,15 @@ test "with no overwriting, the bound is the most bytes alive at a step" (sketche
 test "the loads agree with the plain version" (sketches: List<Sketch>) {
   sample = samples.of_sketches(sketches)
   firsts = sample.buffers.map(buffer => buffer.first).sorted()
-  expect loads(sample) == firsts.map(step => plain_bound.load_at(sample.buffers, step))
+  expect unpadded_loads(sample) == firsts.map(step => plain_bound.load_at(sample.buffers, step))
+}
+
+test "they do at any steps, even if some are skipped or repeated" (
+  sketches: List<Sketch>,
+  picks: List<u8>,
+) {
+  sample = samples.of_sketches(sketches)
+  steps = picks.map(pick => Step(pick % 8)).sorted()
+  expect bytes_needed(sample, sample.buffers.map(buffer => Int(buffer.size)), steps)
+    == steps.map(step => plain_bound.load_at(sample.buffers, step))
 }

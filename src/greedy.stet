@@ -139,7 +139,7 @@ fn area(buffer: Buffer) -> i128 { (i128(extra_steps(buffer)) + 1) * buffer.size 
 
 // Returns the load of the busiest step in each buffer's life.
 simd fn peak_loads(pipeline: Pipeline) -> List<Int> {
-  loads = bound.loads(pipeline)
+  loads = bound.unpadded_loads(pipeline)
   pipeline.spans.map(span => {
     var peak = 0
     for bytes in loads[span.from..span.to] { peak = max(peak, bytes) }

@@ -19,27 +19,35 @@ proof fn no_plan_is_below_a_load(buffers: [Buffer], found: Plan, step: Int) {
   require plan.is_sound(buffers, found)
   claim load_at(buffers, step) <= found.size
 
-  uncut_bytes_fit(buffers, found, step, id => saved_as_output(buffers, id, step))
-  uncut_bytes_fit(buffers, found, step, id => saved_as_input(buffers, id, step))
+  sizes = buffers.map(buffer => Int(buffer.size))
+  uncut_bytes_fit(buffers, sizes, found, step, id => saved_as_output(buffers, sizes, id, step))
+  uncut_bytes_fit(buffers, sizes, found, step, id => saved_as_input(buffers, sizes, id, step))
 }
 
-proof fn uncut_bytes_fit(buffers: [Buffer], found: Plan, step: Int, cut: fn(Int) -> Int) {
+proof fn uncut_bytes_fit(
+  buffers: [Buffer],
+  sizes: [Int],
+  found: Plan,
+  step: Int,
+  cut: fn(Int) -> Int,
+) {
   require plan.is_sound(buffers, found)
+  require sizes == buffers.map(buffer => Int(buffer.size))
   require every id in 0..buffers.size { cut(id) >= 0 }
   require every output in 0..buffers.size {
     every input in 0..buffers.size {
       if buffers[output].first == step and buffers[input].last == step {
-        saving(buffers, output, input) <= max(cut(output), cut(input))
+        saving(buffers, sizes, output, input) <= max(cut(output), cut(input))
       }
     }
   }
 
   spec ids = range_list(0, buffers.size)
-  claim ids.sum(id => alive_size(buffers, id, step)) - ids.sum(cut) <= found.size
+  claim ids.sum(id => if_alive(buffers, sizes, id, step)) - ids.sum(cut) <= found.size
 
   extents = ids.map(id => Extent {
     start: found.offsets[id] + cut(id),
-    end: found.offsets[id] + alive_size(buffers, id, step),
+    end: found.offsets[id] + if_alive(buffers, sizes, id, step),
   })
 
   // Two buffers only overlap from one offset, and then a cut takes all that they share.

@@ -1,73 +1,92 @@
-// Why the running totals in `loads` add up to each step's load, and why it can skip the steps at
-// which nothing starts.
+// Why the running totals in `bytes_needed` add up to each step's load, and why it can skip the
+// steps at which nothing starts.
 part of bound
 
-spec fn total_size(buffers: [Buffer], ids: [Int]) -> Int {
-  ids.sum(id => buffers.get(id)?.size else 0)
+spec fn total_size(sizes: [Int], ids: [Int]) -> Int { ids.sum(id => sizes.get(id) else 0) }
+
+spec fn saved_by(buffers: [Buffer], sizes: [Int], outputs: [Int]) -> Int {
+  outputs.sum(id => best_as_output(buffers, sizes, id))
 }
 
-spec fn saved_by(buffers: [Buffer], outputs: [Int]) -> Int {
-  outputs.sum(id => best_as_output(buffers, id))
-}
-
-spec fn best_as_output(buffers: [Buffer], id: Int) -> Int {
+spec fn best_as_output(buffers: [Buffer], sizes: [Int], id: Int) -> Int {
   buffer = buffers.get(id) else return 0
-  best_with_inputs(buffers, id, buffer.overwrites)
+  best_with_inputs(buffers, sizes, id, buffer.overwrites)
 }
 
-proof fn alive_is_started_less_ended(pipeline: Pipeline, step: Int, started: Int, ended: Int) {
+proof fn alive_is_started_less_ended(
+  pipeline: Pipeline,
+  sizes: [Int],
+  step: Int,
+  started: Int,
+  ended: Int,
+) {
   spec buffers = pipeline.buffers
 
   require started >= 0, start_by(buffers, pipeline.by_first, started, step)
   require 0 <= ended <= buffers.size
   require every at, id in pipeline.by_last { (at < ended) == (buffers[id].last < step) }
 
-  claim range_list(0, buffers.size).sum(id => alive_size(buffers, id, step))
-    == total_size(buffers, pipeline.by_first[..started])
-      - total_size(buffers, pipeline.by_last[..ended])
+  claim range_list(0, buffers.size).sum(id => if_alive(buffers, sizes, id, step))
+    == total_size(sizes, pipeline.by_first[..started])
+      - total_size(sizes, pipeline.by_last[..ended])
 
   sum_of_part(
     pipeline.by_first,
     0,
     started,
-    id => buffers.get(id)?.size else 0,
-    id => if buffers.get(id) is some(buffer) and buffer.first <= step { buffer.size } else { 0 },
+    id => sizes.get(id) else 0,
+    id => if buffers.get(id) is some(buffer) and buffer.first <= step {
+      sizes.get(id) else 0
+    } else {
+      0
+    },
   )
   sum_of_part(
     pipeline.by_last,
     0,
     ended,
-    id => buffers.get(id)?.size else 0,
-    id => if buffers.get(id) is some(buffer) and buffer.last < step { buffer.size } else { 0 },
+    id => sizes.get(id) else 0,
+    id => if buffers.get(id) is some(buffer) and buffer.last < step {
+      sizes.get(id) else 0
+    } else {
+      0
+    },
   )
 }
 
-proof fn outputs_are_together(pipeline: Pipeline, step: Int, from: Int, to: Int) {
+proof fn outputs_are_together(pipeline: Pipeline, sizes: [Int], step: Int, from: Int, to: Int) {
   spec buffers = pipeline.buffers
 
   require 0 <= from <= to <= buffers.size
   require every at, id in pipeline.by_first { (from <= at < to) == (buffers[id].first == step) }
 
-  claim range_list(0, buffers.size).sum(id => saved_as_output(buffers, id, step))
-    == saved_by(buffers, pipeline.by_first[from..to])
+  claim range_list(0, buffers.size).sum(id => saved_as_output(buffers, sizes, id, step))
+    == saved_by(buffers, sizes, pipeline.by_first[from..to])
 
   sum_of_part(
     pipeline.by_first,
     from,
     to,
-    id => best_as_output(buffers, id),
-    id => saved_as_output(buffers, id, step),
+    id => best_as_output(buffers, sizes, id),
+    id => saved_as_output(buffers, sizes, id, step),
   )
 }
 
-proof fn inputs_have_no_other_outputs(pipeline: Pipeline, step: Int, from: Int, to: Int) {
+proof fn inputs_have_no_other_outputs(
+  pipeline: Pipeline,
+  sizes: [Int],
+  step: Int,
+  from: Int,
+  to: Int,
+) {
   spec buffers = pipeline.buffers
 
   require 0 <= from <= to <= buffers.size
   require every at, id in pipeline.by_first { (from <= at < to) == (buffers[id].first == step) }
 
   claim every id in 0..buffers.size {
-    best_with_outputs(buffers, id, pipeline.by_first[from..to]) == saved_as_input(buffers, id, step)
+    best_with_outputs(buffers, sizes, id, pipeline.by_first[from..to])
+      == saved_as_input(buffers, sizes, id, step)
   }
 
   prove every id in 0..buffers.size {
@@ -83,9 +102,10 @@ proof fn loads_peak_at_a_start(buffers: [Buffer], step: Int, peak: Int) {
   claim load_at(buffers, step) <= load_at(buffers, peak)
 
   ids = range_list(0, buffers.size)
+  sizes = buffers.map(buffer => Int(buffer.size))
   if step < 0 {
     prove every id in ids {
-      0 <= saved_as_input(buffers, id, peak) <= alive_size(buffers, id, peak)
+      0 <= saved_as_input(buffers, sizes, id, peak) <= if_alive(buffers, sizes, id, peak)
     }
 
     prove load_at(buffers, step) == 0
@@ -93,11 +113,11 @@ proof fn loads_peak_at_a_start(buffers: [Buffer], step: Int, peak: Int) {
     loads_peak_at_a_start(buffers, step - 1, peak)
     sum_le(
       ids,
-      id => alive_size(buffers, id, step) + saved_as_input(buffers, id, step - 1),
-      id => alive_size(buffers, id, step - 1),
+      id => if_alive(buffers, sizes, id, step) + saved_as_input(buffers, sizes, id, step - 1),
+      id => if_alive(buffers, sizes, id, step - 1),
     )
-    prove ids.sum(id => saved_as_output(buffers, id, step)) == 0
-    prove ids.sum(id => saved_as_input(buffers, id, step)) >= 0
+    prove ids.sum(id => saved_as_output(buffers, sizes, id, step)) == 0
+    prove ids.sum(id => saved_as_input(buffers, sizes, id, step)) >= 0
   }
 }
 
