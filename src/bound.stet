@@ -1,7 +1,7 @@
 // The lower bound: no plan is smaller than what the busiest step needs by itself.
 part proofs/packing, proofs/sweep
 
-import ./pipeline { Buffer, Id, Pipeline, Step, start_by }
+import ./pipeline { Alignment, Buffer, Id, Pipeline, Step, start_by }
 import ./plan { Plan }
 
 // What the buffers that are alive at a step need, if overwriting saves all that it can.
@@ -9,6 +9,36 @@ pub data Load { step: Step, bytes: Int }
 
 pub spec fn load_at(buffers: [Buffer], step: Int) -> Int {
   needed_at(buffers, buffers.map(buffer => Int(buffer.size)), step)
+}
+
+// Buffers whose offsets are multiples of a unit can't start in each other's padding, so each takes
+// up whole units. Only the topmost needs no padding after it.
+spec fn unit_load_at(buffers: [Buffer], unit: Alignment, step: Int) -> Int {
+  sizes = rounded_sizes(buffers, unit)
+  needed_at(buffers, sizes, step) - most_added(buffers, sizes, step, buffers.size)
+}
+
+// Any other buffer may fit in that padding. A size of 0 leaves it out, and out of any saving too.
+spec fn rounded_sizes(buffers: [Buffer], unit: Alignment) -> [Int] {
+  buffers.map(buffer => if buffer.alignment % unit == 0 {
+    buffer.size.ceil_div(unit) * unit
+  } else {
+    0
+  })
+}
+
+// The most that these sizes add to any of the first `count` buffers, of those that are alive.
+spec fn most_added(buffers: [Buffer], sizes: [Int], step: Int, count: Int) -> Int {
+  claim result >= 0, every id in 0..count { added_at(buffers, sizes, id, step) <= result }
+  claim result == 0 or any id in 0..count { added_at(buffers, sizes, id, step) == result }
+
+  if count <= 0 { return 0 }
+  max(most_added(buffers, sizes, step, count - 1), added_at(buffers, sizes, count - 1, step))
+}
+
+spec fn added_at(buffers: [Buffer], sizes: [Int], id: Int, step: Int) -> Int {
+  buffer = buffers.get(id) else return 0
+  if buffer.first <= step <= buffer.last { (sizes.get(id) else 0) - buffer.size } else { 0 }
 }
 
 // The bytes that a step needs if the buffers have these sizes.
@@ -20,13 +50,12 @@ pub spec fn needed_at(buffers: [Buffer], sizes: [Int], step: Int) -> Int {
   ids = range_list(0, buffers.size)
   by_outputs = ids.sum(id => saved_as_output(buffers, sizes, id, step))
   by_inputs = ids.sum(id => saved_as_input(buffers, sizes, id, step))
-  ids.sum(id => if_alive(buffers, sizes, id, step)) - min(by_outputs, by_inputs)
+  ids.sum(id => alive_size(buffers, sizes, id, step)) - min(by_outputs, by_inputs)
 }
 
-// `amounts` has one for each buffer, which only counts while the buffer is alive.
-spec fn if_alive(buffers: [Buffer], amounts: [Int], id: Int, step: Int) -> Int {
+spec fn alive_size(buffers: [Buffer], sizes: [Int], id: Int, step: Int) -> Int {
   buffer = buffers.get(id) else return 0
-  if buffer.first <= step <= buffer.last { amounts.get(id) else 0 } else { 0 }
+  if buffer.first <= step <= buffer.last { sizes.get(id) else 0 } else { 0 }
 }
 
 spec fn saved_as_output(buffers: [Buffer], sizes: [Int], id: Int, step: Int) -> Int {
@@ -124,6 +153,53 @@ pub fn unpadded_loads(pipeline: Pipeline) -> List<Int> {
 
   sizes = pipeline.buffers.map(buffer => Int(buffer.size))
   bytes_needed(pipeline, sizes, pipeline.by_first.map(id => pipeline.buffers[id].first))
+}
+
+// Returns the load for one unit at each of these steps.
+pub fn unit_loads(pipeline: Pipeline, unit: Alignment, steps: [Step]) -> List<Int> {
+  proved require steps.is_sorted()
+  claim result.size == steps.size
+  claim every at, step in steps { result[at] == unit_load_at(pipeline.buffers, unit, step) }
+
+  sizes = pipeline.buffers.map(buffer => {
+    if buffer.alignment % unit == 0 { buffer.size.round_up(unit) } else { 0 }
+  })
+
+  needed = bytes_needed(pipeline, sizes, steps)
+  padding = most_padding(pipeline, sizes, steps)
+  List.filled_by(steps.size, at => needed[at] - padding[at])
+}
+
+// Returns, for each of these steps, the most that these sizes add to a buffer that's alive there.
+fn most_padding(pipeline: Pipeline, sizes: [Int], steps: [Step]) -> List<Int> {
+  proved require sizes.size == pipeline.buffers.size, steps.is_sorted()
+  claim result.size == steps.size
+  claim every at, step in steps {
+    result[at] == most_added(pipeline.buffers, sizes, step, pipeline.buffers.size)
+  }
+
+  buffers = pipeline.buffers
+  by_first = pipeline.by_first
+  padding = List.filled_by(buffers.size, id => sizes[id] - buffers[id].size)
+
+  // A buffer that has ended stays in the heap until it comes to the top.
+  var found = List<Int>(), padded = Heap<Id>(), started = 0
+  found.reserve(steps.size)
+  for step in steps {
+    while started < buffers.size and buffers[by_first[started]].first <= step {
+      id = by_first[started]
+      if padding[id] > 0 { padded.push(id, (a, b) => padding[a] > padding[b]) }
+      started += 1
+    }
+
+    while padded.peek() is some(top) and buffers[top].last < step {
+      padded.pop((a, b) => padding[a] > padding[b])
+    }
+
+    found.push(if padded.peek() is some(top) { padding[top] } else { 0 })
+  }
+
+  found
 }
 
 // Returns what each of these steps needs if the buffers have these sizes.

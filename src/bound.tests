@@ -37,18 +37,30 @@ test "with no overwriting, the bound is the most bytes alive at a step" (sketche
   expect lower_bound(sample) == alive.max()
 }
 
-test "the loads agree with the plain version" (sketches: List<Sketch>) {
+test "the unpadded loads agree with the plain version" (sketches: List<Sketch>) {
   sample = samples.of_sketches(sketches)
   firsts = sample.buffers.map(buffer => buffer.first).sorted()
-  expect unpadded_loads(sample) == firsts.map(step => plain_bound.load_at(sample.buffers, step))
+  expect unpadded_loads(sample)
+    == firsts.map(step => plain_bound.unit_load_at(sample.buffers, 1, step))
 }
 
-test "they do at any steps, even if some are skipped or repeated" (
+test "a unit's loads do at any steps, even if some are skipped or repeated" (
   sketches: List<Sketch>,
   picks: List<u8>,
 ) {
   sample = samples.of_sketches(sketches)
   steps = picks.map(pick => Step(pick % 8)).sorted()
-  expect bytes_needed(sample, sample.buffers.map(buffer => Int(buffer.size)), steps)
-    == steps.map(step => plain_bound.load_at(sample.buffers, step))
+  unit = each(1, 2, 4, 8)
+  expect unit_loads(sample, unit, steps)
+    == steps.map(step => plain_bound.unit_load_at(sample.buffers, unit, step))
+}
+
+test "a unit takes the buffers whose alignment is a multiple of it" {
+  sample = parse("a 5 12 0 0\nb 5 12 0 0\nc 1 2 0 0\nempty 0 8 0 0")
+  expect [1, 2, 4, 8].map(unit => unit_loads(sample, unit, [0])[0]) == [11, 13, 13, 0]
+}
+
+test "only the padding of a buffer that's alive is left off the top" {
+  sample = parse("a 60 64 0 3\nb 1 64 1 1\nc 30 64 1 2")
+  expect unit_loads(sample, 64, [0, 1, 2, 3, 4]) == [60, 192 - 63, 128 - 34, 60, 0]
 }

@@ -86,7 +86,7 @@ fn plain_priority(buffers: [Buffer], buffer: Buffer, order: Order) -> (i128, i12
   var peak = 0
   for other in buffers {
     if buffer.first <= other.first <= buffer.last {
-      peak = max(peak, plain_bound.load_at(buffers, other.first))
+      peak = max(peak, plain_bound.unit_load_at(buffers, 1, other.first))
     }
   }
 

@@ -1,15 +1,22 @@
 // The plain version of a step's load, which looks at every buffer.
 import ./pipeline { Buffer }
 
-pub fn load_at(buffers: [Buffer], step: Int) -> Int {
-  var alive_bytes = 0, by_outputs = 0, best_for_input = List.filled(buffers.size, 0)
-  for buffer in buffers {
-    if buffer.first <= step <= buffer.last { alive_bytes += buffer.size }
+pub fn unit_load_at(buffers: [Buffer], unit: Int, step: Int) -> Int {
+  is_taken = buffers.map(b => b.first <= step <= b.last and b.alignment % unit == 0)
+  rounded = buffers.map(buffer => (buffer.size + unit - 1) / unit * unit)
+  var alive_bytes = 0, most_added = 0, by_outputs = 0, best_for_input = List.filled(buffers.size, 0)
+  for id, buffer in buffers {
+    if not is_taken[id] { continue }
+
+    alive_bytes += rounded[id]
+    most_added = max(most_added, rounded[id] - buffer.size)
     if buffer.first != step { continue }
 
     var best_for_output = 0
     for input in buffer.overwrites {
-      saved = min(buffer.size, buffers[input].size)
+      if not is_taken[input] { continue }
+
+      saved = min(rounded[id], rounded[input])
       best_for_output = max(best_for_output, saved)
       best_for_input[input] = max(best_for_input[input], saved)
     }
@@ -17,5 +24,5 @@ pub fn load_at(buffers: [Buffer], step: Int) -> Int {
     by_outputs += best_for_output
   }
 
-  alive_bytes - min(by_outputs, best_for_input.sum())
+  alive_bytes - min(by_outputs, best_for_input.sum()) - most_added
 }

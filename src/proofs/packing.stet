@@ -43,11 +43,11 @@ proof fn uncut_bytes_fit(
   }
 
   spec ids = range_list(0, buffers.size)
-  claim ids.sum(id => if_alive(buffers, sizes, id, step)) - ids.sum(cut) <= found.size
+  claim ids.sum(id => alive_size(buffers, sizes, id, step)) - ids.sum(cut) <= found.size
 
   extents = ids.map(id => Extent {
     start: found.offsets[id] + cut(id),
-    end: found.offsets[id] + if_alive(buffers, sizes, id, step),
+    end: found.offsets[id] + alive_size(buffers, sizes, id, step),
   })
 
   // Two buffers only overlap from one offset, and then a cut takes all that they share.

@@ -26,7 +26,7 @@ proof fn alive_is_started_less_ended(
   require 0 <= ended <= buffers.size
   require every at, id in pipeline.by_last { (at < ended) == (buffers[id].last < step) }
 
-  claim range_list(0, buffers.size).sum(id => if_alive(buffers, sizes, id, step))
+  claim range_list(0, buffers.size).sum(id => alive_size(buffers, sizes, id, step))
     == total_size(sizes, pipeline.by_first[..started])
       - total_size(sizes, pipeline.by_last[..ended])
 
@@ -105,7 +105,7 @@ proof fn loads_peak_at_a_start(buffers: [Buffer], step: Int, peak: Int) {
   sizes = buffers.map(buffer => Int(buffer.size))
   if step < 0 {
     prove every id in ids {
-      0 <= saved_as_input(buffers, sizes, id, peak) <= if_alive(buffers, sizes, id, peak)
+      0 <= saved_as_input(buffers, sizes, id, peak) <= alive_size(buffers, sizes, id, peak)
     }
 
     prove load_at(buffers, step) == 0
@@ -113,8 +113,8 @@ proof fn loads_peak_at_a_start(buffers: [Buffer], step: Int, peak: Int) {
     loads_peak_at_a_start(buffers, step - 1, peak)
     sum_le(
       ids,
-      id => if_alive(buffers, sizes, id, step) + saved_as_input(buffers, sizes, id, step - 1),
-      id => if_alive(buffers, sizes, id, step - 1),
+      id => alive_size(buffers, sizes, id, step) + saved_as_input(buffers, sizes, id, step - 1),
+      id => alive_size(buffers, sizes, id, step - 1),
     )
     prove ids.sum(id => saved_as_output(buffers, sizes, id, step)) == 0
     prove ids.sum(id => saved_as_input(buffers, sizes, id, step)) >= 0
