@@ -7,19 +7,34 @@ import ./plan { Plan }
 // What the buffers that are alive at a step need, if overwriting saves all that it can.
 pub data Load { step: Step, bytes: Int }
 
-pub spec fn load_at(buffers: [Buffer], step: Int) -> Int {
-  needed_at(buffers, buffers.map(buffer => Int(buffer.size)), step)
+// The units are the powers of two. No alignment is a multiple of one that's above 2^60.
+const unit_count = 61
+
+// A step has a load for each unit, and the highest counts.
+pub spec fn load_at(buffers: [Buffer], step: Int) -> Int { highest_load(buffers, step, unit_count) }
+
+// The highest of a step's loads for the first `count` units.
+spec fn highest_load(buffers: [Buffer], step: Int, count: Int) -> Int {
+  claim result >= 0, every power in 0..count { unit_load_at(buffers, 1 << power, step) <= result }
+  claim result == 0 or any power in 0..count { unit_load_at(buffers, 1 << power, step) == result }
+
+  if count <= 0 { return 0 }
+  max(highest_load(buffers, step, count - 1), unit_load_at(buffers, 1 << (count - 1), step))
 }
 
 // Buffers whose offsets are multiples of a unit can't start in each other's padding, so each takes
 // up whole units. Only the topmost needs no padding after it.
-spec fn unit_load_at(buffers: [Buffer], unit: Alignment, step: Int) -> Int {
+spec fn unit_load_at(buffers: [Buffer], unit: Int, step: Int) -> Int {
+  require unit >= 1
+
   sizes = rounded_sizes(buffers, unit)
   needed_at(buffers, sizes, step) - most_added(buffers, sizes, step, buffers.size)
 }
 
 // Any other buffer may fit in that padding. A size of 0 leaves it out, and out of any saving too.
-spec fn rounded_sizes(buffers: [Buffer], unit: Alignment) -> [Int] {
+spec fn rounded_sizes(buffers: [Buffer], unit: Int) -> [Int] {
+  require unit >= 1
+
   buffers.map(buffer => if buffer.alignment % unit == 0 {
     buffer.size.ceil_div(unit) * unit
   } else {
@@ -100,7 +115,8 @@ spec fn saving(buffers: [Buffer], sizes: [Int], output: Int, input: Int) -> Int 
   }
 }
 
-// Returns the earliest of the busiest steps, or none if there are no buffers.
+// Returns the earliest of the busiest steps at which a buffer is alive, or none if there are no
+// buffers.
 pub fn busiest_step(pipeline: Pipeline) -> Load? {
   claim (result is none) == pipeline.buffers.is_empty()
   claim if result is some(load) { load.bytes == load_at(pipeline.buffers, load.step) }
@@ -109,19 +125,18 @@ pub fn busiest_step(pipeline: Pipeline) -> Load? {
     every step: Step { load_at(pipeline.buffers, step) <= load.bytes }
   }
 
-  // Of the steps at which a buffer starts, the earlier ones are less busy.
+  // A buffer is alive at the step, and any earlier step that has one is less busy.
+  claim if result is some(load) { is_in_use(pipeline.buffers, load.step) }
   claim if result is some(load) {
-    every buffer in pipeline.buffers {
-      buffer.first >= load.step or load_at(pipeline.buffers, buffer.first) < load.bytes
+    every step in 0..load.step {
+      if is_in_use(pipeline.buffers, step) { load_at(pipeline.buffers, step) < load.bytes }
     }
   }
 
-  by_position = unpadded_loads(pipeline)
+  steps = turning_points(pipeline.buffers)
+  by_position = loads(pipeline, steps)
   position = try by_position.find_max_by(bytes => bytes)
-  load = Load {
-    step: pipeline.buffers[pipeline.by_first[position]].first,
-    bytes: by_position[position],
-  }
+  load = Load { step: steps[position], bytes: by_position[position] }
 
   proof a_load_is_a_lower_bound(pipeline.buffers, load.step)
   prove every step: Step { load_at(pipeline.buffers, step) <= load.bytes } by {
@@ -129,6 +144,10 @@ pub fn busiest_step(pipeline: Pipeline) -> Load? {
   }
 
   load
+}
+
+spec fn is_in_use(buffers: [Buffer], step: Int) -> Bool {
+  any buffer in buffers { buffer.first <= step <= buffer.last }
 }
 
 pub fn lower_bound(pipeline: Pipeline) -> Int { busiest_step(pipeline)?.bytes else 0 }
@@ -155,8 +174,39 @@ pub fn unpadded_loads(pipeline: Pipeline) -> List<Int> {
   bytes_needed(pipeline, sizes, pipeline.by_first.map(id => pipeline.buffers[id].first))
 }
 
+// Returns the steps at which the load can change, earliest first. It can rise when a buffer has
+// just ended, if that was an input whose padding was left off the top.
+fn turning_points(buffers: [Buffer]) -> List<Step> {
+  var steps = List<Step>()
+  for buffer in buffers {
+    steps.push(buffer.first)
+    if buffer.last < Int.max_value() { steps.push(buffer.last + 1) }
+  }
+
+  steps.sort()
+  steps.dedup()
+  steps
+}
+
+// Returns the load at each of these steps.
+fn loads(pipeline: Pipeline, steps: [Step]) -> List<Int> {
+  proved require steps.is_sorted()
+  claim result.size == steps.size
+  claim every at, step in steps { result[at] == load_at(pipeline.buffers, step) }
+
+  var highest = List.filled(steps.size, 0)
+  for power in 0..unit_count {
+    unit = 1 << power
+    if pipeline.buffers.all(buffer => buffer.alignment < unit) { continue }
+
+    for at, bytes in unit_loads(pipeline, unit, steps) { highest[at] = max(highest[at], bytes) }
+  }
+
+  highest
+}
+
 // Returns the load for one unit at each of these steps.
-pub fn unit_loads(pipeline: Pipeline, unit: Alignment, steps: [Step]) -> List<Int> {
+fn unit_loads(pipeline: Pipeline, unit: Alignment, steps: [Step]) -> List<Int> {
   proved require steps.is_sorted()
   claim result.size == steps.size
   claim every at, step in steps { result[at] == unit_load_at(pipeline.buffers, unit, step) }

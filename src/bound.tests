@@ -28,13 +28,21 @@ test "no plan is smaller than the bound" (sketches: List<Sketch>) {
   expect lower_bound(sample) <= samples.smallest_possible(sample.buffers)
 }
 
-test "with no overwriting, the bound is the most bytes alive at a step" (sketches: List<Sketch>) {
-  sample = samples.of_sketches(sketches.map(sketch => Sketch { ..sketch, overwrite_mask: 0 }))
+test "with no overwriting, the bound is the most bytes alive at a step, plus any padding" (
+  sketches: List<Sketch>,
+) {
+  apart = sketches.map(sketch => Sketch { ..sketch, overwrite_mask: 0 })
+  sample = samples.of_sketches(apart)
   alive = List.filled_by(8, step => {
     sample.buffers.filter(b => b.first <= step <= b.last).sum(b => Int(b.size))
   })
 
-  expect lower_bound(sample) == alive.max()
+  expect lower_bound(sample) >= try alive.max()
+
+  // An odd alignment only counts for the unit of 1, and a multiple of 4 bytes needs no rounding.
+  odd = apart.map(sketch => Sketch { ..sketch, alignment: (sketch.alignment - 1) | 1 })
+  expect lower_bound(samples.of_sketches(odd)) == alive.max()
+  expect lower_bound(samples.of_sketches(apart, 4)) == alive.map(bytes => 4 * bytes).max()
 }
 
 test "the unpadded loads agree with the plain version" (sketches: List<Sketch>) {
@@ -63,4 +71,43 @@ test "a unit takes the buffers whose alignment is a multiple of it" {
 test "only the padding of a buffer that's alive is left off the top" {
   sample = parse("a 60 64 0 3\nb 1 64 1 1\nc 30 64 1 2")
   expect unit_loads(sample, 64, [0, 1, 2, 3, 4]) == [60, 192 - 63, 128 - 34, 60, 0]
+}
+
+test "the busiest step can be one at which nothing starts" {
+  sample = parse("seed 1 64 0 1\nout 128 64 1 2 overwrites seed\nc 100 64 1 2\nd 100 64 1 2")
+  expect busiest_step(sample) == Load { step: 2, bytes: 356 }
+}
+
+test "a step at which nothing is alive is never named" {
+  expect busiest_step(parse("a 0 64 3 4\nb 0 64 8 8")) == Load { step: 3, bytes: 0 }
+}
+
+test "the largest units count, up to the last step" {
+  far = Int.max_value()
+  expect busiest_step(parse("a 1 {1 << 58} 0 {far}\nb 1 {1 << 59} {far} {far}"))
+    == Load { step: far, bytes: (1 << 58) + 1 }
+  expect lower_bound(parse("a 0 {1 << 60} 0 0")) == 0
+}
+
+// Tries the steps on each side of every buffer's first and last.
+fn expect_plain_busiest(sample: Pipeline) {
+  buffers = sample.buffers
+  steps = buffers.flat_map(b => [b.first - 1, b.first, b.first + 1, b.last, b.last + 1, b.last + 2])
+  var expected: Load? = none
+  for step in Set.of(steps).keys().sorted() {
+    if not buffers.any(buffer => buffer.first <= step <= buffer.last) { continue }
+
+    bytes = plain_bound.load_at(buffers, step)
+    if bytes > (expected?.bytes else -1) { expected = Load { step, bytes } }
+  }
+
+  expect busiest_step(sample) == expected
+}
+
+test "the busiest step agrees with the plain version" (sketches: List<Sketch>) {
+  expect_plain_busiest(samples.of_sketches(sketches))
+}
+
+test "it does with sizes, alignments and steps of any magnitude" (seed: u32) {
+  expect_plain_busiest(samples.varied(seed, 12, each(8, 50)))
 }

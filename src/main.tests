@@ -51,8 +51,8 @@ test "an output that takes its input's bytes names it" with scenarios {
 
 test "a plan above the bound says by how much, and isn't called optimal" with scenarios {
   with_tool(() => {
-    printed = run_command("--effort 1", input: "a 3 4 0 0\nb 3 4 0 0").stdout
-    expect printed.contains("plan: 7 bytes (largest first), 1 byte (16.67%) above the bound\n")
+    printed = run_command("--effort 1", input: "a 4 5 0 0\nb 4 5 0 0").stdout
+    expect printed.contains("plan: 9 bytes (largest first), 1 byte (12.50%) above the bound\n")
     expect not printed.contains("optimal")
   })
 }

@@ -1,6 +1,15 @@
 // The plain version of a step's load, which looks at every buffer.
 import ./pipeline { Buffer }
 
+pub fn load_at(buffers: [Buffer], step: Int) -> Int {
+  var highest = 0
+  for power in 0..=62 {
+    highest = max(highest, unit_load_at(buffers, 1 << power, step))
+  }
+
+  highest
+}
+
 pub fn unit_load_at(buffers: [Buffer], unit: Int, step: Int) -> Int {
   is_taken = buffers.map(b => b.first <= step <= b.last and b.alignment % unit == 0)
   rounded = buffers.map(buffer => (buffer.size + unit - 1) / unit * unit)

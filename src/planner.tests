@@ -20,10 +20,32 @@ test "the search improves on the best order, unless it's skipped" {
   expect searched.is_optimal()
 }
 
+// This test would run out of time if the search spent all of its effort.
+test "the search stops at a bound that counts padding" {
+  sample = parse("""
+    a 39 8 0 2
+    b 55 8 3 4
+    c 23 8 2 3
+    d 55 8 2 3
+    e 31 8 4 5
+    f 55 8 5 7
+    """)
+
+  outcome = find_plan(sample, u32.max_value())
+  expect outcome.chosen.method == "search 1" and outcome.chosen.plan.size == 135
+  expect outcome.is_optimal()
+}
+
 test "a plan that can't be beaten isn't called optimal if it's above the bound" {
-  outcome = find_plan(parse("a 1 4 0 0\nb 1 4 0 0"), 1)
-  expect outcome.chosen.plan.size == 5 and outcome.lower_bound() == 2
+  outcome = find_plan(parse("a 1 5 0 0\nb 1 5 0 0"), 1)
+  expect outcome.chosen.plan.size == 6 and outcome.lower_bound() == 2
   expect not outcome.is_optimal()
+}
+
+test "the search is skipped if only padding is left" {
+  outcome = find_plan(parse("a 1 4 0 0\nb 1 4 0 0"), 1)
+  expect outcome.chosen.plan.size == 5 and outcome.is_optimal()
+  expect outcome.attempts.size == greedy.Order.all.size
 }
 
 test "nothing beats a plan that's called optimal" (sketches: List<Sketch>) {

@@ -15,7 +15,7 @@ test "it closes a hole that the greedy order left, and stops at the bound" {
 }
 
 test "it stops when the work runs out, if the bound can't be met" {
-  expect improved(parse("a 1 4 0 0\nb 1 4 0 0"), 10_000).size == 5
+  expect improved(parse("a 1 5 0 0\nb 1 5 0 0"), 10_000).size == 6
 }
 
 test "the plan stays sound, and more work never makes it larger" (

@@ -60,7 +60,8 @@ try_list() {
   check_plan "$4"
 }
 
-# Tuning mustn't change an answer. Each checksum is of what the untuned program printed.
+# Tuning mustn't change an answer. Each checksum is of what the untuned program printed, except that
+# counting padding has since raised the last list's bound by 2 bytes.
 expect_checksum() {
   [ "$(cksum < out)" = "$1" ] || { echo "the plan whose checksum was $1 has changed"; exit 1; }
 }
@@ -78,4 +79,4 @@ expect_checksum "3965217067 471543"
 awk -v count=20000 -v seed=1 -v far_percent=5 -f "$(dirname "$0")/image_pipeline.awk" > list
 "$PROGRAM" list > out
 check_plan 0.0001
-expect_checksum "4035156058 1034781"
+expect_checksum "2727253384 1034781"
