@@ -164,3 +164,251 @@ test "a run that finds damage names it and exits with 4" with scenarios {
     expect run_command("--no-run in") == CommandResult { stdout: three_stages_plan }
   })
 }
+
+fn expect_report(args: Str, list: Str, printed: Str) {
+  with_tool(() => {
+    expect run_command(args, input: list) == CommandResult { stdout: printed }
+  })
+}
+
+test "padding that no plan can avoid counts toward the bound" with scenarios {
+  list = """
+    a 100 64 0 0
+    b 100 64 0 0
+    c 100 64 0 0
+    """
+
+  expect_report("", list, """
+    buffer  offset  size  align  first  last  overwrites
+    a            0   100     64      0     0
+    b          128   100     64      0     0
+    c          256   100     64      0     0
+
+    tried                  bytes
+    largest first            356
+    longest life first       356
+    most byte-steps first    356
+    busiest step first       356
+    earliest first           356
+    bottom up                356
+
+    lower bound: 356 bytes, at step 0
+    plan: 356 bytes (largest first), optimal
+    run: passed, 300 bytes written and read back
+
+    """)
+}
+
+test "the order that leaves the most padding on top is optimal" with scenarios {
+  list = """
+    # A 1917 x 1079 crop.
+    raw 4136886 64 0 1
+    rgb 6205329 64 1 4
+    luma 2068443 64 2 3
+    blurred 2068443 64 3 4 overwrites luma
+    sharpened 6205329 64 4 5 overwrites rgb
+    """
+
+  expect_report("", list, """
+    buffer      offset     size  align  first  last  overwrites
+    raw              0  4136886     64      0     1
+    rgb        4136896  6205329     64      1     4
+    luma             0  2068443     64      2     3
+    blurred          0  2068443     64      3     4  luma
+    sharpened  4136896  6205329     64      4     5  rgb
+
+    tried                     bytes
+    largest first          10342262
+    longest life first     10342262
+    most byte-steps first  10342262
+    busiest step first     10342262
+    earliest first         10342225
+    bottom up              10342262
+
+    lower bound: 10342225 bytes, at step 1
+    plan: 10342225 bytes (earliest first), optimal
+    run: passed, 20684430 bytes written and read back
+
+    """)
+}
+
+test "a buffer that fits in the padding adds nothing, and nor does an empty one" with scenarios {
+  list = """
+    a 100 64 0 0
+    b 100 64 0 0
+    table 20 4 0 0
+    unused 0 4096 0 0
+    """
+
+  expect_report("", list, """
+    buffer  offset  size  align  first  last  overwrites
+    a            0   100     64      0     0
+    b          128   100     64      0     0
+    table      100    20      4      0     0
+    unused       0     0   4096      0     0
+
+    tried                  bytes
+    largest first            228
+    longest life first       228
+    most byte-steps first    228
+    busiest step first       228
+    earliest first           228
+    bottom up                228
+
+    lower bound: 228 bytes, at step 0
+    plan: 228 bytes (largest first), optimal
+    run: passed, 220 bytes written and read back
+
+    """)
+}
+
+test "padding can make a step the busiest, and the earlier of two is named" with scenarios {
+  list = """
+    big 120 1 0 0
+    a 10 64 1 1
+    b 10 64 1 1
+    c 10 64 1 1
+    later 138 1 2 2
+    """
+
+  expect_report("", list, """
+    buffer  offset  size  align  first  last  overwrites
+    big          0   120      1      0     0
+    a            0    10     64      1     1
+    b           64    10     64      1     1
+    c          128    10     64      1     1
+    later        0   138      1      2     2
+
+    tried                  bytes
+    largest first            138
+    longest life first       138
+    most byte-steps first    138
+    busiest step first       138
+    earliest first           138
+    bottom up                138
+
+    lower bound: 138 bytes, at step 1
+    plan: 138 bytes (largest first), optimal
+    run: passed, 288 bytes written and read back
+
+    """)
+}
+
+test "an output that's less aligned than its input saves nothing in the input's unit"
+    with scenarios {
+  list = """
+    in 100 64 0 1
+    out 100 1 1 2 overwrites in
+    kept 100 64 1 1
+    """
+
+  expect_report("", list, """
+    buffer  offset  size  align  first  last  overwrites
+    in           0   100     64      0     1
+    out          0   100      1      1     2  in
+    kept       128   100     64      1     1
+
+    tried                  bytes
+    largest first            228
+    longest life first       228
+    most byte-steps first    228
+    busiest step first       228
+    earliest first           228
+    bottom up                228
+
+    lower bound: 228 bytes, at step 1
+    plan: 228 bytes (largest first), optimal
+    run: passed, 300 bytes written and read back
+
+    """)
+}
+
+test "the step after a heavily padded input has ended can be the busiest" with scenarios {
+  list = """
+    seed 1 64 0 1
+    out 128 64 1 2 overwrites seed
+    c 100 64 1 2
+    d 100 64 1 2
+    """
+
+  expect_report("", list, """
+    buffer  offset  size  align  first  last  overwrites
+    seed         0     1     64      0     1
+    out          0   128     64      1     2  seed
+    c          128   100     64      1     2
+    d          256   100     64      1     2
+
+    tried                  bytes
+    largest first            356
+    longest life first       356
+    most byte-steps first    356
+    busiest step first       356
+    earliest first           356
+    bottom up                356
+
+    lower bound: 356 bytes, at step 2
+    plan: 356 bytes (largest first), optimal
+    run: passed, 329 bytes written and read back
+
+    """)
+}
+
+test "an alignment of 12 counts for the units up to 4" with scenarios {
+  list = """
+    a 5 12 0 0
+    b 5 12 0 0
+    """
+
+  expect_report("--effort 0", list, """
+    buffer  offset  size  align  first  last  overwrites
+    a            0     5     12      0     0
+    b           12     5     12      0     0
+
+    tried                  bytes
+    largest first             17
+    longest life first        17
+    most byte-steps first     17
+    busiest step first        17
+    earliest first            17
+    bottom up                 17
+
+    lower bound: 13 bytes, at step 0
+    plan: 17 bytes (largest first), 4 bytes (30.77%) above the bound
+    run: passed, 10 bytes written and read back
+
+    """)
+}
+
+test "the bound doesn't look for the best pairing where outputs compete" with scenarios {
+  list = """
+    a 100 1 0 1
+    b 100 1 0 1
+    c 100 1 0 1
+    x 100 1 1 2 overwrites a
+    y 100 1 1 2 overwrites a
+    z 100 1 1 2 overwrites b c
+    """
+
+  expect_report("--effort 0", list, """
+    buffer  offset  size  align  first  last  overwrites
+    a            0   100      1      0     1
+    b          100   100      1      0     1
+    c          200   100      1      0     1
+    x            0   100      1      1     2  a
+    y          300   100      1      1     2
+    z          100   100      1      1     2  b
+
+    tried                  bytes
+    largest first            400
+    longest life first       400
+    most byte-steps first    400
+    busiest step first       400
+    earliest first           400
+    bottom up                400
+
+    lower bound: 300 bytes, at step 0
+    plan: 400 bytes (largest first), 100 bytes (33.34%) above the bound
+    run: passed, 600 bytes written and read back
+
+    """)
+}
