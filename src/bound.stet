@@ -1,5 +1,5 @@
 // The lower bound: no plan is smaller than what the busiest step needs by itself.
-part proofs/packing, proofs/sweep
+part proofs/packing, proofs/skipping, proofs/sweep
 
 import ./pipeline { Alignment, Buffer, Id, Pipeline, Step, start_by }
 import ./plan { Plan }
@@ -12,6 +12,15 @@ const unit_count = 61
 
 // A step has a load for each unit, and the highest counts.
 pub spec fn load_at(buffers: [Buffer], step: Int) -> Int { highest_load(buffers, step, unit_count) }
+
+// So stopping at `unit_count` misses nothing.
+pub proof fn every_unit_counts(buffers: [Buffer], power: Size, step: Int) {
+  claim unit_load_at(buffers, 1 << power, step) <= load_at(buffers, step)
+
+  if power >= unit_count {
+    a_unit_above_every_alignment_has_no_load(buffers, 1 << power, step)
+  }
+}
 
 // The highest of a step's loads for the first `count` units.
 spec fn highest_load(buffers: [Buffer], step: Int, count: Int) -> Int {
@@ -140,7 +149,18 @@ pub fn busiest_step(pipeline: Pipeline) -> Load? {
 
   proof a_load_is_a_lower_bound(pipeline.buffers, load.step)
   prove every step: Step { load_at(pipeline.buffers, step) <= load.bytes } by {
-    loads_peak_at_a_start(pipeline.buffers, step, load.step)
+    loads_peak_at_a_turning_point(pipeline.buffers, steps, step, load.bytes)
+  }
+
+  prove every step in 0..load.step {
+    if is_in_use(pipeline.buffers, step) { load_at(pipeline.buffers, step) < load.bytes }
+  } by {
+    loads_peak_at_a_turning_point(pipeline.buffers, steps, step, load.bytes - 1)
+  }
+
+  prove is_in_use(pipeline.buffers, steps[0])
+  prove if not is_in_use(pipeline.buffers, load.step) { load.bytes == 0 } by {
+    an_idle_step_has_no_load(pipeline.buffers, load.step)
   }
 
   load
@@ -177,8 +197,18 @@ pub fn unpadded_loads(pipeline: Pipeline) -> List<Int> {
 // Returns the steps at which the load can change, earliest first. It can rise when a buffer has
 // just ended, if that was an input whose padding was left off the top.
 fn turning_points(buffers: [Buffer]) -> List<Step> {
+  claim result.is_sorted(), has_turning_points(buffers, result)
+  claim every step in result {
+    any buffer in buffers { buffer.first == step or buffer.last + 1 == step }
+  }
+
   var steps = List<Step>()
-  for buffer in buffers {
+  for done, buffer in buffers {
+    invariant has_turning_points(buffers[..done], steps)
+    invariant every step in steps {
+      any other in buffers { other.first == step or other.last + 1 == step }
+    }
+
     steps.push(buffer.first)
     if buffer.last < Int.max_value() { steps.push(buffer.last + 1) }
   }
@@ -186,6 +216,12 @@ fn turning_points(buffers: [Buffer]) -> List<Step> {
   steps.sort()
   steps.dedup()
   steps
+}
+
+spec fn has_turning_points(buffers: [Buffer], steps: [Step]) -> Bool {
+  every buffer in buffers {
+    steps.has(buffer.first) and (buffer.last == Int.max_value() or steps.has(buffer.last + 1))
+  }
 }
 
 // Returns the load at each of these steps.
@@ -196,8 +232,17 @@ fn loads(pipeline: Pipeline, steps: [Step]) -> List<Int> {
 
   var highest = List.filled(steps.size, 0)
   for power in 0..unit_count {
+    invariant highest.size == steps.size
+    invariant every at, step in steps { highest[at] == highest_load(pipeline.buffers, step, power) }
+
     unit = 1 << power
-    if pipeline.buffers.all(buffer => buffer.alignment < unit) { continue }
+    if pipeline.buffers.all(buffer => buffer.alignment < unit) {
+      prove every step in steps { unit_load_at(pipeline.buffers, unit, step) <= 0 } by {
+        a_unit_above_every_alignment_has_no_load(pipeline.buffers, unit, step)
+      }
+
+      continue
+    }
 
     for at, bytes in unit_loads(pipeline, unit, steps) { highest[at] = max(highest[at], bytes) }
   }
@@ -215,10 +260,15 @@ fn unit_loads(pipeline: Pipeline, unit: Alignment, steps: [Step]) -> List<Int> {
     if buffer.alignment % unit == 0 { buffer.size.round_up(unit) } else { 0 }
   })
 
+  prove sizes == rounded_sizes(pipeline.buffers, unit)
   needed = bytes_needed(pipeline, sizes, steps)
   padding = most_padding(pipeline, sizes, steps)
   List.filled_by(steps.size, at => needed[at] - padding[at])
 }
+
+data Padding { id: Id, bytes: Int }
+
+fn is_larger(a: Padding, b: Padding) -> Bool { a.bytes > b.bytes }
 
 // Returns, for each of these steps, the most that these sizes add to a buffer that's alive there.
 fn most_padding(pipeline: Pipeline, sizes: [Int], steps: [Step]) -> List<Int> {
@@ -230,23 +280,47 @@ fn most_padding(pipeline: Pipeline, sizes: [Int], steps: [Step]) -> List<Int> {
 
   buffers = pipeline.buffers
   by_first = pipeline.by_first
-  padding = List.filled_by(buffers.size, id => sizes[id] - buffers[id].size)
 
   // A buffer that has ended stays in the heap until it comes to the top.
-  var found = List<Int>(), padded = Heap<Id>(), started = 0
+  var found = List<Int>(), heap = Heap<Padding>(), started = 0
   found.reserve(steps.size)
-  for step in steps {
+  spec var swept = -1
+  for done, step in steps {
+    invariant found.size == done and swept == if done == 0 { -1 } else { steps[done - 1] }
+    invariant 0 <= started <= buffers.size
+    invariant every at in 0..started { buffers[by_first[at]].first <= swept }
+    invariant is_heap(heap.items(), is_larger)
+    invariant holds_padding(heap.items(), buffers, sizes, by_first[..started], swept)
+    invariant every at, bytes in found {
+      bytes == most_added(buffers, sizes, steps[at], buffers.size)
+    }
+
     while started < buffers.size and buffers[by_first[started]].first <= step {
+      invariant 0 <= started <= buffers.size
+      invariant every at in 0..started { buffers[by_first[at]].first <= step }
+      invariant is_heap(heap.items(), is_larger)
+      invariant holds_padding(heap.items(), buffers, sizes, by_first[..started], step)
+
       id = by_first[started]
-      if padding[id] > 0 { padded.push(id, (a, b) => padding[a] > padding[b]) }
+      bytes = sizes[id] - buffers[id].size
+      if bytes > 0 { heap.push(Padding { id, bytes }, is_larger) }
       started += 1
     }
 
-    while padded.peek() is some(top) and buffers[top].last < step {
-      padded.pop((a, b) => padding[a] > padding[b])
+    while heap.peek() is some(top) and buffers[top.id].last < step {
+      invariant is_heap(heap.items(), is_larger)
+      invariant holds_padding(heap.items(), buffers, sizes, by_first[..started], step)
+
+      heap.pop(is_larger)
     }
 
-    found.push(if padded.peek() is some(top) { padding[top] } else { 0 })
+    most = heap.peek()?.bytes else 0
+    proof heap_root_is_minimum(heap.items(), is_larger)
+    prove every id in 0..buffers.size { buffers[id].first > step or by_first[..started].has(id) }
+    prove every id in 0..buffers.size { added_at(buffers, sizes, id, step) <= most }
+    prove most == 0 or added_at(buffers, sizes, heap.items()[0].id, step) == most
+    found.push(most)
+    spec swept = step
   }
 
   found

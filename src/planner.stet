@@ -42,6 +42,7 @@ pub fn find_plan(pipeline: Pipeline, effort: u32) -> Outcome {
     bound.load_at(pipeline.buffers, step) <= result.lower_bound()
   }
 
+  claim result.busiest == bound.busiest_step(pipeline)
   claim if result.busiest is some(load) { load.bytes == bound.load_at(pipeline.buffers, load.step) }
 
   // Nothing beats a plan that's called optimal.

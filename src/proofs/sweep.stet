@@ -1,5 +1,5 @@
-// Why the running totals in `bytes_needed` add up to each step's load, and why it can skip the
-// steps at which nothing starts.
+// Why the running totals in `bytes_needed` add up to what each step needs, and what the heap in
+// `most_padding` holds.
 part of bound
 
 spec fn total_size(sizes: [Int], ids: [Int]) -> Int { ids.sum(id => sizes.get(id) else 0) }
@@ -11,6 +11,29 @@ spec fn saved_by(buffers: [Buffer], sizes: [Int], outputs: [Int]) -> Int {
 spec fn best_as_output(buffers: [Buffer], sizes: [Int], id: Int) -> Int {
   buffer = buffers.get(id) else return 0
   best_with_inputs(buffers, sizes, id, buffer.overwrites)
+}
+
+// Each item is the padding of a buffer that has started, and none that's still alive is missing.
+spec fn holds_padding(
+  items: [Padding],
+  buffers: [Buffer],
+  sizes: [Int],
+  started: [Id],
+  step: Int,
+) -> Bool {
+  sizes.size == buffers.size
+    and (every item in items {
+      item.id < buffers.size
+        and buffers[item.id].first <= step
+        and item.bytes == sizes[item.id] - buffers[item.id].size
+        and item.bytes > 0
+    })
+    and every id in started {
+      id < buffers.size
+        and (sizes[id] <= buffers[id].size
+          or buffers[id].last < step
+          or any item in items { item.id == id })
+    }
 }
 
 proof fn alive_is_started_less_ended(
@@ -94,31 +117,6 @@ proof fn inputs_have_no_other_outputs(
   }
 
   prove every id in 0..buffers.size { range_list(0, buffers.size)[id] == id }
-}
-
-proof fn loads_peak_at_a_start(buffers: [Buffer], step: Int, peak: Int) {
-  require every buffer in buffers { load_at(buffers, buffer.first) <= load_at(buffers, peak) }
-  decreases step + 1
-  claim load_at(buffers, step) <= load_at(buffers, peak)
-
-  ids = range_list(0, buffers.size)
-  sizes = buffers.map(buffer => Int(buffer.size))
-  if step < 0 {
-    prove every id in ids {
-      0 <= saved_as_input(buffers, sizes, id, peak) <= alive_size(buffers, sizes, id, peak)
-    }
-
-    prove load_at(buffers, step) == 0
-  } else if every buffer in buffers { buffer.first != step } {
-    loads_peak_at_a_start(buffers, step - 1, peak)
-    sum_le(
-      ids,
-      id => alive_size(buffers, sizes, id, step) + saved_as_input(buffers, sizes, id, step - 1),
-      id => alive_size(buffers, sizes, id, step - 1),
-    )
-    prove ids.sum(id => saved_as_output(buffers, sizes, id, step)) == 0
-    prove ids.sum(id => saved_as_input(buffers, sizes, id, step)) >= 0
-  }
 }
 
 // A sum over part of an order is a sum over all the ids, in which the others count for nothing.
