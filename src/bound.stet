@@ -203,8 +203,7 @@ fn turning_points(buffers: [Buffer]) -> List<Step> {
   }
 
   var steps = List<Step>()
-  for done, buffer in buffers {
-    invariant has_turning_points(buffers[..done], steps)
+  for buffer in buffers {
     invariant every step in steps {
       any other in buffers { other.first == step or other.last + 1 == step }
     }
@@ -232,7 +231,7 @@ fn loads(pipeline: Pipeline, steps: [Step]) -> List<Int> {
 
   var highest = List.filled(steps.size, 0)
   for power in 0..unit_count {
-    invariant highest.size == steps.size
+    // Each step has its highest load for the units so far.
     invariant every at, step in steps { highest[at] == highest_load(pipeline.buffers, step, power) }
 
     unit = 1 << power
@@ -287,8 +286,6 @@ fn most_padding(pipeline: Pipeline, sizes: [Int], steps: [Step]) -> List<Int> {
   spec var swept = -1
   for done, step in steps {
     invariant found.size == done and swept == if done == 0 { -1 } else { steps[done - 1] }
-    invariant 0 <= started <= buffers.size
-    invariant every at in 0..started { buffers[by_first[at]].first <= swept }
     invariant is_heap(heap.items(), is_larger)
     invariant holds_padding(heap.items(), buffers, sizes, by_first[..started], swept)
     invariant every at, bytes in found {
@@ -296,11 +293,6 @@ fn most_padding(pipeline: Pipeline, sizes: [Int], steps: [Step]) -> List<Int> {
     }
 
     while started < buffers.size and buffers[by_first[started]].first <= step {
-      invariant 0 <= started <= buffers.size
-      invariant every at in 0..started { buffers[by_first[at]].first <= step }
-      invariant is_heap(heap.items(), is_larger)
-      invariant holds_padding(heap.items(), buffers, sizes, by_first[..started], step)
-
       id = by_first[started]
       bytes = sizes[id] - buffers[id].size
       if bytes > 0 { heap.push(Padding { id, bytes }, is_larger) }
@@ -318,7 +310,6 @@ fn most_padding(pipeline: Pipeline, sizes: [Int], steps: [Step]) -> List<Int> {
     proof heap_root_is_minimum(heap.items(), is_larger)
     prove every id in 0..buffers.size { buffers[id].first > step or by_first[..started].has(id) }
     prove every id in 0..buffers.size { added_at(buffers, sizes, id, step) <= most }
-    prove most == 0 or added_at(buffers, sizes, heap.items()[0].id, step) == most
     found.push(most)
     spec swept = step
   }
@@ -342,11 +333,9 @@ fn bytes_needed(pipeline: Pipeline, sizes: [Int], steps: [Step]) -> List<Int> {
   for done, step in steps {
     invariant found.size == done and swept == if done == 0 { -1 } else { steps[done - 1] }
     invariant started >= 0 and start_by(buffers, by_first, started, swept)
-    invariant 0 <= ended <= buffers.size
     invariant every at in 0..ended { buffers[by_last[at]].last < swept }
     invariant alive_bytes
       == total_size(sizes, by_first[..started]) - total_size(sizes, by_last[..ended])
-    invariant best_for_input.size == buffers.size
     invariant every best in best_for_input { best >= 0 }
     invariant every id in 0..buffers.size { buffers[id].last <= swept or best_for_input[id] == 0 }
     invariant every at, bytes in found { bytes == needed_at(buffers, sizes, steps[at]) }
@@ -370,8 +359,6 @@ fn bytes_needed(pipeline: Pipeline, sizes: [Int], steps: [Step]) -> List<Int> {
     }
 
     while ended < buffers.size and buffers[by_last[ended]].last < step {
-      invariant 0 <= ended <= buffers.size
-      invariant every at in 0..ended { buffers[by_last[at]].last < step }
       invariant alive_bytes
         == total_size(sizes, by_first[..started]) - total_size(sizes, by_last[..ended])
 
@@ -384,12 +371,7 @@ fn bytes_needed(pipeline: Pipeline, sizes: [Int], steps: [Step]) -> List<Int> {
     proof alive_is_started_less_ended(pipeline, sizes, step, started, ended)
     proof outputs_are_together(pipeline, sizes, step, first_output, started)
     proof inputs_have_no_other_outputs(pipeline, sizes, step, first_output, started)
-    prove every id in 0..buffers.size {
-      best_for_input[id] == before[id] + saved_as_input(buffers, sizes, id, step)
-    }
-
     proof sums_differ(before, best_for_input, id => saved_as_input(buffers, sizes, id, step))
-    prove alive_bytes - saved == needed_at(buffers, sizes, step)
     found.push(alive_bytes - saved)
     swept = step
   }

@@ -56,9 +56,7 @@ proof fn rounding_only_fills_padding(buffers: [Buffer], found: Plan, unit: Int) 
   claim has_room_for(buffers, rounded_sizes(buffers, unit), found)
 
   sizes = rounded_sizes(buffers, unit)
-  prove every id in 0..buffers.size { sizes[id] == 0 or found.offsets[id] % unit == 0 } by {
-    a_multiple_of_a_multiple(found.offsets[id], buffers[id].alignment, unit)
-  }
+  prove every id in 0..buffers.size { sizes[id] == 0 or found.offsets[id] % unit == 0 }
 
   prove every low in 0..buffers.size {
     every high in 0..buffers.size {
@@ -68,15 +66,6 @@ proof fn rounding_only_fills_padding(buffers: [Buffer], found: Plan, unit: Int) 
     }
   } by {
     whole_units_fit(found.offsets[low], buffers[low].size, found.offsets[high], unit)
-  }
-}
-
-proof fn a_multiple_of_a_multiple(offset: Int, alignment: Int, unit: Int) {
-  require offset >= 0, alignment >= 1, unit >= 1
-  claim if offset % alignment == 0 and alignment % unit == 0 { offset % unit == 0 }
-
-  if offset % alignment == 0 and alignment % unit == 0 {
-    division_is_unique(offset, unit, (offset / alignment) * (alignment / unit), 0)
   }
 }
 

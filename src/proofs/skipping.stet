@@ -34,22 +34,18 @@ proof fn a_quiet_step_changes_nothing(buffers: [Buffer], sizes: [Int], step: Int
     id => alive_size(buffers, sizes, id, step),
     id => alive_size(buffers, sizes, id, step - 1),
   )
+
+  // Nothing is saved at either step, since the later has no outputs and the earlier no inputs.
+  prove ids.sum(id => saved_as_input(buffers, sizes, id, step - 1)) == 0
   prove ids.sum(id => saved_as_output(buffers, sizes, id, step)) == 0
   prove ids.sum(id => saved_as_input(buffers, sizes, id, step)) >= 0
-  prove ids.sum(id => saved_as_output(buffers, sizes, id, step - 1)) >= 0
-  prove ids.sum(id => saved_as_input(buffers, sizes, id, step - 1)) == 0
-  prove every id in 0..buffers.size {
-    added_at(buffers, sizes, id, step) == added_at(buffers, sizes, id, step - 1)
-  }
 }
 
 proof fn an_idle_step_has_no_load(buffers: [Buffer], step: Int) {
   require not is_in_use(buffers, step)
   claim load_at(buffers, step) == 0
 
-  prove every power in 0..unit_count { unit_load_at(buffers, 1 << power, step) <= 0 } by {
-    no_bytes_need_no_room(buffers, rounded_sizes(buffers, 1 << power), step)
-  }
+  prove every power in 0..unit_count { unit_load_at(buffers, 1 << power, step) <= 0 }
 }
 
 proof fn a_unit_above_every_alignment_has_no_load(buffers: [Buffer], unit: Int, step: Int) {
@@ -57,16 +53,4 @@ proof fn a_unit_above_every_alignment_has_no_load(buffers: [Buffer], unit: Int, 
   claim unit_load_at(buffers, unit, step) <= 0
 
   prove every size in rounded_sizes(buffers, unit) { size == 0 }
-
-  no_bytes_need_no_room(buffers, rounded_sizes(buffers, unit), step)
-}
-
-proof fn no_bytes_need_no_room(buffers: [Buffer], sizes: [Int], step: Int) {
-  require every id in 0..buffers.size { alive_size(buffers, sizes, id, step) == 0 }
-  claim needed_at(buffers, sizes, step) <= 0
-
-  ids = range_list(0, buffers.size)
-  prove ids.sum(id => alive_size(buffers, sizes, id, step)) == 0
-  prove ids.sum(id => saved_as_output(buffers, sizes, id, step)) >= 0
-  prove ids.sum(id => saved_as_input(buffers, sizes, id, step)) >= 0
 }
