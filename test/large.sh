@@ -50,13 +50,18 @@ check_plan() {
     }' list out
 }
 
-# Takes the arguments of make_list, and then how far above the bound the plan may be.
-try_list() {
-  make_list "$1" "$2" "$3" > list
+# Takes what to call the list if it's too slow.
+plan_in_time() {
   started=$(date +%s)
   "$PROGRAM" list > out
   seconds=$(($(date +%s) - started))
-  [ "$seconds" -le "$max_seconds" ] || { echo "$*: took $seconds s"; exit 1; }
+  [ "$seconds" -le "$max_seconds" ] || { echo "$1: took $seconds s"; exit 1; }
+}
+
+# Takes the arguments of make_list, and then how far above the bound the plan may be.
+try_list() {
+  make_list "$1" "$2" "$3" > list
+  plan_in_time "$*"
   check_plan "$4"
 }
 
@@ -80,3 +85,15 @@ awk -v count=20000 -v seed=1 -v far_percent=5 -f "$(dirname "$0")/image_pipeline
 "$PROGRAM" list > out
 check_plan 0.0001
 expect_checksum "2727253384 1034781"
+
+# Every buffer has an alignment of its own, and they count for up to 37 units.
+make_list 5000 10000 5000 \
+  | awk '{ $3 = sprintf("%.0f", (2 * NR - 1) * 2 ^ (NR % 37)); print }' > list
+plan_in_time "5,000 alignments"
+grep -q '^run: passed' out
+
+# Only padding lies between these buffers, so there's nothing to search for.
+awk 'BEGIN { for (id = 0; id < 5000; id++) print "b" id, 1000, 64, 0, 0 }' > list
+plan_in_time "5,000 padded buffers"
+check_plan 0
+if grep -q '^search' out; then echo "it searched for a plan below the bound"; exit 1; fi
