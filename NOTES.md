@@ -25,7 +25,6 @@ None.
   smaller of two totals: if each output got its best input, and if each input got its best output.
 - The busiest step may be one at which no buffer starts. Of equally busy steps at which a buffer is
   alive, the earliest is named.
-- The search is skipped if a greedy order meets the bound, and stops when it meets it.
 - The greedy orders that go by how busy a step is count no padding: they use the unit of 1.
 - An output overlaps an input that it overwrites only at the same offset.
 - A list is refused if such an input doesn't end at the output's first step.

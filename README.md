@@ -53,11 +53,32 @@ The plan's last column says where that happens:
     run: passed, 29420224 bytes written and read back
 
 - `--effort N` sets how long to search if no greedy order meets the bound. The default is 10, which
-  takes up to two or three seconds on four cores, and 0 skips the search.
+  takes up to two or three seconds on four cores, and 0 skips the search. A search stops early when
+  it meets the bound.
 - `--no-run` skips the patterned run, whose time grows with the buffers' total size.
 
 It exits with 1 for a mistake in the list, 2 for a wrong option or a file that can't be read, 3 if
 output was lost, and 4 if the run found damage.
+
+## The lower bound
+The bound is the load of the busiest step: the bytes alive there, less what overwriting can save,
+plus padding that no plan can avoid. Three buffers of 100 bytes, aligned to 64 and alive together,
+need 128 + 128 + 100 = 356 bytes, since only the topmost needs no padding after it. Padding is
+counted for one unit at a time (1, 2, 4, 8… bytes), among the buffers whose alignment is a multiple
+of it, and the highest result counts. NOTES.md has the exact rule.
+
+A plan that can't be beaten may still be above the bound, and then it isn't called optimal:
+- **Mixed alignments.** A less aligned buffer is taken to fit in the others' padding, even if it's
+  too large. Two buffers of 3 bytes aligned to 4, and one of 2 aligned to 1, need 9 bytes, and the
+  bound is 8.
+- **Alignments that aren't powers of two.** An alignment of 12 counts only as one of 4. Two such
+  buffers of 5 bytes need 17, and the bound is 13.
+- **Outputs that compete for inputs.** The bound may assume a larger saving than any pairing gives.
+  If `x` and `y` may overwrite `a`, and `z` may overwrite `b` or `c`, and each has 100 bytes, they
+  need 400, and the bound is 300.
+- **Buffers that can't lie where the bound assumes.** It looks at each step alone, but a buffer keeps
+  one offset for its whole life, which can force a hole. And the buffer with the most padding may be
+  unable to go on top, as when a larger output overwrites it.
 
 ## Speed
 On four cores with AVX-512, an image pipeline of 20,000 buffers that add up to 30 GB is planned and
@@ -83,8 +104,9 @@ return none that fails it, since it would panic first. That it never has to is o
 - In a sound plan, a byte is only ever held twice by an input at its last step and an output, at its
   first, that may overwrite it.
 - No sound plan is smaller than the lower bound, however it was found.
-- The bound is the load of the step that's named, and no step has a higher one. A load is the bytes
-  alive, less a limit on what overwriting can save there.
+- The bound is the load of the step that's named, and no step has a higher one. A load counts
+  padding as above, for every power of two. The named step is the earliest such step at which a
+  buffer is alive.
 - The chosen plan is one of those listed under `tried`, and none of them is smaller.
 - The verdict is "optimal" exactly when its size equals the bound, and then no sound plan beats it.
 - In a list that's accepted, an input that may be overwritten ends at its output's first step, and
@@ -102,6 +124,7 @@ return none that fails it, since it would panic first. That it never has to is o
 - That the buffers are those of the list, and that what's printed is what was worked out.
 - That the patterned run fails exactly when the check does, on small pipelines. Also the damage that
   it names, and the bytes that it counts.
+- That the search is skipped or stops when a plan meets the bound.
 - That a search's plan never grows, and that rows only give up on a plan that outgrows them.
 - That a search on sorted lists keeps to its time, on pipelines of many shapes. Rows are only timed
   on the large lists below.

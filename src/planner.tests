@@ -42,6 +42,13 @@ test "a plan that can't be beaten isn't called optimal if it's above the bound" 
   expect not outcome.is_optimal()
 }
 
+test "nor is one whose less aligned buffer doesn't fit in the padding" {
+  sample = parse("a 3 4 0 0\nb 3 4 0 0\nc 2 1 0 0")
+  outcome = find_plan(sample, 1)
+  expect outcome.chosen.plan.size == 9 and samples.smallest_possible(sample.buffers) == 9
+  expect outcome.lower_bound() == 8 and not outcome.is_optimal()
+}
+
 test "the search is skipped if only padding is left" {
   outcome = find_plan(parse("a 1 4 0 0\nb 1 4 0 0"), 1)
   expect outcome.chosen.plan.size == 5 and outcome.is_optimal()
