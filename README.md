@@ -76,9 +76,9 @@ A plan that can't be beaten may still be above the bound, and then it isn't call
 - **Outputs that compete for inputs.** The bound may assume a larger saving than any pairing gives.
   If `x` and `y` may overwrite `a`, and `z` may overwrite `b` or `c`, and each has 100 bytes, they
   need 400, and the bound is 300.
-- **Buffers that can't lie where the bound assumes.** It looks at each step alone, but a buffer keeps
-  one offset for its whole life, which can force a hole. And the buffer with the most padding may be
-  unable to go on top, as when a larger output overwrites it.
+- **Buffers that can't lie where the bound assumes.** It looks at each step alone, but a buffer
+  keeps one offset for its whole life, which can force a hole. And the buffer with the most padding
+  may be unable to go on top, as when a larger output overwrites it.
 
 ## Speed
 On four cores with AVX-512, an image pipeline of 20,000 buffers that add up to 30 GB is planned and
@@ -105,8 +105,8 @@ return none that fails it, since it would panic first. That it never has to is o
   first, that may overwrite it.
 - No sound plan is smaller than the lower bound, however it was found.
 - The bound is the load of the step that's named, and no step has a higher one. A load counts
-  padding as above, for every power of two. The named step is the earliest such step at which a
-  buffer is alive.
+  padding as above, for every power of two. The named step is the earliest of the busiest steps at
+  which a buffer is alive.
 - The chosen plan is one of those listed under `tried`, and none of them is smaller.
 - The verdict is "optimal" exactly when its size equals the bound, and then no sound plan beats it.
 - In a list that's accepted, an input that may be overwritten ends at its output's first step, and
