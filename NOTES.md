@@ -7,11 +7,15 @@ None.
 1. Two buffers that are alive at the same step never share a byte, unless I said that one may
    overwrite the other.
 2. Every offset meets its alignment, and every buffer lies inside the region.
-3. The plan that I get is the smallest one that was tried, and all of those keep rules 1 and 2.
-4. A plan is called optimal exactly when its size equals the lower bound.
-5. No plan that keeps rules 1 and 2 is smaller than the lower bound, however it was found.
-6. The bound is the load of the step that's named, and no step has a higher one.
-7. The patterned run passes a sound plan, and tells me if one buffer damages another.
+3. A pinned buffer is at the offset that I gave it.
+4. The plan that I get is the smallest one that was tried, and all of those keep rules 1 to 3.
+5. A plan is called optimal exactly when its size equals the lower bound.
+6. No plan that keeps rules 1 to 3 is smaller than the lower bound, however it was found. So a fit
+   is only called impossible if no such plan fits.
+7. The bound is the load of the step or the end of the pinned buffer that's named. No step has a
+   higher load, and no pinned buffer has a higher end.
+8. With `--fit N`, the command only succeeds if every buffer ends at or below N.
+9. The patterned run passes a sound plan, and tells me if one buffer damages another.
 
 ## Other rules
 - A step's load is the highest of its loads for the units of 1, 2, 4 or any higher power of two
@@ -25,21 +29,33 @@ None.
   smaller of two totals: if each output got its best input, and if each input got its best output.
 - The busiest step may be one at which no buffer starts. Of equally busy steps at which a buffer is
   alive, the earliest is named.
+- A pinned buffer's end is only named if it's above every step's load. Of equal ends, the first
+  listed is named.
 - The greedy orders that go by how busy a step is count no padding: they use the unit of 1.
+- Each greedy order places the pinned buffers first. The others keep the order that they'd have if
+  nothing were pinned.
 - An output overlaps an input that it overwrites only at the same offset.
 - A list is refused if such an input doesn't end at the output's first step.
 - An alignment is any whole number from 1, and not only a power of two. Offsets count from the start
   of the region, so the region itself has to meet every alignment.
-- A buffer may have size 0. It gets offset 0, and overlaps nothing.
+- A buffer may have size 0. It gets offset 0, can't be pinned elsewhere, and overlaps nothing.
+- `at OFFSET` comes before `overwrites`. Every word after `overwrites` is a name, even `at`.
+- A list is refused if a pinned offset isn't a multiple of its buffer's alignment, or if two pinned
+  buffers break rule 1. That message begins with the one listed later, and gives the first step at
+  which both are alive. Of several such pairs, any one may be named.
 - Steps are whole numbers from 0, and may have gaps. Buffers may be listed in any order.
 - Lines end in LF or CR LF. A line with a CR between two words is refused, even in a comment.
 - A name is one word without `#` or control characters, and no two buffers have the same one.
-- All sizes and alignments together may come to 2^60 bytes, so that no offset overflows.
+- All sizes and alignments, with the highest pinned offset, may come to 2^60 bytes, so that no offset
+  overflows.
 - An output may name several inputs, and several outputs may name one input, but a plan pairs each
   with at most one. Permission to overwrite doesn't oblige the plan to.
 - A buffer that lives for one step can't both overwrite and be overwritten.
 - The same list and effort always give the same plan. Of equal plans, the one listed first under
   `tried` is chosen.
+- `--fit` changes no plan, so a search doesn't stop early because its plan fits.
+- The line `alive at step` has every buffer that's alive there, even one that's empty, pinned or
+  overwritten. The largest comes first, and equal sizes are in the order of the list.
 - The run is sure to notice any overlap in a list of up to 256 buffers. In a longer one, patterns can
   agree on an overlap of fewer than 8 bytes. The check before the run still refuses such a plan.
 - The run has no time limit.
