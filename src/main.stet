@@ -12,7 +12,7 @@ import ./rehearsal { Damage }
 import ./report
 
 // Gives fixed offsets to buffers with known lifetimes, so that they fit one small region.
-// Each line of FILE is: NAME SIZE ALIGNMENT FIRST LAST [overwrites INPUT...]
+// Each line of FILE is: NAME SIZE ALIGNMENT FIRST LAST [at OFFSET] [overwrites INPUT...]
 data Options {
   file: cli.FileOrDash?,
   effort: u32 = 10,  // how long to search: 10 takes up to two or three seconds, and 0 skips it

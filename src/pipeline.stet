@@ -1,11 +1,11 @@
 // A pipeline's buffers, and the list that they're read from. It has a line for each buffer:
 //
-//   NAME SIZE ALIGNMENT FIRST LAST [overwrites INPUT...]
+//   NAME SIZE ALIGNMENT FIRST LAST [at OFFSET] [overwrites INPUT...]
 //
 // A # starts a comment.
 
-// No plan is larger than all sizes and alignments together. Keeping that total under this limit
-// leaves room to add a few offsets and sizes in an Int.
+// No plan is larger than all sizes and alignments together, on top of the highest pinned offset.
+// Keeping that total under this limit leaves room to add a few offsets and sizes in an Int.
 pub const max_bytes = 1 << 60
 
 pub type ByteCount = Int where 0 <= it <= max_bytes
@@ -22,8 +22,9 @@ pub data Buffer {
   alignment: Alignment,
   first: Step,
   last: Step,
+  pin: ByteCount? = none,     // The offset that it must have.
   overwrites: List<Id> = [],  // The inputs that it may overwrite.
-} where first <= last
+} where first <= last and (size > 0 or (pin else 0) == 0)
 
 // A life, with time counted in buffers: `from` of them start before it, and `to` before it's over.
 // So two buffers share a step exactly when their spans overlap.
@@ -141,7 +142,10 @@ pub type Problem =
   | unprintable_name
   | bad_number(field: Text, low: Int, high: Int)
   | ends_before_it_starts
+  | misaligned_pin(offset: Int, alignment: Int)
+  | empty_pinned_elsewhere
   | too_many_bytes
+  | too_many_bytes_with_pin
   | repeated_name(Text)
   | unknown_input(Text)
   | input_ends_elsewhere(name: Text, last: Step, first: Step)
@@ -151,11 +155,15 @@ pub fn Problem.message(self) -> Text {
   match self {
     :not_utf8 => "the line isn't UTF-8"
     :inner_carriage_return => "lines must end in LF or CR LF, and not in CR alone"
-    :wrong_shape => "expected NAME SIZE ALIGNMENT FIRST LAST [overwrites INPUT...]"
+    :wrong_shape => "expected NAME SIZE ALIGNMENT FIRST LAST [at OFFSET] [overwrites INPUT...]"
     :unprintable_name => "the name has a control character"
     :bad_number(field, low, high) => "the {field} must be a whole number from {low} to {high}"
     :ends_before_it_starts => "the last step is before the first"
+    :misaligned_pin(offset, alignment) =>
+      "the offset {offset} isn't a multiple of the alignment {alignment}"
+    :empty_pinned_elsewhere => "a buffer of size 0 can only be pinned at 0"
     :too_many_bytes => "the sizes and alignments add up to more than {max_bytes} bytes"
+    :too_many_bytes_with_pin => "the sizes and alignments add up to more than {max_bytes} bytes with the highest pinned offset"
     :repeated_name(name) => "there's already a buffer named {name}"
     :unknown_input(name) => "there's no buffer named {name}"
     :input_ends_elsewhere(name, last, first) =>
@@ -179,7 +187,7 @@ pub fn parse(list: [u8]) -> Pipeline fails InvalidLine {
   buffers.reserve(most_buffers)
   ids.reserve(most_buffers)
 
-  var line_number = 0, total_bytes = 0
+  var line_number = 0, total_bytes = 0, highest_pin = 0
   for line in (list.strip_prefix(byte_order_mark) else list).split('\n') {
     line_number += 1
     parsed = parse_line(line) catch problem { fail InvalidLine { line_number, problem } }
@@ -191,6 +199,11 @@ pub fn parse(list: [u8]) -> Pipeline fails InvalidLine {
 
     total_bytes += buffer.size + buffer.alignment
     if total_bytes > max_bytes { fail InvalidLine { line_number, problem: :too_many_bytes } }
+
+    highest_pin = max(highest_pin, buffer.pin else 0)
+    if total_bytes + highest_pin > max_bytes {
+      fail InvalidLine { line_number, problem: :too_many_bytes_with_pin }
+    }
 
     if not inputs.is_empty() { outputs.push(Output { id, line_number, inputs }) }
     buffers.push(buffer)
@@ -233,9 +246,14 @@ fn parse_line(line: [u8]) -> Entry? fails Problem {
   alignment_word = take_word(edit rest)
   first_word = take_word(edit rest)
   last_word = take_word(edit rest)
-  keyword = take_word(edit rest)
+  var keyword = take_word(edit rest), pin_word: Str? = none
+  if keyword == "at" {
+    pin_word = take_word(edit rest)
+    keyword = take_word(edit rest)
+  }
+
   inputs = rest.trim()
-  if last_word.is_empty() { fail :wrong_shape }
+  if last_word.is_empty() or pin_word == "" { fail :wrong_shape }
   if not keyword.is_empty() and (keyword != "overwrites" or inputs.is_empty()) { fail :wrong_shape }
 
   for c in name.chars {
@@ -248,7 +266,15 @@ fn parse_line(line: [u8]) -> Entry? fails Problem {
   last = parse_number(last_word, "last step", 0, Int.max_value())
   if last < first { fail :ends_before_it_starts }
 
-  Entry { name, buffer: Buffer { name, size, alignment, first, last }, inputs }
+  pin = pin_word.map(word => parse_pin(word, size, alignment))
+  Entry { name, buffer: Buffer { name, size, alignment, first, last, pin }, inputs }
+}
+
+fn parse_pin(word: Str, size: Int, alignment: Int) -> ByteCount fails Problem {
+  offset = parse_number(word, "offset", 0, max_bytes)
+  if offset % alignment != 0 { fail :misaligned_pin(offset, alignment) }
+  if size == 0 and offset != 0 { fail :empty_pinned_elsewhere }
+  offset
 }
 
 // Returns an empty word if there are no more.

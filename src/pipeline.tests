@@ -48,6 +48,35 @@ test "sizes that could overflow an offset are refused" {
   }
 }
 
+test "a line may pin its buffer, and a buffer may be named at" {
+  buffers = parse("at 8 4 0 1 at 12\nb 8 4 1 2 at 0 overwrites at\nc 8 4 1 2 overwrites at").buffers
+  expect buffers.map(buffer => buffer.pin else -1) == [12, 0, -1]
+  expect buffers.map(buffer => buffer.overwrites) == [[], [0], [0]]
+}
+
+test "a pin has one offset, and comes before the inputs" {
+  ending = each("at", "at 0 0", "at 0 at 0", "at 0 overwrites", "at overwrites a", "AT 0")
+  expect parse("a 1 1 0 0\nb 1 1 0 0 {ending}") fails InvalidLine { problem: :wrong_shape, .. }
+  expect problem_in("a 1 1 0 0\nb 1 1 0 0 overwrites a at 0") == "2: there's no buffer named at"
+}
+
+test "a pinned offset is a whole number that meets the alignment, and is 0 for an empty buffer" {
+  offset = each("-1", "1.5", "0x40", "1152921504606846977", "99999999999999999999")
+  expect problem_in("a 1 1 0 0 at {offset}")
+    == "1: the offset must be a whole number from 0 to 1152921504606846976"
+  expect problem_in("a 1 12 0 0 at 36\nb 0 8 0 0 at 0") == "none"
+  expect problem_in("a 1 12 0 0 at 16") == "1: the offset 16 isn't a multiple of the alignment 12"
+  expect problem_in("a 0 8 0 0 at 8") == "1: a buffer of size 0 can only be pinned at 0"
+}
+
+test "the highest pinned offset counts toward the limit on sizes, wherever it's listed" {
+  high = "high 1 1 0 0 at {max_bytes - 5}"
+  expect problem_in("{high}\nlow 2 1 1 1 at 99") == "none"
+  expect parse(
+    each("{high}\nlow 3 1 1 1 at 99", "{high}\nfree 3 1 1 1", "free 3 1 1 1\n{high}")
+  ) fails InvalidLine { line_number: 2, problem: :too_many_bytes_with_pin }
+}
+
 test "a name is printable and unique" {
   expect problem_in([0xFF]) == "1: the line isn't UTF-8"
   expect problem_in(concat([[u8(27)], "a 1 1 0 0"])) == "1: the name has a control character"
@@ -100,7 +129,8 @@ fn expect_plain_reading(list: [u8]) {
 }
 
 test "any byte anywhere in a list is read as the plain version reads it" {
-  var list = copy "é 1 4 0 1#\r\nb 8 8 1 2 overwrites é \n".bytes
+  pin = each("", " at 16")
+  var list = concat(["é 1 4 0 1#\r\nb 8 8 1 2{pin} overwrites é \n"])
   for at in 0..list.size {
     original = list[at]
     for byte in 0..256 {
@@ -114,9 +144,14 @@ test "any byte anywhere in a list is read as the plain version reads it" {
 }
 
 test "so are generated lists" (line_count: u8) {
+  has_pins = each(false, true)
   var list = ""
   for _ in 0..line_count % 5 {
     list.add("{sim.one_of(["a", "b", "c", "d", "é"])} 8 1 {Sim.below(2)} {Sim.below(2) + 1}")
+    if has_pins {
+      list.add(sim.one_of(["", " at 0", " at 0", "\tat  8", " at {max_bytes - 20}", " at"]))
+    }
+
     list.add(sim.one_of(["", "", " overwrites a", "\toverwrites  b a b ", " overwrites", " x"]))
     list.add(sim.one_of(["\n", "\r\n", " # c\n", "\n\n", "\n \n"]))
   }

@@ -25,6 +25,9 @@ pub fn parse(list: [u8]) -> List<Buffer> fails InvalidLine {
 
     ids[name] = entries.size
     entries.push(entry)
+    if entries.any(other => total_bytes + (other.buffer.pin else 0) > max_bytes) {
+      fail InvalidLine { line_number, problem: :too_many_bytes_with_pin }
+    }
   }
 
   entries.map(entry => {
@@ -44,8 +47,11 @@ fn parse_line(line: [u8], line_number: Int) -> Entry? fails Problem {
 
   words = text.words().list()
   if words.is_empty() { return none }
-  if words.size < 5 or words.size == 6 { fail :wrong_shape }
-  if words.size > 6 and words[5] != "overwrites" { fail :wrong_shape }
+
+  is_pinned = words.get(5) == "at"
+  fixed_words = if is_pinned { 7 } else { 5 }
+  if words.size < fixed_words or words.size == fixed_words + 1 { fail :wrong_shape }
+  if words.size > fixed_words and words[fixed_words] != "overwrites" { fail :wrong_shape }
 
   name = words[0]
   if name.char_list().any(c => c.is_unsafe_to_print()) { fail :unprintable_name }
@@ -55,9 +61,17 @@ fn parse_line(line: [u8], line_number: Int) -> Entry? fails Problem {
   last = parse_number(words[4], "last step", 0, Int.max_value())
   if last < first { fail :ends_before_it_starts }
 
+  var buffer = Buffer { name, size, alignment, first, last }
+  if is_pinned {
+    offset = parse_number(words[6], "offset", 0, max_bytes)
+    if offset / alignment * alignment != offset { fail :misaligned_pin(offset, alignment) }
+    if size == 0 and offset > 0 { fail :empty_pinned_elsewhere }
+    buffer.pin = offset
+  }
+
   var inputs = List<Text>()
-  for at in 6..words.size { inputs.push(words[at]) }
-  Entry { line_number, buffer: Buffer { name, size, alignment, first, last }, inputs }
+  for at in fixed_words + 1..words.size { inputs.push(words[at]) }
+  Entry { line_number, buffer, inputs }
 }
 
 fn parse_number(word: Str, field: Str, low: Int, high: Int) -> Int fails Problem {
