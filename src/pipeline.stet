@@ -3,6 +3,7 @@
 //   NAME SIZE ALIGNMENT FIRST LAST [at OFFSET] [overwrites INPUT...]
 //
 // A # starts a comment.
+import ./pins
 
 // No plan is larger than all sizes and alignments together, on top of the highest pinned offset.
 // Keeping that total under this limit leaves room to add a few offsets and sizes in an Int.
@@ -150,6 +151,7 @@ pub type Problem =
   | unknown_input(Text)
   | input_ends_elsewhere(name: Text, last: Step, first: Step)
   | input_is_output(Text)
+  | pins_overlap(later: Text, earlier: Text, step: Step)
 
 pub fn Problem.message(self) -> Text {
   match self {
@@ -169,6 +171,7 @@ pub fn Problem.message(self) -> Text {
     :input_ends_elsewhere(name, last, first) =>
       "can't overwrite {name} at step {first}, because its last step is {last}"
     :input_is_output(name) => "can't overwrite {name}, which is an output of the same step"
+    :pins_overlap(later, earlier, step) => "{later} overlaps {earlier} at step {step}"
   }
 }
 
@@ -183,6 +186,7 @@ type Entry { name: Str, buffer: Buffer, inputs: Str }
 
 pub fn parse(list: [u8]) -> Pipeline fails InvalidLine {
   var buffers = List<Buffer>(), outputs = List<Output>(), ids = Map<Str, Id>()
+  var pin_lines = Map<Id, Int>()
   most_buffers = min(list.count(byte => byte == '\n'), list.size / shortest_line.size) + 1
   buffers.reserve(most_buffers)
   ids.reserve(most_buffers)
@@ -206,6 +210,7 @@ pub fn parse(list: [u8]) -> Pipeline fails InvalidLine {
     }
 
     if not inputs.is_empty() { outputs.push(Output { id, line_number, inputs }) }
+    if buffer.pin is not none { pin_lines[id] = line_number }
     buffers.push(buffer)
   }
 
@@ -224,6 +229,13 @@ pub fn parse(list: [u8]) -> Pipeline fails InvalidLine {
 
     buffers[output.id].overwrites = find_inputs(output, buffers, ids, is_output) catch problem {
       fail InvalidLine { line_number: output.line_number, problem }
+    }
+  }
+
+  if pins.find_overlap(buffers) is some(found) {
+    fail InvalidLine {
+      line_number: pin_lines.get(found.later) else panic("only pinned buffers overlap"),
+      problem: :pins_overlap(buffers[found.later].name, buffers[found.earlier].name, found.step),
     }
   }
 

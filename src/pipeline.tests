@@ -77,6 +77,38 @@ test "the highest pinned offset counts toward the limit on sizes, wherever it's 
   ) fails InvalidLine { line_number: 2, problem: :too_many_bytes_with_pin }
 }
 
+test "pinned buffers that share a step can touch, but can't overlap" {
+  expect problem_in("a 8 1 0 3 at 8\nb 8 1 2 5 at {each(0, 16)}") == "none"
+  expect problem_in("a 8 1 0 3 at 8\nb 8 1 4 5 at 8\nempty 0 1 0 5 at 0\nc 8 1 0 5 at 0") == "none"
+  expect problem_in("a 8 1 0 3 at 8\nb 8 1 2 5 at {each(1, 8, 15)}") == "2: b overlaps a at step 2"
+}
+
+test "the one that's listed later is named first, even if it starts earlier" {
+  list = "late 8 1 7 9 at 0\nfree 8 1 0 9\nother 8 1 1 1 at 8\n\n# Line 5.\nearly 8 1 0 8 at 0"
+  expect problem_in(list) == "6: early overlaps late at step 7"
+}
+
+test "a pinned output overwrites a pinned input exactly, and only one does" {
+  list = "out 4 1 1 2 at 0 overwrites in\nin 8 1 0 1 at 0"
+  expect problem_in(list) == "none"
+  expect problem_in("{list}\ntwin 4 1 1 2 at 0 overwrites in") == "3: twin overlaps out at step 1"
+  expect problem_in("{list}\ntwin 4 1 1 2 at 4 overwrites in") == "3: twin overlaps in at step 1"
+}
+
+test "pins that often collide are read as the plain version reads them" (
+  sketches: List<Sketch>,
+  multiples: List<u8?>,
+) {
+  var buffers = copy samples.of_sketches(sketches).buffers
+  for id, multiple in multiples.first_items(buffers.size) {
+    if buffers[id].size > 0 and multiple is some(times) {
+      buffers[id].pin = Int(times % 8) * buffers[id].alignment
+    }
+  }
+
+  expect_plain_reading(samples.list_of_buffers(buffers))
+}
+
 test "a name is printable and unique" {
   expect problem_in([0xFF]) == "1: the line isn't UTF-8"
   expect problem_in(concat([[u8(27)], "a 1 1 0 0"])) == "1: the name has a control character"

@@ -1,5 +1,6 @@
 // The plain version of reading a list, which copies every word.
 import ./pipeline { Buffer, Id, InvalidLine, Problem, max_bytes }
+import ./samples
 
 const byte_order_mark: [u8] = [0xEF, 0xBB, 0xBF]
 
@@ -30,13 +31,32 @@ pub fn parse(list: [u8]) -> List<Buffer> fails InvalidLine {
     }
   }
 
-  entries.map(entry => {
+  buffers = entries.map(entry => {
     overwrites = find_inputs(entry, entries, ids) catch problem {
       fail InvalidLine { line_number: entry.line_number, problem }
     }
 
     Buffer { ..entry.buffer, overwrites }
   })
+
+  check_pins(buffers, entries)
+  buffers
+}
+
+// Any overlapping pair may be named. This looks at them in the order that the program does.
+fn check_pins(buffers: [Buffer], entries: [Entry]) fails InvalidLine {
+  ids = List.filled_by(buffers.size, id => id).sorted_by(id => buffers[id].first)
+  for rank, a in ids {
+    for b in ids[rank + 1..] {
+      (some(a_offset), some(b_offset)) = (buffers[a].pin, buffers[b].pin) else continue
+      if not samples.clash(buffers, a, a_offset, b, b_offset) { continue }
+
+      (later, earlier) = (entries[max(a, b)], entries[min(a, b)])
+      step = max(later.buffer.first, earlier.buffer.first)
+      problem = Problem.pins_overlap(later.buffer.name, earlier.buffer.name, step)
+      fail InvalidLine { line_number: later.line_number, problem }
+    }
+  }
 }
 
 // Returns none if the line is blank or only has a comment.

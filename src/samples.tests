@@ -145,6 +145,20 @@ fn any_number(edit rng: Rng, max_bits: Size) -> Int {
   [power, power, power - 1, power + 1, rng.below(power), rng.below(power)][rng.below(6)]
 }
 
+// The list that has these buffers.
+pub fn list_of_buffers(buffers: [Buffer]) -> Text {
+  var list = ""
+  for buffer in buffers {
+    list.add("{buffer.name} {buffer.size} {buffer.alignment} {buffer.first} {buffer.last}")
+    if buffer.pin is some(offset) { list.add(" at {offset}") }
+    if not buffer.overwrites.is_empty() { list.add(" overwrites") }
+    for input in buffer.overwrites { list.add(" {buffers[input].name}") }
+    list.add("\n")
+  }
+
+  list
+}
+
 // Whether the rules forbid two buffers from being at these offsets.
 pub fn clash(buffers: [Buffer], a: Int, a_offset: Int, b: Int, b_offset: Int) -> Bool {
   share_a_step = max(buffers[a].first, buffers[b].first) <= min(buffers[a].last, buffers[b].last)
