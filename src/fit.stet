@@ -54,14 +54,15 @@ pub spec fn is_plan_of(buffers: [Buffer], offsets: [ByteCount?], found: Plan) ->
       or any id, offset in found.offsets { offset + buffers[id].size == found.size })
 }
 
-// The plain version of a greedy plan, which tries each offset in turn for each of these buffers.
+// The plain version of a greedy plan, which tries each offset in turn for each of these buffers
+// that isn't pinned.
 pub spec fn greedy_offsets(buffers: [Buffer], ids: [Int]) -> [ByteCount?] {
   claim result.size == buffers.size
 
   id = ids.last() else return List.filled(buffers.size, none)
   earlier = greedy_offsets(buffers, ids[..ids.size - 1])
   if not (0 <= id < buffers.size) { return earlier }
-  earlier.with_item_at(id, first_fit(buffers, earlier, id, 0))
+  earlier.with_item_at(id, buffers[id].pin else first_fit(buffers, earlier, id, 0))
 }
 
 spec fn first_fit(buffers: [Buffer], offsets: [ByteCount?], id: Int, from: Int) -> ByteCount? {
@@ -78,6 +79,7 @@ pub proof fn the_lowest_fit_comes_next(buffers: [Buffer], ids: [Int], turn: Int,
   spec earlier = greedy_offsets(buffers, ids[..turn])
 
   require is_lowest_fit(buffers, earlier, ids[turn], offset)
+  require buffers[ids[turn]].pin is none
 
   claim greedy_offsets(buffers, ids[..turn + 1]) == earlier.with_item_at(ids[turn], offset)
 

@@ -1,4 +1,5 @@
-// Greedy plans: each takes the buffers in some order, and puts every one as low as it fits.
+// Greedy plans: each places the pinned buffers, and then takes the others in some order, and puts
+// every one as low as it fits.
 import ./board { Board, lanes_give_the_lowest_fit, the_top_lane_ends_the_plan }
 import ./bound
 import ./fit
@@ -20,7 +21,12 @@ pub table Order | title: Str {
 pub fn place_all(pipeline: Pipeline, order: Order, seated: read Seating? = none) -> Plan {
   proved require if seated is some(rows) { rows.is_for(pipeline) }
 
-  place_in_turn(pipeline, arrange(pipeline, order), seated)
+  place_in_turn(pipeline, pinned_first(pipeline.buffers, arrange(pipeline, order)), seated)
+}
+
+fn pinned_first(buffers: [Buffer], take ids: List<Id>) -> List<Id> {
+  sort_down(edit ids, id => Int(buffers[id].pin is not none))
+  ids
 }
 
 fn place_in_turn(pipeline: Pipeline, ids: [Id], seated: read Seating?) -> Plan {
@@ -32,7 +38,8 @@ fn place_in_turn(pipeline: Pipeline, ids: [Id], seated: read Seating?) -> Plan {
   place_in_lists(pipeline, ids)
 }
 
-// If the order leaves no buffer out, the plan has each one as low as it fits at its turn.
+// If the order leaves no buffer out, the plan has each one at its pin, or else as low as it fits at
+// its turn.
 spec fn is_greedy(buffers: [Buffer], ids: [Id], found: Plan) -> Bool {
   offsets = fit.greedy_offsets(buffers, ids)
   offsets.has(none) or fit.is_plan_of(buffers, offsets, found)
@@ -55,6 +62,11 @@ fn place_in_lists(pipeline: Pipeline, ids: [Id]) -> Plan {
   for turn, id in ids {
     invariant layout.offsets == fit.greedy_offsets(pipeline.buffers, ids[..turn])
 
+    if pipeline.buffers[id].pin is some(offset) {
+      layout.place(id, offset)
+      continue
+    }
+
     offset = layout.lowest_offset(id)
     layout.place(id, offset)
     proof fit.the_lowest_fit_comes_next(pipeline.buffers, ids, turn, offset)
@@ -73,6 +85,13 @@ simd fn place_in_rows(pipeline: Pipeline, seated: Seating, ids: [Id]) -> Plan? {
     spec offsets = fit.greedy_offsets(pipeline.buffers, ids[..turn])
 
     invariant board.shows(seated, offsets)
+
+    if pipeline.buffers[id].pin is some(offset) {
+      seat = seated.seats[id] else continue
+      end = try u32.of(offset + seated.guests[seat].size)
+      board.place(seat, u32(offset), end)
+      continue
+    }
 
     seat = seated.seats[id] else {
       proof fit.the_lowest_fit_comes_next(pipeline.buffers, ids, turn, 0)

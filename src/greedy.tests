@@ -79,6 +79,60 @@ test "rows answer up to their last byte, and give way just above it" {
   expect exact_count >= 20
 }
 
+test "others lie below a pinned buffer, and use its bytes before and after" {
+  sample = parse("""
+    before 30 1 0 0
+    below  10 1 1 2
+    above  11 1 1 2
+    pinned 10 1 1 2 at 10
+    after  30 1 3 3
+    """)
+
+  expect place_all(sample, each(Order.all)) == Plan { offsets: [0, 0, 20, 10, 0], size: 31 }
+}
+
+test "a pinned buffer overwrites or is overwritten where both alignments are met" {
+  order = each(Order.all)
+  expect place_all(parse("a 8 4 0 1 at 4\nb 8 4 1 2 overwrites a"), order).offsets == [4, 4]
+  expect place_all(parse("a 8 4 0 1\nb 8 4 1 2 at 4 overwrites a"), order).offsets == [4, 4]
+  expect place_all(parse("a 8 4 0 1 at 4\nb 8 8 1 2 overwrites a"), order).offsets == [4, 16]
+}
+
+test "the others keep their order, and go as low as they fit around the pins" (
+  sketches: List<Sketch>,
+  order: Order,
+  seed: u8,
+) {
+  free = samples.of_sketches(sketches.first_items(20))
+  sample = samples.with_pins(free, seed, each(2, 20))
+  var offsets = sample.buffers.map(buffer => buffer.pin)
+  for id in arrange(free, order) {
+    var offset = 0
+    while offsets[id] is none {
+      is_free = every other, taken in offsets {
+        not (taken is some(start) and samples.clash(sample.buffers, id, offset, other, start))
+      }
+
+      if is_free { offsets[id] = offset } else { offset += sample.buffers[id].alignment }
+    }
+  }
+
+  found = place_all(sample, order, seating.of(sample))
+  expect found.offsets == offsets.filter_map(offset => offset)
+  expect plan.check(sample.buffers, found)
+}
+
+test "rows and sorted lists agree on pins of any magnitude" (seed: u32, order: Order) {
+  sample = samples.with_pins(samples.varied(seed, 60, each(8, 28, 30, 50)), seed, 10)
+  expect_same_in_rows(sample, order)
+  expect plan.check(sample.buffers, place_all(sample, order))
+}
+
+test "they do on a pin at the very top of the lanes" {
+  offset = Int(seating.max_lane) - each(-1..4)
+  expect_same_in_rows(parse("a 2 1 0 0 at {offset}\nb {offset - 1} 1 0 0\nc 2 1 0 0"), :largest)
+}
+
 // The plain version of arrange's keys. The highest goes first, and the second number breaks ties.
 fn plain_priority(buffers: [Buffer], buffer: Buffer, order: Order) -> (i128, i128) {
   size = i128(buffer.size)

@@ -20,7 +20,9 @@ pub spec fn is_sound(buffers: [Buffer], plan: Plan) -> Bool {
 }
 
 spec fn is_well_placed(buffer: Buffer, offset: Int, region_size: Int) -> Bool {
-  offset % buffer.alignment == 0 and offset + buffer.size <= region_size
+  offset % buffer.alignment == 0
+    and offset + buffer.size <= region_size
+    and (buffer.pin is none or buffer.pin == offset)
 }
 
 spec fn all_get_along(buffers: [Buffer], offsets: [ByteCount]) -> Bool {
@@ -51,6 +53,7 @@ pub fn check(buffers: [Buffer], plan: Plan) -> Bool {
   for id, buffer in buffers {
     offset = plan.offsets[id]
     if offset % buffer.alignment != 0 or offset + buffer.size > plan.size { return false }
+    if buffer.pin is some(pinned) and offset != pinned { return false }
   }
 
   check_pairs(buffers, plan.offsets)

@@ -31,3 +31,8 @@ test "every buffer has an aligned offset inside the region" {
   expect accepts(list, [6], size: 14)
   expect not accepts(list, [4]) and not accepts(list, [6], size: 13) and not accepts(list, [])
 }
+
+test "a pinned buffer is at its offset" {
+  list = "a 8 1 0 0 at 4"
+  expect accepts(list, [4]) and not accepts(list, [0]) and not accepts(list, [5])
+}

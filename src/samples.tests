@@ -145,6 +145,37 @@ fn any_number(edit rng: Rng, max_bits: Size) -> Int {
   [power, power, power - 1, power + 1, rng.below(power), rng.below(power)][rng.below(6)]
 }
 
+// The sample with up to `count` of its buffers pinned: on the floor, where a partner is, on top of
+// another pinned buffer, or anywhere up to a few times the largest size.
+pub fn with_pins(sample: Pipeline, seed: Int, count: Size) -> Pipeline {
+  var buffers = copy sample.buffers, rng = random.new(seed), pinned = List<Int>()
+  largest = buffers.map(buffer => buffer.size).max() else return sample
+  for id in rng.sample(sample.by_first, min(count, buffers.size)) {
+    var places: List<Int> = [0, rng.between(0, largest), rng.between(0, 4 * largest)]
+    for other in pinned {
+      start = buffers[other].pin else panic("it was pinned earlier")
+      if buffers[id].overwrites.has(other) or buffers[other].overwrites.has(id) {
+        places.push(start)
+      }
+
+      if other == pinned.last() { places.push(start + buffers[other].size) }
+    }
+
+    place = if buffers[id].size == 0 { 0 } else { places[rng.below(places.size)] }
+    offset = place.round_up(buffers[id].alignment)
+    if pinned.any(
+      other => buffers[other].pin is some(start) and clash(buffers, id, offset, other, start)
+    ) {
+      continue
+    }
+
+    buffers[id].pin = offset
+    pinned.push(id)
+  }
+
+  of_lines([list_of_buffers(buffers)])
+}
+
 // The list that has these buffers.
 pub fn list_of_buffers(buffers: [Buffer]) -> Text {
   var list = ""
@@ -179,7 +210,7 @@ fn can_finish(buffers: [Buffer], size: Int, edit offsets: List<Int>) -> Bool {
   id = offsets.size
   buffer = buffers.get(id) else return true
   for offset in 0..=size - buffer.size by buffer.alignment {
-    var fits = true
+    var fits = (buffer.pin else offset) == offset
     for other in 0..id {
       if clash(buffers, id, offset, other, offsets[other]) { fits = false }
     }
