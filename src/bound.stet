@@ -1,4 +1,5 @@
-// The lower bound: no plan is smaller than what the busiest step needs by itself.
+// The lower bound: no plan is smaller than what the busiest step needs by itself, or ends below a
+// pinned buffer.
 part proofs/packing, proofs/skipping, proofs/sweep
 
 import ./pipeline { Alignment, Buffer, Id, Pipeline, Step, start_by }
@@ -6,6 +7,11 @@ import ./plan { Plan }
 
 // What the buffers that are alive at a step need, if overwriting saves all that it can.
 pub data Load { step: Step, bytes: Int }
+
+// What sets the bound: a step's load, or the end of a pinned buffer.
+pub type Source = step(Step) | pinned(Id)
+
+pub data Bound { bytes: Int, source: Source }
 
 // The units are the powers of two. No alignment is a multiple of one that's above 2^60.
 const unit_count = 61
@@ -170,7 +176,21 @@ spec fn is_in_use(buffers: [Buffer], step: Int) -> Bool {
   any buffer in buffers { buffer.first <= step <= buffer.last }
 }
 
-pub fn lower_bound(pipeline: Pipeline) -> Int { busiest_step(pipeline)?.bytes else 0 }
+// Returns none if there are no buffers. A tie goes to the step, and then to the first in the list.
+pub fn of(pipeline: Pipeline) -> Bound? {
+  buffers = pipeline.buffers
+  busiest = try busiest_step(pipeline)
+  var highest = Bound { bytes: busiest.bytes, source: :step(busiest.step) }
+  for id, buffer in buffers {
+    if buffer.pin is some(offset) and offset + buffer.size > highest.bytes {
+      highest = Bound { bytes: offset + buffer.size, source: :pinned(id) }
+    }
+  }
+
+  highest
+}
+
+pub fn lower_bound(pipeline: Pipeline) -> Int { of(pipeline)?.bytes else 0 }
 
 // No sound plan is smaller, however it was found.
 pub spec fn is_lower_bound(buffers: [Buffer], bytes: Int) -> Bool {

@@ -111,3 +111,26 @@ test "the busiest step agrees with the plain version" (sketches: List<Sketch>) {
 test "it does with sizes, alignments and steps of any magnitude" (seed: u32) {
   expect_plain_busiest(samples.varied(seed, 12, each(8, 50)))
 }
+
+test "a pinned buffer's end is the bound if it's above every load, and a tie names the step" {
+  expect of(parse("a 9 1 0 0\nb 4 1 1 1 at {each(4, 5)}")) == Bound { bytes: 9, source: :step(0) }
+  expect of(parse("a 9 1 0 0\nb 4 1 1 1 at 6")) == Bound { bytes: 10, source: :pinned(1) }
+  expect of(parse("a 0 1 3 3 at 0")) == Bound { bytes: 0, source: :step(3) }
+}
+
+test "of the highest ends, the first listed is named" {
+  list = "high_start 1 1 0 0 at 10\nlate 4 1 9 9 at 8\nearly 6 1 1 1 at 6"
+  expect of(parse(list)) == Bound { bytes: 12, source: :pinned(1) }
+}
+
+test "pins change no load, and no plan that keeps them is smaller than the bound" (
+  sketches: List<Sketch>,
+  seed: u8,
+) {
+  free = samples.of_sketches(sketches.first_items(4))
+  sample = samples.with_pins(free, seed, each(1, 2, 4))
+  ends = sample.buffers.filter_map(buffer => buffer.pin.map(offset => offset + buffer.size))
+  expect busiest_step(sample) == busiest_step(free)
+  expect lower_bound(sample) == max(lower_bound(free), ends.max() else 0)
+  expect lower_bound(sample) <= samples.smallest_possible(sample.buffers)
+}

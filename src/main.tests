@@ -412,3 +412,44 @@ test "the bound doesn't look for the best pairing where outputs compete" with sc
 
     """)
 }
+
+test "the first of the highest pinned ends is the bound, however far out it is" with scenarios {
+  list = """
+    raw 64 16 0 1
+    shown 64 16 1 2 at 32 overwrites raw
+    at 8 8 3 3 at 1125899906842624
+    twin 8 8 4 4 at 1125899906842624
+    """
+
+  expect_report("", list, """
+    buffer            offset  size  align  first  last  overwrites
+    raw                   32    64     16      0     1
+    shown                 32    64     16      1     2  raw
+    at      1125899906842624     8      8      3     3
+    twin    1125899906842624     8      8      4     4
+
+    tried                             bytes
+    largest first          1125899906842632
+    longest life first     1125899906842632
+    most byte-steps first  1125899906842632
+    busiest step first     1125899906842632
+    earliest first         1125899906842632
+    bottom up              1125899906842632
+
+    lower bound: 1125899906842632 bytes, at the end of at
+    plan: 1125899906842632 bytes (largest first), optimal
+    run: passed, 144 bytes written and read back
+
+    """)
+}
+
+test "pins that overlap or aren't aligned are mistakes in the list" with scenarios {
+  with_tool(() => {
+    expect run_command("", input: "in 64 16 0 3 at 0\nout 64 16 3 4 at 16 overwrites in\n")
+      == CommandResult { exit_code: 1, stderr: "bufplan: line 2: out overlaps in at step 3\n" }
+    expect run_command("", input: "dma 64 64 0 1 at 96\n") == CommandResult {
+      exit_code: 1,
+      stderr: "bufplan: line 1: the offset 96 isn't a multiple of the alignment 64\n",
+    }
+  })
+}

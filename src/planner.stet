@@ -1,6 +1,6 @@
 // Tries several ways to lay out a pipeline, and chooses among them.
 import parallel
-import ./bound { Load }
+import ./bound { Bound }
 import ./greedy
 import ./neighbors { Eras }
 import ./pipeline { Buffer, Pipeline, Step }
@@ -22,13 +22,13 @@ pub data Attempt { method: Text, plan: Plan }
 pub type Outcome {
   pub readonly attempts: List<Attempt>,
   pub readonly chosen: Attempt,
-  pub readonly busiest: Load?,
+  pub readonly bound: Bound?,
 }
   // The chosen plan is the smallest one tried.
   claim @attempts.has(@chosen)
   claim every attempt in @attempts { @chosen.plan.size <= attempt.plan.size }
 
-pub fn Outcome.lower_bound(self) -> Int { @busiest?.bytes else 0 }
+pub fn Outcome.lower_bound(self) -> Int { @bound?.bytes else 0 }
 
 pub fn Outcome.is_optimal(self) -> Bool { @chosen.plan.size == @lower_bound() }
 
@@ -42,8 +42,10 @@ pub fn find_plan(pipeline: Pipeline, effort: u32) -> Outcome {
     bound.load_at(pipeline.buffers, step) <= result.lower_bound()
   }
 
-  claim result.busiest == bound.busiest_step(pipeline)
-  claim if result.busiest is some(load) { load.bytes == bound.load_at(pipeline.buffers, load.step) }
+  claim result.bound == bound.of(pipeline)
+  claim if result.bound is some(Bound { bytes, source: :step(step) }) {
+    bytes == bound.load_at(pipeline.buffers, step)
+  }
 
   // Nothing beats a plan that's called optimal.
   claim if result.is_optimal() {
@@ -51,12 +53,12 @@ pub fn find_plan(pipeline: Pipeline, effort: u32) -> Outcome {
   }
 
   seated = seating.of(pipeline)
-  busiest = bound.busiest_step(pipeline)
+  least = bound.of(pipeline)
   var attempts = greedy_attempts(pipeline, seated)
   work = Int(effort) * min(pipeline.buffers.size * work_per_buffer, max_work)
-  attempts.append(searches(pipeline, seated, smallest(attempts).plan, busiest?.bytes else 0, work))
+  attempts.append(searches(pipeline, seated, smallest(attempts).plan, least?.bytes else 0, work))
   chosen = smallest(attempts)
-  Outcome { attempts, chosen, busiest }
+  Outcome { attempts, chosen, bound: least }
 }
 
 pub spec fn all_are_sound(buffers: [Buffer], attempts: [Attempt]) -> Bool {

@@ -63,6 +63,20 @@ test "nothing beats a plan that's called optimal" (sketches: List<Sketch>) {
   if outcome.is_optimal() { expect outcome.chosen.plan.size == best }
 }
 
+test "a plan whose buffers are all pinned is optimal as it stands" (
+  seed: u32,
+  order: greedy.Order,
+) {
+  free = samples.varied(seed, 30, each(8, 50))
+  existing = greedy.place_all(free, order)
+  var buffers = copy free.buffers
+  for id, edit buffer in buffers { buffer.pin = existing.offsets[id] }
+
+  outcome = find_plan(parse(samples.list_of_buffers(buffers)), 1)
+  expect outcome.is_optimal() and outcome.attempts.size == greedy.Order.all.size
+  expect outcome.attempts.all(attempt => attempt.plan == existing)
+}
+
 test "an unsound plan stops the planner, even if it would have lost" {
   sample = parse("a 8 1 0 0\nb 8 1 0 0")
   unsound_seed = each(0..search_count)

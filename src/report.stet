@@ -7,7 +7,7 @@ import ./rehearsal { Damage }
 
 pub fn of_outcome(buffers: [Buffer], outcome: Outcome) -> Text {
   var text = offset_table(buffers, outcome.chosen.plan)
-  text.add("\n{attempt_table(outcome)}\n{summary(outcome)}")
+  text.add("\n{attempt_table(outcome)}\n{summary(buffers, outcome)}")
   text
 }
 
@@ -81,9 +81,14 @@ fn attempt_table(outcome: Outcome) -> Text {
   unicode.format_table(rows, [:left, :right])
 }
 
-fn summary(outcome: Outcome) -> Text {
+fn summary(buffers: [Buffer], outcome: Outcome) -> Text {
   size = outcome.chosen.plan.size
-  source = if outcome.busiest is some(load) { ", at step {load.step}" } else { "" }
+  source = match outcome.bound?.source {
+    some(:step(step)) => ", at step {step}"
+    some(:pinned(id)) => ", at the end of {buffers[id].name}"
+    none => ""
+  }
+
   """
     lower bound: {bytes(outcome.lower_bound())}{source}
     plan: {bytes(size)} ({outcome.chosen.method}), {verdict(outcome)}
