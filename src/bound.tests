@@ -129,8 +129,7 @@ test "pins change no load, and no plan that keeps them is smaller than the bound
 ) {
   free = samples.of_sketches(sketches.first_items(4))
   sample = samples.with_pins(free, seed, each(1, 2, 4))
-  ends = sample.buffers.filter_map(buffer => buffer.pin.map(offset => offset + buffer.size))
   expect busiest_step(sample) == busiest_step(free)
-  expect lower_bound(sample) == max(lower_bound(free), ends.max() else 0)
+  expect lower_bound(sample) == max(lower_bound(free), samples.pinned_end(sample))
   expect lower_bound(sample) <= samples.smallest_possible(sample.buffers)
 }

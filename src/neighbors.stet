@@ -1,6 +1,7 @@
 // Picks among a buffer's neighbors on a board, as if from the list that `Layout.alive_with` makes.
 // That list is in order of the era in which each one first meets the buffer, then of offset, and
 // then of when it was placed. It has hundreds of buffers for a long life, so it's never built here.
+// Pinned buffers are left out of it, since the search can't move them.
 import masks
 import ./board { Board }
 import ./layout
@@ -15,7 +16,7 @@ const spare_candidates = 8
 pub data Life {
   first_era: u32 = 0,
   after_era: u32 = 0,
-  started: u32 = 0,        // How many seated buffers start before it's over.
+  started: u32 = 0,        // How many movable buffers start before it's over.
   slots_to_scan: u32 = 0,  // What `Layout.slots_to_scan` returns when every buffer is placed.
 }
 
@@ -23,8 +24,8 @@ pub data Life {
 pub type Eras {
   pub readonly lives: List<Life>,  // By seat.
   firsts: List<Lanes>,             // Each seat's first era.
-  by_first: List<Seat>,
-  started_before: List<u32>,  // How many of those start before each era.
+  by_first: List<Seat>,            // The seats of the buffers that aren't pinned.
+  started_before: List<u32>,       // How many of those start before each era.
 }
 
 pub fn Eras.new(pipeline: Pipeline, seating: Seating) -> Eras {
@@ -37,14 +38,15 @@ pub fn Eras.new(pipeline: Pipeline, seating: Seating) -> Eras {
     }
 
     by_position.push(u32(started_before.size - 1))
-    if seating.seats[id] is some(seat) { by_first.push(seat) }
+    if seating.seats[id] is some(seat) and pipeline.buffers[id].pin is none { by_first.push(seat) }
     started_by.push(u32(by_first.size))
   }
 
   started_before.push(u32(by_first.size))
 
   var lives = List.filled(seating.guests.size, Life {}), slots = List.filled(starts.size, 0)
-  for seat in by_first {
+  for taken in seating.seats {
+    seat = taken else continue
     edit life = lives[seat]
     life.first_era = by_position[seating.guests[seat].from]
     life.after_era = by_position[seating.guests[seat].to - 1] + 1

@@ -124,6 +124,13 @@ fn Pipeline.new(take buffers: List<Buffer>) -> Pipeline {
   Pipeline { buffers, by_first, by_last, spans }
 }
 
+pub fn Pipeline.pin_count(self) -> Int { @buffers.count(buffer => buffer.pin is not none) }
+
+// Whether no pinned buffer ends above this.
+pub fn Pipeline.pins_end_by(self, limit: Int) -> Bool {
+  @buffers.all(buffer => not (buffer.pin is some(offset) and offset + buffer.size > limit))
+}
+
 // Returns the buffers' ids, smallest key first. Ties stay in the order of the list.
 pub fn ids_by(buffers: [Buffer], key: fn(Buffer) -> Int) -> List<Id> {
   claim has_each_once(result, buffers.size)

@@ -63,6 +63,15 @@ test "nothing beats a plan that's called optimal" (sketches: List<Sketch>) {
   if outcome.is_optimal() { expect outcome.chosen.plan.size == best }
 }
 
+test "the search improves the plan around a pinned buffer" {
+  list = "a 5 1 0 2\nb 7 1 3 4\nc 3 1 2 3\nd 7 1 2 3\ne 4 1 4 5\nf 7 1 5 7\nport 2 1 0 7 at 0"
+  expect find_plan(parse(list), 0).chosen.plan.size == 20
+
+  searched = find_plan(parse(list), 1)
+  expect searched.chosen.plan.size == 19 and searched.is_optimal()
+  expect searched.attempts.all(attempt => attempt.plan.offsets[6] == 0)
+}
+
 test "a plan whose buffers are all pinned is optimal as it stands" (
   seed: u32,
   order: greedy.Order,

@@ -34,7 +34,7 @@ pub fn improve(
   work: Int,
   seed: Int,
 ) -> Plan {
-  require start.size <= seating.max_lane
+  require start.size <= seating.max_lane, pipeline.pins_end_by(lower_bound)
 
   var search = Search {
     buffers: pipeline.buffers,

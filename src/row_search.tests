@@ -8,9 +8,10 @@ fn expect_plain_plan(sample: Pipeline, order: Order, work: Int, seed: Int) {
   start = greedy.place_all(sample, order)
   if start.size > seating.max_lane { return }
 
-  // With a bound of 0, the search goes on until the work runs out.
-  expect improve(sample, seated, Eras(sample, seated), start, 0, work, seed)
-    == search.improve(sample, start, 0, work, seed)
+  // With so low a bound, the search goes on until the work runs out or only pins are left on top.
+  low = samples.pinned_end(sample)
+  expect improve(sample, seated, Eras(sample, seated), start, low, work, seed)
+    == search.improve(sample, start, low, work, seed)
 }
 
 test "it finds the plain search's plan" (
@@ -46,6 +47,18 @@ test "it does in a region of just under 4 GB" (seed: u32, order: Order) {
   })
 
   expect_plain_plan(sample, order, 30_000, seed)
+}
+
+test "it does around pinned buffers" (seed: u32, order: Order) {
+  free = if seed % 3 == 0 { samples.tiled(seed, 5, 16) } else { samples.varied(seed, 60, 8) }
+  expect_plain_plan(samples.with_pins(free, seed, each(2, 20)), order, 30_000, seed)
+}
+
+test "it does around pinned buffers in a long pipeline" {
+  seed = each(0..3)
+  sample = samples.with_pins(samples.long_pipeline(seed, 200, each(30, 100)), seed, 32)
+  expect seating.of(sample) is not none
+  expect_plain_plan(sample, Order.all[seed], 300_000, seed)
 }
 
 // In a greedy plan, no buffer has room below it. Doubling each offset leaves room below most.

@@ -176,6 +176,11 @@ pub fn with_pins(sample: Pipeline, seed: Int, count: Size) -> Pipeline {
   of_lines([list_of_buffers(buffers)])
 }
 
+// The lowest bound that a search can be given. Without pins, it's 0.
+pub fn pinned_end(sample: Pipeline) -> Int {
+  sample.buffers.filter_map(buffer => buffer.pin.map(offset => offset + buffer.size)).max() else 0
+}
+
 // The list that has these buffers.
 pub fn list_of_buffers(buffers: [Buffer]) -> Text {
   var list = ""

@@ -2,13 +2,16 @@
 // dropping them back in another order. A move is kept unless it leaves more buffers at the top, or
 // any above it. Once none is left there, the region has shrunk.
 //
+// A pinned buffer is only an obstacle. It's never picked as a neighbor, and it's never at the top,
+// since the lower bound is at least its end.
+//
 // So the current plan is always the smallest so far. The search counts its work instead of watching
 // the clock, so that a list gives the same plan on every machine.
 //
 // row_search.stet makes the same moves faster, for most pipelines. Change the two together.
 import random { Rng }
 import ./layout { Layout, Slot }
-import ./pipeline { Id, Pipeline }
+import ./pipeline { Buffer, Id, Pipeline }
 import ./plan { Plan }
 
 // These did well on random and image-like pipelines, though little depends on their exact values.
@@ -20,6 +23,8 @@ pub const work_to_sort = 5
 pub const work_to_move = 50
 
 type Search {
+  buffers: [Buffer],
+  has_pins: Bool,
   layout: Layout,
   rng: Rng,
   size: Int,
@@ -31,9 +36,19 @@ pub type Reordering = nudged | largest | longest | shuffled
 
 // Stops when the plan meets the lower bound or the work runs out.
 pub fn improve(pipeline: Pipeline, start: Plan, lower_bound: Int, work: Int, seed: Int) -> Plan {
+  require pipeline.pins_end_by(lower_bound)
+
   var layout = Layout(pipeline)
   for id, offset in start.offsets { layout.place(id, offset) }
-  var search = Search { layout, rng: random.new(seed), size: start.size, work_left: work }
+  var search = Search {
+    buffers: pipeline.buffers,
+    has_pins: pipeline.pin_count() > 0,
+    layout,
+    rng: random.new(seed),
+    size: start.size,
+    work_left: work,
+  }
+
   search.find_top()
   while search.size > lower_bound and search.work_left > 0 {
     search.try_move()
@@ -91,7 +106,9 @@ fn Search.choose_buffers(edit self) -> List<Slot> {
 
 fn Search.neighbors(edit self, id: Id) -> List<Slot> {
   @work_left -= @layout.slots_to_scan(id)
-  @layout.alive_with(id)
+  var found = @layout.alive_with(id)
+  if @has_pins { found.retain(slot => @buffers[slot.id].pin is none) }
+  found
 }
 
 fn reorder(edit slots: List<Slot>, edit rng: Rng) {

@@ -35,6 +35,30 @@ test "it shrinks a long pipeline, and the same seed gives the same plan" {
   expect found == improved(sample, 300_000)
 }
 
+test "it keeps the pins and the rules, and more work never makes the plan larger" (
+  sketches: List<Sketch>,
+  seed: u8,
+) {
+  sample = samples.with_pins(samples.of_sketches(sketches), seed, each(1, 8))
+  plans = [0, 1_000, 10_000].map(work => improved(sample, work, seed))
+  expect plans.all(found => plan.check(sample.buffers, found))
+  expect plans[0].size >= plans[1].size >= plans[2].size
+}
+
+test "it closes a hole among far more pinned buffers than it can lift" {
+  floor = List.filled_by(1_000, id => "pinned{id} 1 1 0 2 at {id}\n").join("")
+  sample = parse("{floor}a 4 1 0 0\nb 3 1 0 1\nc 3 1 1 2\nd 4 1 2 2")
+  expect improved(sample, 0).size == 1_010
+  expect improved(sample, 200_000, seed: each(0..8)).size == 1_007
+}
+
+test "it shrinks a long pipeline around its pins" {
+  seed = each(0..3)
+  sample = samples.with_pins(samples.long_pipeline(seed, 200, 30), seed, 20)
+  found = improved(sample, 300_000)
+  expect plan.check(sample.buffers, found) and found.size < improved(sample, 0).size
+}
+
 test "the largest sizes and steps don't overflow" {
   far = Int.max_value()
   sample = parse("a {1 << 59} 1 0 {far}\nb {1 << 57} {(1 << 58) + 1} {far} {far}\nc 1 9 0 {far}")

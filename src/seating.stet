@@ -38,6 +38,8 @@ const bits_per_tier = 5
 
 // The seats of one row that hold a buffer's neighbors, with a bit for each. The buffer is one of
 // them. Strangers are the neighbors that it can't overwrite or be overwritten by.
+//
+// The search picks from `neighbors`, so that leaves out pinned buffers. `strangers` has them too.
 pub data Group { row: u32, neighbors: u16, strangers: u16 }
 
 // Part of one of the seating's lists.
@@ -296,6 +298,8 @@ simd fn Seating.find_groups(edit self, pipeline: Pipeline, take tiers: List<Rang
   proof by_first_is_by_span(pipeline)
   froms = @lanes(guest => guest.from)
   tos = @lanes(guest => guest.to)
+  movable = @lanes(guest => u32(pipeline.buffers[guest.id].pin is none))
+    .map(row => masks.bitmask_x16(lane => row[lane] != 0))
   for position, id in pipeline.by_first {
     invariant every later in pipeline.by_first[position..] { now <= pipeline.spans[later].from }
     invariant are_tiers_from(guests, tiers, now)
@@ -315,7 +319,7 @@ simd fn Seating.find_groups(edit self, pipeline: Pipeline, take tiers: List<Rang
       }
 
       edit tier = tiers[level]
-      push_groups(edit @groups, edit tier, guest, froms, tos, proof_only(guests))
+      push_groups(edit @groups, edit tier, guest, froms, tos, movable, proof_only(guests))
       if seat / row_size < tier.end { @guests[seat].lasting_groups = u32(@groups.size - start) }
     }
 
@@ -350,6 +354,7 @@ inline fn push_groups(
   guest: Guest,
   froms: [Lanes],
   tos: [Lanes],
+  movable: [u16],
   guests: ProofOnly<List<Guest>>,
 ) {
   proved require are_columns(guests, froms, tos) and is_tier(guests, tier)
@@ -367,7 +372,11 @@ inline fn push_groups(
 
     neighbors = lasting & masks.bitmask_x16(lane => froms[row][lane] < guest.to)
     if neighbors != 0 {
-      groups.push(Group { row: u32(row), neighbors, strangers: neighbors })
+      groups.push(Group {
+        row: u32(row),
+        neighbors: neighbors & movable[row],
+        strangers: neighbors,
+      })
     }
   }
 }
