@@ -43,6 +43,9 @@ type Scan { id: Id, era: Size, next: Size = 0 }
 // can't stay, it has to get past that partner too, so nothing else below `fallback` is left to try.
 type Spot { offset: Int = 0, fallback: Int = 0 }
 
+// An offset, and how many times the search for it had to go back to an era.
+pub data Climb { offset: Int, revisits: Int }
+
 pub fn Layout.new(pipeline: Pipeline) -> Layout {
   claim result.buffers == pipeline.buffers, every offset in result.offsets { offset is none }
 
@@ -133,8 +136,15 @@ pub fn era_starts(pipeline: Pipeline) -> List<Step> {
 pub fn Layout.lowest_offset(self, id: Id) -> Int {
   claim fit.is_lowest_fit(@buffers, @offsets, id, result)
 
+  @climb(id).offset
+}
+
+// The same, for a caller that counts its work.
+pub fn Layout.climb(self, id: Id) -> Climb {
+  claim fit.is_lowest_fit(@buffers, @offsets, id, result.offset)
+
   item = @items[id]
-  if item.size == 0 { return 0 }
+  if item.size == 0 { return Climb { offset: 0, revisits: 0 } }
 
   var scans = List<Scan>()
   for era in item.first_era..item.last_era + 1 {
@@ -144,7 +154,7 @@ pub fn Layout.lowest_offset(self, id: Id) -> Int {
   }
 
   // Getting past an obstacle in one era can run into another elsewhere.
-  var spot = Spot {}
+  var spot = Spot {}, revisits = 0
   loop {
     invariant @is_reached(id, spot) and @are_up_to(scans, id, spot)
 
@@ -163,8 +173,10 @@ pub fn Layout.lowest_offset(self, id: Id) -> Int {
 
     if spot.offset == before {
       proof a_clear_offset_fits(self, id, spot.offset)
-      return spot.offset
+      return Climb { offset: spot.offset, revisits }
     }
+
+    revisits += scans.size
   }
 }
 

@@ -10,7 +10,7 @@
 //
 // row_search.stet makes the same moves faster, for most pipelines. Change the two together.
 import random { Rng }
-import ./layout { Layout, Slot }
+import ./layout { Climb, Layout, Slot }
 import ./pipeline { Buffer, Id, Pipeline }
 import ./plan { Plan }
 
@@ -18,13 +18,16 @@ import ./plan { Plan }
 pub const max_lifted = 40
 pub const max_hops = 2
 
-// A unit of work is about one look at a placed buffer. Sorting or moving a buffer takes several.
+// A unit of work is about one look at a placed buffer. Sorting or moving a buffer takes several,
+// and so does going back to an era.
 pub const work_to_sort = 5
 pub const work_to_move = 50
+const work_to_revisit = 4
 
 type Search {
   buffers: [Buffer],
   has_pins: Bool,
+  has_many_pins: Bool,
   layout: Layout,
   rng: Rng,
   size: Int,
@@ -43,6 +46,7 @@ pub fn improve(pipeline: Pipeline, start: Plan, lower_bound: Int, work: Int, see
   var search = Search {
     buffers: pipeline.buffers,
     has_pins: pipeline.pin_count() > 0,
+    has_many_pins: pipeline.has_many_pins(),
     layout,
     rng: random.new(seed),
     size: start.size,
@@ -137,7 +141,11 @@ fn Search.drop_back(edit self, lifted: [Slot]) -> Bool {
   var room_at_top = lifted.count(slot => slot.end == @size)
   for placed, slot in lifted {
     @work_left -= @layout.slots_to_scan(slot.id)
-    offset = @layout.lowest_offset(slot.id)
+    Climb { offset, revisits } = @layout.climb(slot.id)
+
+    // A staircase of pins can take a visit to every era for each stair. Rows never meet one.
+    if @has_many_pins { @work_left -= revisits * work_to_revisit }
+
     end = offset + slot.end - slot.start
     if end == @size { room_at_top -= 1 }
     if end > @size or room_at_top < 0 {

@@ -71,9 +71,10 @@ fn expect_to_end_in_time(sample: Pipeline) {
   start = greedy.place_all(sample, :largest)
   if start.size == 0 { return }
 
-  // With a bound of 0, the search goes on until the work runs out.
+  // With so low a bound, the search goes on until the work runs out or only pins are left on top.
+  low = samples.pinned_end(sample)
   limits = tasks.Limits { cpu: :total(100ms) }
-  expect tasks.isolated(limits: limits, () => improve(sample, start, 0, 1_000_000, 0)) succeeds
+  expect tasks.isolated(limits: limits, () => improve(sample, start, low, 1_000_000, 0)) succeeds
 }
 
 // One step, whose outputs may each overwrite any of its inputs.
@@ -104,4 +105,20 @@ test "it does whatever the pipeline's shape" (seed: u32) {
     2 => samples.tiled(seed, 20, 40)
     else => samples.tiled(seed, 3, 300)
   })
+}
+
+test "it does if pinned buffers form a staircase that others outlive" {
+  (count, stride) = (2_000, each(1, 1_999, 617))
+  var list = ""
+  for id in 0..count {
+    list.add("stair{id} 64 1 {id} {id} at {32 + id * stride % count * 64}\n")
+  }
+
+  for id in 0..5 { list.add("long{id} {10 + id} 1 0 {count}\n") }
+  expect_to_end_in_time(parse(list))
+}
+
+test "it does with pins anywhere" (seed: u32) {
+  sample = samples.long_pipeline(seed, 200, 1 + seed % 199)
+  expect_to_end_in_time(samples.with_pins(sample, seed, [5, 32, 200][seed % 3]))
 }

@@ -85,6 +85,9 @@ pub fn of(pipeline: Pipeline) -> Seating? {
 
   if buffers.any(buffer => buffer.size > max_lane) { return none }
 
+  // Each stair that the pins form would take another look at every neighbor.
+  if pipeline.has_many_pins() { return none }
+
   var seating = Seating { guests: [], seats: List.filled(buffers.size, none) }
   tiers = seating.seat_guests(pipeline)
   seating.find_partners(pipeline)

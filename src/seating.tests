@@ -55,6 +55,14 @@ test "a pipeline that's too crowded or too large for rows gets no seating" {
   expect of(parse("a {max_lane} 1 0 0")) is not none and of(parse("a {1 << 32} 1 0 0")) is none
 }
 
+fn with_pinned(count: Size) -> Pipeline {
+  parse(List.filled_by(count, id => "b{id} 1 1 {id} {id} at 0").join("\n"))
+}
+
+test "nor does one with many pins" {
+  expect of(with_pinned(32)) is not none and of(with_pinned(33)) is none
+}
+
 // A buffer that may overwrite this many inputs, and be overwritten by this many outputs.
 fn with_partners(input_count: Size, output_count: Size) -> Pipeline {
   inputs = List.filled_by(input_count, id => "in{id}")

@@ -28,7 +28,8 @@ check_plan() {
     function refuse(why) { print why; exit 1 }
     NR == FNR {
       count = NR; name[NR] = $1; size[NR] = $2; align[NR] = $3; first[NR] = $4; last[NR] = $5
-      input[NR] = $7
+      pin[NR] = $6 == "at" ? $7 : ""
+      input[NR] = $6 == "at" ? $9 : $7
       next
     }
     FNR > 1 && FNR <= count + 1 { offset[FNR - 1] = $2; next }
@@ -40,6 +41,7 @@ check_plan() {
         total += size[a]
         end = offset[a] + size[a]
         if (offset[a] % align[a] || end > region) refuse(name[a] " is misplaced")
+        if (pin[a] != "" && pin[a] != offset[a]) refuse(name[a] " has left its pin")
         for (b = a + 1; b <= count && first[b] <= last[a]; b++) {
           if (offset[b] >= end || offset[b] + size[b] <= offset[a]) continue
           if (input[b] != name[a] || offset[b] != offset[a]) refuse(name[a] " overlaps " name[b])
@@ -85,6 +87,28 @@ awk -v count=20000 -v seed=1 -v far_percent=5 -f "$(dirname "$0")/image_pipeline
 "$PROGRAM" list > out
 check_plan 0.0001
 expect_checksum "2727253384 1034781"
+
+# Pins a few of those buffers where they were, then half of them, and then all.
+mv list unpinned
+mv out existing
+for one_in in 1000 2 1; do
+  awk -v one_in="$one_in" '
+    NR == FNR { offset[$1] = $2; next }
+    FNR % one_in == 0 { $5 = $5 " at " offset[$1] }
+    { print }' existing unpinned > list
+  plan_in_time "one in $one_in pinned"
+  check_plan 0.15
+done
+grep -q '^plan: .*, optimal$' out
+
+# The pinned buffers form a staircase in no order, which a few others have to climb.
+awk 'BEGIN {
+  for (id = 0; id < 5; id++) print "long" id, 900 + id, 1, 0, 10000
+  for (id = 0; id < 10000; id++) print "b" id, 4096, 1, id, id, "at", 2048 + id * 617 % 10000 * 4096
+}' > list
+plan_in_time "a staircase of pins"
+check_plan 0.0001
+grep -q '^search' out
 
 # Every buffer has an alignment of its own, and they count for up to 37 units.
 make_list 5000 10000 5000 \
