@@ -1,11 +1,11 @@
-// bufplan [--effort N] [--no-run] [FILE]
+// bufplan [--effort N] [--fit N] [--no-run] [FILE]
 //
 // Reads a list of buffers from the file, or from standard input if there's none. It prints a plan
 // for them, and then runs the plan.
 import cli
 import io
 import system
-import ./pipeline { Pipeline }
+import ./pipeline { ByteCount, Pipeline }
 import ./plan { Plan }
 import ./planner
 import ./rehearsal { Damage }
@@ -16,16 +16,18 @@ import ./report
 data Options {
   file: cli.FileOrDash?,
   effort: u32 = 10,  // how long to search: 10 takes up to two or three seconds, and 0 skips it
+  fit: ByteCount?,   // say whether the plan fits a region of N bytes, and exit with 5 if it doesn't
   no_run: Bool,      // don't run the plan with patterned bytes
 }
 
-Options is cli.Cli { file as "FILE", effort as "--effort N" }
+Options is cli.Cli { file as "FILE", effort as "--effort N", fit as "--fit N" }
 
 table Exit     | code: u8 {
   invalid_list | 1
   unreadable   | 2
   output_lost  | 3
   run_failed   | 4
+  does_not_fit | 5
 }
 
 type Failure { exit: Exit, message: Text }
@@ -47,22 +49,26 @@ fn print(text: Str) fails Failure {
 }
 
 // Returns only the chosen plan, so that the others are freed before it's run.
-fn print_plan(given: Pipeline, effort: u32) -> Plan fails Failure {
-  outcome = planner.find_plan(given, effort)
-  print(report.of_outcome(given.buffers, outcome))
+fn print_plan(given: Pipeline, options: Options) -> Plan fails Failure {
+  outcome = planner.find_plan(given, options.effort)
+  print(report.of_outcome(given.buffers, outcome, options.fit))
   outcome.chosen.plan
 }
 
 fn run(options: Options, rehearse: fn(Pipeline, Plan) -> Int fails Damage) fails Failure {
   given = read_pipeline(options.file)
-  chosen = print_plan(given, options.effort)
-  if options.no_run { return }
+  chosen = print_plan(given, options)
+  if not options.no_run {
+    intact_bytes = rehearse(given, chosen) catch damage {
+      fail Failure { exit: :run_failed, message: report.of_damage(given.buffers, damage) }
+    }
 
-  intact_bytes = rehearse(given, chosen) catch damage {
-    fail Failure { exit: :run_failed, message: report.of_damage(given.buffers, damage) }
+    print(report.of_run(intact_bytes))
   }
 
-  print(report.of_run(intact_bytes))
+  if options.fit is some(region) and chosen.size > region {
+    fail Failure { exit: :does_not_fit, message: report.of_misfit(chosen.size, region) }
+  }
 }
 
 // No list leads to a run that finds damage, so the tests pass a `rehearse` that causes some.

@@ -453,3 +453,220 @@ test "pins that overlap or aren't aligned are mistakes in the list" with scenari
     }
   })
 }
+
+fn expect_misfit(args: Str, list: Str, complaint: Str, printed: Str) {
+  with_tool(() => {
+    expect run_command(args, input: list)
+      == CommandResult { exit_code: 5, stdout: printed, stderr: "bufplan: {complaint}\n" }
+  })
+}
+
+test "a plan that uses a pinned buffer's bytes afterward fits exactly" with scenarios {
+  list = """
+    camera 100 4 0 1 at 200
+    work 200 4 1 2
+    frame 300 4 3 3
+    """
+
+  expect_report("--fit 300", list, """
+    buffer  offset  size  align  first  last  overwrites
+    camera     200   100      4      0     1
+    work         0   200      4      1     2
+    frame        0   300      4      3     3
+
+    tried                  bytes
+    largest first            300
+    longest life first       300
+    most byte-steps first    300
+    busiest step first       300
+    earliest first           300
+    bottom up                300
+
+    lower bound: 300 bytes, at step 1
+    plan: 300 bytes (largest first), optimal
+    fit: yes, with 0 bytes to spare
+    run: passed, 600 bytes written and read back
+
+    """)
+}
+
+test "pinning every buffer checks a plan that exists" with scenarios {
+  list = """
+    in 40 8 0 1 at 0
+    out 48 8 1 2 at 0 overwrites in
+    lut 16 8 0 2 at 64
+    spare 0 8 0 0 at 0
+    tail 80 8 3 3 at 0
+    """
+
+  expect_report("--fit 81", list, """
+    buffer  offset  size  align  first  last  overwrites
+    in           0    40      8      0     1
+    out          0    48      8      1     2  in
+    lut         64    16      8      0     2
+    spare        0     0      8      0     0
+    tail         0    80      8      3     3
+
+    tried                  bytes
+    largest first             80
+    longest life first        80
+    most byte-steps first     80
+    busiest step first        80
+    earliest first            80
+    bottom up                 80
+
+    lower bound: 80 bytes, at step 3
+    plan: 80 bytes (largest first), optimal
+    fit: yes, with 1 byte to spare
+    run: passed, 184 bytes written and read back
+
+    """)
+}
+
+test "a plan that doesn't fit is printed and run, and a pinned bound lists nothing" with scenarios {
+  list = """
+    shown 64 16 0 1 at 32
+    next 64 64 1 2 overwrites shown
+    """
+
+  complaint = "the plan takes 192 bytes, and doesn't fit in 96 bytes"
+  expect_misfit("--fit 96", list, complaint, """
+    buffer  offset  size  align  first  last  overwrites
+    shown       32    64     16      0     1
+    next       128    64     64      1     2
+
+    tried                  bytes
+    largest first            192
+    longest life first       192
+    most byte-steps first    192
+    busiest step first       192
+    earliest first           192
+    bottom up                192
+    search 1                 192
+    search 2                 192
+    search 3                 192
+    search 4                 192
+
+    lower bound: 96 bytes, at the end of shown
+    plan: 192 bytes (largest first), 96 bytes (100.00%) above the bound
+    fit: not found, the plan is 96 bytes over
+    run: passed, 128 bytes written and read back
+
+    """)
+}
+
+test "a bound above the region makes it impossible, and shows what to shrink" with scenarios {
+  list = """
+    early 10 1 0 1
+    b 100 64 2 3
+    a 100 64 2 2
+    c 228 64 2 4
+    none 0 1 2 2
+    """
+
+  complaint = "the plan takes 484 bytes, and doesn't fit in 483 bytes"
+  expect_misfit("--no-run --fit 483", list, complaint, """
+    buffer  offset  size  align  first  last  overwrites
+    early        0    10      1      0     1
+    b          256   100     64      2     3
+    a          384   100     64      2     2
+    c            0   228     64      2     4
+    none         0     0      1      2     2
+
+    tried                  bytes
+    largest first            484
+    longest life first       484
+    most byte-steps first    484
+    busiest step first       484
+    earliest first           484
+    bottom up                484
+
+    lower bound: 484 bytes, at step 2
+    plan: 484 bytes (largest first), optimal
+    fit: impossible, the bound is 1 byte over
+    alive at step 2: c 228, b 100, a 100, none 0
+
+    """)
+}
+
+test "the bound doesn't count a hole that a pin forces" with scenarios {
+  list = """
+    mailbox 10 1 0 9 at 50
+    tile 90 1 4 5
+    """
+
+  complaint = "the plan takes 150 bytes, and doesn't fit in 120 bytes"
+  expect_misfit("--effort 0 --fit 120", list, complaint, """
+    buffer   offset  size  align  first  last  overwrites
+    mailbox      50    10      1      0     9
+    tile         60    90      1      4     5
+
+    tried                  bytes
+    largest first            150
+    longest life first       150
+    most byte-steps first    150
+    busiest step first       150
+    earliest first           150
+    bottom up                150
+
+    lower bound: 100 bytes, at step 4
+    plan: 150 bytes (largest first), 50 bytes (50.00%) above the bound
+    fit: not found, the plan is 30 bytes over
+    alive at step 4: tile 90, mailbox 10
+    run: passed, 100 bytes written and read back
+
+    """)
+}
+
+test "--fit takes a whole number from 0 to 2^60" with scenarios {
+  with_tool(() => {
+    for wrong in ["-1", "{(1 << 60) + 1}", "99999999999999999999", "1.5", "4K", "0x10", "1e3", ""] {
+      refused = run_command("in --fit {wrong}")
+      expect refused.exit_code == 2 and refused.stdout.is_empty()
+    }
+
+    expect run_command("--fit {1 << 60} in").stdout
+      .contains("with {(1 << 60) - 160} bytes to spare")
+    expect run_command("--fit 0 in").exit_code == 5
+    expect run_command("--fit 0", input: "").stdout.contains("fit: yes, with 0 bytes to spare\n")
+  })
+}
+
+test "damage and lost output come before a plan that doesn't fit" with scenarios {
+  scenarios.run(main_with_damage, autostart: false, files: [("in", three_stages)], () => {
+    expect run_command("--fit 159 in").exit_code == 4
+
+    process = start_command("--fit 159 --no-run in")
+    process.close_output()
+    expect process.wait_for_exit(1m) == 3
+  })
+}
+
+// This goes by the printed offsets and the printed bound, since the claims stop short of the text.
+test "--fit changes no plan, and succeeds exactly when every buffer ends inside" (
+  sketches: List<Sketch>,
+  seed: u8,
+) with scenarios {
+  buffers = samples.with_pins(samples.of_sketches(sketches.first_items(12)), seed, 3).buffers
+  list = samples.list_of_buffers(buffers)
+  with_tool(() => {
+    plain = run_command("--effort 0 --no-run", input: list).stdout
+    lines = plain.lines()
+    least = number_in(lines[lines.size - 2], 2)
+    var size = 0
+    for id, buffer in buffers {
+      offset = number_in(lines[id + 1], 1)
+      expect (buffer.pin else offset) == offset
+      size = max(size, offset + buffer.size)
+    }
+
+    for region in [max(least - 1, 0), least, max(size - 1, 0), size] {
+      ran = run_command("--effort 0 --no-run --fit {region}", input: list)
+      added = ran.stdout.strip_prefix(plain) else panic("the plan is printed as it was")
+      expect ran.exit_code == if size <= region { 0 } else { 5 }
+      expect added.starts_with("fit: yes") == (size <= region)
+      expect added.starts_with("fit: impossible") == (least > region)
+      expect added.contains("\nalive at step") == (size > region and plain.contains(", at step"))
+    }
+  })
+}

@@ -3,7 +3,7 @@ import parallel
 import ./bound { Bound }
 import ./greedy
 import ./neighbors { Eras }
-import ./pipeline { Buffer, Pipeline, Step }
+import ./pipeline { Buffer, ByteCount, Pipeline, Step }
 import ./plan { Plan }
 import ./row_search
 import ./search
@@ -31,6 +31,15 @@ pub type Outcome {
 pub fn Outcome.lower_bound(self) -> Int { @bound?.bytes else 0 }
 
 pub fn Outcome.is_optimal(self) -> Bool { @chosen.plan.size == @lower_bound() }
+
+// How the chosen plan compares with a region, and by how many bytes.
+pub type Fit = yes(spare: Int) | impossible(bound_over: Int) | not_found(plan_over: Int)
+
+pub fn Outcome.fit_in(self, region: ByteCount) -> Fit {
+  if @chosen.plan.size <= region { return :yes(region - @chosen.plan.size) }
+  if @lower_bound() > region { return :impossible(@lower_bound() - region) }
+  :not_found(@chosen.plan.size - region)
+}
 
 // The search's work grows in proportion to `effort`, and 0 skips it.
 pub fn find_plan(pipeline: Pipeline, effort: u32) -> Outcome {

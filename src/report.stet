@@ -1,14 +1,19 @@
 // The text that the command prints.
 import unicode
-import ./pipeline { Buffer }
+import ./pipeline { Buffer, ByteCount, Step }
 import ./plan { Plan }
 import ./planner { Outcome }
 import ./rehearsal { Damage }
 
-pub fn of_outcome(buffers: [Buffer], outcome: Outcome) -> Text {
+pub fn of_outcome(buffers: [Buffer], outcome: Outcome, region: ByteCount?) -> Text {
   var text = offset_table(buffers, outcome.chosen.plan)
   text.add("\n{attempt_table(outcome)}\n{summary(buffers, outcome)}")
+  if region is some(size) { text.add(fit_lines(buffers, outcome, size)) }
   text
+}
+
+pub fn of_misfit(plan_size: Int, region: Int) -> Text {
+  "the plan takes {bytes(plan_size)}, and doesn't fit in {bytes(region)}"
 }
 
 pub fn of_run(intact_bytes: Int) -> Text {
@@ -102,6 +107,24 @@ fn verdict(outcome: Outcome) -> Text {
   if outcome.is_optimal() { return "optimal" }
   excess = outcome.chosen.plan.size - outcome.lower_bound()
   "{bytes(excess)} ({percent(excess, outcome.lower_bound())}) above the bound"
+}
+
+fn fit_lines(buffers: [Buffer], outcome: Outcome, region: ByteCount) -> Text {
+  var text = match outcome.fit_in(region) {
+    :yes(spare) => return "fit: yes, with {bytes(spare)} to spare\n"
+    :impossible(over) => "fit: impossible, the bound is {bytes(over)} over\n"
+    :not_found(over) => "fit: not found, the plan is {bytes(over)} over\n"
+  }
+
+  if outcome.bound?.source is some(:step(step)) { text.add(alive_line(buffers, step)) }
+  text
+}
+
+// Shows what to shrink. The largest comes first, and equal sizes stay in the order of the list.
+fn alive_line(buffers: [Buffer], step: Step) -> Text {
+  alive = buffers.filter(buffer => buffer.first <= step <= buffer.last)
+  entries = alive.sorted_by(buffer => -buffer.size).map(buffer => "{buffer.name} {buffer.size}")
+  "alive at step {step}: {entries.join(", ")}\n"
 }
 
 // Rounds up, so that a plan that misses the bound never shows 0.00%.

@@ -22,6 +22,11 @@ printf 'a 8 4 0 1\nb 8 4 2 3\n' > in
 expect_exit 0 "$PROGRAM" in
 expect_text out 'plan: 8 bytes (largest first), optimal'
 
+expect_exit 0 "$PROGRAM" --fit 8 in
+expect_exit 5 "$PROGRAM" --fit 7 in
+expect_text out 'fit: impossible, the bound is 1 byte over'
+expect_text err "doesn't fit"
+
 echo 'a 8 0 0 1' > invalid
 expect_exit 1 "$PROGRAM" invalid
 expect_text err 'line 1: the alignment'
