@@ -178,16 +178,53 @@ spec fn is_in_use(buffers: [Buffer], step: Int) -> Bool {
 
 // Returns none if there are no buffers. A tie goes to the step, and then to the first in the list.
 pub fn of(pipeline: Pipeline) -> Bound? {
-  buffers = pipeline.buffers
+  spec buffers = pipeline.buffers
+
+  claim (result is none) == buffers.is_empty()
+  claim if result is some(found) { is_lower_bound(buffers, found.bytes) }
+  claim if result is some(found) {
+    (every step: Step { load_at(buffers, step) <= found.bytes })
+      and every buffer in buffers { pinned_end(buffer) <= found.bytes }
+  }
+
+  // A step that's named is the busiest.
+  claim if result is some(Bound { bytes, source: :step(step) }) {
+    busiest_step(pipeline) == Load { step, bytes } and bytes == load_at(buffers, step)
+  }
+
+  // A buffer that's named ends above every load, and above all that are listed before it.
+  claim if result is some(Bound { bytes, source: :pinned(id) }) {
+    id < buffers.size
+      and buffers[id].pin is not none
+      and pinned_end(buffers[id]) == bytes
+      and (every step: Step { load_at(buffers, step) < bytes })
+      and every earlier in buffers[..id] { pinned_end(earlier) < bytes }
+  }
+
   busiest = try busiest_step(pipeline)
   var highest = Bound { bytes: busiest.bytes, source: :step(busiest.step) }
-  for id, buffer in buffers {
+  for id, buffer in pipeline.buffers {
+    invariant every earlier in buffers[..id] { pinned_end(earlier) <= highest.bytes }
+    invariant match highest.source {
+      :step(step) => step == busiest.step and highest.bytes == busiest.bytes
+      :pinned(named) => named < id
+        and buffers[named].pin is not none
+        and pinned_end(buffers[named]) == highest.bytes
+        and highest.bytes > busiest.bytes
+        and every earlier in buffers[..named] { pinned_end(earlier) < highest.bytes }
+    }
+
     if buffer.pin is some(offset) and offset + buffer.size > highest.bytes {
       highest = Bound { bytes: offset + buffer.size, source: :pinned(id) }
     }
   }
 
   highest
+}
+
+// Returns 0 for a buffer that isn't pinned.
+spec fn pinned_end(buffer: Buffer) -> Int {
+  if buffer.pin is some(offset) { offset + buffer.size } else { 0 }
 }
 
 pub fn lower_bound(pipeline: Pipeline) -> Int { of(pipeline)?.bytes else 0 }

@@ -25,6 +25,10 @@ pub fn place_all(pipeline: Pipeline, order: Order, seated: read Seating? = none)
 }
 
 fn pinned_first(buffers: [Buffer], take ids: List<Id>) -> List<Id> {
+  require every id in ids { id < buffers.size }
+  claim is_permutation(result, old ids)
+  claim pipeline.is_in_order(result, id => Int(buffers[id].pin is none))
+
   sort_down(edit ids, id => Int(buffers[id].pin is not none))
   ids
 }

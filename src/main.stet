@@ -86,5 +86,14 @@ fn main() -> u8 {
   claim if rehearsal.run failed _ { result == 4 }
   claim before report.of_run(intact_bytes) { rehearsal.run returned intact_bytes }
 
+  // With --fit, it only succeeds if it has made a plan, and every buffer ends inside the region.
+  claim after cli.read<Options> returned options {
+    if result == 0 and options.fit is some(region) {
+      planner.find_plan returned _ and every planner.find_plan(given, _) returned outcome {
+        plan.ends_by(given.buffers, outcome.chosen.plan, region)
+      }
+    }
+  }
+
   command((given, chosen) => rehearsal.run(given, chosen))
 }

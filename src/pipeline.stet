@@ -40,6 +40,7 @@ pub type Pipeline {
   claim every output in @buffers {
     every input in output.overwrites { can_be_input(@buffers, input, output.first) }
   }
+  claim pins.get_along(@buffers)
   // Each order has every buffer once, earliest first.
   claim has_each_once(@by_first, @buffers.size) and has_each_once(@by_last, @buffers.size)
   claim is_in_order(@by_first, id => @buffers[id].first)
@@ -89,6 +90,8 @@ fn Pipeline.new(take buffers: List<Buffer>) -> Pipeline {
   proved require every output in buffers {
     every input in output.overwrites { can_be_input(buffers, input, output.first) }
   }
+
+  proved require pins.get_along(buffers)
 
   by_first = ids_by(buffers, buffer => buffer.first)
   by_last = ids_by(buffers, buffer => buffer.last)

@@ -19,6 +19,12 @@ pub spec fn is_sound(buffers: [Buffer], plan: Plan) -> Bool {
     and all_get_along(buffers, plan.offsets)
 }
 
+// Whether every buffer ends at or below this limit.
+pub spec fn ends_by(buffers: [Buffer], plan: Plan, limit: Int) -> Bool {
+  plan.offsets.size == buffers.size
+    and every id, buffer in buffers { plan.offsets[id] + buffer.size <= limit }
+}
+
 spec fn is_well_placed(buffer: Buffer, offset: Int, region_size: Int) -> Bool {
   offset % buffer.alignment == 0
     and offset + buffer.size <= region_size

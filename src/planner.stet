@@ -36,6 +36,8 @@ pub fn Outcome.is_optimal(self) -> Bool { @chosen.plan.size == @lower_bound() }
 pub type Fit = yes(spare: Int) | impossible(bound_over: Int) | not_found(plan_over: Int)
 
 pub fn Outcome.fit_in(self, region: ByteCount) -> Fit {
+  claim (result is :yes(_)) == (@chosen.plan.size <= region)
+
   if @chosen.plan.size <= region { return :yes(region - @chosen.plan.size) }
   if @lower_bound() > region { return :impossible(@lower_bound() - region) }
   :not_found(@chosen.plan.size - region)
@@ -59,6 +61,16 @@ pub fn find_plan(pipeline: Pipeline, effort: u32) -> Outcome {
   // Nothing beats a plan that's called optimal.
   claim if result.is_optimal() {
     bound.is_lower_bound(pipeline.buffers, result.chosen.plan.size)
+  }
+
+  // No plan fits a region that's called impossible, and every buffer is inside one that's said to
+  // fit.
+  claim every region: ByteCount {
+    match result.fit_in(region) {
+      :yes(_) => plan.ends_by(pipeline.buffers, result.chosen.plan, region)
+      :impossible(_) => bound.is_lower_bound(pipeline.buffers, region + 1)
+      :not_found(_) => result.lower_bound() <= region < result.chosen.plan.size
+    }
   }
 
   seated = seating.of(pipeline)

@@ -361,6 +361,7 @@ inline fn push_groups(
   guests: ProofOnly<List<Guest>>,
 ) {
   proved require are_columns(guests, froms, tos) and is_tier(guests, tier)
+  proved require movable.size == froms.size
   proved require every other in guests { other.size > 0 or other.to == 0 }
   claim tier.end == old tier.end and tier.start >= old tier.start
   claim every row in old tier.start..tier.start { has_ended(guests, row, guest.from) }
