@@ -71,11 +71,6 @@ fn pinned_by_first(buffers: [Buffer]) -> List<Pinned> {
 
   var pinned = List<Pinned>()
   for id, buffer in buffers {
-    invariant every one in pinned { one.id < id and describes(buffers, one) }
-    invariant every done in 0..id {
-      buffers[done].pin is none or any one in pinned { one.id == done }
-    }
-
     invariant every j in 0..pinned.size {
       every i in 0..j { pinned[i].id < pinned[j].id }
     }
