@@ -46,8 +46,8 @@ None.
 - Steps are whole numbers from 0, and may have gaps. Buffers may be listed in any order.
 - Lines end in LF or CR LF. A line with a CR between two words is refused, even in a comment.
 - A name is one word without `#` or control characters, and no two buffers have the same one.
-- All sizes and alignments, with the highest pinned offset, may come to 2^60 bytes, so that no offset
-  overflows.
+- All sizes and alignments, with the highest pinned offset, may come to 2^60 bytes, so that no
+  offset overflows.
 - An output may name several inputs, and several outputs may name one input, but a plan pairs each
   with at most one. Permission to overwrite doesn't oblige the plan to.
 - A buffer that lives for one step can't both overwrite and be overwritten.
@@ -56,6 +56,6 @@ None.
 - `--fit` changes no plan, so a search doesn't stop early because its plan fits.
 - The line `alive at step` has every buffer that's alive there, even one that's empty, pinned or
   overwritten. The largest comes first, and equal sizes are in the order of the list.
-- The run is sure to notice any overlap in a list of up to 256 buffers. In a longer one, patterns can
-  agree on an overlap of fewer than 8 bytes. The check before the run still refuses such a plan.
+- The run is sure to notice any overlap in a list of up to 256 buffers. In a longer one, patterns
+  can agree on an overlap of fewer than 8 bytes. The check before the run still refuses such a plan.
 - The run has no time limit.

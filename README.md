@@ -3,15 +3,15 @@ Gives fixed offsets to buffers with known lifetimes, so that a pipeline fits one
 Buffers that are never alive together can share bytes.
 
 It tries six greedy orders, improves the best with a bounded search, and prints the offsets beside
-the lower bound that the busiest step sets. Then it runs the plan: it fills each buffer with its own
-pattern at its first step, and reads that back at its last.
+the lower bound that the busiest step or a pinned buffer sets. Then it runs the plan: it fills each
+buffer with its own pattern at its first step, and reads that back at its last.
 
 ## Running it
     stet build -o tmp/bufplan
     tmp/bufplan examples/sharpen.txt
 
 The list comes from the file, or from standard input. It has a line for each buffer,
-`NAME SIZE ALIGNMENT FIRST LAST [overwrites INPUT...]`, and `#` starts a comment:
+`NAME SIZE ALIGNMENT FIRST LAST [at OFFSET] [overwrites INPUT...]`, and `#` starts a comment:
 
     # Develops and sharpens a 1920 x 1080 photo.
     # name      size     align first last
@@ -55,10 +55,39 @@ The plan's last column says where that happens:
 - `--effort N` sets how long to search if no greedy order meets the bound. The default is 10, which
   takes up to two or three seconds on four cores, and 0 skips the search. A search stops early when
   it meets the bound.
+- `--fit N` says whether the plan fits a region of N bytes.
 - `--no-run` skips the patterned run, whose time grows with the buffers' total size.
 
 It exits with 1 for a mistake in the list, 2 for a wrong option or a file that can't be read, 3 if
-output was lost, and 4 if the run found damage.
+output was lost, 4 if the run found damage, and otherwise 5 if the plan doesn't fit.
+
+## Pins
+`at OFFSET` pins a buffer, as when a camera can only write to one place. It holds those bytes only
+while it's alive, so others may lie below it, and use its bytes before and after. It may overwrite
+or be overwritten like any other buffer. Each greedy order places the pinned buffers first, and the
+search only moves the others.
+
+    raw         4147200  64    0     1    at 0
+
+With that line, the example above still takes 10368000 bytes. To reserve a range, pin a buffer there
+that lives from the pipeline's first step to its last. This keeps the others off bytes 4096 to 8191:
+
+    mailbox     4096     1     0     9    at 4096
+
+Pinning every buffer checks a plan that already exists. A list is refused if a pinned offset isn't a
+multiple of its alignment, if an empty buffer is pinned anywhere but at 0, or if two pinned buffers
+overlap where they may not: `line 2: out overlaps in at step 3`.
+
+## Fitting a region
+`--fit N` takes a size from 0 to 2^60, and changes no plan. It adds one of these after the `plan:`
+line:
+
+- `fit: yes, with 24 bytes to spare`, if the plan takes at most N bytes.
+- `fit: impossible, the bound is 56 bytes over`, if the bound is above N, so that no plan fits.
+- `fit: not found, the plan is 8 bytes over`, otherwise. A plan that fits may or may not exist.
+
+A plan that doesn't fit is still printed and run. If the bound names a step, the next line shows
+what to shrink, largest first: `alive at step 2: c 228, b 100, a 100`.
 
 ## The lower bound
 The bound is the load of the busiest step: the bytes alive there, less what overwriting can save,
@@ -67,7 +96,12 @@ need 128 + 128 + 100 = 356 bytes, since only the topmost needs no padding after 
 counted for one unit at a time (1, 2, 4, 8… bytes), among the buffers whose alignment is a multiple
 of it, and the highest result counts. NOTES.md has the exact rule.
 
+If a pinned buffer ends above every step's load, the highest such end is the bound instead:
+`lower bound: 96 bytes, at the end of shown`.
+
 A plan that can't be beaten may still be above the bound, and then it isn't called optimal:
+- **Holes that pins force.** The bound doesn't count them. If 10 bytes are pinned at 50, a buffer of
+  90 that's alive with them can't fit below, so they need 150, and the bound is 100.
 - **Mixed alignments.** A less aligned buffer is taken to fit in the others' padding, even if it's
   too large. Two buffers of 3 bytes aligned to 4, and one of 2 aligned to 1, need 9 bytes, and the
   bound is 8.
@@ -82,16 +116,20 @@ A plan that can't be beaten may still be above the bound, and then it isn't call
 
 ## Speed
 On four cores with AVX-512, an image pipeline of 20,000 buffers that add up to 30 GB is planned and
-run in about 0.4 s and 12 MB. test/image_pipeline.awk prints that list.
+run in about 0.4 s and 13 MB. test/image_pipeline.awk prints that list.
 
 The planner looks at 16 buffers at a time if the region is under 4 GB, at most 128 are alive at once
-(as few as 64 in a short list), and none may overwrite or be overwritten by more than 32 in all.
-Otherwise it uses sorted lists, which take about two seconds for thousands of buffers. The plan is
-the same either way.
+(as few as 64 in a short list), at most 32 are pinned, and none may overwrite or be overwritten by
+more than 32 in all. Otherwise it uses sorted lists, which take about two seconds for thousands of
+buffers. The plan is the same either way.
+
+Pins are slowest when thousands follow one another in time, each at its own offset, and other
+buffers outlive them all. With 50 of those, 5,000 such pins take about 1.5 s, and 20,000 about 8 s.
 
 ## What's proved, checked and tested
 A plan is *sound* if buffers that are alive at the same step share no byte, unless one may overwrite
-the other and both start at the same offset, and if every buffer is aligned and inside the region.
+the other and both start at the same offset, and if every buffer is aligned, inside the region,
+and at its offset if it's pinned.
 
 The proofs start from the buffers as they were read, and stop short of the printed text. They're
 about runs that finish: that the program never panics or hangs is only tested.
@@ -104,16 +142,22 @@ return none that fails it, since it would panic first. That it never has to is o
 - In a sound plan, a byte is only ever held twice by an input at its last step and an output, at its
   first, that may overwrite it.
 - No sound plan is smaller than the lower bound, however it was found.
-- The bound is the load of the step that's named, and no step has a higher one. A load counts
-  padding as above, for every power of two. The named step is the earliest of the busiest steps at
-  which a buffer is alive.
+- The bound is the load of the step or the end of the pinned buffer that's named, and no load or
+  pinned end is higher. A load counts padding as above, for every power of two. A named step is the
+  earliest of the busiest steps at which a buffer is alive. A named buffer ends above every load,
+  and is the first listed of those that end there.
 - The chosen plan is one of those listed under `tried`, and none of them is smaller.
 - The verdict is "optimal" exactly when its size equals the bound, and then no sound plan beats it.
+- The fit is "yes" exactly when the plan's size is at most N, and it's only "impossible" if no sound
+  plan fits. With `--fit N`, the command only exits with 0 if every buffer ends at or below N.
+- In a list that's accepted, no two pinned buffers break the rule on overlap. A pair that's found
+  does break it, first at the step that's given, and then no plan is sound.
 - In a list that's accepted, an input that may be overwritten ends at its output's first step, and
   no buffer is both such an input and such an output at one step. The orders by first and last step,
   which the planner, the bound and the run share, are sorted and have each buffer once.
-- Given an order that has every buffer, a greedy plan puts each as low as it fits at its turn. The
-  rows of 16 and the sorted lists give the same plan. Making the six orders is only tested.
+- Given an order that has every buffer, a greedy plan puts each at its pin, or else as low as it
+  fits at its turn. The rows of 16 and the sorted lists give the same plan. Making the six orders,
+  with the pinned buffers first, is only tested.
 - Given its list of writes and reads, the run passes exactly when one that goes a byte at a time
   would. No two of the first 256 buffers have the same byte at any address. Making that list from
   the plan is only tested.
@@ -124,8 +168,11 @@ return none that fails it, since it would panic first. That it never has to is o
 - That the buffers are those of the list, and that what's printed is what was worked out.
 - That the patterned run fails exactly when the check does, on small pipelines. Also the damage that
   it names, and the bytes that it counts.
+- The other mistakes in a pin, the line that a mistake names, the numbers in the `fit:` line, the
+  list of what's alive, and that a plan that doesn't fit exits with 5.
 - That the search is skipped or stops when a plan meets the bound.
-- That a search's plan never grows, and that rows only give up on a plan that outgrows them.
+- That a search improves the plan around pins, that its plan never grows, and that rows only give
+  up on a plan that outgrows them.
 - That a search on sorted lists keeps to its time, on pipelines of many shapes. Rows are only timed
   on the large lists below.
 - That the rest of the fast code gives the same answers as plain versions: the reader, the greedy

@@ -2,11 +2,11 @@
 // dropping them back in another order. A move is kept unless it leaves more buffers at the top, or
 // any above it. Once none is left there, the region has shrunk.
 //
-// A pinned buffer is only an obstacle. It's never picked as a neighbor, and it's never at the top,
-// since the lower bound is at least its end.
-//
 // So the current plan is always the smallest so far. The search counts its work instead of watching
 // the clock, so that a list gives the same plan on every machine.
+//
+// A pinned buffer is only an obstacle. It's never picked as a neighbor, and it's never at the top,
+// since the lower bound is at least its end.
 //
 // row_search.stet makes the same moves faster, for most pipelines. Change the two together.
 import random { Rng }
