@@ -1,7 +1,10 @@
 # Notes
 
 ## Open questions about the spec
-None.
+- What should `--base` do if the base isn't a multiple of some buffer's alignment? The ticket allows
+  any base up to 2^60, but that buffer's address would be misaligned, and it's meant to be copied
+  into firmware. So such a base is refused (rule 10), even if the buffer is empty. The other choice
+  is to pad the region's start, which would change the plan and what a pin means.
 
 ## Rules that must always hold
 1. Two buffers that are alive at the same step never share a byte, unless I said that one may
@@ -16,6 +19,8 @@ None.
    higher load, and no pinned buffer has a higher end.
 8. With `--fit N`, the command only succeeds if every buffer ends at or below N.
 9. The patterned run passes a sound plan, and tells me if one buffer damages another.
+10. With `--base`, each printed address is the base plus the buffer's offset in the chosen plan, and
+    is a multiple of the buffer's alignment. A base is refused if that can't be so.
 
 ## Other rules
 - A step's load is the highest of its loads for the units of 1, 2, 4 or any higher power of two
@@ -54,6 +59,12 @@ None.
 - The same list and effort always give the same plan. Of equal plans, the one listed first under
   `tried` is chosen.
 - `--fit` changes no plan, so a search doesn't stop early because its plan fits.
+- `--base` changes no plan. A base has no sign, space or `_`, and its prefix is `0x` and not `0X`.
+  Without the prefix it's decimal, even with leading zeros.
+- Only the base is limited to 2^60, so an address may be higher.
+- A base is held against the alignments once the list has been accepted, and before any planning.
+  The message names the buffer with the largest alignment that it misses, the first listed of equals.
+- Messages give offsets, in decimal, even with `--base`.
 - The line `alive at step` has every buffer that's alive there, even one that's empty, pinned or
   overwritten. The largest comes first, and equal sizes are in the order of the list.
 - The run is sure to notice any overlap in a list of up to 256 buffers. In a longer one, patterns
