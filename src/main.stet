@@ -1,10 +1,11 @@
-// bufplan [--effort N] [--fit N] [--no-run] [FILE]
+// bufplan [--base ADDRESS] [--effort N] [--fit N] [--no-run] [FILE]
 //
 // Reads a list of buffers from the file, or from standard input if there's none. It prints a plan
 // for them, and then runs the plan.
 import cli
 import io
 import system
+import ./addresses { Base }
 import ./pipeline { ByteCount, Pipeline }
 import ./plan { Plan }
 import ./planner
@@ -15,12 +16,15 @@ import ./report
 // Each line of FILE is: NAME SIZE ALIGNMENT FIRST LAST [at OFFSET] [overwrites INPUT...]
 data Options {
   file: cli.FileOrDash?,
+  base: Base?,       // print addresses, for a region that starts here (decimal, or 0x and hex)
   effort: u32 = 10,  // how long to search: 10 takes up to two or three seconds, and 0 skips it
   fit: ByteCount?,   // say whether the plan fits a region of N bytes, and exit with 5 if it doesn't
   no_run: Bool,      // don't run the plan with patterned bytes
 }
 
-Options is cli.Cli { file as "FILE", effort as "--effort N", fit as "--fit N" }
+Options is cli.Cli {
+  file as "FILE", base as "--base ADDRESS", effort as "--effort N", fit as "--fit N"
+}
 
 table Exit     | code: u8 {
   invalid_list | 1
@@ -51,7 +55,7 @@ fn print(text: Str) fails Failure {
 // Returns only the chosen plan, so that the others are freed before it's run.
 fn print_plan(given: Pipeline, options: Options) -> Plan fails Failure {
   outcome = planner.find_plan(given, options.effort)
-  print(report.of_outcome(given.buffers, outcome, options.fit))
+  print(report.of_outcome(given.buffers, outcome, options.fit, options.base))
   outcome.chosen.plan
 }
 

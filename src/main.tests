@@ -670,3 +670,187 @@ test "--fit changes no plan, and succeeds exactly when every buffer ends inside"
     }
   })
 }
+
+test "--base prints addresses in place of offsets" with scenarios {
+  list = """
+    frame 153600 32 0 1
+    gray 76800 16 1 2
+    edges 76800 16 2 3 overwrites gray
+    """
+
+  expect_report("--base 0x20000000", list, """
+    buffer     address    size  align  first  last  overwrites
+    frame   0x20000000  153600     32      0     1
+    gray    0x20025800   76800     16      1     2
+    edges   0x20000000   76800     16      2     3
+
+    tried                   bytes
+    largest first          230400
+    longest life first     230400
+    most byte-steps first  230400
+    busiest step first     230400
+    earliest first         230400
+    bottom up              230400
+
+    lower bound: 230400 bytes, at step 1
+    plan: 230400 bytes (largest first), optimal
+    run: passed, 307200 bytes written and read back
+
+    """)
+}
+
+test "a base may be decimal, and an empty buffer lies at it" with scenarios {
+  list = """
+    a 100 4 0 0
+    b 20 4 0 0
+    unused 0 1 0 0
+    """
+
+  expect_report("--base 4096", list, """
+    buffer     address  size  align  first  last  overwrites
+    a       0x00001000   100      4      0     0
+    b       0x00001064    20      4      0     0
+    unused  0x00001000     0      1      0     0
+
+    tried                  bytes
+    largest first            120
+    longest life first       120
+    most byte-steps first    120
+    busiest step first       120
+    earliest first           120
+    bottom up                120
+
+    lower bound: 120 bytes, at step 0
+    plan: 120 bytes (largest first), optimal
+    run: passed, 120 bytes written and read back
+
+    """)
+}
+
+test "a base of 0 prints addresses too" with scenarios {
+  list = """
+    a 171 1 0 1
+    b 5 1 1 2
+    """
+
+  expect_report("--base 0", list, """
+    buffer     address  size  align  first  last  overwrites
+    a       0x00000000   171      1      0     1
+    b       0x000000ab     5      1      1     2
+
+    tried                  bytes
+    largest first            176
+    longest life first       176
+    most byte-steps first    176
+    busiest step first       176
+    earliest first           176
+    bottom up                176
+
+    lower bound: 176 bytes, at step 1
+    plan: 176 bytes (largest first), optimal
+    run: passed, 176 bytes written and read back
+
+    """)
+}
+
+test "pins and --fit still count from the region's start" with scenarios {
+  list = """
+    mailbox 256 4 0 3 at 1024
+    line 1024 32 0 1
+    sums 512 32 2 3
+    """
+
+  expect_report("--base 0x2407F000 --fit 2048", list, """
+    buffer      address  size  align  first  last  overwrites
+    mailbox  0x2407f400   256      4      0     3
+    line     0x2407f000  1024     32      0     1
+    sums     0x2407f000   512     32      2     3
+
+    tried                  bytes
+    largest first           1280
+    longest life first      1280
+    most byte-steps first   1280
+    busiest step first      1280
+    earliest first          1280
+    bottom up               1280
+
+    lower bound: 1280 bytes, at step 0
+    plan: 1280 bytes (largest first), optimal
+    fit: yes, with 768 bytes to spare
+    run: passed, 1792 bytes written and read back
+
+    """)
+}
+
+test "an address past 32 bits widens the column" with scenarios {
+  list = """
+    low 256 64 0 0
+    high 128 64 0 0
+    """
+
+  complaint = "the plan takes 384 bytes, and doesn't fit in 300 bytes"
+  expect_misfit("--base 0xffffff00 --fit 300", list, complaint, """
+    buffer      address  size  align  first  last  overwrites
+    low      0xffffff00   256     64      0     0
+    high    0x100000000   128     64      0     0
+
+    tried                  bytes
+    largest first            384
+    longest life first       384
+    most byte-steps first    384
+    busiest step first       384
+    earliest first           384
+    bottom up                384
+
+    lower bound: 384 bytes, at step 0
+    plan: 384 bytes (largest first), optimal
+    fit: impossible, the bound is 84 bytes over
+    alive at step 0: low 256, high 128
+    run: passed, 384 bytes written and read back
+
+    """)
+}
+
+test "an address may be above the highest base" with scenarios {
+  list = """
+    a 16 16 0 0
+    b 8 8 0 0
+    """
+
+  expect_report("--base 0x1000000000000000 --no-run", list, """
+    buffer             address  size  align  first  last  overwrites
+    a       0x1000000000000000    16     16      0     0
+    b       0x1000000000000010     8      8      0     0
+
+    tried                  bytes
+    largest first             24
+    longest life first        24
+    most byte-steps first     24
+    busiest step first        24
+    earliest first            24
+    bottom up                 24
+
+    lower bound: 24 bytes, at step 0
+    plan: 24 bytes (largest first), optimal
+
+    """)
+}
+
+test "a base that isn't a whole number from 0 to 2^60 is a wrong option" with scenarios {
+  too_high = [
+    "1152921504606846977", "0x1000000000000001", "0x10000000000000000", "99999999999999999999",
+  ]
+  malformed = [
+    "0x", "12k", "", "-1", "+8", "0x+8", "0x-0", "0X10", "ff", "0xg", "0x0x8", "1_0", "1.0",
+  ]
+  with_tool(() => {
+    for wrong in too_high[..] + malformed {
+      expect run_command("--base={wrong}", input: "a 8 1 0 0\n") == CommandResult {
+        exit_code: 2,
+        stderr: "bufplan: --base must be a whole number from 0 to 2^60, in decimal or as 0x and hexadecimal digits (see --help)\n",
+      }
+    }
+
+    expect run_command("--help").stdout.contains("--base ADDRESS")
+  })
+}

@@ -1,12 +1,14 @@
 // The text that the command prints.
+import arrays
 import unicode
+import ./addresses { Base }
 import ./pipeline { Buffer, ByteCount, Step }
 import ./plan { Plan }
 import ./planner { Outcome }
 import ./rehearsal { Damage }
 
-pub fn of_outcome(buffers: [Buffer], outcome: Outcome, region: ByteCount?) -> Text {
-  var text = offset_table(buffers, outcome.chosen.plan)
+pub fn of_outcome(buffers: [Buffer], outcome: Outcome, region: ByteCount?, base: Base?) -> Text {
+  var text = offset_table(buffers, outcome.chosen.plan, base)
   text.add("\n{attempt_table(outcome)}\n{summary(buffers, outcome)}")
   if region is some(size) { text.add(fit_lines(buffers, outcome, size)) }
   text
@@ -28,8 +30,9 @@ pub fn of_damage(buffers: [Buffer], damage: Damage) -> Text {
 const number_titles: [Str; 5] = ["offset", "size", "align", "first", "last"]
 const column_gap = 2
 
-// Lays the table out as `unicode.format_table` would, without making a text for each cell.
-fn offset_table(buffers: [Buffer], plan: Plan) -> Text {
+// Lays the table out as `unicode.format_table` would, without making a text for each number.
+// With a base, the first column of numbers has addresses in place of offsets.
+fn offset_table(buffers: [Buffer], plan: Plan, base: Base?) -> Text {
   var name_width = "buffer".size, largest = [0; 5]
   for id, buffer in buffers {
     name_width = max(name_width, display_width(buffer.name))
@@ -38,9 +41,15 @@ fn offset_table(buffers: [Buffer], plan: Plan) -> Text {
     }
   }
 
-  var table = "buffer".pad_end(name_width), widths = [0; 5]
-  for column, title in number_titles {
-    widths[column] = column_gap + max(title.size, digit_count(largest[column]))
+  var titles = number_titles, widths = arrays.map(largest, digit_count)
+  if base is some(start) {
+    titles[0] = "address"
+    widths[0] = if buffers.is_empty() { 0 } else { start.address_text(largest[0]).size }
+  }
+
+  var table = "buffer".pad_end(name_width)
+  for column, title in titles {
+    widths[column] = column_gap + max(title.size, widths[column])
     table.add(title.pad_start(widths[column]))
   }
 
@@ -50,8 +59,12 @@ fn offset_table(buffers: [Buffer], plan: Plan) -> Text {
     table.add(buffer.name)
     table.add(blanks[..name_width - display_width(buffer.name)])
     for column, number in numbers(buffer, plan.offsets[id]) {
-      table.add(blanks[..widths[column] - digit_count(number)])
-      table.add_int(number)
+      if column == 0 and base is some(start) {
+        table.add(start.address_text(number).pad_start(widths[column]))
+      } else {
+        table.add(blanks[..widths[column] - digit_count(number)])
+        table.add_int(number)
+      }
     }
 
     if plan.input_under(buffers, id) is some(input) { table.add("  {buffers[input].name}") }

@@ -2,10 +2,9 @@ import ./greedy
 import ./pipeline { Pipeline, parse }
 import ./samples { Sketch }
 
-fn plain_offset_table(buffers: [Buffer], plan: Plan) -> Text {
-  var rows: List<List<Text>> = [
-    ["buffer", "offset", "size", "align", "first", "last", "overwrites"],
-  ]
+fn plain_offset_table(buffers: [Buffer], plan: Plan, base: Base?) -> Text {
+  place = if base is none { "offset" } else { "address" }
+  var rows: List<List<Text>> = [["buffer", place, "size", "align", "first", "last", "overwrites"]]
   for id, buffer in buffers {
     offset = plan.offsets[id]
     var row: List<Text> = [buffer.name]
@@ -13,6 +12,7 @@ fn plain_offset_table(buffers: [Buffer], plan: Plan) -> Text {
       row.push("{number}")
     }
 
+    if base is some(start) { row[1] = plain_address(start.address + offset) }
     if plan.input_under(buffers, id) is some(input) { row.push(buffers[input].name) }
     rows.push(row)
   }
@@ -20,9 +20,20 @@ fn plain_offset_table(buffers: [Buffer], plan: Plan) -> Text {
   unicode.format_table(rows, [:left, :right, :right, :right, :right, :right, :left])
 }
 
-fn expect_plain_table(sample: Pipeline) {
+fn plain_address(address: Int) -> Text {
+  var digits = "", rest = address
+  while rest > 0 or digits.size < 8 {
+    digits = "{Char("0123456789abcdef"[rest % 16])}{digits}"
+    rest /= 16
+  }
+
+  "0x{digits}"
+}
+
+fn expect_plain_table(sample: Pipeline, base: Base? = none) {
   found = greedy.place_all(sample, :earliest)
-  expect offset_table(sample.buffers, found) == plain_offset_table(sample.buffers, found)
+  expect offset_table(sample.buffers, found, base)
+    == plain_offset_table(sample.buffers, found, base)
 }
 
 test "the table agrees with the plain version" (sketches: List<Sketch>) {
@@ -31,6 +42,15 @@ test "the table agrees with the plain version" (sketches: List<Sketch>) {
 
 test "it does for numbers of any magnitude" (seed: u32) {
   expect_plain_table(samples.varied(seed, 10, 54))
+}
+
+test "it does with any base" (seed: u32, base: Base) {
+  expect_plain_table(samples.varied(seed, 10, each(4, 54)), base)
+}
+
+test "it does where the addresses gain a digit, and with no buffers" {
+  base = Base { address: (1 << each(28..=60)) - each(0..=3) }
+  expect_plain_table(parse(each("", "a 1 1 0 0\nb 1 1 0 0\nc 1 1 0 0")), base)
 }
 
 test "it does for any name" (name: Text) {
