@@ -1,5 +1,5 @@
 // Where the region starts, and the addresses that this gives its buffers.
-import ./pipeline { ByteCount }
+import ./pipeline { Buffer, ByteCount }
 
 // The address of the region's first byte.
 pub data Base { address: ByteCount }
@@ -26,4 +26,10 @@ const min_digits = 8
 // The address of the byte at this offset, as it's printed.
 pub fn Base.address_text(self, offset: ByteCount) -> Text {
   "0x{(@address + offset).hex(min_digits)}"
+}
+
+// Offsets are aligned from the region's start, so a buffer's address is only aligned if the base
+// is. Of the buffers whose alignment the base misses, this returns the first with the largest.
+pub fn Base.find_misaligned(self, buffers: [Buffer]) -> Buffer? {
+  buffers.filter(buffer => @address % buffer.alignment != 0).max_by(buffer => buffer.alignment)
 }

@@ -26,12 +26,13 @@ Options is cli.Cli {
   file as "FILE", base as "--base ADDRESS", effort as "--effort N", fit as "--fit N"
 }
 
-table Exit     | code: u8 {
-  invalid_list | 1
-  unreadable   | 2
-  output_lost  | 3
-  run_failed   | 4
-  does_not_fit | 5
+table Exit        | code: u8 {
+  invalid_list    | 1
+  unreadable      | 2
+  misaligned_base | 2
+  output_lost     | 3
+  run_failed      | 4
+  does_not_fit    | 5
 }
 
 type Failure { exit: Exit, message: Text }
@@ -61,6 +62,10 @@ fn print_plan(given: Pipeline, options: Options) -> Plan fails Failure {
 
 fn run(options: Options, rehearse: fn(Pipeline, Plan) -> Int fails Damage) fails Failure {
   given = read_pipeline(options.file)
+  if options.base is some(base) and base.find_misaligned(given.buffers) is some(buffer) {
+    fail Failure { exit: :misaligned_base, message: report.of_misaligned(base, buffer) }
+  }
+
   chosen = print_plan(given, options)
   if not options.no_run {
     intact_bytes = rehearse(given, chosen) catch damage {

@@ -854,3 +854,61 @@ test "a base that isn't a whole number from 0 to 2^60 is a wrong option" with sc
     expect run_command("--help").stdout.contains("--base ADDRESS")
   })
 }
+
+fn expect_misaligned(base: Str, list: Str, complaint: Str) {
+  expect run_command("--base {base}", input: list)
+    == CommandResult { exit_code: 2, stderr: "bufplan: --base {complaint}\n" }
+}
+
+test "a base that would misalign a buffer is refused, and the strictest is named" with scenarios {
+  with_tool(() => {
+    list = "a 8 16 0 0\nb 8 64 1 1\nc 8 64 2 2 at 64\nd 8 4 3 3"
+    expect_misaligned("0x20000004", list, "0x20000004 isn't a multiple of 64, the alignment of b")
+    expect run_command("--base 0x20000040", input: list).exit_code == 0
+
+    odd = "tile 8 64 0 0\nrgb 8 12 0 0"
+    expect_misaligned("256", odd, "0x00000100 isn't a multiple of 12, the alignment of rgb")
+    expect run_command("--base 192", input: odd).exit_code == 0
+
+    empty = "unused 0 8 0 0"
+    expect_misaligned("4", empty, "0x00000004 isn't a multiple of 8, the alignment of unused")
+    expect run_command("--base 1", input: "").exit_code == 0
+    expect run_command("--base 1", input: "a 8 8 0 0\nb 8 8 1 0").exit_code == 1
+  })
+}
+
+// This goes by what's printed with and without the base. Sketches' alignments all divide 12.
+test "--base only adds to each offset, and is refused just if an address would be misaligned" (
+  sketches: List<Sketch>,
+  seed: u8,
+  near: Base,
+) with scenarios {
+  buffers = samples.with_pins(samples.of_sketches(sketches.first_items(12)), seed, 3).buffers
+  list = samples.list_of_buffers(buffers)
+  with_tool(() => {
+    plain = run_command("--effort 0 --fit 30", input: list)
+    plain_lines = plain.stdout.lines()
+    for base in [near.address, near.address / 12 * 12] {
+      ran = run_command("--effort 0 --fit 30 --base {base}", input: list)
+      expected = List.filled_by(buffers.size, id => base + number_in(plain_lines[id + 1], 1))
+      var are_aligned = true
+      for id, buffer in buffers {
+        if expected[id] % buffer.alignment != 0 { are_aligned = false }
+      }
+
+      if not are_aligned {
+        expect ran.exit_code == 2 and ran.stdout.is_empty() and ran.stderr.contains("base")
+        continue
+      }
+
+      expect ran.exit_code == plain.exit_code and ran.stderr == plain.stderr
+      lines = ran.stdout.lines()
+      expect lines[buffers.size + 1..] == plain_lines[buffers.size + 1..]
+      for id, address in expected {
+        (cells, plain_cells) = (lines[id + 1].words().list(), plain_lines[id + 1].words().list())
+        expect cells[1].strip_prefix("0x")?.parse_digits(16) == address
+        expect cells[0] == plain_cells[0] and cells[2..] == plain_cells[2..]
+      }
+    }
+  })
+}

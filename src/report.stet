@@ -14,6 +14,10 @@ pub fn of_outcome(buffers: [Buffer], outcome: Outcome, region: ByteCount?, base:
   text
 }
 
+pub fn of_misaligned(base: Base, buffer: Buffer) -> Text {
+  "--base {base} isn't a multiple of {buffer.alignment}, the alignment of {buffer.name}"
+}
+
 pub fn of_misfit(plan_size: Int, region: Int) -> Text {
   "the plan takes {bytes(plan_size)}, and doesn't fit in {bytes(region)}"
 }
