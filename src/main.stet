@@ -104,5 +104,11 @@ fn main() -> u8 {
     }
   }
 
+  // The table gets the base that was given, and every address that it has to print is aligned.
+  claim before report.of_outcome(buffers, outcome, _, base) {
+    (every cli.read<Options> returned options { base == options.base })
+      and if base is some(start) { addresses.are_aligned(buffers, outcome.chosen.plan, start) }
+  }
+
   command((given, chosen) => rehearsal.run(given, chosen))
 }
