@@ -88,6 +88,16 @@ awk -v count=20000 -v seed=1 -v far_percent=5 -f "$(dirname "$0")/image_pipeline
 check_plan 0.0001
 expect_checksum "2727253384 1034781"
 
+# With a base, each offset becomes an address, and nothing else changes. These cross 4 GB.
+"$PROGRAM" --base 0xffff0000 list > based
+awk 'NR == 1 { $2 = "address" }
+  NR > 1 && NR <= 20001 {
+    address = $2 + 4294901760
+    $2 = sprintf("0x%04x%04x", int(address / 65536), address % 65536)
+  }
+  { $1 = $1; print }' out > expected
+awk '{ $1 = $1; print }' based | cmp - expected
+
 # Pins a few of those buffers where they were, then half of them, and then all.
 mv list unpinned
 mv out existing
