@@ -52,6 +52,7 @@ The plan's last column says where that happens:
     plan: 10368000 bytes (largest first), optimal
     run: passed, 29420224 bytes written and read back
 
+- `--base ADDRESS` prints addresses in place of offsets, for a region that starts there.
 - `--effort N` sets how long to search if no greedy order meets the bound. The default is 10, which
   takes up to two or three seconds on four cores, and 0 skips the search. A search stops early when
   it meets the bound.
@@ -88,6 +89,31 @@ line:
 
 A plan that doesn't fit is still printed and run. If the bound names a step, the next line shows
 what to shrink, largest first: `alive at step 2: c 228, b 100, a 100`.
+
+## Addresses
+`--base ADDRESS` says where the region starts, as a whole number from 0 to 2^60, in decimal or as
+`0x` and hexadecimal digits. The table then gives each buffer's address, which is the base plus its
+offset:
+
+    tmp/bufplan --base 0x20000000 examples/sharpen.txt
+
+    buffer        address     size  align  first  last  overwrites
+    raw        0x205eec00  4147200     64      0     1
+    rgb        0x20000000  6220800     64      1     5
+    luma       0x205eec00  2073600     64      2     4
+    blurred    0x207e9000  2073600     64      3     4
+    detail     0x205eec00  2073600     64      4     5  luma
+    sharpened  0x20000000  6220800     64      5     7  rgb
+    histogram  0x205eec00     1024      4      6     7
+    toned      0x20000000  6220800     64      7     8  sharpened
+    thumbnail  0x205eec00   388800     16      8     9
+
+The plan and the other lines stay the same. `at OFFSET` still counts from the region's start, and
+`--fit N` is still the region's size.
+
+The base has to be a multiple of every buffer's alignment, or that buffer's address would be
+misaligned. Any other base is a wrong option, and no plan is printed:
+`--base 0x20000010 isn't a multiple of 64, the alignment of raw`.
 
 ## The lower bound
 The bound is the load of the busiest step: the bytes alive there, less what overwriting can save,
@@ -131,8 +157,9 @@ A plan is *sound* if buffers that are alive at the same step share no byte, unle
 the other and both start at the same offset, and if every buffer is aligned, inside the region,
 and at its offset if it's pinned.
 
-The proofs start from the buffers as they were read, and stop short of the printed text. They're
-about runs that finish: that the program never panics or hangs is only tested.
+The proofs start from the buffers as they were read, and stop short of the printed text, apart from
+how one address is spelled. They're about runs that finish: that the program never panics or hangs
+is only tested.
 
 **Checked on every run,** before anything is printed: each plan under `tried` is sound, and so the
 chosen one is. The check is proved to accept exactly the sound plans, and the planner is proved to
@@ -150,6 +177,10 @@ return none that fails it, since it would panic first. That it never has to is o
 - The verdict is "optimal" exactly when its size equals the bound, and then no sound plan beats it.
 - The fit is "yes" exactly when the plan's size is at most N, and it's only "impossible" if no sound
   plan fits. With `--fit N`, the command only exits with 0 if every buffer ends at or below N.
+- With `--base`, a plan is only printed if the base plus each buffer's offset is a multiple of its
+  alignment. The check on the base only objects if every sound plan would have a misaligned address.
+- The text that's made for an address is `0x` and at least eight lower-case hexadecimal digits,
+  which read back as the base plus the offset. Putting it in the table is only tested.
 - In a list that's accepted, no two pinned buffers break the rule on overlap. A pair that's found
   does break it, first at the step that's given, and then no plan is sound.
 - In a list that's accepted, an input that may be overwritten ends at its output's first step, and
@@ -170,6 +201,8 @@ return none that fails it, since it would panic first. That it never has to is o
   it names, and the bytes that it counts.
 - The other mistakes in a pin, the line that a mistake names, the numbers in the `fit:` line, the
   list of what's alive, and that a plan that doesn't fit exits with 5.
+- Reading a base, that it changes only the table's second column, and that one that's refused exits
+  with 2 and names the right buffer.
 - That the search is skipped or stops when a plan meets the bound.
 - That a search improves the plan around pins, that its plan never grows, and that rows only give
   up on a plan that outgrows them.
