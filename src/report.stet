@@ -1,5 +1,4 @@
 // The text that the command prints.
-import arrays
 import unicode
 import ./addresses { Base }
 import ./pipeline { Buffer, ByteCount, Step }
@@ -45,7 +44,8 @@ fn offset_table(buffers: [Buffer], plan: Plan, base: Base?) -> Text {
     }
   }
 
-  var titles = number_titles, widths = arrays.map(largest, digit_count)
+  var titles = number_titles, widths = [0; 5]
+  for column, number in largest { widths[column] = digit_count(number) }
   if base is some(start) {
     titles[0] = "address"
     widths[0] = if buffers.is_empty() { 0 } else { start.address_text(largest[0]).size }
