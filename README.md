@@ -162,8 +162,8 @@ how one address is spelled. They're about runs that finish: that the program nev
 is only tested.
 
 **Checked on every run,** before anything is printed: each plan under `tried` is sound, and so the
-chosen one is. The check is proved to accept exactly the sound plans, and the planner is proved to
-return none that fails it, since it would panic first. That it never has to is only tested.
+chosen one is. The check is proved to accept exactly the sound plans. If a plan failed it, the
+program would panic and print no plan. That none ever fails it is only tested.
 
 **Proved:**
 - In a sound plan, a byte is only ever held twice by an input at its last step and an output, at its
@@ -173,30 +173,32 @@ return none that fails it, since it would panic first. That it never has to is o
   pinned end is higher. A load counts padding as above, for every power of two. A named step is the
   earliest of the busiest steps at which a buffer is alive. A named buffer ends above every load,
   and is the first listed of those that end there.
-- The chosen plan is one of those listed under `tried`, and none of them is smaller.
+- The chosen plan is one of those listed under `tried`, and none of them is smaller. Unless it's
+  called optimal, a much smaller plan may still exist, even for three buffers.
 - The verdict is "optimal" exactly when its size equals the bound, and then no sound plan beats it.
 - The fit is "yes" exactly when the plan's size is at most N, and it's only "impossible" if no sound
   plan fits. With `--fit N`, the command only exits with 0 if every buffer ends at or below N.
 - With `--base`, a plan is only printed if the base plus each buffer's offset is a multiple of its
-  alignment. The check on the base only objects if every sound plan would have a misaligned address.
+  alignment. A base is only called misaligned if every sound plan would have a misaligned address.
 - The text that's made for an address is `0x` and at least eight lower-case hexadecimal digits,
   which read back as the base plus the offset. Putting it in the table is only tested.
-- In a list that's accepted, no two pinned buffers break the rule on overlap. A pair that's found
-  does break it, first at the step that's given, and then no plan is sound.
-- In a list that's accepted, an input that may be overwritten ends at its output's first step, and
-  no buffer is both such an input and such an output at one step. The orders by first and last step,
-  which the planner, the bound and the run share, are sorted and have each buffer once.
+- A list is never accepted if two pinned buffers overlap where they may not. If two are found to,
+  they really do, first at the step that's given, and so no plan is sound.
+- A list is only accepted if each input that may be overwritten ends at its output's first step, and
+  no buffer may both overwrite and be overwritten at one step.
 - Given an order that has every buffer, a greedy plan puts each at its pin, or else as low as it
-  fits at its turn. The rows of 16 and the sorted lists give the same plan. Making the six orders,
-  with the pinned buffers first, is only tested.
-- Given its list of writes and reads, the run passes exactly when one that goes a byte at a time
-  would. No two of the first 256 buffers have the same byte at any address. Making that list from
-  the plan is only tested.
+  fits at its turn. That's so whether the planner uses sorted lists or *rows* of 16 buffers (see
+  Speed). Making the six orders, with the pinned buffers first, is only tested, and so is that the
+  search finds the same plan either way.
+- The run passes exactly when its writes and reads, done a byte at a time, would find no damage. The
+  patterns of the first 256 buffers differ from each other at every address. That those writes and
+  reads are the right ones for the printed plan is only tested.
 - The exit code is 3 if printing the plan or the run's line fails, and 4 if the run finds damage.
   The line "run: passed" is only made after a run has passed.
 
 **Only tested:**
-- That the buffers are those of the list, and that what's printed is what was worked out.
+- That a list with no mistake is accepted, that the buffers are those of the list, and that what's
+  printed is what was worked out.
 - That the patterned run fails exactly when the check does, on small pipelines. Also the damage that
   it names, and the bytes that it counts.
 - The other mistakes in a pin, the line that a mistake names, the numbers in the `fit:` line, the
