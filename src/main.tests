@@ -64,10 +64,12 @@ test "--no-run plans a region that would take too long to run" with scenarios {
   })
 }
 
-test "an empty list needs no bytes" with scenarios {
+const no_buffers = CommandResult { exit_code: 1, stderr: "bufplan: the list has no buffers\n" }
+
+test "a list with no buffer is refused" with scenarios {
   with_tool(() => {
-    expect run_command("", input: "# nothing").stdout
-      .contains("lower bound: 0 bytes\nplan: 0 bytes (largest first), optimal\n")
+    list = each("", "\n", "# nothing", "\u{FEFF} \r\n# a 8 1 0 1\n\n")
+    expect run_command(each("", "--fit 1024", "--no-run --base 64"), input: list) == no_buffers
   })
 }
 
