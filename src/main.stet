@@ -95,6 +95,10 @@ fn main() -> u8 {
   claim if rehearsal.run failed _ { result == 4 }
   claim before report.of_run(intact_bytes) { rehearsal.run returned intact_bytes }
 
+  // A plan that's printed has at least one buffer, and a list that has none exits with 1.
+  claim before report.of_outcome(buffers, _, _, _) { not buffers.is_empty() }
+  claim after pipeline.parse returned given { if given.buffers.is_empty() { result == 1 } }
+
   // With --fit, it only succeeds if it has made a plan, and every buffer ends inside the region.
   claim after cli.read<Options> returned options {
     if result == 0 and options.fit is some(region) {
