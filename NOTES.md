@@ -21,6 +21,7 @@
 9. The patterned run passes a sound plan, and tells me if one buffer damages another.
 10. With `--base`, each printed address is the base plus the buffer's offset in the chosen plan, and
     is a multiple of the buffer's alignment. A base is refused if that can't be so.
+11. No plan is printed for a list with no buffer.
 
 ## Other rules
 - A step's load is the highest of its loads for the units of 1, 2, 4 or any higher power of two

@@ -62,6 +62,10 @@ The plan's last column says where that happens:
 It exits with 1 for a mistake in the list, 2 for a wrong option or a file that can't be read, 3 if
 output was lost, 4 if the run found damage, and otherwise 5 if the plan doesn't fit.
 
+A list with no buffers is a mistake, even if it has comments. But a list that's cut short can't be
+told from a shorter one, and its last line needs no LF. So if a program writes the list, check that
+program's exit code too.
+
 ## Pins
 `at OFFSET` pins a buffer, as when a camera can only write to one place. It holds those bytes only
 while it's alive, so others may lie below it, and use its bytes before and after. It may overwrite
@@ -193,6 +197,7 @@ program would panic and print no plan. That none ever fails it is only tested.
 - The run passes exactly when its writes and reads, done a byte at a time, would find no damage. The
   patterns of the first 256 buffers differ from each other at every address. That those writes and
   reads are the right ones for the printed plan is only tested.
+- No plan is printed if no buffer was read, and the exit code is then 1.
 - The exit code is 3 if printing the plan or the run's line fails, and 4 if the run finds damage.
   The line "run: passed" is only made after a run has passed.
 

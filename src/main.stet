@@ -42,9 +42,16 @@ fn read_pipeline(file: cli.FileOrDash?) -> Pipeline fails Failure {
     fail Failure { exit: :unreadable, message: "{e}" }
   }
 
-  pipeline.parse(list) catch e {
+  given = pipeline.parse(list) catch e {
     fail Failure { exit: :invalid_list, message: "line {e.line_number}: {e.problem.message()}" }
   }
+
+  // A program that writes the list and fails may leave just this.
+  if given.buffers.is_empty() {
+    fail Failure { exit: :invalid_list, message: "the list has no buffers" }
+  }
+
+  given
 }
 
 fn print(text: Str) fails Failure {
@@ -97,7 +104,9 @@ fn main() -> u8 {
 
   // A plan that's printed has at least one buffer, and a list that has none exits with 1.
   claim before report.of_outcome(buffers, _, _, _) { not buffers.is_empty() }
-  claim after pipeline.parse returned given { if given.buffers.is_empty() { result == 1 } }
+  claim after pipeline.parse returned given {
+    if given.buffers.is_empty() { result == 1 }
+  }
 
   // With --fit, it only succeeds if it has made a plan, and every buffer ends inside the region.
   claim after cli.read<Options> returned options {

@@ -73,6 +73,13 @@ test "a list with no buffer is refused" with scenarios {
   })
 }
 
+test "a list of empty buffers is accepted, even with no LF at its end" with scenarios {
+  with_tool(() => {
+    ran = run_command("--fit 0", input: "unused 0 1 0 1")
+    expect ran.exit_code == 0 and ran.stdout.contains("fit: yes, with 0 bytes to spare\n")
+  })
+}
+
 fn number_in(line: Str, column: Int) -> Int {
   line.words().get(column)?.to_int() else panic("the column holds a number")
 }
@@ -82,6 +89,11 @@ test "the printed plan keeps the rules" (sketches: List<Sketch>) with scenarios 
   buffers = samples.of_sketches(sketches).buffers
   with_tool(() => {
     ran = run_command("--effort 0", input: samples.list_of(sketches))
+    if buffers.is_empty() {
+      expect ran == no_buffers
+      return
+    }
+
     expect ran.exit_code == 0
     [table, tried, summary] = ran.stdout.split_text("\n\n") else panic("there are three parts")
 
@@ -630,7 +642,8 @@ test "--fit takes a whole number from 0 to 2^60" with scenarios {
     expect run_command("--fit {1 << 60} in").stdout
       .contains("with {(1 << 60) - 160} bytes to spare")
     expect run_command("--fit 0 in").exit_code == 5
-    expect run_command("--fit 0", input: "").stdout.contains("fit: yes, with 0 bytes to spare\n")
+    expect run_command("--fit 0", input: "unused 0 1 0 0").stdout
+      .contains("fit: yes, with 0 bytes to spare\n")
   })
 }
 
@@ -652,6 +665,11 @@ test "--fit changes no plan, and succeeds exactly when every buffer ends inside"
   buffers = samples.with_pins(samples.of_sketches(sketches.first_items(12)), seed, 3).buffers
   list = samples.list_of_buffers(buffers)
   with_tool(() => {
+    if buffers.is_empty() {
+      expect run_command("--fit {seed}", input: list) == no_buffers
+      return
+    }
+
     plain = run_command("--effort 0 --no-run", input: list).stdout
     lines = plain.lines()
     least = number_in(lines[lines.size - 2], 2)
@@ -874,7 +892,7 @@ test "a base that would misalign a buffer is refused, and the strictest is named
 
     empty = "unused 0 8 0 0"
     expect_misaligned("4", empty, "0x00000004 isn't a multiple of 8, the alignment of unused")
-    expect run_command("--base 1", input: "").exit_code == 0
+    expect run_command("--base 1", input: "unused 0 1 0 0").exit_code == 0
     expect run_command("--base 1", input: "a 8 8 0 0\nb 8 8 1 0").exit_code == 1
   })
 }
@@ -888,6 +906,11 @@ test "--base only adds to each offset, and is refused just if an address would b
   buffers = samples.with_pins(samples.of_sketches(sketches.first_items(12)), seed, 3).buffers
   list = samples.list_of_buffers(buffers)
   with_tool(() => {
+    if buffers.is_empty() {
+      expect run_command("--base {near.address}", input: list) == no_buffers
+      return
+    }
+
     plain = run_command("--effort 0 --fit 30", input: list)
     plain_lines = plain.stdout.lines()
     for base in [near.address, near.address / 12 * 12] {
