@@ -80,6 +80,45 @@ test "a list of empty buffers is accepted, even with no LF at its end" with scen
   })
 }
 
+test "a comment that could hide a buffer is refused, and lines are counted by LF" with scenarios {
+  (list, message) = each(
+    ("b 8 1 0 1\n# inputs\u{2028}a 8 1 0 1\n", "line 2: a word follows U+2028"),
+    ("b 8 1 0 1 # kept\u{C}a 8 1 0 1\n", "line 1: a word follows U+000C"),
+    ("#\u{2029}\n\u{C}\n#\u{B} \u{85}a 8 1 0 1", "line 3: a word follows U+000B"),
+  )
+
+  with_tool(() => {
+    expect run_command("", input: list) == CommandResult {
+      exit_code: 1,
+      stderr: "bufplan: {message} in a comment, but lines must end in LF or CR LF\n",
+    }
+  })
+}
+
+test "a comment may end in a break of any kind" with scenarios {
+  expect_report(
+    "",
+    "# page one\u{C}\n\u{C}\n# café \u{2028} \nunused 0 1 0 1",
+    """
+      buffer  offset  size  align  first  last  overwrites
+      unused       0     0      1      0     1
+
+      tried                  bytes
+      largest first              0
+      longest life first         0
+      most byte-steps first      0
+      busiest step first         0
+      earliest first             0
+      bottom up                  0
+
+      lower bound: 0 bytes, at step 0
+      plan: 0 bytes (largest first), optimal
+      run: passed, 0 bytes written and read back
+
+      """,
+  )
+}
+
 fn number_in(line: Str, column: Int) -> Int {
   line.words().get(column)?.to_int() else panic("the column holds a number")
 }
