@@ -191,7 +191,18 @@ test "so are generated lists" (line_count: u8) {
   expect_plain_reading(list)
 }
 
-type LineEnding = lf | cr_lf | cr
+// All that Unicode says must end a line.
+table LineEnding      | text: Str {
+  lf                  | "\n"
+  cr_lf               | "\r\n"
+  cr                  | "\r"
+  vertical_tab        | "\u{B}"
+  form_feed           | "\u{C}"
+  next_line           | "\u{85}"
+  line_separator      | "\u{2028}"
+  paragraph_separator | "\u{2029}"
+}
+
 data Line { has_buffer: Bool, has_comment: Bool, ending: LineEnding }
 
 // This goes by what an editor would show, and not by the plain version.
@@ -204,17 +215,46 @@ test "a list is never accepted with a buffer missing" (lines: List<Line>) {
     }
 
     if line.has_comment { list.add(" # x 8 1 0 0") }
-    list.add(match line.ending {
-      :lf => "\n"
-      :cr_lf => "\r\n"
-      :cr => "\r"
-    })
+    list.add(line.ending.text)
   }
 
   buffers = parse(list).buffers catch _ {
-    expect lines.any(line => line.ending == :cr)
+    expect lines.any(line => not line.ending.text.ends_with("\n"))
     return
   }
 
   expect buffers.map(buffer => buffer.name) == names
+}
+
+// The last ones only share bytes with a line ending, or aren't UTF-8.
+fn comment_words() -> List<List<u8>> {
+  texts = ["a", "#", "\u{A0}", "Å", "…", "\u{2027}", "\u{3028}"]
+  texts.map(text => copy text.bytes) + [[0x85], [0xE2, 0x80]]
+}
+
+test "a comment is refused exactly when an editor might show a word of it on a later line" (
+  piece_count: u8,
+) {
+  endings = LineEnding.all.filter(ending => ending is not :lf | :cr_lf)
+  var comment = List<u8>(), is_on_a_later_line = false, hides_a_word = false
+  for _ in 0..piece_count % 7 {
+    match Sim.below(3) {
+      0 => comment.extend(sim.one_of([" ", "\t"]))
+      1 => {
+        comment.extend(sim.one_of(endings).text)
+        is_on_a_later_line = true
+      }
+      else => {
+        comment.extend(sim.one_of(comment_words()))
+        hides_a_word = is_on_a_later_line
+      }
+    }
+  }
+
+  list = concat(["a 8 1 0 0\nb 8 1 0 0 #", comment, "\nc 8 1 0 0"])
+  if hides_a_word {
+    expect parse(list) fails InvalidLine { line_number: 2, .. }
+  } else {
+    expect parse(list).buffers.size == 3
+  }
 }
