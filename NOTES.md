@@ -21,7 +21,8 @@
 9. The patterned run passes a sound plan, and tells me if one buffer damages another.
 10. With `--base`, each printed address is the base plus the buffer's offset in the chosen plan, and
     is a multiple of the buffer's alignment. A base is refused if that can't be so.
-11. No plan is printed for a list with no buffer.
+11. No plan is printed for a list with no buffer, or with one that a comment hides behind a CR,
+    U+2028, U+2029, U+0085, a form feed or a vertical tab.
 
 ## Other rules
 - A step's load is the highest of its loads for the units of 1, 2, 4 or any higher power of two
@@ -51,6 +52,9 @@
   which both are alive. Of several such pairs, any one may be named.
 - Steps are whole numbers from 0, and may have gaps. Buffers may be listed in any order.
 - Lines end in LF or CR LF. A line with a CR between two words is refused, even in a comment.
+  There, anything but a space, a tab, a CR or a form feed makes a word.
+- A comment is refused if a word follows one of rule 11's other characters, and the message names
+  the first of them. Anything but those, a space, a tab or a CR makes a word, even another `#`.
 - A name is one word without `#` or control characters, and no two buffers have the same one.
 - All sizes and alignments, with the highest pinned offset, may come to 2^60 bytes, so that no
   offset overflows.

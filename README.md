@@ -66,6 +66,10 @@ A list with no buffers is a mistake, even if it has comments. But a list that's 
 told from a shorter one, and its last line needs no LF. So if a program writes the list, check that
 program's exit code too.
 
+Lines end in LF or CR LF. Some editors also start a new line at CR, U+2028, U+2029, U+0085, a form
+feed or a vertical tab. A comment in which a word follows one of those is a mistake, since it could
+hide a buffer.
+
 ## Pins
 `at OFFSET` pins a buffer, as when a camera can only write to one place. It holds those bytes only
 while it's alive, so others may lie below it, and use its bytes before and after. It may overwrite
@@ -203,7 +207,7 @@ program would panic and print no plan. That none ever fails it is only tested.
 
 **Only tested:**
 - That a list with no mistake is accepted, that the buffers are those of the list, and that what's
-  printed is what was worked out.
+  printed is what was worked out. Also that a comment that could hide a buffer is refused.
 - That the patterned run fails exactly when the check does, on small pipelines. Also the damage that
   it names, and the bytes that it counts.
 - The other mistakes in a pin, the line that a mistake names, the numbers in the `fit:` line, the

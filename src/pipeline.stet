@@ -155,6 +155,7 @@ pub data InvalidLine { line_number: Int, problem: Problem }
 pub type Problem =
   | not_utf8
   | inner_carriage_return
+  | break_in_comment(Char)
   | wrong_shape
   | unprintable_name
   | bad_number(field: Text, low: Int, high: Int)
@@ -173,6 +174,10 @@ pub fn Problem.message(self) -> Text {
   match self {
     :not_utf8 => "the line isn't UTF-8"
     :inner_carriage_return => "lines must end in LF or CR LF, and not in CR alone"
+    :break_in_comment(c) => {
+      code = Int(c).hex(4).upper_ascii()
+      "a word follows U+{code} in a comment, but lines must end in LF or CR LF"
+    }
     :wrong_shape => "expected NAME SIZE ALIGNMENT FIRST LAST [at OFFSET] [overwrites INPUT...]"
     :unprintable_name => "the name has a control character"
     :bad_number(field, low, high) => "the {field} must be a whole number from {low} to {high}"
@@ -262,10 +267,12 @@ pub fn parse(list: [u8]) -> Pipeline fails InvalidLine {
 fn parse_line(line: [u8]) -> Entry? fails Problem {
   claim if succeeds and result is some(entry) { entry.buffer.overwrites.is_empty() }
 
-  var rest = line.cut('#').0.utf8() else fail :not_utf8
+  (fields, comment) = line.cut('#')
+  var rest = fields.utf8() else fail :not_utf8
 
   // An editor would show several lines here, and a comment on one mustn't hide the rest.
   if line.trim().has('\r') { fail :inner_carriage_return }
+  if comment is some(text) and break_before_word(text) is some(c) { fail :break_in_comment(c) }
 
   name = take_word(edit rest)
   if name.is_empty() { return none }
@@ -296,6 +303,21 @@ fn parse_line(line: [u8]) -> Entry? fails Problem {
 
   pin = pin_word.map(word => parse_pin(word, size, alignment))
   Entry { name, buffer: Buffer { name, size, alignment, first, last, pin }, inputs }
+}
+
+// Returns the first character at which some editors would start a new line, if a word follows it.
+// A comment needn't be UTF-8.
+fn break_before_word(comment: [u8]) -> Char? {
+  var first_break: Char? = none
+  for c in comment.utf8_lossy().chars {
+    match c {
+      '\u{B}' | '\u{C}' | '\u{85}' | '\u{2028}' | '\u{2029}' => first_break = first_break else c
+      ' ' | '\t' | '\r' => {}
+      else => if first_break is not none { return first_break }
+    }
+  }
+
+  none
 }
 
 fn parse_pin(word: Str, size: Int, alignment: Int) -> ByteCount fails Problem {

@@ -241,7 +241,11 @@ test "a comment is refused exactly when an editor might show a word of it on a l
     match Sim.below(3) {
       0 => comment.extend(sim.one_of([" ", "\t"]))
       1 => {
-        comment.extend(sim.one_of(endings).text)
+        ending = sim.one_of(endings)
+
+        // After a CR, anything but ASCII whitespace is a word.
+        if comment.has('\r') and ending is not :cr | :form_feed { hides_a_word = true }
+        comment.extend(ending.text)
         is_on_a_later_line = true
       }
       else => {
@@ -252,6 +256,7 @@ test "a comment is refused exactly when an editor might show a word of it on a l
   }
 
   list = concat(["a 8 1 0 0\nb 8 1 0 0 #", comment, "\nc 8 1 0 0"])
+  expect_plain_reading(list)
   if hides_a_word {
     expect parse(list) fails InvalidLine { line_number: 2, .. }
   } else {

@@ -64,6 +64,7 @@ fn parse_line(line: [u8], line_number: Int) -> Entry? fails Problem {
   text = line.cut('#').0.utf8() else fail :not_utf8
   shown_lines = line.split('\r').filter(part => not part.trim().is_empty())
   if shown_lines.size > 1 { fail :inner_carriage_return }
+  if line.cut('#').1 is some(comment) { check_comment(comment) }
 
   words = text.words().list()
   if words.is_empty() { return none }
@@ -92,6 +93,17 @@ fn parse_line(line: [u8], line_number: Int) -> Entry? fails Problem {
   var inputs = List<Text>()
   for at in fixed_words + 1..words.size { inputs.push(words[at]) }
   Entry { line_number, buffer, inputs }
+}
+
+const breaks: [Char] = ['\u{2028}', '\u{2029}', '\u{85}', '\u{C}', '\u{B}']
+
+fn check_comment(comment: [u8]) fails Problem {
+  for at in 0..comment.size {
+    found = breaks.first_where(c => comment[at..].starts_with("{c}")) else continue
+    var rest = copy comment[at..]
+    for c in breaks { rest = rest.replace("{c}", " ") }
+    if rest.words().count() > 0 { fail :break_in_comment(found) }
+  }
 }
 
 fn parse_number(word: Str, field: Str, low: Int, high: Int) -> Int fails Problem {
