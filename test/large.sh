@@ -131,3 +131,8 @@ awk 'BEGIN { for (id = 0; id < 5000; id++) print "b" id, 1000, 64, 0, 0 }' > lis
 plan_in_time "5,000 padded buffers"
 check_plan 0
 if grep -q '^search' out; then echo "it searched for a plan below the bound"; exit 1; fi
+
+# Equal buffers tie in every order. This list takes about a second, as it does with random sizes.
+awk 'BEGIN { for (id = 0; id < 500000; id++) print "b" id, 100, 4, id, id + 1 }' > list
+plan_in_time "500,000 equal buffers"
+expect_checksum "2512225185 22500387"
