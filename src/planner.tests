@@ -1,3 +1,4 @@
+import random
 import sim
 import tasks
 import ./pipeline { parse }
@@ -111,4 +112,29 @@ test "the attempts are the same with and without rows" (seed: u32) {
 
   start = smallest(attempts).plan
   expect searches(sample, seated, start, 0, 20_000) == searches(sample, none, start, 0, 20_000)
+}
+
+type Trend = equal | rising | falling | alternating | empty | drawn
+
+// A test counts CPU time in steps, so this limit is the same on every machine. Lists with drawn
+// sizes take about two thirds of it.
+test "the greedy orders take no longer for a long list whose sizes and lives are regular" {
+  (trend, life, per_step) = (each(Trend.all), each(0, 1, 5), each(1, 3))
+  var rng = random.new(0), list = ""
+  for id in 0..20_000 {
+    size = match trend {
+      :equal => 100
+      :rising => 100 + id
+      :falling => 100_000 - id
+      :alternating => 100 + id % 2
+      :empty => 0
+      :drawn => rng.below(1_000)
+    }
+
+    list.add("b{id} {size} 4 {id / per_step} {id / per_step + life}\n")
+  }
+
+  sample = parse(list)
+  limits = tasks.Limits { cpu: :total(1200ms) }
+  expect tasks.isolated(limits: limits, () => find_plan(sample, 0)) succeeds
 }
