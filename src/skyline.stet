@@ -6,7 +6,8 @@
 // of them goes first, and the mason takes the leftmost.
 //
 // This only proposes an order, so it can ignore alignment and overwriting.
-import ./pipeline { Id, Pipeline }
+import ./pipeline { Id, Pipeline, Span }
+import ./stones { Stones }
 
 // Time is counted in buffers here, as in a span.
 type Ledge { height: Int, start: Size, end: Size }
@@ -14,29 +15,19 @@ type Ledge { height: Int, start: Size, end: Size }
 // The ledges on each side of the mason, nearest last. Those on the left step down towards him.
 type Skyline { left: List<Ledge> = [], right: List<Ledge> = [] }
 
-// The rank of a buffer that has been laid.
-const laid = Int.max_value()
-
 // Of the buffers that fit on a ledge, it takes the one that comes first in `preferred`.
 pub fn bottom_up(pipeline: Pipeline, preferred: [Id]) -> List<Id> {
-  var positions = List.filled(preferred.size, Size(0)), ranks = List.filled(preferred.size, 0)
-  for position, id in pipeline.by_first { positions[id] = position }
-  for rank, id in preferred { ranks[positions[id]] = rank }
-  ends = pipeline.by_first.map(id => Int(pipeline.spans[id].to))
-
-  var skyline = Skyline {}, order = List<Id>()
+  var stones = Stones(pipeline, preferred), skyline = Skyline {}, order = List<Id>()
   skyline.add(Ledge { height: 0, start: 0, end: preferred.size })
   while order.size < preferred.size {
     ledge = skyline.take_hollow()
-    rank = best_fit(ranks[ledge.start..ledge.end], ends[ledge.start..ledge.end], ledge.end)
-    if rank == laid {
+    rank = stones.take_best(Span { from: ledge.start, to: ledge.end }) else {
       skyline.add(Ledge { ..ledge, height: skyline.lower_side() })
       continue
     }
 
     id = preferred[rank]
     span = pipeline.spans[id]
-    ranks[positions[id]] = laid
     top = ledge.height + pipeline.buffers[id].size
     skyline.add(Ledge { ..ledge, start: span.to })
     skyline.add(Ledge { height: top, start: span.from, end: span.to })
@@ -45,18 +36,6 @@ pub fn bottom_up(pipeline: Pipeline, preferred: [Id]) -> List<Id> {
   }
 
   order
-}
-
-// Returns the best rank among the buffers that end by `limit`.
-simd fn best_fit(ranks: [Int], ends: [Int], limit: Int) -> Int {
-  require ranks.size == ends.size
-
-  var best = laid
-  for at, rank in ranks {
-    best = min(best, if ends[at] <= limit { rank } else { laid })
-  }
-
-  best
 }
 
 // Puts a ledge just to the right of the mason, and merges it with the next if they're level.

@@ -43,3 +43,9 @@ test "they do in a long pipeline too" {
   seed = each(0..4)
   expect_plain_order(samples.long_pipeline(seed, 200, each(1, 3, 40)), seed)
 }
+
+test "they do where ledges are wide, and several buffers start at each step" {
+  (life, per_step) = (each(0, 1, 5), each(1, 3))
+  lines = List.filled_by(700, id => "b{id} 100 4 {id / per_step} {id / per_step + life}\n")
+  expect_plain_order(parse(lines.join("")), life)
+}
