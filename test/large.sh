@@ -52,12 +52,12 @@ check_plan() {
     }' list out
 }
 
-# Takes what to call the list if it's too slow.
+# Takes what to call the list if it's too slow, and perhaps a lower limit in seconds.
 plan_in_time() {
   started=$(date +%s)
   "$PROGRAM" list > out
   seconds=$(($(date +%s) - started))
-  [ "$seconds" -le "$max_seconds" ] || { echo "$1: took $seconds s"; exit 1; }
+  [ "$seconds" -le "${2:-$max_seconds}" ] || { echo "$1: took $seconds s"; exit 1; }
 }
 
 # Takes the arguments of make_list, and then how far above the bound the plan may be.
@@ -119,6 +119,42 @@ awk 'BEGIN {
 plan_in_time "a staircase of pins"
 check_plan 0.0001
 grep -q '^search' out
+
+# The default effort promises two or three seconds, and the same plan each time.
+search_in_time() {
+  plan_in_time "$1" 9
+  grep -q '^search' out
+  grep -q '^run: passed' out
+  "$PROGRAM" list | cmp - out
+}
+
+# Two tables outlive thousands of empty buffers, and a few pinned ones that form a staircase. The
+# tiles make the list too wide for rows.
+awk 'BEGIN {
+  for (i = 0; i < 5000; i++) print "off" i, 0, 64, i, i
+  for (i = 0; i < 200; i++) print "tile" i, 8, 1, 5001, 5001
+  for (i = 0; i < 2; i++) print "table" i, 8192, 64, 0, 5000
+  for (i = 0; i < 32; i++) print "dma" i, 4096, 64, 4999 - 100 * i, 4999 - 100 * i, "at", 4096 * i
+}' > list
+search_in_time "empty buffers among pins"
+
+# Here it's the alignments that form a staircase.
+awk 'BEGIN {
+  print "frame", 2^26, 1, 0, 5000, "at", 0
+  for (i = 0; i < 5000; i++) print "b" i, 4096, 2^26 + i * 617 % 5000 * 4096, i, i
+  for (i = 0; i < 200; i++) print "tile" i, 8, 1, 5001, 5001
+  for (i = 0; i < 3; i++) print "table" i, 8192 + i, 1, 0, 5000
+}' > list
+search_in_time "a staircase of alignments"
+
+# This one suits rows. Each stair shares its step with a buffer that the search can move.
+awk 'BEGIN {
+  print "frame", 2^26, 1, 0, 2500, "at", 0
+  for (i = 0; i < 2500; i++) print "b" i, 4096, 2^26 + i * 617 % 2500 * 8192, i, i
+  for (i = 0; i < 2500; i++) print "c" i, 4096, 4096, i, i
+  for (i = 0; i < 40; i++) print "table" i, 8192 + i, 1, 0, 2500
+}' > list
+search_in_time "a staircase of alignments, in rows"
 
 # Every buffer has an alignment of its own, and they count for up to 37 units.
 make_list 5000 10000 5000 \
