@@ -1,3 +1,4 @@
+import tasks
 import ./bound
 import ./greedy { Order }
 import ./pipeline { ByteCount, parse }
@@ -117,4 +118,30 @@ test "it counts exactly the same work" {
 
   expect_plain_plan(sample, :earliest, too_little, seed)
   expect_plain_plan(sample, :earliest, enough, seed)
+}
+
+// A test counts CPU time in steps, and each lane of a row is one. So this limit is the same on
+// every machine, but higher than the plain search's.
+fn expect_to_end_in_time(sample: Pipeline) {
+  seated = seating.of(sample) else return
+  start = greedy.place_all(sample, :largest, seated)
+  if start.size == 0 or start.size > seating.max_lane { return }
+
+  (eras, low) = (Eras(sample, seated), samples.pinned_end(sample))
+  limits = tasks.Limits { cpu: :total(500ms) }
+  expect tasks.isolated(limits: limits, () => {
+    improve(sample, seated, eras, start, low, 1_000_000, 0)
+  }) succeeds
+}
+
+test "it ends in time whatever the pipeline's shape" (seed: u32) {
+  expect_to_end_in_time(match seed % 3 {
+    0 => samples.varied(seed, 100, 24)
+    1 => samples.with_pins(samples.long_pipeline(seed, 500, 1 + seed % 99), seed, seed % 33)
+    else => samples.tiled(seed, 20, 16)
+  })
+}
+
+test "it ends in time on any staircase that suits rows" (seed: u32) {
+  expect_to_end_in_time(samples.staircase(seed, 1_500))
 }

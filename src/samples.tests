@@ -79,6 +79,28 @@ pub fn tiled(seed: Int, stage_count: Size, max_width: Size) -> Pipeline {
   of_lines(lines)
 }
 
+// A few tables that outlive `count` steps. Some or all of those steps have a stair, which a pin or
+// an alignment holds at a height of its own, and the tables fit between no two of the stairs. The
+// steps may also have buffers that are empty, or that are free to move.
+pub fn staircase(seed: Int, count: Size) -> Pipeline {
+  var rng = random.new(seed), floor = 1 << 20
+  var lines: List<Text> = ["floor {floor} 1 0 {count} at 0"]
+  stair_count = [0, 31, count, count][rng.below(4)]
+  is_pinned = rng.chance(0.4)
+  var heights = List.filled_by(stair_count, stair => floor + stair * 128)
+  if rng.chance(0.5) { heights.reverse() } else { rng.shuffle(edit heights) }
+  for stair, height in heights {
+    step = stair * count / stair_count
+    holder = if is_pinned { "1 {step} {step} at {height}" } else { "{height} {step} {step}" }
+    lines.push("stair{stair} 64 {holder}")
+  }
+
+  filler_size = [0, 64][rng.below(2)]
+  for step in 0..count { lines.push("filler{step} {filler_size} 64 {step} {step}") }
+  for table in 0..rng.between(1, 6) { lines.push("table{table} {128 + table} 1 0 {count}") }
+  of_lines(lines)
+}
+
 // A pipeline that has what sketches lack: sizes and alignments of any magnitude up to `max_bits`,
 // steps that are far apart, and inputs that are listed after their outputs.
 pub fn varied(seed: Int, max_count: Size, max_bits: Size) -> Pipeline {

@@ -122,3 +122,7 @@ test "it does with pins anywhere" (seed: u32) {
   sample = samples.long_pipeline(seed, 200, 1 + seed % 199)
   expect_to_end_in_time(samples.with_pins(sample, seed, [5, 32, 200][seed % 3]))
 }
+
+test "it does whatever forms the staircase, and whatever lies between its stairs" (seed: u32) {
+  expect_to_end_in_time(samples.staircase(seed, 1_500))
+}
