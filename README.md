@@ -155,7 +155,10 @@ run in about 0.4 s and 13 MB. test/image_pipeline.awk prints that list.
 The planner looks at 16 buffers at a time if the region is under 4 GB, at most 128 are alive at once
 (as few as 64 in a short list), at most 32 are pinned, and none may overwrite or be overwritten by
 more than 32 in all. Otherwise it uses sorted lists, which take about two seconds for thousands of
-buffers. The plan is the same either way.
+buffers. The greedy orders' plans are the same either way, and so are the searches', unless one ends
+early to keep its time. That happens where a few buffers outlive thousands of others, above all if
+pins or alignments hold those at many different offsets. It's decided by counting and not by the
+clock, so the same list and effort always give the same plan.
 
 Pins are slowest when thousands follow one another in time, each at its own offset, and other
 buffers outlive them all. With 50 of those, 5,000 such pins take about 1.5 s, and 20,000 about 8 s.
@@ -197,7 +200,7 @@ program would panic and print no plan. That none ever fails it is only tested.
 - Given an order that has every buffer, a greedy plan puts each at its pin, or else as low as it
   fits at its turn. That's so whether the planner uses sorted lists or *rows* of 16 buffers (see
   Speed). Making the six orders, with the pinned buffers first, is only tested, and so is that the
-  search finds the same plan either way.
+  search makes the same moves either way.
 - The run passes exactly when its writes and reads, done a byte at a time, would find no damage. The
   patterns of the first 256 buffers differ from each other at every address. That those writes and
   reads are the right ones for the printed plan is only tested.
@@ -217,11 +220,12 @@ program would panic and print no plan. That none ever fails it is only tested.
 - That the search is skipped or stops when a plan meets the bound.
 - That a search improves the plan around pins, that its plan never grows, and that rows only give
   up on a plan that outgrows them.
-- That a search on sorted lists keeps to its time, on pipelines of many shapes. Rows are only timed
-  on the large lists below.
+- That a search keeps to its time, on sorted lists and in rows, on pipelines of many shapes. Also
+  that the greedy orders keep to theirs on long lists of equal or regular buffers.
 - That the rest of the fast code gives the same answers as plain versions: the reader, the greedy
   orders, the search and the table. The orders and the table are tried on sizes and alignments of up
   to 2^50 bytes, and the search on regions right up to 4 GB, where rows give way to sorted lists.
-- The time, the plans' sizes and a checksum of all that's printed, on 5,000 to 20,000 buffers.
+- The time, the plans' sizes and a checksum of all that's printed, on 5,000 to 20,000 buffers, and
+  the time and a checksum on 500,000 equal ones.
 
 The claims stand beside the code, and their lemmas are in src/proofs/.

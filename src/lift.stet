@@ -33,6 +33,10 @@ pub type Lift {
   freed_starts: Column = [0; capacity],
   freed_ends: Column = [0; capacity],
   missing_slots: Column = [0; capacity],
+
+  // How many groups all the drops so far have looked at. Each stair of a staircase takes a look at
+  // all of a buffer's groups.
+  pub readonly groups_seen: Int = 0,
 }
 
 // `slots_scanned` is the work that a Layout would have done, and `moved` has a bit for each turn.
@@ -143,7 +147,7 @@ inline fn Lift.is_under(self, lower: Int, upper: Int) -> Bool {
 // Returns what `Board.lowest_offset` would. The buffer still fits where it was, unless a buffer
 // that has moved `is_in_the_way`.
 inline fn Lift.lowest_offset(
-  self,
+  edit self,
   board: Board,
   guest: Guest,
   turn: Size,
@@ -161,6 +165,7 @@ inline fn Lift.lowest_offset(
     if offset + guest.size > ceiling { return none }
     if offset == old_offset and not is_in_the_way { return u32(offset) }
 
+    @groups_seen += @seating.groups_of(guest).size
     next = board.pass_obstacles(@seating, guest, u32(offset))
     if next == offset { return u32(offset) }
     offset = next

@@ -1,5 +1,7 @@
 // The search, for a pipeline that's seated in rows. It makes exactly the moves that search.stet
 // does, and counts the same work for them, so it finds the same plan in far less time.
+//
+// Only its overhead is its own. If that of either runs out, the two stop after different moves.
 import random { Rng }
 import ./board { Board }
 import ./lift { Lift }
@@ -9,6 +11,9 @@ import ./plan { Plan }
 import ./ranking { Ranking }
 import ./search { Reordering, max_hops, max_lifted, work_to_move, work_to_sort }
 import ./seating { Seat, Seating }
+
+// A look at a group of 16 seats takes less than half as long as a unit of work does in lists.
+const groups_per_work = 2
 
 type Search {
   buffers: [Buffer],
@@ -49,7 +54,7 @@ pub fn improve(
 
   var lifted = List<Seat>()
   search.find_top()
-  while search.size > lower_bound and search.work_left > 0 {
+  while search.size > lower_bound and search.work_left > 0 and search.overhead() < work {
     search.choose_buffers(edit lifted)
     search.reorder(edit lifted)
     search.try_move(lifted)
@@ -58,6 +63,8 @@ pub fn improve(
 
   search.board.plan(seated)
 }
+
+fn Search.overhead(self) -> Int { @lift.groups_seen / groups_per_work }
 
 fn Search.find_top(edit self) {
   @size = @board.size()

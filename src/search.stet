@@ -5,6 +5,10 @@
 // So the current plan is always the smallest so far. The search counts its work instead of watching
 // the clock, so that a list gives the same plan on every machine.
 //
+// Work is counted in placed buffers, but a long life can cost far more than the buffers beside it:
+// they may be few for its eras, or form a staircase that it climbs a stair at a time. That overhead
+// is counted apart, and may be as much as the work. Most searches end long before it runs out.
+//
 // A pinned buffer is only an obstacle. It's never picked as a neighbor, and it's never at the top,
 // since the lower bound is at least its end.
 //
@@ -24,6 +28,11 @@ pub const work_to_sort = 5
 pub const work_to_move = 50
 const work_to_revisit = 4
 
+// Moving a buffer takes it out of each era's list and puts it back, often twice. Its work covers
+// that for a few eras. The rest of a longer life is overhead.
+const covered_eras = 8
+const work_per_further_era = 32
+
 type Search {
   buffers: [Buffer],
   has_pins: Bool,
@@ -33,11 +42,12 @@ type Search {
   size: Int,
   at_top: List<Id> = [],  // The buffers that end at `size`.
   work_left: Int,
+  overhead_left: Int,
 }
 
 pub type Reordering = nudged | largest | longest | shuffled
 
-// Stops when the plan meets the lower bound or the work runs out.
+// Stops when the plan meets the lower bound or the work or its overhead runs out.
 pub fn improve(pipeline: Pipeline, start: Plan, lower_bound: Int, work: Int, seed: Int) -> Plan {
   require pipeline.pins_end_by(lower_bound)
 
@@ -51,10 +61,11 @@ pub fn improve(pipeline: Pipeline, start: Plan, lower_bound: Int, work: Int, see
     rng: random.new(seed),
     size: start.size,
     work_left: work,
+    overhead_left: work,
   }
 
   search.find_top()
-  while search.size > lower_bound and search.work_left > 0 {
+  while search.size > lower_bound and search.work_left > 0 and search.overhead_left > 0 {
     search.try_move()
     if search.at_top.is_empty() { search.find_top() }
   }
@@ -75,7 +86,13 @@ fn Search.try_move(edit self) {
   var lifted = @choose_buffers()
   reorder(edit lifted, edit @rng)
   @work_left -= lifted.size * work_to_move
-  for slot in lifted { @layout.remove(slot.id) }
+  for slot in lifted {
+    item = @layout.items[slot.id]
+    era_count = item.last_era + 1 - item.first_era
+    @overhead_left -= max(era_count - covered_eras, 0) * work_per_further_era
+    @layout.remove(slot.id)
+  }
+
   if @drop_back(lifted) {
     for slot in lifted {
       if slot.end < @size { @at_top.push(slot.id) }
@@ -142,8 +159,9 @@ fn Search.drop_back(edit self, lifted: [Slot]) -> Bool {
   for placed, slot in lifted {
     @work_left -= @layout.slots_to_scan(slot.id)
     Climb { offset, revisits } = @layout.climb(slot.id)
+    @overhead_left -= revisits * work_to_revisit
 
-    // A staircase of pins can take a visit to every era for each stair. Rows never meet one.
+    // With many pins, the climb is work as well. Rows, which couldn't count it, never meet those.
     if @has_many_pins { @work_left -= revisits * work_to_revisit }
 
     end = offset + slot.end - slot.start
