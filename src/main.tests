@@ -671,6 +671,149 @@ test "the bound doesn't count a hole that a pin forces" with scenarios {
     """)
 }
 
+test "a small pin doesn't double a pipeline that works in place" with scenarios {
+  list = """
+    s0 1000000 64 0 1
+    s1 1000000 64 1 2 overwrites s0
+    s2 1000000 64 2 3 overwrites s1
+    s3 1000000 64 3 4 overwrites s2
+    s4 1000000 64 4 5 overwrites s3
+    status 128 64 5 5 at 0
+    """
+
+  expect_report("", list, """
+    buffer  offset     size  align  first  last  overwrites
+    s0         128  1000000     64      0     1
+    s1         128  1000000     64      1     2  s0
+    s2         128  1000000     64      2     3  s1
+    s3         128  1000000     64      3     4  s2
+    s4         128  1000000     64      4     5  s3
+    status       0      128     64      5     5
+
+    tried                    bytes
+    largest first          2000000
+    longest life first     2000000
+    most byte-steps first  2000000
+    busiest step first     2000128
+    earliest first         2000000
+    bottom up              2000128
+    search 1               1000128
+    search 2               1000128
+    search 3               1000128
+    search 4               1000128
+
+    lower bound: 1000128 bytes, at step 5
+    plan: 1000128 bytes (search 1), optimal
+    run: passed, 5000128 bytes written and read back
+
+    """)
+}
+
+test "nor does one that leaves an input where its output isn't aligned" with scenarios {
+  list = """
+    header 100 4 0 0 at 0
+    in 1000000 4 0 1
+    out 1000000 64 1 2 overwrites in
+    """
+
+  expect_report("--fit 1048576", list, """
+    buffer  offset     size  align  first  last  overwrites
+    header       0      100      4      0     0
+    in         128  1000000      4      0     1
+    out        128  1000000     64      1     2  in
+
+    tried                    bytes
+    largest first          2000128
+    longest life first     2000128
+    most byte-steps first  2000128
+    busiest step first     2000128
+    earliest first         2000128
+    bottom up              2000128
+    search 1               1000128
+    search 2               1000128
+    search 3               1000128
+    search 4               1000128
+
+    lower bound: 1000100 bytes, at step 0
+    plan: 1000128 bytes (search 1), 28 bytes (0.01%) above the bound
+    fit: yes, with 48448 bytes to spare
+    run: passed, 2000100 bytes written and read back
+
+    """)
+}
+
+test "each of several chains finds the offset that suits it" with scenarios {
+  list = """
+    head1 100 4 0 0 at 0
+    in1 1000000 4 0 1
+    out1 1000000 64 1 2 overwrites in1
+    raw 999872 256 10 11
+    gray 999872 8 11 12 overwrites raw
+    edges 999872 8 12 13 overwrites gray
+    status 200 4 13 13 at 0
+    """
+
+  expect_report("", list, """
+    buffer  offset     size  align  first  last  overwrites
+    head1        0      100      4      0     0
+    in1        128  1000000      4      0     1
+    out1       128  1000000     64      1     2  in1
+    raw        256   999872    256     10    11
+    gray       256   999872      8     11    12  raw
+    edges      256   999872      8     12    13  gray
+    status       0      200      4     13    13
+
+    tried                    bytes
+    largest first          2000128
+    longest life first     2000128
+    most byte-steps first  2000128
+    busiest step first     2000128
+    earliest first         2000128
+    bottom up              2000128
+    search 1               1000128
+    search 2               1000128
+    search 3               1000128
+    search 4               1000128
+
+    lower bound: 1000100 bytes, at step 0
+    plan: 1000128 bytes (search 1), 28 bytes (0.01%) above the bound
+    run: passed, 4999916 bytes written and read back
+
+    """)
+}
+
+test "a chain's offset is a multiple of all its alignments" with scenarios {
+  list = """
+    header 100 4 0 0 at 0
+    in 1000 4 0 1
+    out 1000 6 1 2 overwrites in
+    """
+
+  expect_report("", list, """
+    buffer  offset  size  align  first  last  overwrites
+    header       0   100      4      0     0
+    in         108  1000      4      0     1
+    out        108  1000      6      1     2  in
+
+    tried                  bytes
+    largest first           2104
+    longest life first      2104
+    most byte-steps first   2104
+    busiest step first      2104
+    earliest first          2104
+    bottom up               2104
+    search 1                1108
+    search 2                1108
+    search 3                1108
+    search 4                1108
+
+    lower bound: 1100 bytes, at step 0
+    plan: 1108 bytes (search 1), 8 bytes (0.73%) above the bound
+    run: passed, 2100 bytes written and read back
+
+    """)
+}
+
 test "--fit takes a whole number from 0 to 2^60" with scenarios {
   with_tool(() => {
     for wrong in ["-1", "{(1 << 60) + 1}", "99999999999999999999", "1.5", "4K", "0x10", "1e3", ""] {
