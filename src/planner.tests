@@ -73,6 +73,22 @@ test "the search improves the plan around a pinned buffer" {
   expect searched.attempts.all(attempt => attempt.plan.offsets[6] == 0)
 }
 
+test "a lone chain among pins never gets more bytes than it needs at one shared offset" {
+  sample = samples.lone_chain(each(0..12), 10, 1)
+  expect find_plan(sample, 10).chosen.plan.size <= samples.size_at_one_offset(sample.buffers, 1)
+}
+
+// Rows take the smaller scale, and sorted lists the larger.
+test "that holds for a chain of any length, however little work the search has" (seed: u32) {
+  scale = each(1, 1 << 32)
+  sample = samples.lone_chain(seed, 60, scale)
+  seated = seating.of(sample)
+  greedy_plans = greedy_attempts(sample, seated)
+  searched = searches(sample, seated, smallest(greedy_plans).plan, bound.lower_bound(sample), 1_000)
+  expect smallest(greedy_plans + searched).plan.size
+    <= samples.size_at_one_offset(sample.buffers, scale)
+}
+
 test "a plan whose buffers are all pinned is optimal as it stands" (
   seed: u32,
   order: greedy.Order,

@@ -101,6 +101,74 @@ pub fn staircase(seed: Int, count: Size) -> Pipeline {
   of_lines(lines)
 }
 
+// One chain of unpinned buffers, each of which may overwrite the one before, and otherwise only
+// pinned ones. Those may overwrite its buffers or be overwritten by them too. Every size, alignment
+// and pin is a multiple of `scale`.
+pub fn lone_chain(seed: Int, max_length: Size, scale: Int) -> Pipeline {
+  var rng = random.new(seed), buffers = List<Buffer>(), step = 0
+  length = rng.between(1, [4, max_length][rng.below(2)])
+  for id in 0..length {
+    first = step
+    step += rng.between(Int(0 < id < length - 1), 2)
+    buffers.push(Buffer {
+      name: "link{id}",
+      size: [40, 40, 40, rng.below(41), rng.below(2)][rng.below(5)] * scale,
+      alignment: [1, 1, 2, 3, 4, 8][rng.below(6)] * scale,
+      first,
+      last: step,
+      overwrites: if id == 0 { [] } else { [id - 1] },
+    })
+  }
+
+  for _ in 0..rng.below([4, 60][rng.below(2)]) {
+    (id, first) = (buffers.size, rng.between(0, step))
+    offset = [0, 0, 24, rng.below(100)][rng.below(4)] * scale
+    buffers.push(Buffer {
+      name: "pinned{id}",
+      size: rng.between(1, [5, 40][rng.below(2)]) * scale,
+      alignment: scale,
+      first,
+      last: first + [0, 1, rng.between(0, step)][rng.below(3)],
+      pin: offset,
+    })
+
+    if any other in length..id { clash(buffers, id, offset, other, buffers[other].pin else 0) } {
+      buffers.pop()
+      continue
+    }
+
+    // Only a buffer that lives for several steps can be both an output and an input.
+    for link in 0..length {
+      if buffers[link].first == buffers[link].last or rng.chance(0.3) { continue }
+      if buffers[link].last == first { buffers[id].overwrites.push(link) }
+      if first < buffers[id].last == buffers[link].first { buffers[link].overwrites.push(id) }
+    }
+  }
+
+  var lines = list_of_buffers(buffers).lines().map(line => "{line}")
+  rng.shuffle(edit lines)
+  of_lines(lines)
+}
+
+// The size of the plan that has every unpinned buffer at the lowest offset that suits them all. It
+// tries each multiple of `stride`.
+pub fn size_at_one_offset(buffers: [Buffer], stride: Int) -> Int {
+  var shared = 0
+  loop {
+    offsets = buffers.map(buffer => buffer.pin else shared)
+    suits_all = every id, buffer in buffers {
+      offsets[id] % buffer.alignment == 0
+        and every other in 0..id { not clash(buffers, id, offsets[id], other, offsets[other]) }
+    }
+
+    if suits_all {
+      return List.filled_by(buffers.size, id => offsets[id] + buffers[id].size).max() else 0
+    }
+
+    shared += stride
+  }
+}
+
 // A pipeline that has what sketches lack: sizes and alignments of any magnitude up to `max_bits`,
 // steps that are far apart, and inputs that are listed after their outputs.
 pub fn varied(seed: Int, max_count: Size, max_bits: Size) -> Pipeline {
