@@ -23,6 +23,8 @@
     is a multiple of the buffer's alignment. A base is refused if that can't be so.
 11. No plan is printed for a list with no buffer, or with one that a comment hides behind a CR,
     U+2028, U+2029, U+0085, a form feed or a vertical tab.
+12. At the default effort, a lone chain among pins never gets more bytes than it needs at one shared
+    offset.
 
 ## Other rules
 - A step's load is the highest of its loads for the units of 1, 2, 4 or any higher power of two
@@ -61,6 +63,9 @@
 - An output may name several inputs, and several outputs may name one input, but a plan pairs each
   with at most one. Permission to overwrite doesn't oblige the plan to.
 - A buffer that lives for one step can't both overwrite and be overwritten.
+- Whole chains only replace the searches' plans if they beat all four, so they never make a plan
+  larger. They aren't tried if the searches came within 5% of the bound and more than 1,000 unpinned
+  buffers have no unpinned input to overwrite.
 - The same list and effort always give the same plan. Of equal plans, the one listed first under
   `tried` is chosen.
 - `--fit` changes no plan, so a search doesn't stop early because its plan fits.

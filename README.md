@@ -87,6 +87,17 @@ Pinning every buffer checks a plan that already exists. A list is refused if a p
 multiple of its alignment, if an empty buffer is pinned anywhere but at 0, or if two pinned buffers
 overlap where they may not: `line 2: out overlaps in at step 3`.
 
+## Chains
+A *chain* is a run of unpinned buffers in which each may overwrite the one before. The greedy orders
+and the searches place a buffer at a time, so a small pin can split a chain and double its bytes.
+So after the searches, it also places each chain whole, at the lowest offset that suits all its
+buffers, largest chain first. If that beats them, they start again from there, and their lines under
+`tried` show the gain.
+
+A list with one chain, of any length, and otherwise only pins never gets more bytes than it needs
+with the whole chain at one offset, unless `--effort` is 0. Chains in a larger pipeline often gain
+too, but nothing is promised for those.
+
 ## Fitting a region
 `--fit N` takes a size from 0 to 2^60, and changes no plan. It adds one of these after the `plan:`
 line:
@@ -218,6 +229,8 @@ program would panic and print no plan. That none ever fails it is only tested.
 - Reading a base, that it changes only the table's second column, and that one that's refused exits
   with 2 and names the right buffer.
 - That the search is skipped or stops when a plan meets the bound.
+- That a lone chain among pins gets no more bytes than it needs at one offset, against a look at
+  every offset for chains of up to 60 buffers, and on one chain of 50,000.
 - That a search improves the plan around pins, that its plan never grows, and that rows only give
   up on a plan that outgrows them.
 - That a search keeps to its time, on sorted lists and in rows, on pipelines of many shapes. Also

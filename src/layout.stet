@@ -227,7 +227,7 @@ fn Layout.pass_obstacles(self, edit scan: Scan, from: Spot, alignment: Int) -> S
   Spot { offset: offset.round_up(alignment), fallback }
 }
 
-fn Item.is_partner(self, slot: Slot) -> Bool {
+pub fn Item.is_partner(self, slot: Slot) -> Bool {
   proved require @partners.is_sorted()
   claim result == ((slot.last == @first or slot.first == @last) and @partners.has(slot.id))
 

@@ -1,6 +1,7 @@
 // Tries several ways to lay out a pipeline, and chooses among them.
 import parallel
 import ./bound { Bound }
+import ./chains
 import ./greedy
 import ./neighbors { Eras }
 import ./pipeline { Buffer, ByteCount, Pipeline, Step }
@@ -16,6 +17,9 @@ const search_count = 4
 // A search's work at an effort of 1. A short list has few arrangements to try, so it gets less.
 const work_per_buffer = 200_000
 const max_work = 30_000_000
+
+// Searches that start again from whole chains get this much less work, to stay within the time.
+const restart_divisor = 8
 
 pub data Attempt { method: Text, plan: Plan }
 
@@ -118,6 +122,24 @@ fn searches(
   claim all_are_sound(pipeline.buffers, result)
 
   if work == 0 or start.size == lower_bound { return [] }
+
+  // Whole chains don't always make the better start, so they have to beat the searches first.
+  found = search_from(pipeline, seated, start, lower_bound, work)
+  to_beat = smallest(found).plan.size
+  if not chains.are_worth_trying(pipeline.buffers, to_beat, lower_bound) { return found }
+
+  whole = chains.place_whole(pipeline, to_beat) else return found
+  search_from(pipeline, seated, whole, lower_bound, work / restart_divisor)
+}
+
+fn search_from(
+  pipeline: Pipeline,
+  seated: read Seating?,
+  start: Plan,
+  lower_bound: Int,
+  work: Int,
+) -> List<Attempt> {
+  claim all_are_sound(pipeline.buffers, result)
 
   if seated is some(rows) and start.size <= seating.max_lane {
     eras = Eras(pipeline, rows)

@@ -89,6 +89,20 @@ test "that holds for a chain of any length, however little work the search has" 
     <= samples.size_at_one_offset(sample.buffers, scale)
 }
 
+test "a chain in a larger pipeline is kept whole, and the searches go on from there" {
+  var list = samples.list_of_buffers(samples.long_pipeline(each(0..3), 100, 20).buffers)
+  list.add("header 8 1 0 0 at 0\nstatus 8 1 120 120 at 0\nframe0 100000 4 0 1\n")
+  for id in 1..120 {
+    list.add("frame{id} 100000 4 {id} {id + 1} overwrites frame{id - 1}\n")
+  }
+
+  sample = parse(list)
+  whole = try chains.place_whole(sample, pipeline.max_bytes)
+  outcome = find_plan(sample, 1)
+  expect outcome.attempts.size == greedy.Order.all.size + search_count
+  expect outcome.chosen.plan.size < whole.size < 105_000
+}
+
 test "a plan whose buffers are all pinned is optimal as it stands" (
   seed: u32,
   order: greedy.Order,

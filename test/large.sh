@@ -156,6 +156,18 @@ awk 'BEGIN {
 }' > list
 search_in_time "a staircase of alignments, in rows"
 
+# One long chain, whose pins form a staircase that comes down as it goes. It fits whole just above
+# the highest of them, and a buffer at a time it would need twice the bytes.
+awk 'BEGIN {
+  for (id = 0; id < 50000; id++) {
+    print "b" id, 1000000, id % 2 ? 4 : 6, id, id + 1, id ? "overwrites b" (id - 1) : ""
+    print "p" id, 8, 1, id, id, "at", (49999 - id) * 8
+  }
+}' > list
+plan_in_time "a chain of 50,000"
+check_plan 0.5
+grep -q '^plan: 1400008 bytes (search 1)' out
+
 # Every buffer has an alignment of its own, and they count for up to 37 units.
 make_list 5000 10000 5000 \
   | awk '{ $3 = sprintf("%.0f", (2 * NR - 1) * 2 ^ (NR % 37)); print }' > list
