@@ -67,13 +67,13 @@ test "the largest sizes and steps don't overflow" {
 
 // A test counts CPU time in steps, so this limit is the same on every machine. A list without any
 // overwriting takes about a fifth of it.
-fn expect_to_end_in_time(sample: Pipeline) {
+fn expect_to_end_in_time(sample: Pipeline, limit: Duration = 100ms) {
   start = greedy.place_all(sample, :largest)
   if start.size == 0 { return }
 
   // With so low a bound, the search goes on until the work runs out or only pins are left on top.
   low = samples.pinned_end(sample)
-  limits = tasks.Limits { cpu: :total(100ms) }
+  limits = tasks.Limits { cpu: :total(limit) }
   expect tasks.isolated(limits: limits, () => improve(sample, start, low, 1_000_000, 0)) succeeds
 }
 
@@ -92,6 +92,11 @@ fn any_over_any(input_sizes: [Int], output_sizes: [Int]) -> Pipeline {
 test "it ends in time if many outputs may each overwrite many smaller inputs" {
   sizes = List.filled_by(300, id => 1_000 + id * 617 % 1_000)
   expect_to_end_in_time(any_over_any(sizes, sizes.map(size => size + 2_000)))
+}
+
+test "it takes no longer than other shapes do, however many partners a buffer has" {
+  sizes = List.filled_by(each(30, 100, 300, 1_000), id => 1_000 + id * 617 % 1_000)
+  expect_to_end_in_time(any_over_any(sizes, sizes.map(size => size + 2_000)), 40ms)
 }
 
 test "it does if the inputs are empty" {
