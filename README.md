@@ -166,10 +166,13 @@ run in about 0.4 s and 13 MB. test/image_pipeline.awk prints that list.
 The planner looks at 16 buffers at a time if the region is under 4 GB, at most 128 are alive at once
 (as few as 64 in a short list), at most 32 are pinned, and none may overwrite or be overwritten by
 more than 32 in all. Otherwise it uses sorted lists, which take about two seconds for thousands of
-buffers. The greedy orders' plans are the same either way, and so are the searches', unless one ends
-early to keep its time. That happens where a few buffers outlive thousands of others, above all if
-pins or alignments hold those at many different offsets. It's decided by counting and not by the
-clock, so the same list and effort always give the same plan.
+buffers, and nearly four on the most awkward lists that were tried.
+
+A search ends early if its moves are unusually costly. That happens where a few buffers outlive
+thousands of others, above all if pins or alignments hold those at many different offsets, and where
+outputs may each overwrite hundreds of inputs. It's decided by counting and not by the clock, so the
+same list and effort always give the same plan. Unless a search ends early like that, the plan is
+the same on sorted lists as with 16 buffers at a time.
 
 Pins are slowest when thousands follow one another in time, each at its own offset, and other
 buffers outlive them all. With 50 of those, 5,000 such pins take about 1.5 s, and 20,000 about 8 s.

@@ -6,8 +6,9 @@
 // the clock, so that a list gives the same plan on every machine.
 //
 // Work is counted in placed buffers, but a long life can cost far more than the buffers beside it:
-// they may be few for its eras, or form a staircase that it climbs a stair at a time. That overhead
-// is counted apart, and may be as much as the work. Most searches end long before it runs out.
+// they may be few for its eras, or form a staircase that it climbs a stair at a time. So can a long
+// list of partners. That overhead is counted apart, and may be as much as the work. Most searches
+// end long before it runs out.
 //
 // A pinned buffer is only an obstacle. It's never picked as a neighbor, and it's never at the top,
 // since the lower bound is at least its end.
@@ -32,6 +33,10 @@ const work_to_revisit = 4
 // that for a few eras. The rest of a longer life is overhead.
 const covered_eras = 8
 const work_per_further_era = 32
+
+// A look at a placed buffer may take a binary search of the partners, and covers a short one.
+const covered_halvings = 7
+const work_per_further_halving = 2
 
 type Search {
   buffers: [Buffer],
@@ -157,9 +162,12 @@ fn sort_roughly(edit slots: List<Slot>, edit rng: Rng, weight: fn(Slot) -> F64) 
 fn Search.drop_back(edit self, lifted: [Slot]) -> Bool {
   var room_at_top = lifted.count(slot => slot.end == @size)
   for placed, slot in lifted {
-    @work_left -= @layout.slots_to_scan(slot.id)
+    scanned = @layout.slots_to_scan(slot.id)
     Climb { offset, revisits } = @layout.climb(slot.id)
+    halvings = u64(@layout.items[slot.id].partners.size).bit_width()
+    @work_left -= scanned
     @overhead_left -= revisits * work_to_revisit
+    @overhead_left -= scanned * max(halvings - covered_halvings, 0) * work_per_further_halving
 
     // With many pins, the climb is work as well. Rows, which couldn't count it, never meet those.
     if @has_many_pins { @work_left -= revisits * work_to_revisit }
