@@ -66,6 +66,7 @@
 - Whole chains only replace the searches' plans if they beat all four, so they never make a plan
   larger. They aren't tried if the searches came within 5% of the bound and more than 1,000 unpinned
   buffers have no unpinned input to overwrite.
+  So a higher effort can give a larger plan, if only the shorter searches give way to whole chains.
 - The same list and effort always give the same plan. Of equal plans, the one listed first under
   `tried` is chosen.
 - `--fit` changes no plan, so a search doesn't stop early because its plan fits.
