@@ -34,13 +34,13 @@ pub type Lift {
   freed_ends: Column = [0; capacity],
   missing_slots: Column = [0; capacity],
 
-  // How many groups all the drops so far have looked at. Each stair of a staircase takes a look at
-  // all of a buffer's groups.
-  pub readonly groups_seen: Int = 0,
+  // How many groups this lift's drops have looked at. Each stair of a staircase takes a look at all
+  // of a buffer's groups.
+  groups_seen: Int = 0,
 }
 
 // `slots_scanned` is the work that a Layout would have done, and `moved` has a bit for each turn.
-pub data Outcome { is_kept: Bool, slots_scanned: Int, moved: u64 }
+pub data Outcome { is_kept: Bool, slots_scanned: Int, groups_seen: Int, moved: u64 }
 
 // Until a buffer has been dropped, there may be room anywhere below it.
 pub fn Lift.new(seating: read Seating, eras: read Eras) -> Lift {
@@ -62,6 +62,7 @@ pub simd fn Lift.try_order(edit self, edit board: Board, seats: [Seat], top: u32
 
   @compare_pairs(seats.size)
 
+  @groups_seen = 0
   var slots_scanned = 0, moved = u64(0), displaced = u64(0)
   for turn, seat in seats {
     guest = @seating.guests[seat]
@@ -69,7 +70,7 @@ pub simd fn Lift.try_order(edit self, edit board: Board, seats: [Seat], top: u32
     ceiling = if room_at_top > 0 { top } else { top - 1 }
     offset = @lowest_offset(board, guest, turn, (displaced >> turn) & 1 != 0, ceiling) else {
       for undone, its_seat in seats { board.place(its_seat, @starts[undone], @ends[undone]) }
-      return Outcome { is_kept: false, slots_scanned, moved: 0 }
+      return Outcome { is_kept: false, slots_scanned, groups_seen: @groups_seen, moved: 0 }
     }
 
     end = offset + guest.size
@@ -82,7 +83,7 @@ pub simd fn Lift.try_order(edit self, edit board: Board, seats: [Seat], top: u32
   }
 
   @settle(board, seats, moved)
-  Outcome { is_kept: true, slots_scanned, moved }
+  Outcome { is_kept: true, slots_scanned, groups_seen: @groups_seen, moved }
 }
 
 inline fn Lift.pick_up(edit self, board: Board, turn: Size, seat: Seat) {

@@ -129,12 +129,6 @@ fn Pipeline.new(take buffers: List<Buffer>) -> Pipeline {
 
 pub fn Pipeline.pin_count(self) -> Int { @buffers.count(buffer => buffer.pin is not none) }
 
-// Pinned buffers that follow one another in time can form a staircase, which a buffer that outlives
-// them has to climb a stair at a time. With this many or fewer, that costs little.
-const few_pins = 32
-
-pub fn Pipeline.has_many_pins(self) -> Bool { @pin_count() > few_pins }
-
 // Whether no pinned buffer ends above this.
 pub fn Pipeline.pins_end_by(self, limit: Int) -> Bool {
   @buffers.all(buffer => not (buffer.pin is some(offset) and offset + buffer.size > limit))

@@ -1,6 +1,7 @@
 // Tries several ways to lay out a pipeline, and chooses among them.
 import parallel
 import ./bound { Bound }
+import ./budget
 import ./chains
 import ./greedy
 import ./neighbors { Eras }
@@ -13,10 +14,6 @@ import ./seating { Seating }
 // A search can get stuck by bad luck, so several run side by side. Their number doesn't depend on
 // the machine's cores, since the plan would then depend on them too.
 const search_count = 4
-
-// A search's work at an effort of 1. A short list has few arrangements to try, so it gets less.
-const work_per_buffer = 200_000
-const max_work = 30_000_000
 
 // Searches that start again from whole chains get this much less work, to stay within the time.
 const restart_divisor = 8
@@ -80,7 +77,7 @@ pub fn find_plan(pipeline: Pipeline, effort: u32) -> Outcome {
   seated = seating.of(pipeline)
   least = bound.of(pipeline)
   var attempts = greedy_attempts(pipeline, seated)
-  work = Int(effort) * min(pipeline.buffers.size * work_per_buffer, max_work)
+  work = budget.work_for(effort, pipeline.buffers.size)
   attempts.append(searches(pipeline, seated, smallest(attempts).plan, least?.bytes else 0, work))
   chosen = smallest(attempts)
   Outcome { attempts, chosen, bound: least }

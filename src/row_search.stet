@@ -1,19 +1,16 @@
 // The search, for a pipeline that's seated in rows. It makes exactly the moves that search.stet
-// does, and counts the same work for them, so it finds the same plan in far less time.
-//
-// Only its overhead is its own. If that of either runs out, the two stop after different moves.
+// does, and counts the same work for them, so it finds the same plan in far less time. Only its
+// overhead is its own, as budget.stet explains.
 import random { Rng }
 import ./board { Board }
+import ./budget { Budget }
 import ./lift { Lift }
 import ./neighbors { Eras, Picker }
 import ./pipeline { Buffer, Pipeline }
 import ./plan { Plan }
 import ./ranking { Ranking }
-import ./search { Reordering, max_hops, max_lifted, work_to_move, work_to_sort }
+import ./search { Reordering, max_hops, max_lifted }
 import ./seating { Seat, Seating }
-
-// A look at a group of 16 seats takes less than half as long as a unit of work does in lists.
-const groups_per_work = 2
 
 type Search {
   buffers: [Buffer],
@@ -26,7 +23,7 @@ type Search {
   rng: Rng,
   size: u32 = 0,
   at_top: List<Seat> = [],  // The buffers that end at `size`.
-  work_left: Int,
+  budget: Budget,
 }
 
 // `start` has to be a sound plan, with its empty buffers at 0.
@@ -49,12 +46,12 @@ pub fn improve(
     picker: Picker(seated, eras),
     lift: Lift(seated, eras),
     rng: random.new(seed),
-    work_left: work,
+    budget: Budget(pipeline, lower_bound, work),
   }
 
   var lifted = List<Seat>()
   search.find_top()
-  while search.size > lower_bound and search.work_left > 0 and search.overhead() < work {
+  while not search.budget.should_stop(search.size) {
     search.choose_buffers(edit lifted)
     search.reorder(edit lifted)
     search.try_move(lifted)
@@ -64,23 +61,23 @@ pub fn improve(
   search.board.plan(seated)
 }
 
-fn Search.overhead(self) -> Int { @lift.groups_seen / groups_per_work }
-
 fn Search.find_top(edit self) {
   @size = @board.size()
   @at_top = @board.seats_ending_at(@size)
   @at_top.sort_by(seat => @seating.guests[seat].id)
-  @work_left -= @buffers.size * work_to_sort
+  @budget.charge_sort(@buffers.size)
 }
 
 fn Search.try_move(edit self, lifted: [Seat]) {
   below_top = lifted.count(seat => @board.end(seat) < @size)
   outcome = @lift.try_order(edit @board, lifted, @size)
-  @work_left -= lifted.size * work_to_move + outcome.slots_scanned
+  @budget.charge_lift(lifted.size)
+  @budget.charge_looks(outcome.slots_scanned)
+  @budget.charge_groups(outcome.groups_seen)
   for seat in lifted { @picker.note_placed(seat) }
   if not outcome.is_kept { return }
 
-  @work_left -= @at_top.size + below_top
+  @budget.charge_looks(@at_top.size + below_top)
   for turn, seat in lifted {
     if @board.end(seat) == @size and (outcome.moved >> turn) & 1 != 0 { @at_top.push(seat) }
   }
@@ -96,7 +93,7 @@ fn Search.choose_buffers(edit self, edit chosen: List<Seat>) {
   count = @rng.between(2, max_lifted)
   neighbor_count = @seating.guests[center].neighbor_count
   if neighbor_count > count {
-    @work_left -= neighbor_count * work_to_sort
+    @budget.charge_sort(neighbor_count)
     level = @board.start(@any_neighbor(center))
     @picker.nearest(@board, center, level, count, edit chosen)
   } else {
@@ -107,7 +104,7 @@ fn Search.choose_buffers(edit self, edit chosen: List<Seat>) {
 }
 
 fn Search.visit(edit self, seat: Seat) -> Seat {
-  @work_left -= @eras.lives[seat].slots_to_scan
+  @budget.charge_looks(@eras.lives[seat].slots_to_scan)
   seat
 }
 

@@ -30,6 +30,11 @@ fn most_alive_for(buffer_count: Size) -> Int { (buffer_count / 8).clamp(max_aliv
 // than this many, the sorted lists are faster, since they pass each only once.
 const max_partners = 32
 
+// Pinned buffers that follow one another in time can form a staircase, which a buffer that outlives
+// them has to climb a stair at a time. Each stair takes another look at every neighbor, so with
+// more than this many pins, the sorted lists are faster.
+const max_pins = 32
+
 // A buffer has at most a group for each neighbor, and a lane has to hold the count of them all.
 const max_buffers = max_lane / (2 * max_alive)
 
@@ -83,10 +88,7 @@ pub fn of(pipeline: Pipeline) -> Seating? {
     return none
   }
 
-  if buffers.any(buffer => buffer.size > max_lane) { return none }
-
-  // Each stair that the pins form would take another look at every neighbor.
-  if pipeline.has_many_pins() { return none }
+  if buffers.any(buffer => buffer.size > max_lane) or has_many_pins(pipeline) { return none }
 
   var seating = Seating { guests: [], seats: List.filled(buffers.size, none) }
   tiers = seating.seat_guests(pipeline)
@@ -96,6 +98,8 @@ pub fn of(pipeline: Pipeline) -> Seating? {
   seating.find_groups(pipeline, tiers)
   seating
 }
+
+pub fn has_many_pins(pipeline: Pipeline) -> Bool { pipeline.pin_count() > max_pins }
 
 pub fn Seating.row_count(self) -> Size { @guests.size / row_size }
 
