@@ -9,33 +9,36 @@ const three_stages = """
   edges 100 4 2 3 overwrites gray
   """
 
-const three_stages_report = """
-  buffer  offset  size  align  first  last  overwrites
-  raw          0   100      4      0     1
-  gray       100    60      4      1     2
-  edges        0   100      4      2     3
+const reports = embed "command/reports/"
 
-  tried                  bytes
-  largest first            160
-  longest life first       160
-  most byte-steps first    160
-  busiest step first       160
-  earliest first           160
-  bottom up                160
-
-  lower bound: 160 bytes, at step 1
-  plan: 160 bytes (largest first), optimal
-  run: passed, 260 bytes written and read back
-
-  """
+// All that the command should print for one list, from the file command/reports/NAME.txt.
+fn saved_report(name: Str) -> Text {
+  (_, bytes) = reports.first_where(file => file.0 == "{name}.txt") else panic("the file exists")
+  bytes.utf8_lossy()
+}
 
 fn with_tool(scene: fn()) {
   scenarios.run(main, autostart: false, files: [("in", three_stages)], scene)
 }
 
+// Expects exactly the saved report, and first that it has `key_lines`, which the test is about. If
+// the command fails, the file ends with its exit code and its message.
+fn expect_report(name: Str, args: Str, list: Str, key_lines: Str) {
+  with_tool(() => {
+    ran = run_command(args, input: list)
+    var printed = copy ran.stdout
+    if ran.exit_code != 0 or not ran.stderr.is_empty() {
+      printed.add("[exit code {ran.exit_code}]\n{ran.stderr}")
+    }
+
+    for line in key_lines.lines() { expect printed.lines().has(line) }
+    expect printed == saved_report(name)
+  })
+}
+
 test "the list comes from a file or from standard input" with scenarios {
   with_tool(() => {
-    expected = CommandResult { stdout: three_stages_report }
+    expected = CommandResult { stdout: saved_report("three_stages") }
     expect run_command("in") == expected
     expect run_command("", input: three_stages) == expected
     expect run_command("-", input: three_stages) == expected
@@ -96,27 +99,8 @@ test "a comment that could hide a buffer is refused, and lines are counted by LF
 }
 
 test "a comment may end in a break of any kind" with scenarios {
-  expect_report(
-    "",
-    "# page one\u{C}\n\u{C}\n# café \u{2028} \nunused 0 1 0 1",
-    """
-      buffer  offset  size  align  first  last  overwrites
-      unused       0     0      1      0     1
-
-      tried                  bytes
-      largest first              0
-      longest life first         0
-      most byte-steps first      0
-      busiest step first         0
-      earliest first             0
-      bottom up                  0
-
-      lower bound: 0 bytes, at step 0
-      plan: 0 bytes (largest first), optimal
-      run: passed, 0 bytes written and read back
-
-      """,
-  )
+  list = "# page one\u{C}\n\u{C}\n# café \u{2028} \nunused 0 1 0 1"
+  expect_report("comment_breaks", "", list, "unused       0     0      1      0     1")
 }
 
 fn number_in(line: Str, column: Int) -> Int {
@@ -178,7 +162,7 @@ test "output that's lost exits with 3" with scenarios {
 }
 
 const lost_output = "bufplan: the output is incomplete: \"standard output\": it's closed\n"
-const three_stages_plan = three_stages_report.cut_text("run: ").0
+const three_stages_plan = saved_report("three_stages").cut_text("run: ").0
 
 fn main_with_slow_run() -> u8 {
   command((given, chosen) => {
@@ -218,12 +202,6 @@ test "a run that finds damage names it and exits with 4" with scenarios {
   })
 }
 
-fn expect_report(args: Str, list: Str, printed: Str) {
-  with_tool(() => {
-    expect run_command(args, input: list) == CommandResult { stdout: printed }
-  })
-}
-
 test "padding that no plan can avoid counts toward the bound" with scenarios {
   list = """
     a 100 64 0 0
@@ -231,25 +209,7 @@ test "padding that no plan can avoid counts toward the bound" with scenarios {
     c 100 64 0 0
     """
 
-  expect_report("", list, """
-    buffer  offset  size  align  first  last  overwrites
-    a            0   100     64      0     0
-    b          128   100     64      0     0
-    c          256   100     64      0     0
-
-    tried                  bytes
-    largest first            356
-    longest life first       356
-    most byte-steps first    356
-    busiest step first       356
-    earliest first           356
-    bottom up                356
-
-    lower bound: 356 bytes, at step 0
-    plan: 356 bytes (largest first), optimal
-    run: passed, 300 bytes written and read back
-
-    """)
+  expect_report("padding", "", list, "lower bound: 356 bytes, at step 0")
 }
 
 test "the order that leaves the most padding on top is optimal" with scenarios {
@@ -262,27 +222,7 @@ test "the order that leaves the most padding on top is optimal" with scenarios {
     sharpened 6205329 64 4 5 overwrites rgb
     """
 
-  expect_report("", list, """
-    buffer      offset     size  align  first  last  overwrites
-    raw              0  4136886     64      0     1
-    rgb        4136896  6205329     64      1     4
-    luma             0  2068443     64      2     3
-    blurred          0  2068443     64      3     4  luma
-    sharpened  4136896  6205329     64      4     5  rgb
-
-    tried                     bytes
-    largest first          10342262
-    longest life first     10342262
-    most byte-steps first  10342262
-    busiest step first     10342262
-    earliest first         10342225
-    bottom up              10342262
-
-    lower bound: 10342225 bytes, at step 1
-    plan: 10342225 bytes (earliest first), optimal
-    run: passed, 20684430 bytes written and read back
-
-    """)
+  expect_report("padding_on_top", "", list, "plan: 10342225 bytes (earliest first), optimal")
 }
 
 test "a buffer that fits in the padding adds nothing, and nor does an empty one" with scenarios {
@@ -293,25 +233,9 @@ test "a buffer that fits in the padding adds nothing, and nor does an empty one"
     unused 0 4096 0 0
     """
 
-  expect_report("", list, """
-    buffer  offset  size  align  first  last  overwrites
-    a            0   100     64      0     0
-    b          128   100     64      0     0
+  expect_report("inside_padding", "", list, """
     table      100    20      4      0     0
-    unused       0     0   4096      0     0
-
-    tried                  bytes
-    largest first            228
-    longest life first       228
-    most byte-steps first    228
-    busiest step first       228
-    earliest first           228
-    bottom up                228
-
     lower bound: 228 bytes, at step 0
-    plan: 228 bytes (largest first), optimal
-    run: passed, 220 bytes written and read back
-
     """)
 }
 
@@ -324,27 +248,7 @@ test "padding can make a step the busiest, and the earlier of two is named" with
     later 138 1 2 2
     """
 
-  expect_report("", list, """
-    buffer  offset  size  align  first  last  overwrites
-    big          0   120      1      0     0
-    a            0    10     64      1     1
-    b           64    10     64      1     1
-    c          128    10     64      1     1
-    later        0   138      1      2     2
-
-    tried                  bytes
-    largest first            138
-    longest life first       138
-    most byte-steps first    138
-    busiest step first       138
-    earliest first           138
-    bottom up                138
-
-    lower bound: 138 bytes, at step 1
-    plan: 138 bytes (largest first), optimal
-    run: passed, 288 bytes written and read back
-
-    """)
+  expect_report("padded_step", "", list, "lower bound: 138 bytes, at step 1")
 }
 
 test "an output that's less aligned than its input saves nothing in the input's unit"
@@ -355,25 +259,7 @@ test "an output that's less aligned than its input saves nothing in the input's 
     kept 100 64 1 1
     """
 
-  expect_report("", list, """
-    buffer  offset  size  align  first  last  overwrites
-    in           0   100     64      0     1
-    out          0   100      1      1     2  in
-    kept       128   100     64      1     1
-
-    tried                  bytes
-    largest first            228
-    longest life first       228
-    most byte-steps first    228
-    busiest step first       228
-    earliest first           228
-    bottom up                228
-
-    lower bound: 228 bytes, at step 1
-    plan: 228 bytes (largest first), optimal
-    run: passed, 300 bytes written and read back
-
-    """)
+  expect_report("less_aligned_output", "", list, "lower bound: 228 bytes, at step 1")
 }
 
 test "the step after a heavily padded input has ended can be the busiest" with scenarios {
@@ -384,26 +270,7 @@ test "the step after a heavily padded input has ended can be the busiest" with s
     d 100 64 1 2
     """
 
-  expect_report("", list, """
-    buffer  offset  size  align  first  last  overwrites
-    seed         0     1     64      0     1
-    out          0   128     64      1     2  seed
-    c          128   100     64      1     2
-    d          256   100     64      1     2
-
-    tried                  bytes
-    largest first            356
-    longest life first       356
-    most byte-steps first    356
-    busiest step first       356
-    earliest first           356
-    bottom up                356
-
-    lower bound: 356 bytes, at step 2
-    plan: 356 bytes (largest first), optimal
-    run: passed, 329 bytes written and read back
-
-    """)
+  expect_report("after_padded_input", "", list, "lower bound: 356 bytes, at step 2")
 }
 
 test "an alignment of 12 counts for the units up to 4" with scenarios {
@@ -412,24 +279,7 @@ test "an alignment of 12 counts for the units up to 4" with scenarios {
     b 5 12 0 0
     """
 
-  expect_report("--effort 0", list, """
-    buffer  offset  size  align  first  last  overwrites
-    a            0     5     12      0     0
-    b           12     5     12      0     0
-
-    tried                  bytes
-    largest first             17
-    longest life first        17
-    most byte-steps first     17
-    busiest step first        17
-    earliest first            17
-    bottom up                 17
-
-    lower bound: 13 bytes, at step 0
-    plan: 17 bytes (largest first), 4 bytes (30.77%) above the bound
-    run: passed, 10 bytes written and read back
-
-    """)
+  expect_report("alignment_of_12", "--effort 0", list, "lower bound: 13 bytes, at step 0")
 }
 
 test "the bound doesn't look for the best pairing where outputs compete" with scenarios {
@@ -442,27 +292,9 @@ test "the bound doesn't look for the best pairing where outputs compete" with sc
     z 100 1 1 2 overwrites b c
     """
 
-  expect_report("--effort 0", list, """
-    buffer  offset  size  align  first  last  overwrites
-    a            0   100      1      0     1
-    b          100   100      1      0     1
-    c          200   100      1      0     1
-    x            0   100      1      1     2  a
-    y          300   100      1      1     2
-    z          100   100      1      1     2  b
-
-    tried                  bytes
-    largest first            400
-    longest life first       400
-    most byte-steps first    400
-    busiest step first       400
-    earliest first           400
-    bottom up                400
-
+  expect_report("competing_outputs", "--effort 0", list, """
     lower bound: 300 bytes, at step 0
     plan: 400 bytes (largest first), 100 bytes (33.34%) above the bound
-    run: passed, 600 bytes written and read back
-
     """)
 }
 
@@ -474,25 +306,8 @@ test "the first of the highest pinned ends is the bound, however far out it is" 
     twin 8 8 4 4 at 1125899906842624
     """
 
-  expect_report("", list, """
-    buffer            offset  size  align  first  last  overwrites
-    raw                   32    64     16      0     1
-    shown                 32    64     16      1     2  raw
-    at      1125899906842624     8      8      3     3
-    twin    1125899906842624     8      8      4     4
-
-    tried                             bytes
-    largest first          1125899906842632
-    longest life first     1125899906842632
-    most byte-steps first  1125899906842632
-    busiest step first     1125899906842632
-    earliest first         1125899906842632
-    bottom up              1125899906842632
-
+  expect_report("highest_pinned_end", "", list, """
     lower bound: 1125899906842632 bytes, at the end of at
-    plan: 1125899906842632 bytes (largest first), optimal
-    run: passed, 144 bytes written and read back
-
     """)
 }
 
@@ -507,13 +322,6 @@ test "pins that overlap or aren't aligned are mistakes in the list" with scenari
   })
 }
 
-fn expect_misfit(args: Str, list: Str, complaint: Str, printed: Str) {
-  with_tool(() => {
-    expect run_command(args, input: list)
-      == CommandResult { exit_code: 5, stdout: printed, stderr: "bufplan: {complaint}\n" }
-  })
-}
-
 test "a plan that uses a pinned buffer's bytes afterward fits exactly" with scenarios {
   list = """
     camera 100 4 0 1 at 200
@@ -521,25 +329,9 @@ test "a plan that uses a pinned buffer's bytes afterward fits exactly" with scen
     frame 300 4 3 3
     """
 
-  expect_report("--fit 300", list, """
-    buffer  offset  size  align  first  last  overwrites
-    camera     200   100      4      0     1
-    work         0   200      4      1     2
+  expect_report("fits_exactly", "--fit 300", list, """
     frame        0   300      4      3     3
-
-    tried                  bytes
-    largest first            300
-    longest life first       300
-    most byte-steps first    300
-    busiest step first       300
-    earliest first           300
-    bottom up                300
-
-    lower bound: 300 bytes, at step 1
-    plan: 300 bytes (largest first), optimal
     fit: yes, with 0 bytes to spare
-    run: passed, 600 bytes written and read back
-
     """)
 }
 
@@ -552,27 +344,9 @@ test "pinning every buffer checks a plan that exists" with scenarios {
     tail 80 8 3 3 at 0
     """
 
-  expect_report("--fit 81", list, """
-    buffer  offset  size  align  first  last  overwrites
-    in           0    40      8      0     1
-    out          0    48      8      1     2  in
-    lut         64    16      8      0     2
-    spare        0     0      8      0     0
-    tail         0    80      8      3     3
-
-    tried                  bytes
-    largest first             80
-    longest life first        80
-    most byte-steps first     80
-    busiest step first        80
-    earliest first            80
-    bottom up                 80
-
-    lower bound: 80 bytes, at step 3
+  expect_report("all_pinned", "--fit 81", list, """
     plan: 80 bytes (largest first), optimal
     fit: yes, with 1 byte to spare
-    run: passed, 184 bytes written and read back
-
     """)
 }
 
@@ -582,29 +356,11 @@ test "a plan that doesn't fit is printed and run, and a pinned bound lists nothi
     next 64 64 1 2 overwrites shown
     """
 
-  complaint = "the plan takes 192 bytes, and doesn't fit in 96 bytes"
-  expect_misfit("--fit 96", list, complaint, """
-    buffer  offset  size  align  first  last  overwrites
-    shown       32    64     16      0     1
-    next       128    64     64      1     2
-
-    tried                  bytes
-    largest first            192
-    longest life first       192
-    most byte-steps first    192
-    busiest step first       192
-    earliest first           192
-    bottom up                192
-    search 1                 192
-    search 2                 192
-    search 3                 192
-    search 4                 192
-
+  expect_report("fit_not_found", "--fit 96", list, """
     lower bound: 96 bytes, at the end of shown
-    plan: 192 bytes (largest first), 96 bytes (100.00%) above the bound
     fit: not found, the plan is 96 bytes over
     run: passed, 128 bytes written and read back
-
+    [exit code 5]
     """)
 }
 
@@ -617,28 +373,9 @@ test "a bound above the region makes it impossible, and shows what to shrink" wi
     none 0 1 2 2
     """
 
-  complaint = "the plan takes 484 bytes, and doesn't fit in 483 bytes"
-  expect_misfit("--no-run --fit 483", list, complaint, """
-    buffer  offset  size  align  first  last  overwrites
-    early        0    10      1      0     1
-    b          256   100     64      2     3
-    a          384   100     64      2     2
-    c            0   228     64      2     4
-    none         0     0      1      2     2
-
-    tried                  bytes
-    largest first            484
-    longest life first       484
-    most byte-steps first    484
-    busiest step first       484
-    earliest first           484
-    bottom up                484
-
-    lower bound: 484 bytes, at step 2
-    plan: 484 bytes (largest first), optimal
+  expect_report("fit_impossible", "--no-run --fit 483", list, """
     fit: impossible, the bound is 1 byte over
     alive at step 2: c 228, b 100, a 100, none 0
-
     """)
 }
 
@@ -648,26 +385,9 @@ test "the bound doesn't count a hole that a pin forces" with scenarios {
     tile 90 1 4 5
     """
 
-  complaint = "the plan takes 150 bytes, and doesn't fit in 120 bytes"
-  expect_misfit("--effort 0 --fit 120", list, complaint, """
-    buffer   offset  size  align  first  last  overwrites
-    mailbox      50    10      1      0     9
-    tile         60    90      1      4     5
-
-    tried                  bytes
-    largest first            150
-    longest life first       150
-    most byte-steps first    150
-    busiest step first       150
-    earliest first           150
-    bottom up                150
-
+  expect_report("hole_below_pin", "--effort 0 --fit 120", list, """
     lower bound: 100 bytes, at step 4
-    plan: 150 bytes (largest first), 50 bytes (50.00%) above the bound
     fit: not found, the plan is 30 bytes over
-    alive at step 4: tile 90, mailbox 10
-    run: passed, 100 bytes written and read back
-
     """)
 }
 
@@ -681,32 +401,7 @@ test "a small pin doesn't double a pipeline that works in place" with scenarios 
     status 128 64 5 5 at 0
     """
 
-  expect_report("", list, """
-    buffer  offset     size  align  first  last  overwrites
-    s0         128  1000000     64      0     1
-    s1         128  1000000     64      1     2  s0
-    s2         128  1000000     64      2     3  s1
-    s3         128  1000000     64      3     4  s2
-    s4         128  1000000     64      4     5  s3
-    status       0      128     64      5     5
-
-    tried                    bytes
-    largest first          2000000
-    longest life first     2000000
-    most byte-steps first  2000000
-    busiest step first     2000128
-    earliest first         2000000
-    bottom up              2000128
-    search 1               1000128
-    search 2               1000128
-    search 3               1000128
-    search 4               1000128
-
-    lower bound: 1000128 bytes, at step 5
-    plan: 1000128 bytes (search 1), optimal
-    run: passed, 5000128 bytes written and read back
-
-    """)
+  expect_report("chain_above_pin", "", list, "plan: 1000128 bytes (search 1), optimal")
 }
 
 test "nor does one that leaves an input where its output isn't aligned" with scenarios {
@@ -716,29 +411,10 @@ test "nor does one that leaves an input where its output isn't aligned" with sce
     out 1000000 64 1 2 overwrites in
     """
 
-  expect_report("--fit 1048576", list, """
-    buffer  offset     size  align  first  last  overwrites
-    header       0      100      4      0     0
+  expect_report("chain_realigned", "--fit 1048576", list, """
     in         128  1000000      4      0     1
     out        128  1000000     64      1     2  in
-
-    tried                    bytes
-    largest first          2000128
-    longest life first     2000128
-    most byte-steps first  2000128
-    busiest step first     2000128
-    earliest first         2000128
-    bottom up              2000128
-    search 1               1000128
-    search 2               1000128
-    search 3               1000128
-    search 4               1000128
-
-    lower bound: 1000100 bytes, at step 0
-    plan: 1000128 bytes (search 1), 28 bytes (0.01%) above the bound
     fit: yes, with 48448 bytes to spare
-    run: passed, 2000100 bytes written and read back
-
     """)
 }
 
@@ -753,32 +429,9 @@ test "each of several chains finds the offset that suits it" with scenarios {
     status 200 4 13 13 at 0
     """
 
-  expect_report("", list, """
-    buffer  offset     size  align  first  last  overwrites
-    head1        0      100      4      0     0
+  expect_report("several_chains", "", list, """
     in1        128  1000000      4      0     1
-    out1       128  1000000     64      1     2  in1
     raw        256   999872    256     10    11
-    gray       256   999872      8     11    12  raw
-    edges      256   999872      8     12    13  gray
-    status       0      200      4     13    13
-
-    tried                    bytes
-    largest first          2000128
-    longest life first     2000128
-    most byte-steps first  2000128
-    busiest step first     2000128
-    earliest first         2000128
-    bottom up              2000128
-    search 1               1000128
-    search 2               1000128
-    search 3               1000128
-    search 4               1000128
-
-    lower bound: 1000100 bytes, at step 0
-    plan: 1000128 bytes (search 1), 28 bytes (0.01%) above the bound
-    run: passed, 4999916 bytes written and read back
-
     """)
 }
 
@@ -789,28 +442,9 @@ test "a chain's offset is a multiple of all its alignments" with scenarios {
     out 1000 6 1 2 overwrites in
     """
 
-  expect_report("", list, """
-    buffer  offset  size  align  first  last  overwrites
-    header       0   100      4      0     0
+  expect_report("chain_of_two_alignments", "", list, """
     in         108  1000      4      0     1
     out        108  1000      6      1     2  in
-
-    tried                  bytes
-    largest first           2104
-    longest life first      2104
-    most byte-steps first   2104
-    busiest step first      2104
-    earliest first          2104
-    bottom up               2104
-    search 1                1108
-    search 2                1108
-    search 3                1108
-    search 4                1108
-
-    lower bound: 1100 bytes, at step 0
-    plan: 1108 bytes (search 1), 8 bytes (0.73%) above the bound
-    run: passed, 2100 bytes written and read back
-
     """)
 }
 
@@ -880,24 +514,9 @@ test "--base prints addresses in place of offsets" with scenarios {
     edges 76800 16 2 3 overwrites gray
     """
 
-  expect_report("--base 0x20000000", list, """
+  expect_report("addresses", "--base 0x20000000", list, """
     buffer     address    size  align  first  last  overwrites
-    frame   0x20000000  153600     32      0     1
     gray    0x20025800   76800     16      1     2
-    edges   0x20000000   76800     16      2     3
-
-    tried                   bytes
-    largest first          230400
-    longest life first     230400
-    most byte-steps first  230400
-    busiest step first     230400
-    earliest first         230400
-    bottom up              230400
-
-    lower bound: 230400 bytes, at step 1
-    plan: 230400 bytes (largest first), optimal
-    run: passed, 307200 bytes written and read back
-
     """)
 }
 
@@ -908,25 +527,7 @@ test "a base may be decimal, and an empty buffer lies at it" with scenarios {
     unused 0 1 0 0
     """
 
-  expect_report("--base 4096", list, """
-    buffer     address  size  align  first  last  overwrites
-    a       0x00001000   100      4      0     0
-    b       0x00001064    20      4      0     0
-    unused  0x00001000     0      1      0     0
-
-    tried                  bytes
-    largest first            120
-    longest life first       120
-    most byte-steps first    120
-    busiest step first       120
-    earliest first           120
-    bottom up                120
-
-    lower bound: 120 bytes, at step 0
-    plan: 120 bytes (largest first), optimal
-    run: passed, 120 bytes written and read back
-
-    """)
+  expect_report("decimal_base", "--base 4096", list, "unused  0x00001000     0      1      0     0")
 }
 
 test "a base of 0 prints addresses too" with scenarios {
@@ -935,24 +536,7 @@ test "a base of 0 prints addresses too" with scenarios {
     b 5 1 1 2
     """
 
-  expect_report("--base 0", list, """
-    buffer     address  size  align  first  last  overwrites
-    a       0x00000000   171      1      0     1
-    b       0x000000ab     5      1      1     2
-
-    tried                  bytes
-    largest first            176
-    longest life first       176
-    most byte-steps first    176
-    busiest step first       176
-    earliest first           176
-    bottom up                176
-
-    lower bound: 176 bytes, at step 1
-    plan: 176 bytes (largest first), optimal
-    run: passed, 176 bytes written and read back
-
-    """)
+  expect_report("base_of_0", "--base 0", list, "b       0x000000ab     5      1      1     2")
 }
 
 test "pins and --fit still count from the region's start" with scenarios {
@@ -962,25 +546,9 @@ test "pins and --fit still count from the region's start" with scenarios {
     sums 512 32 2 3
     """
 
-  expect_report("--base 0x2407F000 --fit 2048", list, """
-    buffer      address  size  align  first  last  overwrites
+  expect_report("base_with_pin", "--base 0x2407F000 --fit 2048", list, """
     mailbox  0x2407f400   256      4      0     3
-    line     0x2407f000  1024     32      0     1
-    sums     0x2407f000   512     32      2     3
-
-    tried                  bytes
-    largest first           1280
-    longest life first      1280
-    most byte-steps first   1280
-    busiest step first      1280
-    earliest first          1280
-    bottom up               1280
-
-    lower bound: 1280 bytes, at step 0
-    plan: 1280 bytes (largest first), optimal
     fit: yes, with 768 bytes to spare
-    run: passed, 1792 bytes written and read back
-
     """)
 }
 
@@ -990,26 +558,9 @@ test "an address past 32 bits widens the column" with scenarios {
     high 128 64 0 0
     """
 
-  complaint = "the plan takes 384 bytes, and doesn't fit in 300 bytes"
-  expect_misfit("--base 0xffffff00 --fit 300", list, complaint, """
-    buffer      address  size  align  first  last  overwrites
+  expect_report("base_near_4_gb", "--base 0xffffff00 --fit 300", list, """
     low      0xffffff00   256     64      0     0
     high    0x100000000   128     64      0     0
-
-    tried                  bytes
-    largest first            384
-    longest life first       384
-    most byte-steps first    384
-    busiest step first       384
-    earliest first           384
-    bottom up                384
-
-    lower bound: 384 bytes, at step 0
-    plan: 384 bytes (largest first), optimal
-    fit: impossible, the bound is 84 bytes over
-    alive at step 0: low 256, high 128
-    run: passed, 384 bytes written and read back
-
     """)
 }
 
@@ -1019,22 +570,8 @@ test "an address may be above the highest base" with scenarios {
     b 8 8 0 0
     """
 
-  expect_report("--base 0x1000000000000000 --no-run", list, """
-    buffer             address  size  align  first  last  overwrites
-    a       0x1000000000000000    16     16      0     0
+  expect_report("highest_base", "--base 0x1000000000000000 --no-run", list, """
     b       0x1000000000000010     8      8      0     0
-
-    tried                  bytes
-    largest first             24
-    longest life first        24
-    most byte-steps first     24
-    busiest step first        24
-    earliest first            24
-    bottom up                 24
-
-    lower bound: 24 bytes, at step 0
-    plan: 24 bytes (largest first), optimal
-
     """)
 }
 
