@@ -12,7 +12,7 @@ const three_stages = """
 const reports = embed "command/reports/"
 
 // All that the command should print for one list, from the file command/reports/NAME.txt.
-fn saved_report(name: Str) -> Text {
+pub fn saved_report(name: Str) -> Text {
   (_, bytes) = reports.first_where(file => file.0 == "{name}.txt") else panic("the file exists")
   bytes.utf8_lossy()
 }

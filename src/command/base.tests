@@ -77,6 +77,19 @@ test "an address may be above the highest base" with scenarios {
     """)
 }
 
+test "addresses line up after names that aren't ASCII" with scenarios {
+  list = """
+    画像画像 300 4 0 1
+    café 200 4 1 2 overwrites 画像画像
+    lut 16 16 0 2
+    """
+
+  expect_report("wide_names", "--base 0x1000", list, """
+    画像画像  0x00001010   300      4      0     1
+    café      0x00001010   200      4      1     2  画像画像
+    """)
+}
+
 test "a base that isn't a whole number from 0 to 2^60 is a wrong option" with scenarios {
   too_high = [
     "1152921504606846977", "0x1000000000000001", "0x10000000000000000", "99999999999999999999",
@@ -111,6 +124,12 @@ test "a base that would misalign a buffer is refused, and the strictest is named
     expect run_command("--base 1", input: "unused 0 1 0 0").exit_code == 0
     expect run_command("--base 1", input: "a 8 8 0 0\nb 8 8 1 0").exit_code == 1
   })
+}
+
+test "of the alignments that a base misses, the first of the largest is named" with scenarios {
+  list = "lut 16 16 0 1\nline 64 32 0 1\nframe 256 64 1 2\nspare 64 64 2 2\n"
+  complaint = "0x20000010 isn't a multiple of 64, the alignment of frame"
+  with_tool(() => expect_misaligned("0x20000010", list, complaint))
 }
 
 // This goes by what's printed with and without the base. Sketches' alignments all divide 12.

@@ -65,3 +65,41 @@ test "the bound doesn't count a hole that a pin forces" with scenarios {
     fit: not found, the plan is 30 bytes over
     """)
 }
+
+test "a pin whose last step is far in the future reserves its range" with scenarios {
+  list = """
+    mailbox 4096 1 0 1000000000 at 4096
+    a 4096 1 10 10
+    b 4096 1 10 10
+    """
+
+  expect_report("reserved_range", "-", list, "b          8192  4096      1     10          10")
+}
+
+test "the search improves on every greedy order around a pin" with scenarios {
+  list = """
+    a 5 1 0 2
+    b 7 1 3 4
+    c 3 1 2 3
+    d 7 1 2 3
+    e 4 1 4 5
+    f 7 1 5 7
+    port 2 1 0 7 at 0
+    """
+
+  expect_report("search_around_pin", "", list, "plan: 19 bytes (search 1), optimal")
+}
+
+test "the search improves on every greedy order in a region of over 4 GB" with scenarios {
+  list = """
+    a 21474836480 4294967296 0 2
+    b 30064771072 4294967296 3 4
+    c 12884901888 4294967296 2 3
+    d 30064771072 4294967296 2 3
+    e 17179869184 4294967296 4 5
+    f 30064771072 4294967296 5 7
+    port 8589934592 4294967296 0 7 at 0
+    """
+
+  expect_report("search_over_4_gb", "--no-run", list, "plan: 81604378624 bytes (search 1), optimal")
+}
