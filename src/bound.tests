@@ -52,7 +52,7 @@ test "the unpadded loads agree with the plain version" (sketches: List<Sketch>) 
     == firsts.map(step => plain_bound.unit_load_at(sample.buffers, 1, step))
 }
 
-test "a unit's loads do at any steps, even if some are skipped or repeated" (
+test "a unit's loads agree with the plain version, even if steps are skipped or repeated" (
   sketches: List<Sketch>,
   picks: List<u8>,
 ) {
@@ -108,7 +108,7 @@ test "the busiest step agrees with the plain version" (sketches: List<Sketch>) {
   expect_plain_busiest(samples.of_sketches(sketches))
 }
 
-test "it does with sizes, alignments and steps of any magnitude" (seed: u32) {
+test "the busiest step agrees with the plain version at any magnitude" (seed: u32) {
   expect_plain_busiest(samples.varied(seed, 12, each(8, 50)))
 }
 
@@ -118,7 +118,7 @@ test "a pinned buffer's end is the bound if it's above every load, and a tie nam
   expect of(parse("a 0 1 3 3 at 0")) == Bound { bytes: 0, source: :step(3) }
 }
 
-test "of the highest ends, the first listed is named" {
+test "of the highest pinned ends, the first listed is named" {
   list = "high_start 1 1 0 0 at 10\nlate 4 1 9 9 at 8\nearly 6 1 1 1 at 6"
   expect of(parse(list)) == Bound { bytes: 12, source: :pinned(1) }
 }

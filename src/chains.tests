@@ -11,7 +11,7 @@ test "a chain takes the lowest gap that each of its buffers fits at its own step
   expect offsets_of("{pins}a 4 1 0 1\nb 8 1 1 2 overwrites a")[3..] == [2, 2]
 }
 
-test "it shares a pinned buffer's offset only if all that meet it may" {
+test "a chain shares a pinned buffer's offset only if all that meet it may" {
   chain = "a 8 1 1 2 overwrites in\nb 8 1 2 3 overwrites a"
   expect offsets_of("in 8 1 0 1 at 4\n{chain}") == [4, 4, 4]
   expect offsets_of("in 8 1 0 1 at 4\nlate 1 1 3 3 at 11\n{chain}") == [4, 11, 12, 12]
@@ -55,16 +55,19 @@ fn expect_sound_and_smaller(sample: Pipeline) {
   expect place_whole(sample, found.size + 1) == found
 }
 
-test "the plan is sound, and is only given if it's smaller" (sketches: List<Sketch>, seed: u8) {
+test "a plan of whole chains is sound, and is only given if it's smaller" (
+  sketches: List<Sketch>,
+  seed: u8,
+) {
   expect_sound_and_smaller(samples.with_pins(samples.of_sketches(sketches), seed, each(0, 5)))
 }
 
-test "that holds at any magnitude, and when whole stages may overwrite each other" (seed: u32) {
+test "whole chains are sound and smaller at any magnitude, and in stages of tiles" (seed: u32) {
   free = each(samples.varied(seed, 60, 8), samples.varied(seed, 60, 50), samples.tiled(seed, 5, 16))
   expect_sound_and_smaller(samples.with_pins(free, seed, seed % 10))
 }
 
-test "any excess is worth a try, unless there are very many chains and it's slight" {
+test "whole chains are tried for any excess, unless they're very many and it's slight" {
   lone = List.filled_by(2_000, id => "b{id + 1} 0 1 {id + 1} {id + 2} overwrites b{id}\n")
   pins = List.filled_by(2_000, id => "p{id} 1 1 {id} {id} at 0\n")
   one_chain = parse("b0 8 1 0 1\n" + lone.join("") + pins.join("")).buffers

@@ -24,7 +24,7 @@ test "every order gives a sound plan" (sketches: List<Sketch>, order: Order) {
   expect plan.check(sample.buffers, place_all(sample, order))
 }
 
-test "the largest sizes and steps don't overflow" {
+test "the largest sizes and steps don't overflow a greedy order" {
   far = Int.max_value()
   sample = parse("a {1 << 59} 1 0 {far}\nb {1 << 57} {(1 << 58) + 1} {far} {far}")
   expect plan.check(sample.buffers, place_all(sample, each(Order.all)))
@@ -39,16 +39,16 @@ test "rows give the same plan as sorted lists" (sketches: List<Sketch>, order: O
   expect_same_in_rows(samples.of_sketches(sketches, each(1, 1 << 28)), order)
 }
 
-test "they do in a long pipeline too" {
+test "rows and sorted lists agree in a long pipeline" {
   expect_same_in_rows(samples.long_pipeline(each(0..2), 300, each(3, 100)), each(Order.all))
 }
 
-test "they do at the very top of the lanes" {
+test "rows and sorted lists agree at the very top of the lanes" {
   size = Int(seating.max_lane) - each(0..4)
   expect_same_in_rows(parse("a {size} 1 0 0\nb 2 {each(1, 3, 1 << 58)} 0 0"), each(Order.all))
 }
 
-test "they do with sizes and alignments of any magnitude" (seed: u32, order: Order) {
+test "rows and sorted lists agree at any size and alignment" (seed: u32, order: Order) {
   sample = samples.varied(seed, 60, each(8, 28, 32, 50))
   expect_same_in_rows(sample, order)
   expect plan.check(sample.buffers, place_all(sample, order))
@@ -58,7 +58,7 @@ fn near_the_top(seed: Int, order: Order, excess: Int) -> Pipeline {
   samples.near_size(seating.max_lane + excess, seed, 20, sample => place_all(sample, order).size)
 }
 
-test "they do in a region of about 4 GB" (seed: u32, order: Order) {
+test "rows and sorted lists agree in a region of about 4 GB" (seed: u32, order: Order) {
   expect_same_in_rows(near_the_top(seed, order, each(-1, 0, 1)), order)
 }
 
@@ -98,7 +98,7 @@ test "a pinned buffer overwrites or is overwritten where both alignments are met
   expect place_all(parse("a 8 4 0 1 at 4\nb 8 8 1 2 overwrites a"), order).offsets == [4, 16]
 }
 
-test "the others keep their order, and go as low as they fit around the pins" (
+test "unpinned buffers keep their order, and go as low as they fit around the pins" (
   sketches: List<Sketch>,
   order: Order,
   seed: u8,
@@ -128,7 +128,7 @@ test "rows and sorted lists agree on pins of any magnitude" (seed: u32, order: O
   expect plan.check(sample.buffers, place_all(sample, order))
 }
 
-test "they do on a pin at the very top of the lanes" {
+test "rows and sorted lists agree on a pin at the very top of the lanes" {
   offset = Int(seating.max_lane) - each(-1..4)
   expect_same_in_rows(parse("a 2 1 0 0 at {offset}\nb {offset - 1} 1 0 0\nc 2 1 0 0"), :largest)
 }
@@ -166,11 +166,11 @@ test "each order agrees with its plain version" (sketches: List<Sketch>, order: 
   expect_plain_order(samples.of_sketches(sketches.first_items(30)), order)
 }
 
-test "it does with sizes and steps of any magnitude" (seed: u32, order: Order) {
+test "each order agrees with its plain version at any magnitude" (seed: u32, order: Order) {
   expect_plain_order(samples.varied(seed, 20, each(8, 50)), order)
 }
 
-test "it does with more byte-steps than an Int holds" {
+test "each order agrees with its plain version on more byte-steps than an Int holds" {
   far = Int.max_value()
   list = "a 3 1 0 {far}\nb {1 << 58} 1 5 {far}\nc 9 1 1 {1 << 61}\nd 5 1 2 {1 << 62}\ne 7 1 0 0"
   expect_plain_order(parse(list), each(Order.all))

@@ -89,15 +89,15 @@ test "an output takes its input's offset only if that meets its own alignment" {
   expect plan_in_list_order("{start}out 8 4 1 2 overwrites in").offsets == [0, 2, 12]
 }
 
-test "it agrees with the plain version" (sketches: List<Sketch>, seed: u8) {
+test "the lowest offset agrees with the plain version" (sketches: List<Sketch>, seed: u8) {
   expect_plain_offsets(samples.of_sketches(sketches), seed)
 }
 
-test "it does with sizes and alignments of any magnitude" (seed: u32) {
+test "the lowest offset agrees with the plain version at any magnitude" (seed: u32) {
   expect_plain_offsets(samples.varied(seed, 40, each(8, 50)), seed, is_small: false)
 }
 
-test "it agrees with the plain version across many eras" {
+test "the lowest offset agrees with the plain version across many eras" {
   seed = each(0..4)
   sample = samples.long_pipeline(seed, 100, each(3, 40))
   expect era_starts(sample).size > 3

@@ -34,16 +34,16 @@ fn expect_plain_drops(sample: Pipeline, seed: Int) {
   }
 }
 
-test "buffers land where a layout would put them" (sketches: List<Sketch>, seed: u8) {
+test "lifted buffers land where a layout would put them" (sketches: List<Sketch>, seed: u8) {
   expect_plain_drops(samples.of_sketches(sketches.first_items(20)), seed)
 }
 
-test "they do with sizes and alignments of any magnitude" (seed: u32) {
+test "lifted buffers land as in a layout, at any size and alignment" (seed: u32) {
   expect_plain_drops(samples.varied(seed, 40, each(8, 24)), seed)
 }
 
 // Each of the 40 lifts may raise the top by 1,000 bytes, and it has to stay in a lane.
-test "they do in a region of nearly 4 GB" (seed: u32) {
+test "lifted buffers land as in a layout, in a region of nearly 4 GB" (seed: u32) {
   sample = samples.near_size(max_lane - 50_000, seed, 30, candidate => {
     greedy.place_all(candidate, :largest).size
   })
@@ -52,7 +52,7 @@ test "they do in a region of nearly 4 GB" (seed: u32) {
   expect_plain_drops(sample, seed)
 }
 
-test "they do in a long pipeline too" {
+test "lifted buffers land as in a layout, in a long pipeline" {
   seed = each(0..3)
   expect_plain_drops(samples.long_pipeline(seed, 100, each(3, 40)), seed)
 }

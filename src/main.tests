@@ -103,7 +103,7 @@ test "output that's lost exits with 3" with scenarios {
   })
 }
 
-test "so does losing only the run's last line" with scenarios {
+test "losing only the run's last line exits with 3" with scenarios {
   scenarios.run(main_with_slow_run, autostart: false, files: [("in", three_stages)], () => {
     process = start_command("in")
     expect process.wait_for_exit(1s) is none and process.stdout() == three_stages_plan

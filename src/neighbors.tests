@@ -39,11 +39,11 @@ fn expect_plain_picks(sample: Pipeline, seed: Int, levels: Int, spacing: Int) {
   }
 }
 
-test "it picks as if from a layout's list" (sketches: List<Sketch>, seed: u8) {
+test "neighbors are picked as if from a layout's list" (sketches: List<Sketch>, seed: u8) {
   expect_plain_picks(samples.of_sketches(sketches), seed, 4, 1)
 }
 
-test "it does across many eras, whether offsets tie or are far apart" {
+test "neighbors are picked as in a layout across many eras, whether offsets tie or are far apart" {
   sample = samples.long_pipeline(0, 300, each(3, 100))
   levels = each(2, 5, 1_000)
   expect_plain_picks(sample, levels, levels, each(1, (max_lane - 200) / (levels - 1)))

@@ -83,7 +83,7 @@ test "pinned buffers that share a step can touch, but can't overlap" {
   expect problem_in("a 8 1 0 3 at 8\nb 8 1 2 5 at {each(1, 8, 15)}") == "2: b overlaps a at step 2"
 }
 
-test "the one that's listed later is named first, even if it starts earlier" {
+test "of two pins that overlap, the one listed later is named first, even if it starts earlier" {
   list = "late 8 1 7 9 at 0\nfree 8 1 0 9\nother 8 1 1 1 at 8\n\n# Line 5.\nearly 8 1 0 8 at 0"
   expect problem_in(list) == "6: early overlaps late at step 7"
 }
@@ -175,7 +175,7 @@ test "any byte anywhere in a list is read as the plain version reads it" {
   }
 }
 
-test "so are generated lists" (line_count: u8) {
+test "generated lists are read as the plain version reads them" (line_count: u8) {
   has_pins = each(false, true)
   var list = ""
   for _ in 0..line_count % 5 {

@@ -43,7 +43,7 @@ test "a plan that can't be beaten isn't called optimal if it's above the bound" 
   expect not outcome.is_optimal()
 }
 
-test "nor is one whose less aligned buffer doesn't fit in the padding" {
+test "a plan isn't called optimal if a less aligned buffer doesn't fit in the padding" {
   sample = parse("a 3 4 0 0\nb 3 4 0 0\nc 2 1 0 0")
   outcome = find_plan(sample, 1)
   expect outcome.chosen.plan.size == 9 and samples.smallest_possible(sample.buffers) == 9
@@ -79,7 +79,7 @@ test "a lone chain among pins never gets more bytes than it needs at one shared 
 }
 
 // Rows take the smaller scale, and sorted lists the larger.
-test "that holds for a chain of any length, however little work the search has" (seed: u32) {
+test "a lone chain of any length needs no more than at one offset, with little work" (seed: u32) {
   scale = each(1, 1 << 32)
   sample = samples.lone_chain(seed, 60, scale)
   seated = seating.of(sample)

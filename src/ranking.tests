@@ -1,4 +1,4 @@
-test "it sorts by the major key and then the minor, and can be used again" (lists: List<List<i8>>) {
+test "a ranking sorts by major key and then minor, and can be reused" (lists: List<List<i8>>) {
   var ranking = Ranking()
   for majors in lists {
     var seats = List.filled_by(majors.size, at => Seat(at))
@@ -8,7 +8,7 @@ test "it sorts by the major key and then the minor, and can be used again" (list
   }
 }
 
-test "the most extreme keys are in order too" {
+test "a ranking puts the most extreme keys in order" {
   (low, high) = (Int.min_value(), Int.max_value())
   keys = [(high - 1, high), (high - 1, low), (low, 0)]
   var ranking = Ranking(), seats: List<Seat> = [0, 1, 2]

@@ -49,7 +49,10 @@ test "patterns tell buffers apart" {
 
 type Nudge { which: u8, offset: Int where 0 <= it <= 16 }
 
-test "it fails exactly when the proved check does" (sketches: List<Sketch>, nudges: List<Nudge>) {
+test "the run fails exactly when the proved check does" (
+  sketches: List<Sketch>,
+  nudges: List<Nudge>,
+) {
   sample =
     samples.of_sketches(sketches.first_items(256).map(sketch => Sketch { ..sketch, alignment: 1 }))
   if sample.buffers.is_empty() { return }
@@ -84,7 +87,11 @@ fn scaled(sketches: [Sketch], nudges: [Nudge], scale: Int) -> (Pipeline, Plan) {
   (samples.of_sketches(sketches, scale), Plan { offsets, size: (found.size + 32) * scale })
 }
 
-test "it agrees with the plain version" (sketches: List<Sketch>, nudges: List<Nudge>, window: u16) {
+test "the run agrees with the plain version" (
+  sketches: List<Sketch>,
+  nudges: List<Nudge>,
+  window: u16,
+) {
   (sample, moved) = scaled(sketches.first_items(12), nudges.first_items(1), each(1, 301))
   window_size = 50 + Int(window)
   found = ("{run(sample, moved, window_size)}") catch damage { "{damage}" }
@@ -95,7 +102,10 @@ test "it agrees with the plain version" (sketches: List<Sketch>, nudges: List<Nu
   expect found == expected
 }
 
-test "it does with inputs that are listed after their outputs" (seed: u32, nudges: List<Nudge>) {
+test "the run agrees with the plain version if inputs are listed after their outputs" (
+  seed: u32,
+  nudges: List<Nudge>,
+) {
   sample = samples.varied(seed, 12, each(3, 11))
   var moved = greedy.place_all(sample, :largest)
   for nudge in nudges.first_items(1) {

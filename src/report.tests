@@ -40,24 +40,24 @@ test "the table agrees with the plain version" (sketches: List<Sketch>) {
   expect_plain_table(samples.of_sketches(sketches, each(1, 99_999)))
 }
 
-test "it does for numbers of any magnitude" (seed: u32) {
+test "the table agrees with the plain version for numbers of any magnitude" (seed: u32) {
   expect_plain_table(samples.varied(seed, 10, 54))
 }
 
-test "it does with any base" (seed: u32, base: Base) {
+test "the table agrees with the plain version with any base" (seed: u32, base: Base) {
   expect_plain_table(samples.varied(seed, 10, each(4, 54)), base)
 }
 
-test "it does where the addresses gain a digit, and with no buffers" {
+test "the table agrees with the plain version where addresses gain a digit, and with no buffers" {
   base = Base { address: (1 << each(28..=60)) - each(0..=3) }
   expect_plain_table(parse(each("", "a 1 1 0 0\nb 1 1 0 0\nc 1 1 0 0")), base)
 }
 
-test "it does for any name" (name: Text) {
+test "the table agrees with the plain version for any name" (name: Text) {
   expect_plain_table(parse("{name} 1 1 0 0\nout 1 1 0 0 overwrites {name}") catch _ { return })
 }
 
-test "it does for wide, combining and invisible characters" {
+test "the table agrees with the plain version for wide, combining and invisible characters" {
   name =
     each("é", "画像画像画像", "e\u{301}", "\u{301}", "a\u{200B}", "👩‍👩‍👧", "🇸🇪", "\u{A0}", "a\u{3000}")
   expect_plain_table(parse("{name} 1 1 0 0\nout 1 1 0 {Int.max_value()} overwrites {name}"))

@@ -15,7 +15,7 @@ fn expect_plain_plan(sample: Pipeline, order: Order, work: Int, seed: Int) {
     == search.improve(sample, start, low, work, seed)
 }
 
-test "it finds the plain search's plan" (
+test "rows find the plain search's plan" (
   sketches: List<Sketch>,
   order: Order,
   work: u16,
@@ -25,24 +25,27 @@ test "it finds the plain search's plan" (
 }
 
 // These plans keep changing, so they'd differ if the two stopped after different moves.
-test "it does in a long pipeline too" {
+test "rows find the plain search's plan in a long pipeline" {
   seed = each(0..3)
   sample = samples.long_pipeline(seed, 200, each(3, 30, 100))
   expect seating.of(sample) is not none
   expect_plain_plan(sample, Order.all[seed], 300_000, seed)
 }
 
-test "it does with sizes and alignments of any magnitude" (seed: u32, order: Order) {
+test "rows find the plain search's plan at any size and alignment" (seed: u32, order: Order) {
   expect_plain_plan(samples.varied(seed, 60, each(8, 28)), order, 30_000, seed)
 }
 
-test "it does when whole stages may overwrite each other" (seed: u32, order: Order) {
+test "rows find the plain search's plan when stages overwrite each other" (
+  seed: u32,
+  order: Order,
+) {
   sample = samples.tiled(seed, 5, 16)
   expect seating.of(sample) is not none
   expect_plain_plan(sample, order, 30_000, seed)
 }
 
-test "it does in a region of just under 4 GB" (seed: u32, order: Order) {
+test "rows find the plain search's plan in a region of just under 4 GB" (seed: u32, order: Order) {
   sample = samples.near_size(seating.max_lane - each(0, 1), seed, 30, candidate => {
     greedy.place_all(candidate, order).size
   })
@@ -50,12 +53,12 @@ test "it does in a region of just under 4 GB" (seed: u32, order: Order) {
   expect_plain_plan(sample, order, 30_000, seed)
 }
 
-test "it does around pinned buffers" (seed: u32, order: Order) {
+test "rows find the plain search's plan around pinned buffers" (seed: u32, order: Order) {
   free = if seed % 3 == 0 { samples.tiled(seed, 5, 16) } else { samples.varied(seed, 60, 8) }
   expect_plain_plan(samples.with_pins(free, seed, each(2, 20)), order, 30_000, seed)
 }
 
-test "it does around pinned buffers in a long pipeline" {
+test "rows find the plain search's plan around pinned buffers in a long pipeline" {
   seed = each(0..3)
   sample = samples.with_pins(samples.long_pipeline(seed, 200, each(30, 100)), seed, 32)
   expect seating.of(sample) is not none
@@ -63,7 +66,10 @@ test "it does around pinned buffers in a long pipeline" {
 }
 
 // In a greedy plan, no buffer has room below it. Doubling each offset leaves room below most.
-test "it does from a plan that's full of holes" (seed: u32, order: Order) {
+test "rows find the plain search's plan from a start that's full of holes" (
+  seed: u32,
+  order: Order,
+) {
   sample = samples.near_size(seating.max_lane / 2, seed, 30, candidate => {
     greedy.place_all(candidate, order).size
   })
@@ -78,7 +84,7 @@ test "it does from a plan that's full of holes" (seed: u32, order: Order) {
     == search.improve(sample, start, 0, 5_000, seed)
 }
 
-test "it stops at the bound" {
+test "the search in rows stops at the bound" {
   sample = parse("a 4 1 0 0\nb 3 1 0 1\nc 3 1 1 2\nd 4 1 2 2")
   seated = try seating.of(sample)
   start = greedy.place_all(sample, :largest)
@@ -88,7 +94,7 @@ test "it stops at the bound" {
     == search.improve(sample, start, lower_bound, Int.max_value(), seed)
 }
 
-test "the largest sizes, alignments and steps that it takes don't overflow" {
+test "the largest sizes, alignments and steps that rows take don't overflow the search" {
   far = Int.max_value()
   size = seating.max_lane - 10
   sample = parse("a {size} 1 0 {far}\nb 9 {(1 << 58) + 1} {far} {far}\nc 1 1 0 {far}")
@@ -100,7 +106,7 @@ test "the largest sizes, alignments and steps that it takes don't overflow" {
 
 // Finds an amount of work that's just enough for the plain search to change its plan once more. If
 // the two counted even one unit differently, they'd disagree on one side of it.
-test "it counts exactly the same work" {
+test "rows count exactly the same work as the plain search" {
   seed = each(0..3)
   sample = samples.long_pipeline(seed, 100, each(5, 40))
   start = greedy.place_all(sample, :earliest)
@@ -134,7 +140,7 @@ fn expect_to_end_in_time(sample: Pipeline) {
   }) succeeds
 }
 
-test "it ends in time whatever the pipeline's shape" (seed: u32) {
+test "the search in rows ends in time whatever the pipeline's shape" (seed: u32) {
   expect_to_end_in_time(match seed % 3 {
     0 => samples.varied(seed, 100, 24)
     1 => samples.with_pins(samples.long_pipeline(seed, 500, 1 + seed % 99), seed, seed % 33)
@@ -142,6 +148,6 @@ test "it ends in time whatever the pipeline's shape" (seed: u32) {
   })
 }
 
-test "it ends in time on any staircase that suits rows" (seed: u32) {
+test "the search in rows ends in time on any staircase that suits rows" (seed: u32) {
   expect_to_end_in_time(samples.staircase(seed, 1_500))
 }

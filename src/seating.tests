@@ -35,11 +35,13 @@ test "a buffer's groups hold those that share a step with it" (sketches: List<Sk
   expect_plain_neighbors(samples.of_sketches(sketches))
 }
 
-test "they do with long gaps, and inputs that are listed after their outputs" (seed: u32) {
+test "groups hold a buffer's neighbors with long gaps, and inputs listed after outputs" (
+  seed: u32,
+) {
   expect_plain_neighbors(samples.varied(seed, 100, 31))
 }
 
-test "they do across many rows and tiers" {
+test "groups hold a buffer's neighbors across many rows and tiers" {
   sample = samples.long_pipeline(each(0..2), 200, each(3, 40, 100))
   expect of(sample) is not none
   expect_plain_neighbors(sample)
@@ -59,7 +61,7 @@ fn with_pinned(count: Size) -> Pipeline {
   parse(List.filled_by(count, id => "b{id} 1 1 {id} {id} at 0").join("\n"))
 }
 
-test "nor does one with many pins" {
+test "a pipeline with many pins gets no seating" {
   expect of(with_pinned(32)) is not none and of(with_pinned(33)) is none
 }
 
@@ -72,7 +74,7 @@ fn with_partners(input_count: Size, output_count: Size) -> Pipeline {
   parse(lines.join("\n"))
 }
 
-test "nor does one in which a buffer has too many partners" {
+test "a pipeline in which a buffer has too many partners gets no seating" {
   (inputs, outputs) = each((32, 0), (16, 16), (1, 31))
   expect of(with_partners(inputs, outputs)) is not none
   expect of(with_partners(inputs, outputs + 1)) is none

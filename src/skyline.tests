@@ -35,16 +35,16 @@ test "buffers that share a step come in the plain order" (sketches: List<Sketch>
   expect_plain_order(samples.of_sketches(sketches), seed)
 }
 
-test "they do with sizes and steps of any magnitude" (seed: u32) {
+test "the skyline's order agrees with the plain one at any magnitude" (seed: u32) {
   expect_plain_order(samples.varied(seed, 40, each(2, 50)), seed)
 }
 
-test "they do in a long pipeline too" {
+test "the skyline's order agrees with the plain one in a long pipeline" {
   seed = each(0..4)
   expect_plain_order(samples.long_pipeline(seed, 200, each(1, 3, 40)), seed)
 }
 
-test "they do where ledges are wide, and several buffers start at each step" {
+test "the skyline's order agrees with the plain one on wide ledges, with several starts at a step" {
   (life, per_step) = (each(0, 1, 5), each(1, 3))
   lines = List.filled_by(700, id => "b{id} 100 4 {id / per_step} {id / per_step + life}\n")
   expect_plain_order(parse(lines.join("")), life)

@@ -2,7 +2,7 @@ import random
 import ./samples
 
 // Takes buffers for ledges of every width, and compares each with a look at all that are left.
-test "it takes the best buffer that lies within the ledge" (seed: u32) {
+test "the best buffer that lies within a ledge is taken" (seed: u32) {
   var rng = random.new(seed)
   count = [1, 2 * block_size, 4 * block_size, rng.between(1, 9 * block_size)][rng.below(4)]
   sample = samples.long_pipeline(seed, count, [1, 20, count][rng.below(3)])

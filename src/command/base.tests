@@ -32,7 +32,7 @@ test "a base may be decimal, and an empty buffer lies at it" with scenarios {
   expect_report("decimal_base", "--base 4096", list, "unused  0x00001000     0      1      0     0")
 }
 
-test "a base of 0 prints addresses too" with scenarios {
+test "a base of 0 prints addresses, and not offsets" with scenarios {
   list = """
     a 171 1 0 1
     b 5 1 1 2

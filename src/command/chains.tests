@@ -15,7 +15,8 @@ test "a small pin doesn't double a pipeline that works in place" with scenarios 
   expect_report("chain_above_pin", "", list, "plan: 1000128 bytes (search 1), optimal")
 }
 
-test "nor does one that leaves an input where its output isn't aligned" with scenarios {
+test "a pin that leaves an input where its output isn't aligned doesn't double the plan"
+    with scenarios {
   list = """
     header 100 4 0 0 at 0
     in 1000000 4 0 1
