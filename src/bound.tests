@@ -1,5 +1,5 @@
-import ./pipeline { parse }
 import ./plain_bound
+import ./reader { parse }
 import ./samples { Sketch }
 
 expect busiest_step(parse("")) is none and lower_bound(parse("")) == 0

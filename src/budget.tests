@@ -1,4 +1,4 @@
-import ./pipeline { parse }
+import ./reader { parse }
 
 // A budget for 1,000 units of work, with a lower bound of 8 bytes.
 fn with_pins(pin_count: Size) -> Budget {

@@ -1,4 +1,5 @@
-import ./pipeline { max_bytes, parse }
+import ./pipeline { max_bytes }
+import ./reader { parse }
 import ./samples { Sketch }
 
 fn offsets_of(list: Str) -> List<Int> {

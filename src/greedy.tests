@@ -1,5 +1,5 @@
-import ./pipeline { parse }
 import ./plain_bound
+import ./reader { parse }
 import ./samples { Sketch }
 
 test "each order arranges the buffers in its own way" {

@@ -1,5 +1,5 @@
 import random
-import ./pipeline { parse }
+import ./reader { parse }
 import ./samples { Sketch }
 
 // The plain version of lowest_offset, which tries each aligned offset against each placed buffer.

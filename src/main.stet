@@ -9,6 +9,7 @@ import ./addresses { Base }
 import ./pipeline { ByteCount, Pipeline }
 import ./plan { Plan }
 import ./planner
+import ./reader
 import ./rehearsal { Damage }
 import ./report
 
@@ -42,7 +43,7 @@ fn read_pipeline(file: cli.FileOrDash?) -> Pipeline fails Failure {
     fail Failure { exit: :unreadable, message: "{e}" }
   }
 
-  given = pipeline.parse(list) catch e {
+  given = reader.parse(list) catch e {
     fail Failure { exit: :invalid_list, message: "line {e.line_number}: {e.problem.message()}" }
   }
 
@@ -104,7 +105,7 @@ fn main() -> u8 {
 
   // A plan that's printed has at least one buffer, and a list that has none exits with 1.
   claim before report.of_outcome(buffers, _, _, _) { not buffers.is_empty() }
-  claim after pipeline.parse returned given {
+  claim after reader.parse returned given {
     if given.buffers.is_empty() { result == 1 }
   }
 

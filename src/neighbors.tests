@@ -1,6 +1,5 @@
 import random
 import ./layout { Layout }
-import ./pipeline { parse }
 import ./samples { Sketch }
 
 // Places the buffers at random multiples of `spacing`, since only their order matters here.

@@ -1,4 +1,4 @@
-import ./pipeline { parse }
+import ./reader { parse }
 
 fn accepts(list: Str, take offsets: List<ByteCount>, size: ByteCount = 99) -> Bool {
   check(parse(list).buffers, Plan { offsets, size })

@@ -1,7 +1,7 @@
 import random
 import sim
 import tasks
-import ./pipeline { parse }
+import ./reader { parse }
 import ./samples { Sketch }
 
 test "a later order wins if the first leaves a hole" {

@@ -1,6 +1,7 @@
 import ./greedy
-import ./pipeline { ByteCount, parse }
+import ./pipeline { ByteCount }
 import ./plain_rehearsal
+import ./reader { parse }
 import ./samples { Sketch }
 
 fn run_at(list: Str, take offsets: List<ByteCount>) -> Int {

@@ -4,6 +4,7 @@ import ./addresses { Base }
 import ./pipeline { Buffer, ByteCount, Step }
 import ./plan { Plan }
 import ./planner { Outcome }
+import ./reader
 import ./rehearsal { Damage }
 
 pub fn of_outcome(buffers: [Buffer], outcome: Outcome, region: ByteCount?, base: Base?) -> Text {
@@ -156,5 +157,5 @@ fn bytes(count: i128) -> Text {
 
 expect percent(1, 4) == "25.00%" and percent(1, 1 << 60) == "0.01%" and percent(3, 2) == "150.00%"
 
-expect of_damage(pipeline.parse("a 8 1 0 3").buffers, Damage { id: 0, step: 3, address: 5 })
+expect of_damage(reader.parse("a 8 1 0 3").buffers, Damage { id: 0, step: 3, address: 5 })
   == "the run failed: a had lost its byte at offset 5 by step 3"

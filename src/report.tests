@@ -1,5 +1,7 @@
 import ./greedy
-import ./pipeline { Pipeline, parse }
+import ./mistakes { InvalidLine }
+import ./pipeline { Pipeline }
+import ./reader { parse }
 import ./samples { Sketch }
 
 fn plain_offset_table(buffers: [Buffer], plan: Plan, base: Base?) -> Text {
@@ -65,7 +67,7 @@ test "the table agrees with the plain version for wide, combining and invisible 
 
 test "the marks that the plain version leaves out can't be in a name" {
   mark = each("\u{200E}", "\u{200F}", "\u{61C}", "\u{202A}", "\u{202E}", "\u{2066}", "\u{2069}")
-  expect parse("a{mark} 1 1 0 0") fails pipeline.InvalidLine { problem: :unprintable_name, .. }
+  expect parse("a{mark} 1 1 0 0") fails InvalidLine { problem: :unprintable_name, .. }
 }
 
 test "digits are counted on both sides of every power of two and of ten" {

@@ -1,7 +1,8 @@
 import tasks
 import ./bound
 import ./greedy { Order }
-import ./pipeline { ByteCount, parse }
+import ./pipeline { ByteCount }
+import ./reader { parse }
 import ./samples { Sketch }
 
 fn expect_plain_plan(sample: Pipeline, order: Order, work: Int, seed: Int) {

@@ -1,6 +1,7 @@
 // Pipelines for tests, and a slow model of the rules that calls none of the planner's code.
 import random { Rng }
 import ./pipeline { Buffer, Pipeline }
+import ./reader
 
 type Small = Int where 0 <= it <= 3
 
@@ -14,7 +15,7 @@ pub data Sketch {
 }
 
 pub fn of_sketches(sketches: [Sketch], scale: Int = 1) -> Pipeline {
-  pipeline.parse(list_of(sketches, scale)) catch e { panic("{e.problem.message()}") }
+  reader.parse(list_of(sketches, scale)) catch e { panic("{e.problem.message()}") }
 }
 
 pub fn list_of(sketches: [Sketch], scale: Int = 1) -> Text {
@@ -49,7 +50,7 @@ pub fn long_pipeline(seed: Int, count: Size, longest_life: Size) -> Pipeline {
     ending_at[last] = id
   }
 
-  pipeline.parse(list) catch e { panic("{e.problem.message()}") }
+  reader.parse(list) catch e { panic("{e.problem.message()}") }
 }
 
 // A pipeline of tiles. Each stage is one step, and may overwrite some or all of the one before it.
@@ -201,7 +202,7 @@ fn lasting(name: Str, size: Int, alignment: Int) -> Text {
 }
 
 fn of_lines(lines: [Text]) -> Pipeline {
-  pipeline.parse(lines.join("\n")) catch e { panic("{e.problem.message()}") }
+  reader.parse(lines.join("\n")) catch e { panic("{e.problem.message()}") }
 }
 
 fn varied_lines(seed: Int, max_count: Size, max_bits: Size) -> List<Text> {

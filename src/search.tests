@@ -1,7 +1,7 @@
 import tasks
 import ./bound
 import ./greedy
-import ./pipeline { parse }
+import ./reader { parse }
 import ./samples { Sketch }
 
 fn improved(sample: Pipeline, work: Int, seed: Int = 0) -> Plan {

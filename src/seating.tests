@@ -1,4 +1,4 @@
-import ./pipeline { parse }
+import ./reader { parse }
 import ./samples { Sketch }
 
 fn ids_in(seating: Seating, guest: Guest, lanes: fn(Group) -> u16) -> List<Int> {

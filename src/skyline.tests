@@ -1,6 +1,6 @@
 import random
-import ./pipeline { parse }
 import ./plain_skyline
+import ./reader { parse }
 import ./samples { Sketch }
 
 test "the floor is filled before anything is stacked" {

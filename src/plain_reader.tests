@@ -1,5 +1,6 @@
 // The plain version of reading a list, which copies every word.
-import ./pipeline { Buffer, Id, InvalidLine, Problem, max_bytes }
+import ./mistakes { InvalidLine, Problem }
+import ./pipeline { Buffer, Id, max_bytes }
 import ./samples
 
 const byte_order_mark: [u8] = [0xEF, 0xBB, 0xBF]
