@@ -16,62 +16,68 @@ type Output { id: Id, line_number: Int, inputs: Str }
 // What a line says. `inputs` is empty, or has the words after "overwrites".
 type Entry { name: Str, buffer: Buffer, inputs: Str }
 
-pub fn parse(list: [u8]) -> Pipeline fails InvalidLine {
-  var buffers = List<Buffer>(), outputs = List<Output>(), ids = Map<Str, Id>()
-  var pin_lines = Map<Id, Int>()
-  most_buffers = min(list.count(byte => byte == '\n'), list.size / shortest_line.size) + 1
-  buffers.reserve(most_buffers)
-  ids.reserve(most_buffers)
+// The lines that have been read so far. None of the buffers has its inputs yet.
+type Listing {
+  buffers: List<Buffer> = [],
+  ids: Map<Str, Id> = Map(),
+  outputs: List<Output> = [],
+  pin_lines: Map<Id, Int> = Map(),
+  totals: Totals = Totals {},
+}
 
-  var line_number = 0, total_bytes = 0, highest_pin = 0
+// What counts toward `max_bytes`: all sizes and alignments, and the highest pinned offset.
+type Totals { bytes: Int = 0, highest_pin: Int = 0 }
+
+// Each step covers the whole list before the next begins, which decides the mistake that's named.
+pub fn parse(list: [u8]) -> Pipeline fails InvalidLine {
+  var listing = read_lines(list)
+  resolve_inputs(edit listing.buffers, listing.outputs, listing.ids)
+  check_pins(listing.buffers, listing.pin_lines)
+  Pipeline(take listing.buffers)
+}
+
+fn read_lines(list: [u8]) -> Listing fails InvalidLine {
+  claim if succeeds { have_no_inputs(result.buffers) }
+
+  var listing = Listing {}, line_number = 0
+  most_buffers = min(list.count(byte => byte == '\n'), list.size / shortest_line.size) + 1
+  listing.buffers.reserve(most_buffers)
+  listing.ids.reserve(most_buffers)
+
   for line in (list.strip_prefix(byte_order_mark) else list).split('\n') {
     line_number += 1
     parsed = parse_line(line) catch problem { fail InvalidLine { line_number, problem } }
-    Entry { name, buffer, inputs } = take (parsed else continue)
-    id = buffers.size
-    if ids.get_or_insert(name, id) != id {
-      fail InvalidLine { line_number, problem: :repeated_name(name) }
-    }
-
-    total_bytes += buffer.size + buffer.alignment
-    if total_bytes > max_bytes { fail InvalidLine { line_number, problem: :too_many_bytes } }
-
-    highest_pin = max(highest_pin, buffer.pin else 0)
-    if total_bytes + highest_pin > max_bytes {
-      fail InvalidLine { line_number, problem: :too_many_bytes_with_pin }
-    }
-
-    if not inputs.is_empty() { outputs.push(Output { id, line_number, inputs }) }
-    if buffer.pin is not none { pin_lines[id] = line_number }
-    buffers.push(buffer)
+    entry = take (parsed else continue)
+    listing.add(entry, line_number) catch problem { fail InvalidLine { line_number, problem } }
   }
 
-  var is_output = List.filled(buffers.size, false)
-  for at, output in outputs {
-    invariant every earlier in outputs[..at] { is_output.get(earlier.id) == true }
+  listing
+}
 
-    is_output[output.id] = true
-  }
+spec fn have_no_inputs(buffers: [Buffer]) -> Bool {
+  every buffer in buffers { buffer.overwrites.is_empty() }
+}
 
-  for output in outputs {
-    invariant every id, buffer in buffers { is_output[id] or buffer.overwrites.is_empty() }
-    invariant every buffer in buffers {
-      every input in buffer.overwrites { is_ready(buffers, is_output, input, buffer.first) }
-    }
+fn Listing.add(edit self, take entry: Entry, line_number: Int) fails Problem {
+  proved require have_no_inputs(@buffers) and entry.buffer.overwrites.is_empty()
+  claim have_no_inputs(@buffers)
 
-    buffers[output.id].overwrites = find_inputs(output, buffers, ids, is_output) catch problem {
-      fail InvalidLine { line_number: output.line_number, problem }
-    }
-  }
+  Entry { name, buffer, inputs } = take entry
+  id = @buffers.size
+  if @ids.get_or_insert(name, id) != id { fail :repeated_name(name) }
+  @totals.add(buffer)
 
-  if pins.find_overlap(buffers) is some(found) {
-    fail InvalidLine {
-      line_number: pin_lines.get(found.later) else panic("only pinned buffers overlap"),
-      problem: :pins_overlap(buffers[found.later].name, buffers[found.earlier].name, found.step),
-    }
-  }
+  if not inputs.is_empty() { @outputs.push(Output { id, line_number, inputs }) }
+  if buffer.pin is not none { @pin_lines[id] = line_number }
+  @buffers.push(buffer)
+}
 
-  Pipeline(buffers)
+fn Totals.add(edit self, buffer: Buffer) fails Problem {
+  @bytes += buffer.size + buffer.alignment
+  if @bytes > max_bytes { fail :too_many_bytes }
+
+  @highest_pin = max(@highest_pin, buffer.pin else 0)
+  if @bytes + @highest_pin > max_bytes { fail :too_many_bytes_with_pin }
 }
 
 // Returns none if the line is blank or only has a comment.
@@ -80,10 +86,7 @@ fn parse_line(line: [u8]) -> Entry? fails Problem {
 
   (fields, comment) = line.cut('#')
   var rest = fields.utf8() else fail :not_utf8
-
-  // An editor would show several lines here, and a comment on one mustn't hide the rest.
-  if line.trim().has('\r') { fail :inner_carriage_return }
-  if comment is some(text) and break_before_word(text) is some(c) { fail :break_in_comment(c) }
+  check_breaks(line, comment)
 
   name = take_word(edit rest)
   if name.is_empty() { return none }
@@ -116,8 +119,20 @@ fn parse_line(line: [u8]) -> Entry? fails Problem {
   Entry { name, buffer: Buffer { name, size, alignment, first, last, pin }, inputs }
 }
 
-// Returns the first character at which some editors would start a new line, if a word follows it.
-// A comment needn't be UTF-8.
+// Some editors start a new line at characters that don't end one here, so a comment could hide what
+// they show as the next line. There are two kinds, each with its own rule and message:
+//
+// - A CR may be the line ending of the whole file. It's refused between any two words of the line,
+//   even outside a comment, and only ASCII whitespace isn't a word.
+// - The other breaks are only looked for in the comment, and are refused if a word follows. More
+//   breaks aren't a word there, even those that aren't ASCII whitespace.
+fn check_breaks(line: [u8], comment: [u8]?) fails Problem {
+  if line.trim().has('\r') { fail :inner_carriage_return }
+  if comment is some(text) and break_before_word(text) is some(c) { fail :break_in_comment(c) }
+}
+
+// Returns the comment's first break other than a CR, if a word follows it. A comment needn't be
+// UTF-8.
 fn break_before_word(comment: [u8]) -> Char? {
   var first_break: Char? = none
   for c in comment.utf8_lossy().chars {
@@ -152,6 +167,35 @@ fn parse_number(word: Str, field: Str, low: Int, high: Int) -> Int fails Problem
   fail :bad_number(field, low, high)
 }
 
+// Gives each output the inputs that its line names.
+fn resolve_inputs(edit buffers: List<Buffer>, outputs: [Output], ids: Map<Str, Id>)
+    fails InvalidLine {
+  proved require have_no_inputs(buffers)
+  claim if succeeds {
+    every output in buffers {
+      every input in output.overwrites { pipeline.can_be_input(buffers, input, output.first) }
+    }
+  }
+
+  var is_output = List.filled(buffers.size, false)
+  for at, output in outputs {
+    invariant every earlier in outputs[..at] { is_output.get(earlier.id) == true }
+
+    is_output[output.id] = true
+  }
+
+  for output in outputs {
+    invariant every id, buffer in buffers { is_output[id] or buffer.overwrites.is_empty() }
+    invariant every buffer in buffers {
+      every input in buffer.overwrites { is_ready(buffers, is_output, input, buffer.first) }
+    }
+
+    buffers[output.id].overwrites = find_inputs(output, buffers, ids, is_output) catch problem {
+      fail InvalidLine { line_number: output.line_number, problem }
+    }
+  }
+}
+
 // Returns the inputs that the output may overwrite, sorted and without repeats.
 fn find_inputs(output: Output, buffers: [Buffer], ids: Map<Str, Id>, is_output: [Bool]) -> List<Id>
     fails Problem {
@@ -181,4 +225,14 @@ spec fn is_ready(buffers: [Buffer], is_output: [Bool], id: Id, step: Int) -> Boo
   id < buffers.size
     and buffers[id].last == step
     and (buffers[id].first < step or is_output.get(id) == false)
+}
+
+fn check_pins(buffers: [Buffer], pin_lines: Map<Id, Int>) fails InvalidLine {
+  claim succeeds == pins.get_along(buffers)
+
+  found = pins.find_overlap(buffers) else return
+  fail InvalidLine {
+    line_number: pin_lines.get(found.later) else panic("only pinned buffers overlap"),
+    problem: :pins_overlap(buffers[found.later].name, buffers[found.earlier].name, found.step),
+  }
 }
