@@ -1,4 +1,8 @@
-// Tries several ways to lay out a pipeline, and chooses among them.
+// Tries several ways to lay out a pipeline, and chooses the smallest plan:
+//
+// 1. It places the buffers in each greedy order.
+// 2. Unless the best of those meets the lower bound, it searches from there.
+// 3. If whole chains beat the searches, it searches again from those.
 import parallel
 import ./bound { Bound }
 import ./budget
@@ -77,8 +81,9 @@ pub fn find_plan(pipeline: Pipeline, effort: u32) -> Outcome {
   seated = seating.of(pipeline)
   least = bound.of(pipeline)
   var attempts = greedy_attempts(pipeline, seated)
+  searcher = Searcher { pipeline, seated, lower_bound: least?.bytes else 0 }
   work = budget.work_for(effort, pipeline.buffers.size)
-  attempts.append(searches(pipeline, seated, smallest(attempts).plan, least?.bytes else 0, work))
+  attempts.append(searcher.search_then_try_chains(smallest(attempts).plan, work))
   chosen = smallest(attempts)
   Outcome { attempts, chosen, bound: least }
 }
@@ -109,47 +114,42 @@ fn greedy_attempts(pipeline: Pipeline, seated: read Seating?) -> List<Attempt> {
   attempts
 }
 
-fn searches(
-  pipeline: Pipeline,
-  seated: read Seating?,
-  start: Plan,
-  lower_bound: Int,
-  work: Int,
-) -> List<Attempt> {
-  claim all_are_sound(pipeline.buffers, result)
+// What all the searches of one pipeline share.
+type Searcher { pipeline: read Pipeline, seated: read Seating?, lower_bound: Int }
 
-  if work == 0 or start.size == lower_bound { return [] }
+// Returns no attempts if there's nothing to search for, and otherwise one for each search.
+fn Searcher.search_then_try_chains(self, start: Plan, work: Int) -> List<Attempt> {
+  claim all_are_sound(@pipeline.buffers, result)
+
+  if work == 0 or start.size == @lower_bound { return [] }
 
   // Whole chains don't always make the better start, so they have to beat the searches first.
-  found = search_from(pipeline, seated, start, lower_bound, work)
-  to_beat = smallest(found).plan.size
-  if not chains.are_worth_trying(pipeline.buffers, to_beat, lower_bound) { return found }
-
-  whole = chains.place_whole(pipeline, to_beat) else return found
-  search_from(pipeline, seated, whole, lower_bound, work / restart_divisor)
+  found = @run_searches(start, work)
+  whole = @whole_chains_below(smallest(found).plan.size) else return found
+  @run_searches(whole, work / restart_divisor)
 }
 
-fn search_from(
-  pipeline: Pipeline,
-  seated: read Seating?,
-  start: Plan,
-  lower_bound: Int,
-  work: Int,
-) -> List<Attempt> {
-  claim all_are_sound(pipeline.buffers, result)
+fn Searcher.whole_chains_below(self, to_beat: Int) -> Plan? {
+  if not chains.are_worth_trying(@pipeline.buffers, to_beat, @lower_bound) { return none }
+  chains.place_whole(@pipeline, to_beat)
+}
 
-  if seated is some(rows) and start.size <= seating.max_lane {
-    eras = Eras(pipeline, rows)
-    return each_search(
-      pipeline,
-      seed => row_search.improve(pipeline, rows, eras, start, lower_bound, work, seed),
-    )
+// Searches in rows if the pipeline and the start suit them, and otherwise on sorted lists.
+fn Searcher.run_searches(self, start: Plan, work: Int) -> List<Attempt> {
+  claim all_are_sound(@pipeline.buffers, result)
+
+  if @seated is some(rows) and start.size <= seating.max_lane {
+    eras = Eras(@pipeline, rows)
+    return attempt_each_seed(@pipeline, seed => {
+      row_search.improve(@pipeline, rows, eras, start, @lower_bound, work, seed)
+    })
   }
 
-  each_search(pipeline, seed => search.improve(pipeline, start, lower_bound, work, seed))
+  attempt_each_seed(@pipeline, seed => search.improve(@pipeline, start, @lower_bound, work, seed))
 }
 
-fn each_search(pipeline: Pipeline, improve: pure fn(Int) -> Plan) -> List<Attempt> {
+// Makes a plan for each seed, side by side, and checks them all.
+fn attempt_each_seed(pipeline: Pipeline, improve: pure fn(Int) -> Plan) -> List<Attempt> {
   parallel.filled_by(search_count, seed => {
     checked(pipeline, Attempt { method: "search {seed + 1}", plan: improve(seed) })
   })

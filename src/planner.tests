@@ -84,7 +84,8 @@ test "a lone chain of any length needs no more than at one offset, with little w
   sample = samples.lone_chain(seed, 60, scale)
   seated = seating.of(sample)
   greedy_plans = greedy_attempts(sample, seated)
-  searched = searches(sample, seated, smallest(greedy_plans).plan, bound.lower_bound(sample), 1_000)
+  searcher = Searcher { pipeline: sample, seated, lower_bound: bound.lower_bound(sample) }
+  searched = searcher.search_then_try_chains(smallest(greedy_plans).plan, 1_000)
   expect smallest(greedy_plans + searched).plan.size
     <= samples.size_at_one_offset(sample.buffers, scale)
 }
@@ -121,7 +122,7 @@ test "an unsound plan stops the planner, even if it would have lost" {
   sample = parse("a 8 1 0 0\nb 8 1 0 0")
   unsound_seed = each(0..search_count)
   sim.allow_panics(1)
-  expect tasks.isolated(() => each_search(sample, seed => {
+  expect tasks.isolated(() => attempt_each_seed(sample, seed => {
     if seed == unsound_seed {
       Plan { offsets: [0, 7], size: 99 }
     } else {
@@ -141,7 +142,10 @@ test "the attempts are the same with and without rows" (seed: u32) {
   expect attempts == greedy_attempts(sample, none)
 
   start = smallest(attempts).plan
-  expect searches(sample, seated, start, 0, 20_000) == searches(sample, none, start, 0, 20_000)
+  with_rows = Searcher { pipeline: sample, seated, lower_bound: 0 }
+  without_rows = Searcher { pipeline: sample, seated: none, lower_bound: 0 }
+  expect with_rows.search_then_try_chains(start, 20_000)
+    == without_rows.search_then_try_chains(start, 20_000)
 }
 
 type Trend = equal | rising | falling | alternating | empty | drawn
