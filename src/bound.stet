@@ -227,6 +227,7 @@ spec fn pinned_end(buffer: Buffer) -> Int {
   if buffer.pin is some(offset) { offset + buffer.size } else { 0 }
 }
 
+// The bound's bytes, or 0 if there are no buffers.
 pub fn lower_bound(pipeline: Pipeline) -> Int { of(pipeline)?.bytes else 0 }
 
 // No sound plan is smaller, however it was found.

@@ -39,6 +39,8 @@ table Exit        | code: u8 {
 type Failure { exit: Exit, message: Text }
 
 fn read_pipeline(file: cli.FileOrDash?) -> Pipeline fails Failure {
+  claim if succeeds { not result.buffers.is_empty() }
+
   list = io.reader_or_stdin(file?.path()).read_all() catch e {
     fail Failure { exit: :unreadable, message: "{e}" }
   }
@@ -63,6 +65,8 @@ fn print(text: Str) fails Failure {
 
 // Returns only the chosen plan, so that the others are freed before it's run.
 fn print_plan(given: Pipeline, options: Options) -> Plan fails Failure {
+  proved require not given.buffers.is_empty()
+
   outcome = planner.find_plan(given, options.effort)
   print(report.of_outcome(given.buffers, outcome, options.fit, options.base))
   outcome.chosen.plan

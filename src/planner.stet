@@ -27,13 +27,13 @@ pub data Attempt { method: Text, plan: Plan }
 pub type Outcome {
   pub readonly attempts: List<Attempt>,
   pub readonly chosen: Attempt,
-  pub readonly bound: Bound?,
+  pub readonly bound: Bound,
 }
   // The chosen plan is the smallest one tried.
   claim @attempts.has(@chosen)
   claim every attempt in @attempts { @chosen.plan.size <= attempt.plan.size }
 
-pub fn Outcome.lower_bound(self) -> Int { @bound?.bytes else 0 }
+pub fn Outcome.lower_bound(self) -> Int { @bound.bytes }
 
 pub fn Outcome.is_optimal(self) -> Bool { @chosen.plan.size == @lower_bound() }
 
@@ -50,6 +50,7 @@ pub fn Outcome.fit_in(self, region: ByteCount) -> Fit {
 
 // The search's work grows in proportion to `effort`, and 0 skips it.
 pub fn find_plan(pipeline: Pipeline, effort: u32) -> Outcome {
+  proved require not pipeline.buffers.is_empty()
   claim plan.is_sound(pipeline.buffers, result.chosen.plan)
   claim all_are_sound(pipeline.buffers, result.attempts)
   claim result.is_optimal() == (result.chosen.plan.size == bound.lower_bound(pipeline))
@@ -59,7 +60,7 @@ pub fn find_plan(pipeline: Pipeline, effort: u32) -> Outcome {
   }
 
   claim result.bound == bound.of(pipeline)
-  claim if result.bound is some(Bound { bytes, source: :step(step) }) {
+  claim if result.bound is Bound { bytes, source: :step(step) } {
     bytes == bound.load_at(pipeline.buffers, step)
   }
 
@@ -79,9 +80,9 @@ pub fn find_plan(pipeline: Pipeline, effort: u32) -> Outcome {
   }
 
   seated = seating.of(pipeline)
-  least = bound.of(pipeline)
+  least = bound.of(pipeline) else panic("any buffer sets a bound")
   var attempts = greedy_attempts(pipeline, seated)
-  searcher = Searcher { pipeline, seated, lower_bound: least?.bytes else 0 }
+  searcher = Searcher { pipeline, seated, lower_bound: least.bytes }
   work = budget.work_for(effort, pipeline.buffers.size)
   attempts.append(searcher.search_then_try_chains(smallest(attempts).plan, work))
   chosen = smallest(attempts)

@@ -56,8 +56,8 @@ test "the search is skipped if only padding is left" {
   expect outcome.attempts.size == greedy.Order.all.size
 }
 
-test "nothing beats a plan that's called optimal" (sketches: List<Sketch>) {
-  sample = samples.of_sketches(sketches.first_items(4))
+test "nothing beats a plan that's called optimal" (first: Sketch, others: List<Sketch>) {
+  sample = samples.of_sketches([first] + others.first_items(3))
   outcome = find_plan(sample, 0)
   best = samples.smallest_possible(sample.buffers)
   expect outcome.chosen.plan.size >= best

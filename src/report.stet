@@ -106,14 +106,13 @@ fn attempt_table(outcome: Outcome) -> Text {
 
 fn summary(buffers: [Buffer], outcome: Outcome) -> Text {
   size = outcome.chosen.plan.size
-  source = match outcome.bound?.source {
-    some(:step(step)) => ", at step {step}"
-    some(:pinned(id)) => ", at the end of {buffers[id].name}"
-    none => ""
+  source = match outcome.bound.source {
+    :step(step) => "step {step}"
+    :pinned(id) => "the end of {buffers[id].name}"
   }
 
   """
-    lower bound: {bytes(outcome.lower_bound())}{source}
+    lower bound: {bytes(outcome.lower_bound())}, at {source}
     plan: {bytes(size)} ({outcome.chosen.method}), {verdict(outcome)}
 
     """
@@ -134,7 +133,7 @@ fn fit_lines(buffers: [Buffer], outcome: Outcome, region: ByteCount) -> Text {
     :not_found(over) => "fit: not found, the plan is {bytes(over)} over\n"
   }
 
-  if outcome.bound?.source is some(:step(step)) { text.add(alive_line(buffers, step)) }
+  if outcome.bound.source is :step(step) { text.add(alive_line(buffers, step)) }
   text
 }
 
