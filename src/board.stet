@@ -3,8 +3,8 @@
 part proofs/board
 
 import masks
-import ./fit
 import ./pipeline { Alignment, ByteCount, Id, Pipeline }
+import ./placement
 import ./plan { Plan }
 import ./seating { Group, Guest, Lanes, Seat, Seating, has_lane, row_size }
 

@@ -2,9 +2,9 @@
 // every one as low as it fits.
 import ./board { Board, lanes_give_the_lowest_fit, the_top_lane_ends_the_plan }
 import ./bound
-import ./fit
 import ./layout { Layout }
 import ./pipeline { Buffer, Id, Pipeline }
+import ./placement
 import ./plan { Plan }
 import ./seating { Seating }
 import ./skyline
@@ -36,7 +36,7 @@ fn pinned_first(buffers: [Buffer], take ids: List<Id>) -> List<Id> {
 fn place_in_turn(pipeline: Pipeline, ids: [Id], seated: read Seating?) -> Plan {
   proved require if seated is some(rows) { rows.is_for(pipeline) }
   claim is_greedy(pipeline.buffers, ids, result)
-  claim seated is not none or not fit.greedy_offsets(pipeline.buffers, ids).has(none)
+  claim seated is not none or not placement.greedy_offsets(pipeline.buffers, ids).has(none)
 
   if seated is some(rows) and place_in_rows(pipeline, rows, ids) is some(found) { return found }
   place_in_lists(pipeline, ids)
@@ -45,8 +45,8 @@ fn place_in_turn(pipeline: Pipeline, ids: [Id], seated: read Seating?) -> Plan {
 // If the order leaves no buffer out, the plan has each one at its pin, or else as low as it fits at
 // its turn.
 spec fn is_greedy(buffers: [Buffer], ids: [Id], found: Plan) -> Bool {
-  offsets = fit.greedy_offsets(buffers, ids)
-  offsets.has(none) or fit.is_plan_of(buffers, offsets, found)
+  offsets = placement.greedy_offsets(buffers, ids)
+  offsets.has(none) or placement.is_plan_of(buffers, offsets, found)
 }
 
 // The plan is the same with or without the pipeline's seating, which only makes it faster.
@@ -60,11 +60,15 @@ pub fn rows_change_no_plan(pipeline: Pipeline, ids: [Id], rows: Seating) -> Bool
 }
 
 fn place_in_lists(pipeline: Pipeline, ids: [Id]) -> Plan {
-  claim fit.is_plan_of(pipeline.buffers, fit.greedy_offsets(pipeline.buffers, ids), result)
+  claim placement.is_plan_of(
+    pipeline.buffers,
+    placement.greedy_offsets(pipeline.buffers, ids),
+    result,
+  )
 
   var layout = Layout(pipeline)
   for turn, id in ids {
-    invariant layout.offsets == fit.greedy_offsets(pipeline.buffers, ids[..turn])
+    invariant layout.offsets == placement.greedy_offsets(pipeline.buffers, ids[..turn])
 
     if pipeline.buffers[id].pin is some(offset) {
       layout.place(id, offset)
@@ -73,7 +77,7 @@ fn place_in_lists(pipeline: Pipeline, ids: [Id]) -> Plan {
 
     offset = layout.lowest_offset(id)
     layout.place(id, offset)
-    proof fit.the_lowest_fit_comes_next(pipeline.buffers, ids, turn, offset)
+    proof placement.the_lowest_fit_comes_next(pipeline.buffers, ids, turn, offset)
   }
 
   layout.plan()
@@ -86,7 +90,7 @@ simd fn place_in_rows(pipeline: Pipeline, seated: Seating, ids: [Id]) -> Plan? {
 
   var board = Board(seated)
   for turn, id in ids {
-    spec offsets = fit.greedy_offsets(pipeline.buffers, ids[..turn])
+    spec offsets = placement.greedy_offsets(pipeline.buffers, ids[..turn])
 
     invariant board.shows(seated, offsets)
 
@@ -98,7 +102,7 @@ simd fn place_in_rows(pipeline: Pipeline, seated: Seating, ids: [Id]) -> Plan? {
     }
 
     seat = seated.seats[id] else {
-      proof fit.the_lowest_fit_comes_next(pipeline.buffers, ids, turn, 0)
+      proof placement.the_lowest_fit_comes_next(pipeline.buffers, ids, turn, 0)
       continue
     }
 
@@ -112,7 +116,7 @@ simd fn place_in_rows(pipeline: Pipeline, seated: Seating, ids: [Id]) -> Plan? {
     board,
     seated,
     pipeline,
-    fit.greedy_offsets(pipeline.buffers, ids),
+    placement.greedy_offsets(pipeline.buffers, ids),
     board.plan(seated),
   )
   board.plan(seated)

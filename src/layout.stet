@@ -5,8 +5,8 @@
 // space in all, and a buffer is compared with about as many others as are alive beside it.
 part proofs/layout
 
-import ./fit
 import ./pipeline { Buffer, ByteCount, Id, Pipeline, Step }
+import ./placement
 import ./plan { Plan }
 
 // A shorter era would cost more to visit than it saves.
@@ -134,14 +134,14 @@ pub fn era_starts(pipeline: Pipeline) -> List<Step> {
 
 // Returns the lowest aligned offset at which the buffer fits among those that are placed.
 pub fn Layout.lowest_offset(self, id: Id) -> Int {
-  claim fit.is_lowest_fit(@buffers, @offsets, id, result)
+  claim placement.is_lowest_fit(@buffers, @offsets, id, result)
 
   @climb(id).offset
 }
 
 // The same, for a caller that counts its work.
 pub fn Layout.climb(self, id: Id) -> Climb {
-  claim fit.is_lowest_fit(@buffers, @offsets, id, result.offset)
+  claim placement.is_lowest_fit(@buffers, @offsets, id, result.offset)
 
   item = @items[id]
   if item.size == 0 { return Climb { offset: 0, revisits: 0 } }
@@ -305,7 +305,7 @@ pub fn Layout.slots_to_scan(self, id: Id) -> Int {
 }
 
 pub fn Layout.plan(self) -> Plan {
-  claim fit.is_plan_of(@buffers, @offsets, result)
+  claim placement.is_plan_of(@buffers, @offsets, result)
 
   var offsets = List<ByteCount>(), size: ByteCount = 0
   for id in 0..@items.size {

@@ -6,8 +6,8 @@
 part proofs/seating
 
 import masks
-import ./fit
 import ./pipeline { Alignment, Buffer, Id, Pipeline, Span, spans_overlap_when_lives_do }
+import ./placement
 
 pub const row_size = 16
 

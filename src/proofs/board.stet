@@ -58,10 +58,10 @@ pub proof fn lanes_give_the_lowest_fit(
 
   require board.is_lowest(seated.groups_of(guest), seated.partners_of(guest), guest, offset)
 
-  claim fit.is_lowest_fit(pipeline.buffers, offsets, id, offset)
+  claim placement.is_lowest_fit(pipeline.buffers, offsets, id, offset)
 
   prove every lower in 0..offset + 1 {
-    fit.fits(pipeline.buffers, offsets, id, lower)
+    placement.fits(pipeline.buffers, offsets, id, lower)
       == (lower % guest.alignment == 0
         and not board.blocks(seated.groups_of(guest), seated.partners_of(guest), guest, lower))
   } by {
@@ -86,16 +86,16 @@ proof fn lanes_block_what_buffers_do(
   spec groups = seated.groups_of(guest)
   spec partners = seated.partners_of(guest)
   claim board.blocks(groups, partners, guest, offset)
-    == any other in 0..buffers.size { fit.is_in_the_way(buffers, offsets, id, offset, other) }
+    == any other in 0..buffers.size { placement.is_in_the_way(buffers, offsets, id, offset, other) }
 
   seating.a_guest_lists_its_neighbors(seated, pipeline, id)
   prove every other in 0..buffers.size {
-    if fit.is_in_the_way(buffers, offsets, id, offset, other) {
+    if placement.is_in_the_way(buffers, offsets, id, offset, other) {
       board.blocks(groups, partners, guest, offset)
     }
   } by {
     its_seat = seated.seats[other] else 0
-    if fit.are_partners(buffers, id, other) {
+    if placement.are_partners(buffers, id, other) {
       prove partners.has(its_seat) and board.is_shifted(its_seat, guest, offset)
     } else {
       prove any group in groups {
@@ -125,7 +125,7 @@ pub proof fn the_top_lane_ends_the_plan(
   found: Plan,
 ) {
   require seated.is_for(pipeline), board.shows(seated, offsets), board.is_read_as(seated, found)
-  claim offsets.has(none) or fit.is_plan_of(pipeline.buffers, offsets, found)
+  claim offsets.has(none) or placement.is_plan_of(pipeline.buffers, offsets, found)
 
   if not offsets.has(none) {
     prove every at, row in board.rows {

@@ -25,7 +25,7 @@ spec fn list_partners(items: [Item], buffers: [Buffer]) -> Bool {
         other < items.size and meet(buffers[id], buffers[other])
       })
       and (every other in 0..items.size {
-        item.partners.has(other) == fit.are_partners(buffers, id, other)
+        item.partners.has(other) == placement.are_partners(buffers, id, other)
       })
   }
 }
@@ -65,8 +65,8 @@ spec fn list_era(items: [Item], offsets: [ByteCount?], era: Int, slots: [Slot]) 
 // The buffer fits nowhere below the spot, or between it and its fallback.
 spec fn Layout.is_reached(self, id: Int, spot: Spot) -> Bool {
   spot.offset >= 0
-    and fit.none_fits(@buffers, @offsets, id, 0, spot.offset)
-    and fit.none_fits(@buffers, @offsets, id, spot.offset + 1, spot.fallback)
+    and placement.none_fits(@buffers, @offsets, id, 0, spot.offset)
+    and placement.none_fits(@buffers, @offsets, id, spot.offset + 1, spot.fallback)
     and (spot.fallback <= spot.offset or spot.offset % @items[id].alignment == 0)
 }
 
@@ -80,7 +80,7 @@ spec fn follows(later: Spot, earlier: Spot) -> Bool {
 spec fn are_passed(buffers: [Buffer], id: Int, slots: [Slot], spot: Spot) -> Bool {
   every slot in slots {
     slot.end <= spot.offset
-      or not fit.share_a_step(buffers[id], buffers[slot.id])
+      or not placement.share_a_step(buffers[id], buffers[slot.id])
       or (is_shared(buffers, id, slot, spot.offset) and slot.end <= spot.fallback)
   }
 }
@@ -89,13 +89,13 @@ spec fn are_clear(buffers: [Buffer], id: Int, slots: [Slot], offset: Int) -> Boo
   every slot in slots {
     slot.end <= offset
       or slot.start >= offset + buffers[id].size
-      or not fit.share_a_step(buffers[id], buffers[slot.id])
+      or not placement.share_a_step(buffers[id], buffers[slot.id])
       or is_shared(buffers, id, slot, offset)
   }
 }
 
 spec fn is_shared(buffers: [Buffer], id: Int, slot: Slot, offset: Int) -> Bool {
-  slot.start == offset and fit.are_partners(buffers, id, slot.id)
+  slot.start == offset and placement.are_partners(buffers, id, slot.id)
 }
 
 spec fn differ_in_partners(items: [Item], bare: [Item]) -> Bool {
@@ -152,12 +152,12 @@ proof fn a_clear_offset_fits(layout: Layout, id: Id, offset: Int) {
     are_clear(buffers, id, layout.eras[era], offset)
   }
 
-  claim fit.fits(buffers, layout.offsets, id, offset)
+  claim placement.fits(buffers, layout.offsets, id, offset)
 
   prove every other in 0..buffers.size {
-    not fit.is_in_the_way(buffers, layout.offsets, id, offset, other)
+    not placement.is_in_the_way(buffers, layout.offsets, id, offset, other)
   } by {
-    if fit.is_in_the_way(buffers, layout.offsets, id, offset, other) {
+    if placement.is_in_the_way(buffers, layout.offsets, id, offset, other) {
       era = max(item.first_era, layout.items[other].first_era)
       prove era <= item.last_era and is_in_era(layout.items[other], era)
     }

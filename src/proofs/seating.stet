@@ -98,7 +98,7 @@ spec fn is_taken(guests: [Guest], seat: Int) -> Bool {
 spec fn are_paired(buffers: [Buffer], guests: [Guest], a: Int, b: Int) -> Bool {
   is_taken(guests, a)
     and is_taken(guests, b)
-    and fit.are_partners(buffers, guests[a].id, guests[b].id)
+    and placement.are_partners(buffers, guests[a].id, guests[b].id)
 }
 
 spec fn are_listed(pairs: [(Seat, Seat)], seats: [Seat?], output: Int, inputs: [Id]) -> Bool {
@@ -233,23 +233,23 @@ pub proof fn a_guest_lists_its_neighbors(seated: Seating, pipeline: Pipeline, id
   spec partners = seated.partners_of(guests[seat])
   claim every partner in partners {
     is_taken(guests, partner)
-      and fit.are_partners(buffers, id, guests[partner].id)
-      and fit.share_a_step(buffers[id], buffers[guests[partner].id])
+      and placement.are_partners(buffers, id, guests[partner].id)
+      and placement.share_a_step(buffers[id], buffers[guests[partner].id])
   }
 
   claim every group in groups {
     every lane in 0..row_size {
       if has_lane(group.strangers, lane) {
         is_taken(guests, group.row * row_size + lane)
-          and not fit.are_partners(buffers, id, guests[group.row * row_size + lane].id)
-          and fit.share_a_step(buffers[id], buffers[guests[group.row * row_size + lane].id])
+          and not placement.are_partners(buffers, id, guests[group.row * row_size + lane].id)
+          and placement.share_a_step(buffers[id], buffers[guests[group.row * row_size + lane].id])
       }
     }
   }
 
   claim every other, its_seat in seated.seats {
-    if its_seat is some(taken) and fit.share_a_step(buffers[id], buffers[other]) {
-      if fit.are_partners(buffers, id, other) {
+    if its_seat is some(taken) and placement.share_a_step(buffers[id], buffers[other]) {
+      if placement.are_partners(buffers, id, other) {
         partners.has(taken)
       } else {
         any group in groups {
@@ -263,7 +263,7 @@ pub proof fn a_guest_lists_its_neighbors(seated: Seating, pipeline: Pipeline, id
   prove every other in 0..guests.size {
     if guests[other].size > 0 {
       is_neighbor(guests, guests[seat], other)
-        == fit.share_a_step(buffers[id], buffers[guests[other].id])
+        == placement.share_a_step(buffers[id], buffers[guests[other].id])
     }
   } by {
     spans_overlap_when_lives_do(pipeline, id, guests[other].id)

@@ -87,10 +87,3 @@ pub proof fn the_lowest_fit_comes_next(buffers: [Buffer], ids: [Int], turn: Int,
     first_fit(buffers, earlier, ids[turn], 0) == first_fit(buffers, earlier, ids[turn], from)
   }
 }
-
-pub proof fn offsets_have_one_plan(buffers: [Buffer], offsets: [ByteCount?], a: Plan, b: Plan) {
-  require offsets.size == buffers.size,
-    is_plan_of(buffers, offsets, a),
-    is_plan_of(buffers, offsets, b)
-  claim a == b
-}
