@@ -31,45 +31,32 @@ pub fn of_damage(buffers: [Buffer], damage: Damage) -> Text {
   "the run failed: {name} had lost its byte at offset {damage.address} by step {damage.step}"
 }
 
-const number_titles: [Str; 5] = ["offset", "size", "align", "first", "last"]
+// Each row has a name, a place and these numbers. A place is an offset, or with a base an address.
+const number_titles: [Str; 4] = ["size", "align", "first", "last"]
 const column_gap = 2
 
+fn numbers(buffer: Buffer) -> [Int; 4] {
+  [buffer.size, buffer.alignment, buffer.first, buffer.last]
+}
+
+// The width of each column, with the gap before it.
+type Widths { name: Int, place: Int, numbers: [Int; 4] }
+
 // Lays the table out as `unicode.format_table` would, without making a text for each number.
-// With a base, the first column of numbers has addresses in place of offsets.
 fn offset_table(buffers: [Buffer], plan: Plan, base: Base?) -> Text {
-  var name_width = "buffer".size, largest = [0; 5]
-  for id, buffer in buffers {
-    name_width = max(name_width, display_width(buffer.name))
-    for column, number in numbers(buffer, plan.offsets[id]) {
-      largest[column] = max(largest[column], number)
-    }
-  }
-
-  var titles = number_titles, widths = [0; 5]
-  for column, number in largest { widths[column] = digit_count(number) }
-  if base is some(start) {
-    titles[0] = "address"
-    widths[0] = if buffers.is_empty() { 0 } else { start.address_text(largest[0]).size }
-  }
-
-  var table = "buffer".pad_end(name_width)
-  for column, title in titles {
-    widths[column] = column_gap + max(title.size, widths[column])
-    table.add(title.pad_start(widths[column]))
-  }
-
+  widths = measure(buffers, plan, base)
+  var table = "buffer".pad_end(widths.name)
+  table.add(place_title(base).pad_start(widths.place))
+  for column, title in number_titles { table.add(title.pad_start(widths.numbers[column])) }
   table.add("  overwrites\n")
-  blanks = " ".repeat(name_width + widths.sum())
+
+  blanks = " ".repeat(widths.name + widths.place + widths.numbers.sum())
   for id, buffer in buffers {
     table.add(buffer.name)
-    table.add(blanks[..name_width - display_width(buffer.name)])
-    for column, number in numbers(buffer, plan.offsets[id]) {
-      if column == 0 and base is some(start) {
-        table.add(start.address_text(number).pad_start(widths[column]))
-      } else {
-        table.add(blanks[..widths[column] - digit_count(number)])
-        table.add_int(number)
-      }
+    table.add(blanks[..widths.name - display_width(buffer.name)])
+    add_place(edit table, plan.offsets[id], base, widths.place, blanks)
+    for column, number in numbers(buffer) {
+      add_number(edit table, number, widths.numbers[column], blanks)
     }
 
     if plan.input_under(buffers, id) is some(input) { table.add("  {buffers[input].name}") }
@@ -79,8 +66,47 @@ fn offset_table(buffers: [Buffer], plan: Plan, base: Base?) -> Text {
   table
 }
 
-fn numbers(buffer: Buffer, offset: Int) -> [Int; 5] {
-  [offset, buffer.size, buffer.alignment, buffer.first, buffer.last]
+fn measure(buffers: [Buffer], plan: Plan, base: Base?) -> Widths {
+  var name_width = "buffer".size, highest_offset: ByteCount = 0, largest = [0; 4]
+  for id, buffer in buffers {
+    name_width = max(name_width, display_width(buffer.name))
+    highest_offset = max(highest_offset, plan.offsets[id])
+    for column, number in numbers(buffer) { largest[column] = max(largest[column], number) }
+  }
+
+  var number_widths = [0; 4]
+  for column, title in number_titles {
+    number_widths[column] = column_width(title, digit_count(largest[column]))
+  }
+
+  place_width = column_width(place_title(base), place_size(highest_offset, base))
+  Widths { name: name_width, place: place_width, numbers: number_widths }
+}
+
+fn column_width(title: Str, widest_cell: Int) -> Int { column_gap + max(title.size, widest_cell) }
+
+fn place_title(base: Base?) -> Str {
+  if base is none { "offset" } else { "address" }
+}
+
+fn place_size(offset: ByteCount, base: Base?) -> Int {
+  match base {
+    some(start) => start.address_text(offset).size
+    none => digit_count(offset)
+  }
+}
+
+fn add_place(edit table: Text, offset: ByteCount, base: Base?, width: Int, blanks: Str) {
+  match base {
+    some(start) => table.add(start.address_text(offset).pad_start(width))
+    none => add_number(edit table, offset, width, blanks)
+  }
+}
+
+// `blanks` has at least `width` spaces.
+inline fn add_number(edit table: Text, number: Int, width: Int, blanks: Str) {
+  table.add(blanks[..width - digit_count(number)])
+  table.add_int(number)
 }
 
 // A name has no control characters.

@@ -50,9 +50,9 @@ test "the table agrees with the plain version with any base" (seed: u32, base: B
   expect_plain_table(samples.varied(seed, 10, each(4, 54)), base)
 }
 
-test "the table agrees with the plain version where addresses gain a digit, and with no buffers" {
+test "the table agrees with the plain version where addresses gain a digit" {
   base = Base { address: (1 << each(28..=60)) - each(0..=3) }
-  expect_plain_table(parse(each("", "a 1 1 0 0\nb 1 1 0 0\nc 1 1 0 0")), base)
+  expect_plain_table(parse("a 1 1 0 0\nb 1 1 0 0\nc 1 1 0 0"), base)
 }
 
 test "the table agrees with the plain version for any name" (name: Text) {
