@@ -1,4 +1,5 @@
 import ./plain_bound
+import ./plain_rules
 import ./reader { parse }
 import ./samples { Sketch }
 
@@ -25,7 +26,7 @@ test "an output overwrites only one input, and an input is overwritten only once
 
 test "no plan is smaller than the bound" (sketches: List<Sketch>) {
   sample = samples.of_sketches(sketches.first_items(4))
-  expect lower_bound(sample) <= samples.smallest_possible(sample.buffers)
+  expect lower_bound(sample) <= plain_rules.smallest_possible(sample.buffers)
 }
 
 test "with no overwriting, the bound is the most bytes alive at a step, plus any padding" (
@@ -130,6 +131,6 @@ test "pins change no load, and no plan that keeps them is smaller than the bound
   free = samples.of_sketches(sketches.first_items(4))
   sample = samples.with_pins(free, seed, each(1, 2, 4))
   expect busiest_step(sample) == busiest_step(free)
-  expect lower_bound(sample) == max(lower_bound(free), samples.pinned_end(sample))
-  expect lower_bound(sample) <= samples.smallest_possible(sample.buffers)
+  expect lower_bound(sample) == max(lower_bound(free), plain_rules.pinned_end(sample))
+  expect lower_bound(sample) <= plain_rules.smallest_possible(sample.buffers)
 }

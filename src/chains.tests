@@ -1,4 +1,5 @@
 import ./pipeline { max_bytes }
+import ./plain_rules
 import ./reader { parse }
 import ./samples { Sketch }
 
@@ -50,7 +51,7 @@ test "alignments whose common multiple is beyond any region leave only offset 0"
 fn expect_sound_and_smaller(sample: Pipeline) {
   found = place_whole(sample, max_bytes) else return
   expect plan.check(sample.buffers, found)
-  if found.size == samples.pinned_end(sample) { return }
+  if found.size == plain_rules.pinned_end(sample) { return }
 
   expect place_whole(sample, found.size) is none
   expect place_whole(sample, found.size + 1) == found

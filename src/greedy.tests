@@ -1,4 +1,5 @@
 import ./plain_bound
+import ./plain_rules
 import ./reader { parse }
 import ./samples { Sketch }
 
@@ -110,7 +111,7 @@ test "unpinned buffers keep their order, and go as low as they fit around the pi
     var offset = 0
     while offsets[id] is none {
       is_free = every other, taken in offsets {
-        not (taken is some(start) and samples.clash(sample.buffers, id, offset, other, start))
+        not (taken is some(start) and plain_rules.clash(sample.buffers, id, offset, other, start))
       }
 
       if is_free { offsets[id] = offset } else { offset += sample.buffers[id].alignment }

@@ -1,4 +1,5 @@
 import random
+import ./plain_rules
 import ./reader { parse }
 import ./samples { Sketch }
 
@@ -6,7 +7,7 @@ import ./samples { Sketch }
 fn plain_lowest_offset(buffers: [Buffer], offsets: [ByteCount?], id: Id) -> Int {
   var offset = 0, other = 0
   while other < buffers.size {
-    if offsets[other] is some(taken) and samples.clash(buffers, id, offset, other, taken) {
+    if offsets[other] is some(taken) and plain_rules.clash(buffers, id, offset, other, taken) {
       offset += buffers[id].alignment
       other = 0
     } else {
@@ -27,7 +28,7 @@ fn lowest_edge(buffers: [Buffer], offsets: [ByteCount?], id: Id) -> Int {
 
   for offset in edges.map(edge => edge.round_up(buffers[id].alignment)).sorted() {
     is_free = every other, taken in offsets {
-      not (taken is some(start) and samples.clash(buffers, id, offset, other, start))
+      not (taken is some(start) and plain_rules.clash(buffers, id, offset, other, start))
     }
 
     if is_free { return offset }

@@ -1,7 +1,7 @@
 // The plain version of reading a list, which copies every word.
 import ./mistakes { InvalidLine, Problem }
 import ./pipeline { Buffer, Id, max_bytes }
-import ./samples
+import ./plain_rules
 
 const byte_order_mark: [u8] = [0xEF, 0xBB, 0xBF]
 
@@ -50,7 +50,7 @@ fn check_pins(buffers: [Buffer], entries: [Entry]) fails InvalidLine {
   for rank, a in ids {
     for b in ids[rank + 1..] {
       (some(a_offset), some(b_offset)) = (buffers[a].pin, buffers[b].pin) else continue
-      if not samples.clash(buffers, a, a_offset, b, b_offset) { continue }
+      if not plain_rules.clash(buffers, a, a_offset, b, b_offset) { continue }
 
       (later, earlier) = (entries[max(a, b)], entries[min(a, b)])
       step = max(later.buffer.first, earlier.buffer.first)

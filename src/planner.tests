@@ -1,6 +1,7 @@
 import random
 import sim
 import tasks
+import ./plain_rules
 import ./reader { parse }
 import ./samples { Sketch }
 
@@ -46,7 +47,7 @@ test "a plan that can't be beaten isn't called optimal if it's above the bound" 
 test "a plan isn't called optimal if a less aligned buffer doesn't fit in the padding" {
   sample = parse("a 3 4 0 0\nb 3 4 0 0\nc 2 1 0 0")
   outcome = find_plan(sample, 1)
-  expect outcome.chosen.plan.size == 9 and samples.smallest_possible(sample.buffers) == 9
+  expect outcome.chosen.plan.size == 9 and plain_rules.smallest_possible(sample.buffers) == 9
   expect outcome.lower_bound() == 8 and not outcome.is_optimal()
 }
 
@@ -59,7 +60,7 @@ test "the search is skipped if only padding is left" {
 test "nothing beats a plan that's called optimal" (first: Sketch, others: List<Sketch>) {
   sample = samples.of_sketches([first] + others.first_items(3))
   outcome = find_plan(sample, 0)
-  best = samples.smallest_possible(sample.buffers)
+  best = plain_rules.smallest_possible(sample.buffers)
   expect outcome.chosen.plan.size >= best
   if outcome.is_optimal() { expect outcome.chosen.plan.size == best }
 }
@@ -75,7 +76,7 @@ test "the search improves the plan around a pinned buffer" {
 
 test "a lone chain among pins never gets more bytes than it needs at one shared offset" {
   sample = samples.lone_chain(each(0..12), 10, 1)
-  expect find_plan(sample, 10).chosen.plan.size <= samples.size_at_one_offset(sample.buffers, 1)
+  expect find_plan(sample, 10).chosen.plan.size <= plain_rules.size_at_one_offset(sample.buffers, 1)
 }
 
 // Rows take the smaller scale, and sorted lists the larger.
@@ -87,7 +88,7 @@ test "a lone chain of any length needs no more than at one offset, with little w
   searcher = Searcher { pipeline: sample, seated, lower_bound: bound.lower_bound(sample) }
   searched = searcher.search_then_try_chains(smallest(greedy_plans).plan, 1_000)
   expect smallest(greedy_plans + searched).plan.size
-    <= samples.size_at_one_offset(sample.buffers, scale)
+    <= plain_rules.size_at_one_offset(sample.buffers, scale)
 }
 
 test "a chain in a larger pipeline is kept whole, and the searches go on from there" {

@@ -2,6 +2,7 @@ import tasks
 import ./bound
 import ./greedy { Order }
 import ./pipeline { ByteCount }
+import ./plain_rules
 import ./reader { parse }
 import ./samples { Sketch }
 
@@ -11,7 +12,7 @@ fn expect_plain_plan(sample: Pipeline, order: Order, work: Int, seed: Int) {
   if start.size > seating.max_lane { return }
 
   // With so low a bound, the search goes on until the work runs out or only pins are left on top.
-  low = samples.pinned_end(sample)
+  low = plain_rules.pinned_end(sample)
   expect improve(sample, seated, Eras(sample, seated), start, low, work, seed)
     == search.improve(sample, start, low, work, seed)
 }
@@ -134,7 +135,7 @@ fn expect_to_end_in_time(sample: Pipeline) {
   start = greedy.place_all(sample, :largest, seated)
   if start.size == 0 or start.size > seating.max_lane { return }
 
-  (eras, low) = (Eras(sample, seated), samples.pinned_end(sample))
+  (eras, low) = (Eras(sample, seated), plain_rules.pinned_end(sample))
   limits = tasks.Limits { cpu: :total(500ms) }
   expect tasks.isolated(limits: limits, () => {
     improve(sample, seated, eras, start, low, 1_000_000, 0)

@@ -1,6 +1,7 @@
 import tasks
 import ./bound
 import ./greedy
+import ./plain_rules
 import ./reader { parse }
 import ./samples { Sketch }
 
@@ -72,7 +73,7 @@ fn expect_to_end_in_time(sample: Pipeline, limit: Duration = 100ms) {
   if start.size == 0 { return }
 
   // With so low a bound, the search goes on until the work runs out or only pins are left on top.
-  low = samples.pinned_end(sample)
+  low = plain_rules.pinned_end(sample)
   limits = tasks.Limits { cpu: :total(limit) }
   expect tasks.isolated(limits: limits, () => improve(sample, start, low, 1_000_000, 0)) succeeds
 }

@@ -1,6 +1,7 @@
 // The plan that the command prints, and its verdict.
 import server/scenarios { run_command }
 import /src/main { no_buffers, number_in, with_tool }
+import /src/plain_rules
 import /src/samples { Sketch }
 
 test "an output that takes its input's bytes names it" with scenarios {
@@ -36,7 +37,7 @@ test "the printed plan keeps the rules" (sketches: List<Sketch>) with scenarios 
     for id, buffer in buffers {
       expect offsets[id] % buffer.alignment == 0
       for other in 0..id {
-        expect not samples.clash(buffers, id, offsets[id], other, offsets[other])
+        expect not plain_rules.clash(buffers, id, offsets[id], other, offsets[other])
       }
 
       size = max(size, offsets[id] + buffer.size)
