@@ -114,7 +114,7 @@ test "a plan whose buffers are all pinned is optimal as it stands" (
   var buffers = copy free.buffers
   for id, edit buffer in buffers { buffer.pin = existing.offsets[id] }
 
-  outcome = find_plan(parse(samples.list_of_buffers(buffers)), 1)
+  outcome = find_plan(samples.of_buffers(buffers), 1)
   expect outcome.is_optimal() and outcome.attempts.size == greedy.Order.all.size
   expect outcome.attempts.all(attempt => attempt.plan == existing)
 }

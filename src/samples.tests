@@ -1,6 +1,6 @@
-// Pipelines for tests.
+// Pipelines for tests. Each generator makes buffers, which are written as a list and read back.
 import random { Rng }
-import ./pipeline { Buffer, Pipeline }
+import ./pipeline { Buffer, Id, Pipeline }
 import ./plain_rules { clash }
 import ./reader
 
@@ -15,49 +15,85 @@ pub data Sketch {
   overwrite_mask: u8,  // Bit n says whether it may overwrite the nth input that it could.
 }
 
-pub fn of_sketches(sketches: [Sketch], scale: Int = 1) -> Pipeline {
-  reader.parse(list_of(sketches, scale)) catch e { panic("{e.problem.message()}") }
-}
-
-pub fn list_of(sketches: [Sketch], scale: Int = 1) -> Text {
-  var list = "", is_output = List<Bool>()
-  for id, sketch in sketches {
-    last = sketch.first + sketch.extra_steps
-    list.add("b{id} {sketch.size * scale} {sketch.alignment} {sketch.first} {last}")
-
-    var inputs = "", mask = sketch.overwrite_mask
-    for input_id, input in sketches[..id] {
-      if input.first + input.extra_steps != sketch.first { continue }
-      if input.extra_steps == 0 and is_output[input_id] { continue }
-      if mask % 2 == 1 { inputs.add(" b{input_id}") }
-      mask /= 2
-    }
-
-    is_output.push(not inputs.is_empty())
-    list.add(if inputs.is_empty() { "\n" } else { " overwrites{inputs}\n" })
+// The list that has these buffers.
+pub fn list_of_buffers(buffers: [Buffer]) -> Text {
+  var list = ""
+  for buffer in buffers {
+    list.add("{buffer.name} {buffer.size} {buffer.alignment} {buffer.first} {buffer.last}")
+    if buffer.pin is some(offset) { list.add(" at {offset}") }
+    if not buffer.overwrites.is_empty() { list.add(" overwrites") }
+    for input in buffer.overwrites { list.add(" {buffers[input].name}") }
+    list.add("\n")
   }
 
   list
 }
 
+fn of_list(list: Str) -> Pipeline {
+  reader.parse(list) catch e { panic("{e.problem.message()}") }
+}
+
+pub fn of_buffers(buffers: [Buffer]) -> Pipeline { of_list(list_of_buffers(buffers)) }
+
+fn shuffled(buffers: [Buffer], edit rng: Rng) -> Pipeline {
+  list = list_of_buffers(buffers)
+  var lines = list.lines()
+  rng.shuffle(edit lines)
+  of_list(lines.join("\n"))
+}
+
+pub fn of_sketches(sketches: [Sketch], scale: Int = 1) -> Pipeline {
+  of_list(list_of(sketches, scale))
+}
+
+pub fn list_of(sketches: [Sketch], scale: Int = 1) -> Text {
+  var buffers = List<Buffer>()
+  for id, sketch in sketches {
+    var overwrites = List<Id>(), mask = sketch.overwrite_mask
+    for input_id, input in buffers {
+      if not can_be_overwritten(input, sketch.first) { continue }
+      if mask % 2 == 1 { overwrites.push(input_id) }
+      mask /= 2
+    }
+
+    buffers.push(Buffer {
+      name: "b{id}",
+      size: sketch.size * scale,
+      alignment: sketch.alignment,
+      first: sketch.first,
+      last: sketch.first + sketch.extra_steps,
+      overwrites,
+    })
+  }
+
+  list_of_buffers(buffers)
+}
+
+// Only a buffer that lives for several steps can be both an output and an input.
+fn can_be_overwritten(input: Buffer, step: Int) -> Bool {
+  input.last == step and (input.first < step or input.overwrites.is_empty())
+}
+
 // A pipeline in which a buffer starts at each step, and may often overwrite one that ends there.
 pub fn long_pipeline(seed: Int, count: Size, longest_life: Size) -> Pipeline {
-  var rng = random.new(seed), list = "", ending_at = Map<Int, Int>()
+  var rng = random.new(seed), buffers = List<Buffer>(), ending_at = Map<Int, Id>()
   for id in 0..count {
     last = id + rng.between(1, longest_life)
-    list.add("b{id} {rng.below(200)} {[1, 3, 4, 16][rng.below(4)]} {id} {last}")
-    if ending_at.get(id) is some(input) and rng.chance(0.5) { list.add(" overwrites b{input}") }
-    list.add("\n")
+    size = rng.below(200)
+    alignment = [1, 3, 4, 16][rng.below(4)]
+    var overwrites = List<Id>()
+    if ending_at.get(id) is some(input) and rng.chance(0.5) { overwrites.push(input) }
+    buffers.push(Buffer { name: "b{id}", size, alignment, first: id, last, overwrites })
     ending_at[last] = id
   }
 
-  reader.parse(list) catch e { panic("{e.problem.message()}") }
+  of_buffers(buffers)
 }
 
 // A pipeline of tiles. Each stage is one step, and may overwrite some or all of the one before it.
 // Stages differ in how many tiles they have, and their tiles grow, shrink or are empty.
 pub fn tiled(seed: Int, stage_count: Size, max_width: Size) -> Pipeline {
-  var rng = random.new(seed), lines = List<Text>(), before = 0
+  var rng = random.new(seed), buffers = List<Buffer>(), previous_stage = List<Id>()
   share = [1.0, 1.0, 0.9, 0.3][rng.below(4)]
   for stage in 0..stage_count {
     width = [1, 3, rng.between(1, max_width), max_width, max_width][rng.below(5)]
@@ -65,42 +101,45 @@ pub fn tiled(seed: Int, stage_count: Size, max_width: Size) -> Pipeline {
     spread = least * rng.below(3)
     alignment = [1, 4, 64, 256][rng.below(4)]
     for tile in 0..width {
-      var inputs = ""
-      for input in 0..before {
-        if rng.chance(share) { inputs.add(" s{stage - 1}t{input}") }
-      }
-
+      overwrites = previous_stage.filter(_ => rng.chance(share))
       size = least + rng.between(0, spread)
-      overwrites = if inputs.is_empty() { "" } else { " overwrites{inputs}" }
-      lines.push("s{stage}t{tile} {size} {alignment} {stage} {stage + 1}{overwrites}")
+      name = "s{stage}t{tile}"
+      buffers.push(Buffer { name, size, alignment, first: stage, last: stage + 1, overwrites })
     }
 
-    before = width
+    previous_stage = List.filled_by(width, tile => Id(buffers.size - width + tile))
   }
 
-  of_lines(lines)
+  of_buffers(buffers)
 }
 
 // A few tables that outlive `count` steps. Some or all of those steps have a stair, which a pin or
 // an alignment holds at a height of its own, and the tables fit between no two of the stairs. The
 // steps may also have buffers that are empty, or that are free to move.
 pub fn staircase(seed: Int, count: Size) -> Pipeline {
-  var rng = random.new(seed), floor = 1 << 20
-  var lines: List<Text> = ["floor {floor} 1 0 {count} at 0"]
+  floor = Buffer { name: "floor", size: 1 << 20, alignment: 1, first: 0, last: count, pin: 0 }
+  var rng = random.new(seed), buffers: List<Buffer> = [floor]
   stair_count = [0, 31, count, count][rng.below(4)]
   is_pinned = rng.chance(0.4)
-  var heights = List.filled_by(stair_count, stair => floor + stair * 128)
+  var heights = List.filled_by(stair_count, stair => floor.size + stair * 128)
   if rng.chance(0.5) { heights.reverse() } else { rng.shuffle(edit heights) }
-  for stair, height in heights {
-    step = stair * count / stair_count
-    holder = if is_pinned { "1 {step} {step} at {height}" } else { "{height} {step} {step}" }
-    lines.push("stair{stair} 64 {holder}")
+  for at, height in heights {
+    step = at * count / stair_count
+    var stair = Buffer { name: "stair{at}", size: 64, alignment: 1, first: step, last: step }
+    if is_pinned { stair.pin = height } else { stair.alignment = height }
+    buffers.push(stair)
   }
 
-  filler_size = [0, 64][rng.below(2)]
-  for step in 0..count { lines.push("filler{step} {filler_size} 64 {step} {step}") }
-  for table in 0..rng.between(1, 6) { lines.push("table{table} {128 + table} 1 0 {count}") }
-  of_lines(lines)
+  size = [0, 64][rng.below(2)]
+  for step in 0..count {
+    buffers.push(Buffer { name: "filler{step}", size, alignment: 64, first: step, last: step })
+  }
+
+  for at in 0..rng.between(1, 6) {
+    buffers.push(Buffer { name: "table{at}", size: 128 + at, alignment: 1, first: 0, last: count })
+  }
+
+  of_buffers(buffers)
 }
 
 // One chain of unpinned buffers, each of which may overwrite the one before, and otherwise only
@@ -147,15 +186,31 @@ pub fn lone_chain(seed: Int, max_length: Size, scale: Int) -> Pipeline {
     }
   }
 
-  var lines = list_of_buffers(buffers).lines().map(line => "{line}")
-  rng.shuffle(edit lines)
-  of_lines(lines)
+  shuffled(buffers, edit rng)
 }
 
 // A pipeline that has what sketches lack: sizes and alignments of any magnitude up to `max_bits`,
 // steps that are far apart, and inputs that are listed after their outputs.
 pub fn varied(seed: Int, max_count: Size, max_bits: Size) -> Pipeline {
-  of_lines(varied_lines(seed, max_count, max_bits))
+  var rng = random.new(seed), buffers = List<Buffer>()
+  count = rng.between(1, max_count)
+  step_count = rng.between(1, count)
+  stride = [1, 1, 7, 1 << 50][rng.below(4)]
+  alignment_bits = [0, min(max_bits, 6), max_bits][rng.below(3)]
+  for id in 0..count {
+    first = id * step_count / count * stride
+    last = first + rng.below([2, 4, step_count][rng.below(3)]) * stride
+    size = any_number(edit rng, max_bits)
+    alignment = max(any_number(edit rng, alignment_bits), 1)
+    var overwrites = List<Id>()
+    for input_id, input in buffers {
+      if can_be_overwritten(input, first) and rng.chance(0.4) { overwrites.push(input_id) }
+    }
+
+    buffers.push(Buffer { name: "b{id}", size, alignment, first, last, overwrites })
+  }
+
+  shuffled(buffers, edit rng)
 }
 
 // A varied pipeline on top of one more buffer, whose size brings the plan that `size_of` measures
@@ -166,50 +221,21 @@ pub fn near_size(
   max_count: Size,
   size_of: fn(Pipeline) -> Int,
 ) -> Pipeline {
-  lines = varied_lines(seed, max_count, [4, 16, 28, 31][seed.floor_mod(4)])
-  var floor_size = 0, sample = of_lines(lines)
+  drawn = varied(seed, max_count, [4, 16, 28, 31][seed.floor_mod(4)])
+  var floor_size = 0, sample = copy drawn
   for _ in 0..2 {
     floor_size = max(floor_size + target - size_of(sample), 0)
-    sample = of_lines(lines + [lasting("floor", floor_size, 1)])
+    sample = of_buffers(drawn.buffers + [lasting("floor", floor_size, 1)])
   }
 
   // Padding can leave the plan short. A lid's alignment puts it just above all the rest.
   size = size_of(sample)
   if not (0 < size < target) { return sample }
-  of_lines(lines + [lasting("floor", floor_size, 1), lasting("lid", target - size, size)])
+  of_buffers(sample.buffers + [lasting("lid", target - size, size)])
 }
 
-fn lasting(name: Str, size: Int, alignment: Int) -> Text {
-  "{name} {size} {alignment} 0 {Int.max_value()}"
-}
-
-fn of_lines(lines: [Text]) -> Pipeline {
-  reader.parse(lines.join("\n")) catch e { panic("{e.problem.message()}") }
-}
-
-fn varied_lines(seed: Int, max_count: Size, max_bits: Size) -> List<Text> {
-  var rng = random.new(seed), lines = List<Text>(), can_be_input = List<(Int, Int)>()
-  count = rng.between(1, max_count)
-  step_count = rng.between(1, count)
-  stride = [1, 1, 7, 1 << 50][rng.below(4)]
-  alignment_bits = [0, min(max_bits, 6), max_bits][rng.below(3)]
-  for id in 0..count {
-    first = id * step_count / count
-    last = first + rng.below([2, 4, step_count][rng.below(3)])
-    size = any_number(edit rng, max_bits)
-    alignment = max(any_number(edit rng, alignment_bits), 1)
-    var inputs = ""
-    for (input, its_last) in can_be_input {
-      if its_last == first and rng.chance(0.4) { inputs.add(" b{input}") }
-    }
-
-    if inputs.is_empty() or first < last { can_be_input.push((id, last)) }
-    overwrites = if inputs.is_empty() { "" } else { " overwrites{inputs}" }
-    lines.push("b{id} {size} {alignment} {first * stride} {last * stride}{overwrites}")
-  }
-
-  rng.shuffle(edit lines)
-  lines
+fn lasting(name: Str, size: Int, alignment: Int) -> Buffer {
+  Buffer { name, size, alignment, first: 0, last: Int.max_value() }
 }
 
 // Favors the powers of two, and the numbers on each side of them.
@@ -246,19 +272,5 @@ pub fn with_pins(sample: Pipeline, seed: Int, count: Size) -> Pipeline {
     pinned.push(id)
   }
 
-  of_lines([list_of_buffers(buffers)])
-}
-
-// The list that has these buffers.
-pub fn list_of_buffers(buffers: [Buffer]) -> Text {
-  var list = ""
-  for buffer in buffers {
-    list.add("{buffer.name} {buffer.size} {buffer.alignment} {buffer.first} {buffer.last}")
-    if buffer.pin is some(offset) { list.add(" at {offset}") }
-    if not buffer.overwrites.is_empty() { list.add(" overwrites") }
-    for input in buffer.overwrites { list.add(" {buffers[input].name}") }
-    list.add("\n")
-  }
-
-  list
+  of_buffers(buffers)
 }
