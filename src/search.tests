@@ -19,11 +19,11 @@ test "the search stops when the work runs out, if the bound can't be met" {
   expect improved(parse("a 1 5 0 0\nb 1 5 0 0"), 10_000).size == 6
 }
 
-test "the plan stays sound, and more work never makes it larger" (
+test "the search keeps the rules and any pins, and more work never makes the plan larger" (
   sketches: List<Sketch>,
   seed: u8,
 ) {
-  sample = samples.of_sketches(sketches)
+  sample = samples.with_pins(samples.of_sketches(sketches), seed, each(0, 1, 8))
   plans = [0, 1_000, 10_000].map(work => improved(sample, work, seed))
   expect plans.all(found => plan.check(sample.buffers, found))
   expect plans[0].size >= plans[1].size >= plans[2].size
@@ -34,16 +34,6 @@ test "the search shrinks a long pipeline, and the same seed gives the same plan"
   found = improved(sample, 300_000)
   expect plan.check(sample.buffers, found) and found.size < improved(sample, 0).size
   expect found == improved(sample, 300_000)
-}
-
-test "the search keeps the pins and the rules, and more work never makes the plan larger" (
-  sketches: List<Sketch>,
-  seed: u8,
-) {
-  sample = samples.with_pins(samples.of_sketches(sketches), seed, each(1, 8))
-  plans = [0, 1_000, 10_000].map(work => improved(sample, work, seed))
-  expect plans.all(found => plan.check(sample.buffers, found))
-  expect plans[0].size >= plans[1].size >= plans[2].size
 }
 
 test "the search closes a hole among far more pinned buffers than it can lift" {
@@ -80,14 +70,17 @@ fn expect_to_end_in_time(sample: Pipeline, limit: Duration = 100ms) {
 
 // One step, whose outputs may each overwrite any of its inputs.
 fn any_over_any(input_sizes: [Int], output_sizes: [Int]) -> Pipeline {
-  var list = "", inputs = ""
+  var buffers = List<Buffer>()
   for id, size in input_sizes {
-    list.add("in{id} {size} 64 0 1\n")
-    inputs.add(" in{id}")
+    buffers.push(Buffer { name: "in{id}", size, alignment: 64, first: 0, last: 1 })
   }
 
-  for id, size in output_sizes { list.add("out{id} {size} 64 1 2 overwrites{inputs}\n") }
-  parse(list) catch e { panic("{e.problem.message()}") }
+  overwrites = List.filled_by(input_sizes.size, id => Id(id))
+  for id, size in output_sizes {
+    buffers.push(Buffer { name: "out{id}", size, alignment: 64, first: 1, last: 2, overwrites })
+  }
+
+  samples.of_buffers(buffers)
 }
 
 test "the search ends in time if many outputs may each overwrite many smaller inputs" {
