@@ -67,8 +67,8 @@ try_list() {
   check_plan "$4"
 }
 
-# Tuning mustn't change an answer. Each checksum is of what the untuned program printed, except that
-# counting padding has since raised the last list's bound by 2 bytes.
+# Takes the checksum of all that the last run should have printed. Tuning or tidying mustn't change
+# an answer, so only replace a checksum when a rule changes.
 expect_checksum() {
   [ "$(cksum < out)" = "$1" ] || { echo "the plan whose checksum was $1 has changed"; exit 1; }
 }
