@@ -23,6 +23,7 @@
 
 ## Other rules
 ### The list
+- A list may begin with a byte order mark, and tabs count as spaces.
 - A name is one word without `#` or control characters, and no two buffers have the same one. Every
   word after `overwrites` is a name, even `at`.
 - Steps are whole numbers from 0, and may have gaps. Buffers may be listed in any order.
@@ -34,6 +35,8 @@
   at most one, and needn't pair it at all.
 - A list is refused if an input that's named doesn't end at its output's first step, or if a buffer
   that lives for one step may both overwrite and be overwritten.
+- Of several mistakes, one that shows as the lines are read in order is named first, then one in an
+  output's inputs, and then pins that overlap.
 - If two pinned buffers overlap, the message begins with the one listed later, and gives the first
   step at which both are alive. Of several such pairs, any one may be named.
 - Rule 9's characters are refused in two ways. A CR is refused between two words anywhere in a line,
@@ -63,7 +66,8 @@
 - A base has no sign, space or `_`, and its prefix is `0x` and not `0X`. Without the prefix it's
   decimal, even with leading zeros. Only the base is limited to 2^60, so an address may be higher.
 - A base is held against the alignments once the list has been accepted, and before any planning.
-  The message names the buffer with the largest alignment that it misses, the first listed of equals.
+  The message names the buffer with the largest alignment that it misses, the first listed of
+  equals.
 - The line `alive at step` has every buffer that's alive there, even one that's empty, pinned or
   overwritten. Equal sizes are in the order of the list.
 - The run has no time limit. It's sure to notice any overlap in a list of up to 256 buffers. In a
