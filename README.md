@@ -1,12 +1,16 @@
 # bufplan
-Gives fixed offsets to buffers with known lifetimes, so that a pipeline fits one small region.
-Buffers that are never alive together can share bytes.
+bufplan is for the author of an image pipeline, or of any program that knows all its temporary
+buffers before it starts. You list each buffer's size, alignment and lifetime, and it gives each a
+fixed offset, so that they all fit one small region. Buffers that are never alive together can share
+bytes.
 
 It tries six greedy orders, improves the best with a bounded search, and prints the offsets beside
 the lower bound that the busiest step or a pinned buffer sets. Then it runs the plan: it fills each
 buffer with its own pattern at its first step, and reads that back at its last.
 
 ## Running it
+From the top of this project, build the command and plan the example:
+
     stet build -o tmp/bufplan
     tmp/bufplan examples/sharpen.txt
 
@@ -27,7 +31,9 @@ The list comes from the file, or from standard input. It has a line for each buf
 
 Sizes are in bytes. A buffer is alive from its first step to its last, including both. An output may
 overwrite an input whose last step is the output's first, and then the two start at the same offset.
-The plan's last column says where that happens:
+Offsets count from the start of the region, so the region itself has to meet every alignment.
+
+The command prints this. The table's last column says where an output overwrites an input:
 
     buffer      offset     size  align  first  last  overwrites
     raw        6220800  4147200     64      0     1
@@ -54,8 +60,9 @@ The plan's last column says where that happens:
 
 - `--base ADDRESS` prints addresses in place of offsets, for a region that starts there.
 - `--effort N` sets how long to search if no greedy order meets the bound. The default is 10, which
-  takes up to two or three seconds on four cores, and 0 skips the search. A search stops early when
-  it meets the bound.
+  takes up to two or three seconds on four cores, or nearly four on an awkward list, and 0 skips the
+  search. A search stops early when it meets the bound. A higher effort can give a larger plan,
+  because a longer search may keep whole chains from being used (see Chains).
 - `--fit N` says whether the plan fits a region of N bytes.
 - `--no-run` skips the patterned run, whose time grows with the buffers' total size.
 
@@ -78,10 +85,13 @@ search only moves the others.
 
     raw         4147200  64    0     1    at 0
 
-With that line, the example above still takes 10368000 bytes. To reserve a range, pin a buffer there
-that lives from the pipeline's first step to its last. This keeps the others off bytes 4096 to 8191:
+With that line, the example above still takes 10368000 bytes.
 
-    mailbox     4096     1     0     9    at 4096
+To reserve a range, pin a buffer there that lives from step 0 to a step far in the future. Don't
+end it at the pipeline's present last step, or a buffer that you later add after that step can land
+on it. This keeps the others off bytes 4096 to 8191:
+
+    mailbox     4096     1     0     1000000000    at 4096
 
 Pinning every buffer checks a plan that already exists. A list is refused if a pinned offset isn't a
 multiple of its alignment, if an empty buffer is pinned anywhere but at 0, or if two pinned buffers
@@ -127,8 +137,8 @@ offset:
     toned      0x20000000  6220800     64      7     8  sharpened
     thumbnail  0x205eec00   388800     16      8     9
 
-The plan and the other lines stay the same. `at OFFSET` still counts from the region's start, and
-`--fit N` is still the region's size.
+The plan and the other lines stay the same, and messages still give offsets. `at OFFSET` still
+counts from the region's start, and `--fit N` is still the region's size.
 
 The base has to be a multiple of every buffer's alignment, or that buffer's address would be
 misaligned. Any other base is a wrong option, and no plan is printed:
@@ -175,73 +185,69 @@ same list and effort always give the same plan. Unless a search ends early like 
 the same on sorted lists as with 16 buffers at a time.
 
 Pins are slowest when thousands follow one another in time, each at its own offset, and other
-buffers outlive them all. With 50 of those, 5,000 such pins take about 1.5 s, and 20,000 about 8 s.
+buffers outlive them all. With 50 of those, 5,000 such pins take about 2 s, and 20,000 about 16 s.
+That's the staircase of pins in test/large.sh, enlarged. Even `--effort 0` takes about 12 s on it.
 
-## What's proved, checked and tested
-A plan is *sound* if buffers that are alive at the same step share no byte, unless one may overwrite
-the other and both start at the same offset, and if every buffer is aligned, inside the region,
-and at its offset if it's pinned.
+## What's proved and what's only tested
+The proofs start from the buffers as they were read, and stop short of the printed text. So it's
+only tested that the buffers are those of your list, and that what's printed is what was worked out.
+It's also only tested that the program never panics or hangs.
 
-The proofs start from the buffers as they were read, and stop short of the printed text, apart from
-how one address is spelled. They're about runs that finish: that the program never panics or hangs
-is only tested.
+### The spec's rules
+1. **Buffers that are alive at the same step never overlap, unless you allowed it.** Then the two
+   start at the same offset, and it's proved that the input is at its last step and the output at
+   its first.
+2. **Every offset meets its alignment.** Every buffer also lies inside the region, and a pinned one
+   is at its pin.
+3. **The chosen plan is the smallest one tried.** It's proved to be one of those under `tried`, and
+   that none of them is smaller. Unless it's called optimal, a much smaller plan may still exist.
+4. **A plan is only called optimal if it meets the lower bound.** It's proved to be called optimal
+   exactly then, and that no sound plan is smaller than the bound, however it was found.
 
-**Checked on every run,** before anything is printed: each plan under `tried` is sound, and so the
-chosen one is. The check is proved to accept exactly the sound plans. If a plan failed it, the
-program would panic and print no plan. That none ever fails it is only tested.
+A plan that keeps rules 1 and 2 is *sound*. Those two are checked on every run, for each plan under
+`tried`, before anything is printed. The check is proved to accept exactly the sound plans. If a
+plan failed it, the program would panic and print no plan. That none ever fails it is only tested.
 
-**Proved:**
-- In a sound plan, a byte is only ever held twice by an input at its last step and an output, at its
-  first, that may overwrite it.
-- No sound plan is smaller than the lower bound, however it was found.
-- The bound is the load of the step or the end of the pinned buffer that's named, and no load or
-  pinned end is higher. A load counts padding as above, for every power of two. A named step is the
-  earliest of the busiest steps at which a buffer is alive. A named buffer ends above every load,
-  and is the first listed of those that end there.
-- The chosen plan is one of those listed under `tried`, and none of them is smaller. Unless it's
-  called optimal, a much smaller plan may still exist, even for three buffers.
-- The verdict is "optimal" exactly when its size equals the bound, and then no sound plan beats it.
-- The fit is "yes" exactly when the plan's size is at most N, and it's only "impossible" if no sound
-  plan fits. With `--fit N`, the command only exits with 0 if every buffer ends at or below N.
-- With `--base`, a plan is only printed if the base plus each buffer's offset is a multiple of its
-  alignment. A base is only called misaligned if every sound plan would have a misaligned address.
-- The text that's made for an address is `0x` and at least eight lower-case hexadecimal digits,
-  which read back as the base plus the offset. Putting it in the table is only tested.
-- A list is never accepted if two pinned buffers overlap where they may not. If two are found to,
-  they really do, first at the step that's given, and so no plan is sound.
-- A list is only accepted if each input that may be overwritten ends at its output's first step, and
-  no buffer may both overwrite and be overwritten at one step.
-- Given an order that has every buffer, a greedy plan puts each at its pin, or else as low as it
-  fits at its turn. That's so whether the planner uses sorted lists or *rows* of 16 buffers (see
-  Speed). Making the six orders, with the pinned buffers first, is only tested, and so is that the
-  search makes the same moves either way.
-- The run passes exactly when its writes and reads, done a byte at a time, would find no damage. The
-  patterns of the first 256 buffers differ from each other at every address. That those writes and
-  reads are the right ones for the printed plan is only tested.
-- No plan is printed if no buffer was read, and the exit code is then 1.
-- The exit code is 3 if printing the plan or the run's line fails, and 4 if the run finds damage.
-  The line "run: passed" is only made after a run has passed.
+### The rest
+**The list.** It's proved that no plan is printed for a list with no buffers, which exits with 1. A
+list is proved to be refused if two pins overlap, if an input doesn't end at its output's first
+step, or if a buffer may both overwrite and be overwritten at one step. Two pins that are found to
+overlap really do, first at the step that's given. The other mistakes are only tested, such as a
+comment that could hide a buffer. So are the line that's named, and that a correct list is accepted.
 
-**Only tested:**
-- That a list with no mistake is accepted, that the buffers are those of the list, and that what's
-  printed is what was worked out. Also that a comment that could hide a buffer is refused.
-- That the patterned run fails exactly when the check does, on small pipelines. Also the damage that
-  it names, and the bytes that it counts.
-- The other mistakes in a pin, the line that a mistake names, the numbers in the `fit:` line, the
-  list of what's alive, and that a plan that doesn't fit exits with 5.
-- Reading a base, that it changes only the table's second column, and that one that's refused exits
-  with 2 and names the right buffer.
-- That the search is skipped or stops when a plan meets the bound.
-- That a lone chain among pins gets no more bytes than it needs at one offset, against a look at
-  every offset for chains of up to 60 buffers, and on one chain of 50,000.
-- That a search improves the plan around pins, that its plan never grows, and that rows only give
-  up on a plan that outgrows them.
-- That a search keeps to its time, on sorted lists and in rows, on pipelines of many shapes. Also
-  that the greedy orders keep to theirs on long lists of equal or regular buffers.
-- That the rest of the fast code gives the same answers as plain versions: the reader, the greedy
-  orders, the search and the table. The orders and the table are tried on sizes and alignments of up
-  to 2^50 bytes, and the search on regions right up to 4 GB, where rows give way to sorted lists.
-- The time, the plans' sizes and a checksum of all that's printed, on 5,000 to 20,000 buffers, and
-  the time and a checksum on 500,000 equal ones.
+**The lower bound.** It's proved to be the highest of all steps' loads and all pinned buffers' ends,
+and to belong to the step or the buffer that's named, with ties settled as NOTES.md says.
 
-The claims stand beside the code, and their lemmas are in src/proofs/.
+**The greedy orders.** Given an order that has every buffer, a greedy plan is proved to put each at
+its pin, or else as low as it fits at its turn. That holds on sorted lists and with 16 buffers at a
+time. Making the six orders is only tested.
+
+**The search and the chains.** These are only tested, apart from the check of their plans. The tests
+cover that a search improves a plan, never makes it larger, stops at the bound, and makes the same
+moves on sorted lists as with 16 buffers at a time. The promise for a lone chain is tested against
+every offset for chains of up to 60 buffers, and on one chain of 50,000.
+
+**`--fit N`.** It's proved that the answer is "yes" exactly when the plan takes at most N bytes, and
+only "impossible" if no sound plan fits. It's also proved that the command only exits with 0 if
+every buffer ends at or below N. The numbers in the `fit:` line, the list of what's alive and the
+exit code 5 are only tested.
+
+**`--base`.** It's proved that a plan is only printed if every address is aligned, and that a base
+is only called misaligned if every sound plan would have a misaligned address. An address's text is
+proved to read back as the base plus the offset. Reading the base, putting the addresses in the
+table and the message for a refused base are only tested.
+
+**The patterned run.** It's proved to pass exactly when its writes and reads, done a byte at a time,
+would find no damage, and the first 256 buffers' patterns are proved to differ at every address.
+That those writes and reads are the right ones for the plan is only tested, as are the damage that's
+named and the bytes that are counted. It's proved that "run: passed" only follows a run that passed,
+and that the exit code is 4 after damage, and 3 if printing fails.
+
+**Speed.** This is only tested. The searches and the greedy orders are held to time limits on lists
+of many shapes, and test/large.sh times the built command on 5,000 to 500,000 buffers. The fast code
+for the reader, the orders, the bound, the run and the table is compared with slow, plain versions.
+
+The claims stand beside the code, and their lemmas are in src/proofs/. The tests of the whole
+command are in src/main.tests and src/command/. To check everything, run `stet prove --thorough` and
+then `stet test --thorough --scripts`. Without `--thorough`, the scripts get a build that's too slow
+for their time limits.
